@@ -1,0 +1,85 @@
+// The game's year: its seasons and dates, and when the sun rises and sets on each day.
+import time { TimeOfDay }
+import ./ticks { Ratio, Ticks, ms_per_minute }
+
+pub const minutes_per_day = 1440
+const ms_per_day = minutes_per_day * ms_per_minute
+
+// Minutes since midnight. A sun that doesn't set has its sunset at 24:00.
+pub type Minute = Int where 0 <= it <= minutes_per_day
+
+// The two are equal on a day when the sun doesn't rise.
+pub data SunTimes { sunrise: Minute, sunset: Minute } where sunrise <= sunset
+
+// The sun's times are kept for each day of the year, so a season's length needs some limit.
+pub type SeasonLength = Int where 1 <= it <= 100_000
+
+// `sun` is for the season's first day. From there it moves evenly toward the next season's, unless
+// the season is steady.
+pub data Season { name: Text, days: SeasonLength, sun: SunTimes, is_steady: Bool = false }
+
+pub data Calendar { seasons: List<Season> } where seasons.size > 0
+
+// Years and days count from 1. `ticks` is what's left over after the time's last millisecond.
+pub data GameDate { year: Int, season: Text, day: Int, time: TimeOfDay, ticks: Int = 0 }
+
+// Returns the sun's times once `days_gone` days of the season have passed, rounded down to the
+// minute.
+fn Season.sun_after(self, days_gone: Size, next: SunTimes) -> SunTimes {
+  require days_gone < @days
+
+  if @is_steady { return @sun }
+  days_left = @days - days_gone
+  SunTimes {
+    sunrise: (@sun.sunrise * days_left + next.sunrise * days_gone) / @days,
+    sunset: (@sun.sunset * days_left + next.sunset * days_gone) / @days,
+  }
+}
+
+// Lists the sun's times for each day of the year.
+pub fn Calendar.sun_times(self) -> List<SunTimes> {
+  var year = List<SunTimes>()
+  for index, season in @seasons {
+    next = @seasons[(index + 1) % @seasons.size]
+    for days_gone in 0..season.days { year.push(season.sun_after(days_gone, next.sun)) }
+  }
+
+  year
+}
+
+fn Calendar.days_per_year(self) -> Int { @seasons.sum(season => season.days) }
+
+pub fn Calendar.date_at(self, at: Ticks, ratio: Ratio) -> GameDate {
+  (ms, ticks) = (at / ratio.ticks_per_game_ms(), at % ratio.ticks_per_game_ms())
+  time_of_day = TimeOfDay.from_ms_since_midnight(ms % ms_per_day)
+  year = ms / ms_per_day / @days_per_year() + 1
+  var day = ms / ms_per_day % @days_per_year() + 1
+  for season in @seasons {
+    if day <= season.days {
+      return GameDate { year, season: season.name, day, time: time_of_day, ticks }
+    }
+
+    day -= season.days
+  }
+
+  panic("each day of the year is in a season")
+}
+
+pub table BadDate | message: Str {
+  season          | "the calendar has no such season"
+  day             | "the season has no such day"
+  ticks           | "`ticks` must be from 0 to less than a game millisecond"
+  year            | "the year is out of range"
+}
+
+pub fn Calendar.moment_of(self, date: GameDate, ratio: Ratio) -> Ticks {
+  index = @seasons.find_where(season => season.name == date.season) else fail BadDate.season
+  if not 1 <= date.day <= @seasons[index].days { fail BadDate.day }
+  if not 0 <= date.ticks < ratio.ticks_per_game_ms() { fail BadDate.ticks }
+  if date.year < 1 { fail BadDate.year }
+
+  day_of_year = @seasons[..index].sum(season => season.days) + date.day - 1
+  days = Size.of(i128(date.year - 1) * @days_per_year() + day_of_year) else fail BadDate.year
+  ms = i128(days) * ms_per_day + date.time.ms_since_midnight()
+  Ticks.of(ms * ratio.ticks_per_game_ms() + date.ticks) else fail BadDate.year
+}
