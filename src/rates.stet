@@ -1,0 +1,104 @@
+// Rates per real minute, game hour or night, and how much they give between two moments.
+import ./sky { Elapsed, Sky, one_tick }
+import ./ticks { Ratio, Ticks, ms_per_hour, ms_per_minute }
+
+part proofs/rates
+
+// Fuel and progress are counted in grains. A grain is so small that any rate per real minute or
+// game hour gives a whole number of them in each tick.
+pub type Grains = i128 where it >= 0
+
+// The amount in a rate, as a designer writes it. The limit keeps a rate's total inside an i128.
+type Millionths = Decimal(6)
+pub type Amount = Millionths where 0 <= it <= 1_000_000
+
+fn grains_per_millionth(ratio: Ratio) -> Grains { ms_per_hour * ratio.real * ratio.game }
+
+// A unit is one of fuel, or one percent of progress.
+pub fn grains_per_unit(ratio: Ratio) -> Grains { 1_000_000 * grains_per_millionth(ratio) }
+
+pub type Period = real_minute | game_hour | night
+pub type Hours = any_time | by_day | by_night
+
+// One part of a rate, such as "2 per game hour by day".
+pub data Term { amount: Amount, period: Period, hours: Hours = :any_time }
+  where period != :night or hours == :any_time
+
+pub data Rate { per_light_tick: Grains = 0, per_dark_tick: Grains = 0, per_night: Grains = 0 }
+
+pub fn Rate.of_term(term: Term, ratio: Ratio) -> Rate {
+  grains = grains_per_millionth(ratio) * term.amount.units
+  per_tick = match term.period {
+    :real_minute => grains / (ms_per_minute * ratio.ticks_per_real_ms())
+    :game_hour => grains / (ms_per_hour * ratio.ticks_per_game_ms())
+    :night => return Rate { per_night: grains }
+  }
+
+  Rate {
+    per_light_tick: if term.hours == :by_night { 0 } else { per_tick },
+    per_dark_tick: if term.hours == :by_day { 0 } else { per_tick },
+  }
+}
+
+pub fn Rate.plus(self, other: Rate) -> Rate {
+  Rate {
+    per_light_tick: @per_light_tick + other.per_light_tick,
+    per_dark_tick: @per_dark_tick + other.per_dark_tick,
+    per_night: @per_night + other.per_night,
+  }
+}
+
+// Returns all that the rate has given since the start of year 1. Only the share of an unfinished
+// night is rounded. Gains are differences of these totals, so that rounding never builds up, and
+// doesn't depend on where an absence is split.
+fn Rate.total(self, elapsed: Elapsed) -> Grains {
+  tonight = if elapsed.night is some(night) {
+    @per_night.mul_div(night.gone, night.length, :floor) else never
+  } else {
+    0
+  }
+
+  @per_light_tick * elapsed.daylight
+    + @per_dark_tick * elapsed.darkness
+    + @per_night * elapsed.nights
+    + tonight
+}
+
+// Returns what the rate gives from one moment to another.
+pub fn Rate.gain(self, sky: Sky, from: Ticks, to: Ticks) -> Grains {
+  require from <= to
+
+  claim result == @given(sky, from, to)
+
+  proof one_tick(sky, from)
+  proof one_tick(sky, to)
+  @total(sky.elapsed(to)) - @total(sky.elapsed(from))
+}
+
+// Returns the first moment after `from` by which the rate has given `goal`, or `limit` if that
+// comes sooner.
+pub fn Rate.reaches(self, goal: Grains, sky: Sky, from: Ticks, limit: Ticks) -> Ticks {
+  require from < limit, goal > 0
+
+  claim from < result <= limit
+  claim every at in from..result { @given(sky, from, at) < goal }
+  claim result == limit or @given(sky, from, result) >= goal
+
+  // Most goals are beyond the limit, and those need no search.
+  var short: Ticks = if @gain(sky, from, limit - 1) < goal { limit - 1 } else { from }
+  var enough = limit
+  while enough - short > 1 {
+    invariant from <= short < enough <= limit
+    invariant @given(sky, from, short) < goal
+    invariant enough == limit or @given(sky, from, enough) >= goal
+
+    middle = short + (enough - short) / 2
+    if @gain(sky, from, middle) < goal { short = middle } else { enough = middle }
+  }
+
+  prove every at in from..enough { @given(sky, from, at) < goal } by {
+    never_negative(self, sky, at, short)
+  }
+
+  enough
+}
