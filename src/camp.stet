@@ -1,0 +1,141 @@
+// The camp, and how it moves through time by jumping from one event to the next.
+import ./rates { Grains, Rate, never_negative }
+import ./sky { Sky }
+import ./ticks { Ticks }
+
+part tick_by_tick, proofs/camp
+
+// A fire burns for as long as it has fuel.
+pub data Fire { name: Text, kind: Text, burns: Rate, fuel: Grains }
+
+// How fast something happens beside a burning fire, and without one.
+pub data Pace { warm: Rate, cold: Rate }
+
+// Each state holds the paces of the changes that are still ahead.
+pub type State =
+  | frozen(thaws: Pace, spoils: Pace)
+  | fresh(spoils: Pace)
+  | spoiled
+  | wet(dries: Pace)
+  | dry
+
+// A piece of food or a hide.
+pub data Item {
+  name: Text,
+  kind: Text,
+  near: List<Size>,  // These are positions in the camp's fires.
+  state: State,
+  progress: Grains = 0,  // This is how far it has come toward its next state.
+}
+
+pub data Camp {
+  now: Ticks,
+  fires: List<Fire>,
+  items: List<Item>,
+  full_progress: Grains,  // This is 100%, at which an item changes state.
+} where every item in items { item.progress < full_progress }
+
+fn State.pace(self) -> Pace? {
+  match self {
+    :frozen(pace, _) | :fresh(pace) | :wet(pace) => pace
+    :spoiled | :dry => none
+  }
+}
+
+fn State.next(self) -> State {
+  match self {
+    :frozen(_, spoils) => :fresh(spoils)
+    :fresh(_) | :spoiled => :spoiled
+    :wet(_) | :dry => :dry
+  }
+}
+
+pub fn Fire.is_burning(self) -> Bool { @fuel > 0 }
+
+pub fn Item.is_warm(self, fires: [Fire]) -> Bool {
+  claim result == is_warmed(self, fires)
+
+  @near.any(index => fires[index].is_burning())
+}
+
+// Returns none if the item has stopped changing.
+fn Item.rate(self, fires: [Fire]) -> Rate? {
+  claim result == rate_of(self, fires)
+
+  pace = try @state.pace()
+  if @is_warm(fires) { pace.warm } else { pace.cold }
+}
+
+// Returns when the next fire dies or item changes state, or `limit` if that comes sooner.
+fn Camp.next_event(self, sky: Sky, limit: Ticks) -> Ticks {
+  require @now < limit
+
+  claim @now < result <= limit
+  claim is_quiet(self, sky, result - 1)
+
+  var next = limit
+  for index, fire in @fires {
+    invariant @now < next <= limit
+    invariant every i in 0..index {
+      every at in @now..next { keeps_burning(@fires[i], sky, @now, at) }
+    }
+
+    if fire.is_burning() { next = fire.burns.reaches(fire.fuel, sky, @now, next) }
+  }
+
+  for index, item in @items {
+    invariant @now < next <= limit
+    invariant every fire in @fires {
+      every at in @now..next { keeps_burning(fire, sky, @now, at) }
+    }
+
+    invariant every i in 0..index {
+      every at in @now..next { keeps_state(@items[i], self, sky, at) }
+    }
+
+    if item.rate(@fires) is some(rate) {
+      next = rate.reaches(@full_progress - item.progress, sky, @now, next)
+    }
+  }
+
+  next
+}
+
+// Moves to `to` at the present rates, so no event may come before it.
+fn Camp.jump(edit self, sky: Sky, to: Ticks) {
+  require @now < to
+
+  claim self == at_present_rates(old self, sky, to)
+
+  // The items go first, since a fire that dies at `to` has warmed them all the way there.
+  for edit item in @items {
+    rate = item.rate(@fires) else continue
+    progress = item.progress + rate.gain(sky, @now, to)
+    if progress < @full_progress {
+      item.progress = progress
+    } else {
+      item.state = item.state.next()
+      item.progress = 0
+    }
+  }
+
+  // A fire's last tick burns only what's left.
+  for edit fire in @fires { fire.fuel -= min(fire.burns.gain(sky, @now, to), fire.fuel) }
+  @now = to
+}
+
+pub fn Camp.advance(edit self, sky: Sky, until: Ticks) {
+  require @now <= until
+
+  claim self == left_running(old self, sky, until)
+  claim terminates
+
+  while @now < until {
+    invariant old @now <= @now <= until and self == left_running(old self, sky, @now)
+
+    next = @next_event(sky, until)
+    proof jump_skips_nothing(self, sky, next)
+    proof running_in_two_parts(old self, sky, @now, next)
+    @jump(sky, next)
+  }
+}

@@ -1,0 +1,72 @@
+// Why jumping from event to event gives the same camp as going tick by tick.
+part of camp
+
+spec fn keeps_burning(fire: Fire, sky: Sky, from: Ticks, to: Int) -> Bool {
+  if fire.fuel > 0 { gained(fire.burns, sky, from, to) < fire.fuel } else { true }
+}
+
+spec fn keeps_state(item: Item, camp: Camp, sky: Sky, to: Int) -> Bool {
+  rate = rate_of(item, camp.fires) else return true
+  item.progress + gained(rate, sky, camp.now, to) < camp.full_progress
+}
+
+// No fire has died by `to`, and no item has changed state.
+spec fn is_quiet(camp: Camp, sky: Sky, to: Int) -> Bool {
+  (every fire in camp.fires { keeps_burning(fire, sky, camp.now, to) })
+    and every item in camp.items { keeps_state(item, camp, sky, to) }
+}
+
+proof fn quiet_earlier(camp: Camp, sky: Sky, to: Ticks) {
+  require camp.now < to, is_quiet(camp, sky, to)
+
+  claim is_quiet(camp, sky, to - 1)
+
+  prove every fire in camp.fires { keeps_burning(fire, sky, camp.now, to - 1) } by {
+    never_negative(fire.burns, sky, to - 1, to)
+  }
+
+  prove every item in camp.items { keeps_state(item, camp, sky, to - 1) } by {
+    never_negative(rate_of(item, camp.fires) else Rate {}, sky, to - 1, to)
+  }
+}
+
+proof fn jumps_join(camp: Camp, sky: Sky, middle: Ticks, to: Ticks) {
+  require camp.now <= middle <= to, is_quiet(camp, sky, middle)
+
+  spec halfway = at_present_rates(camp, sky, middle)
+  claim at_present_rates(halfway, sky, to) == at_present_rates(camp, sky, to)
+
+  prove every i, fire in camp.fires { (halfway.fires[i].fuel > 0) == (fire.fuel > 0) }
+  prove every i, fire in camp.fires {
+    burned(halfway.fires[i], sky, middle, to) == burned(fire, sky, camp.now, to)
+  }
+
+  prove every i, item in camp.items {
+    progressed(halfway.items[i], halfway, sky, to) == progressed(item, camp, sky, to)
+  } by {
+    prove is_warmed(halfway.items[i], halfway.fires) == is_warmed(item, camp.fires)
+    prove rate_of(halfway.items[i], halfway.fires) == rate_of(item, camp.fires)
+  }
+}
+
+proof fn jump_skips_nothing(camp: Camp, sky: Sky, to: Ticks) {
+  require camp.now < to, is_quiet(camp, sky, to - 1)
+  decreases to
+
+  claim at_present_rates(camp, sky, to) == left_running(camp, sky, to)
+
+  if camp.now < to - 1 {
+    quiet_earlier(camp, sky, to - 1)
+    jump_skips_nothing(camp, sky, to - 1)
+    jumps_join(camp, sky, to - 1, to)
+  }
+}
+
+proof fn running_in_two_parts(camp: Camp, sky: Sky, middle: Ticks, until: Ticks) {
+  require camp.now <= middle <= until
+  decreases until
+
+  claim left_running(left_running(camp, sky, middle), sky, until) == left_running(camp, sky, until)
+
+  if middle < until { running_in_two_parts(camp, sky, middle, until - 1) }
+}
