@@ -3,7 +3,7 @@ import ./rates { Grains, Rate, never_negative }
 import ./sky { Sky }
 import ./ticks { Ticks }
 
-part tick_by_tick, proofs/camp
+part diary, tick_by_tick, proofs/camp
 
 // A fire burns for as long as it has fuel.
 pub data Fire { name: Text, kind: Text, burns: Rate, fuel: Grains }
@@ -124,18 +124,28 @@ fn Camp.jump(edit self, sky: Sky, to: Ticks) {
   @now = to
 }
 
-pub fn Camp.advance(edit self, sky: Sky, until: Ticks) {
+// Moves the camp to `until`, and returns the diary of what happened.
+pub fn Camp.advance(edit self, sky: Sky, until: Ticks) -> List<Entry> {
   require @now <= until
 
   claim self == left_running(old self, sky, until)
+  claim result == running_diary(old self, sky, until)
   claim terminates
 
+  var diary = List<Entry>()
   while @now < until {
     invariant old @now <= @now <= until and self == left_running(old self, sky, @now)
+    invariant diary == running_diary(old self, sky, @now)
 
     next = @next_event(sky, until)
     proof jump_skips_nothing(self, sky, next)
+    proof jump_misses_no_news(self, sky, next)
     proof running_in_two_parts(old self, sky, @now, next)
+
+    before = copy self
     @jump(sky, next)
+    diary.append(entries_between(before, self))
   }
+
+  diary
 }

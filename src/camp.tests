@@ -24,7 +24,7 @@ fn camp_of(fires: [Fire], state: State) -> Camp {
 }
 
 fn after(take camp: Camp, until: Ticks) -> Camp {
-  camp.advance(even_days(), until)
+  _ = camp.advance(even_days(), until)
   camp
 }
 
@@ -53,4 +53,25 @@ test "food starts to spoil when it has thawed" {
 test "a fire that burns nothing outlasts the longest absence" {
   camp = after(camp_of([fire(1, burns: 0)], :wet(pace(1, 0))), 4_000_000_000_000_000_000)
   expect camp.fires[0].fuel == 1 and camp.items[0].state is :dry
+}
+
+fn diary(take camp: Camp, until: Ticks) -> Text {
+  camp.advance(even_days(), until).map(entry => "{entry.at} {entry.event.name}").join(", ")
+}
+
+test "the diary has each event at its own moment" {
+  camp = camp_of([fire(10), fire(2)], :frozen(pace(25, 0), pace(5, 1)))
+  expect diary(camp, 1000) == "2 died, 4 thawed, 10 died, 10 went_cold, 80 spoiled"
+}
+
+test "what finishes just as its fire dies is written first" {
+  expect diary(camp_of([fire(10)], :wet(pace(10, 0))), 50) == "10 dried, 10 died"
+  expect diary(camp_of([fire(10)], :frozen(pace(10, 0), pace(0, 0))), 50)
+    == "10 thawed, 10 died, 10 went_cold"
+}
+
+test "a fire that dies as the player returns is in that absence's diary, and not the next" {
+  camp = camp_of([fire(10)], :dry)
+  expect diary(camp, 10) == "10 died"
+  expect diary(after(camp, 10), 20) == ""
 }

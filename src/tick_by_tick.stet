@@ -56,3 +56,46 @@ spec fn gained(rate: Rate, sky: Sky, from: Ticks, to: Int) -> Int {
   proof never_negative(rate, sky, from, to)
   rate.given(sky, from, to)
 }
+
+// The diary of a game that was left running, which looks for news after every tick.
+pub spec fn running_diary(camp: Camp, sky: Sky, until: Ticks) -> [Entry] {
+  decreases until
+
+  if until <= camp.now { return [] }
+  running_diary(camp, sky, until - 1)
+    + news(left_running(camp, sky, until - 1), left_running(camp, sky, until))
+}
+
+spec fn news(before: Camp, after: Camp) -> [Entry] {
+  changes(before, after, after.items.size)
+    + deaths(before, after, after.fires.size)
+    + chills(before, after, after.items.size)
+}
+
+// Each of these three looks at the first `count` items or fires.
+spec fn changes(before: Camp, after: Camp, count: Int) -> [Entry] {
+  (some(was), some(item)) = (before.items.get(count - 1), after.items.get(count - 1)) else return []
+  earlier = changes(before, after, count - 1)
+  if item.state == was.state { return earlier }
+  match was.state {
+    :frozen(_, _) => earlier + [Entry { at: after.now, name: was.name, event: :thawed }]
+    :fresh(_) => earlier + [Entry { at: after.now, name: was.name, event: :spoiled }]
+    :wet(_) => earlier + [Entry { at: after.now, name: was.name, event: :dried }]
+    :spoiled | :dry => earlier
+  }
+}
+
+spec fn deaths(before: Camp, after: Camp, count: Int) -> [Entry] {
+  (some(was), some(fire)) = (before.fires.get(count - 1), after.fires.get(count - 1)) else return []
+  earlier = deaths(before, after, count - 1)
+  if was.fuel == 0 or fire.fuel > 0 { return earlier }
+  earlier + [Entry { at: after.now, name: was.name, event: :died }]
+}
+
+spec fn chills(before: Camp, after: Camp, count: Int) -> [Entry] {
+  item = after.items.get(count - 1) else return []
+  earlier = chills(before, after, count - 1)
+  if item.state is :spoiled | :dry { return earlier }
+  if not is_warmed(item, before.fires) or is_warmed(item, after.fires) { return earlier }
+  earlier + [Entry { at: after.now, name: item.name, event: :went_cold }]
+}

@@ -66,7 +66,53 @@ proof fn running_in_two_parts(camp: Camp, sky: Sky, middle: Ticks, until: Ticks)
   require camp.now <= middle <= until
   decreases until
 
-  claim left_running(left_running(camp, sky, middle), sky, until) == left_running(camp, sky, until)
+  spec halfway = left_running(camp, sky, middle)
+  claim left_running(halfway, sky, until) == left_running(camp, sky, until)
+  claim running_diary(camp, sky, middle) + running_diary(halfway, sky, until)
+    == running_diary(camp, sky, until)
 
   if middle < until { running_in_two_parts(camp, sky, middle, until - 1) }
+}
+
+// The two camps differ in nothing that the diary looks at.
+spec fn look_alike(a: Camp, b: Camp) -> Bool {
+  a.fires.size == b.fires.size
+    and a.items.size == b.items.size
+    and (every i, fire in a.fires {
+      fire.name == b.fires[i].name and (fire.fuel > 0) == (b.fires[i].fuel > 0)
+    })
+    and every i, item in a.items {
+      item.name == b.items[i].name and item.state == b.items[i].state
+    }
+}
+
+proof fn same_news(a: Camp, b: Camp, later: Camp, count: Int) {
+  require look_alike(a, b)
+
+  claim changes(a, b, count) == [] and deaths(a, b, count) == [] and chills(a, b, count) == []
+  claim changes(a, later, count) == changes(b, later, count)
+  claim deaths(a, later, count) == deaths(b, later, count)
+  claim chills(a, later, count) == chills(b, later, count)
+
+  prove every item: Item { is_warmed(item, a.fires) == is_warmed(item, b.fires) }
+
+  if count > 0 { same_news(a, b, later, count - 1) }
+}
+
+proof fn jump_misses_no_news(camp: Camp, sky: Sky, to: Ticks) {
+  require camp.now < to, is_quiet(camp, sky, to - 1)
+  decreases to
+
+  spec later = at_present_rates(camp, sky, to)
+  claim running_diary(camp, sky, to) == news(camp, later)
+
+  jump_skips_nothing(camp, sky, to)
+  if camp.now < to - 1 {
+    spec earlier = at_present_rates(camp, sky, to - 1)
+    quiet_earlier(camp, sky, to - 1)
+    jump_skips_nothing(camp, sky, to - 1)
+    jump_misses_no_news(camp, sky, to - 1)
+    same_news(camp, earlier, later, camp.items.size)
+    same_news(camp, earlier, later, camp.fires.size)
+  }
 }
