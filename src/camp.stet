@@ -3,7 +3,7 @@ import ./rates { Grains, Rate, never_negative }
 import ./sky { Sky }
 import ./ticks { Ticks }
 
-part diary, tick_by_tick, proofs/camp
+part diary, tick_by_tick, promises, proofs/camp
 
 // A fire burns for as long as it has fuel.
 pub data Fire { name: Text, kind: Text, burns: Rate, fuel: Grains }

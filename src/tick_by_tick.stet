@@ -6,6 +6,8 @@ pub spec fn left_running(camp: Camp, sky: Sky, until: Ticks) -> Camp {
   decreases until
 
   claim result.now == max(camp.now, until)
+  claim result.full_progress == camp.full_progress
+  claim result.fires.size == camp.fires.size and result.items.size == camp.items.size
 
   if until <= camp.now { return camp }
   at_present_rates(left_running(camp, sky, until - 1), sky, until)

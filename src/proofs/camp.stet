@@ -116,3 +116,45 @@ proof fn jump_misses_no_news(camp: Camp, sky: Sky, to: Ticks) {
     same_news(camp, earlier, later, camp.fires.size)
   }
 }
+
+proof fn fire_burns_alone(camp: Camp, sky: Sky, index: Size, until: Ticks) {
+  require index < camp.fires.size, camp.now <= until
+  decreases until
+
+  claim left_running(camp, sky, until).fires[index]
+    == burned(camp.fires[index], sky, camp.now, until)
+
+  if camp.now < until {
+    fire_burns_alone(camp, sky, index, until - 1)
+    never_negative(camp.fires[index].burns, sky, until - 1, until)
+  }
+}
+
+proof fn stays_cold(camp: Camp, sky: Sky, item: Item, from: Ticks, until: Ticks) {
+  require camp.now <= from <= until, not is_warmed(item, left_running(camp, sky, from).fires)
+  decreases until
+
+  claim not is_warmed(item, left_running(camp, sky, until).fires)
+
+  if from < until { stays_cold(camp, sky, item, from, until - 1) }
+}
+
+proof fn progress_while_warm(camp: Camp, sky: Sky, index: Size, pace: Pace, until: Ticks) {
+  require index < camp.items.size, camp.now <= until, camp.items[index].state.pace() == pace
+  require every at in camp.now..until {
+    is_warmed(camp.items[index], left_running(camp, sky, at).fires)
+  }
+
+  decreases until
+
+  spec item = camp.items[index]
+  spec progress = item.progress + gained(pace.warm, sky, camp.now, until)
+  claim if progress < camp.full_progress {
+    left_running(camp, sky, until).items[index] == Item { ..item, progress }
+  }
+
+  if camp.now < until {
+    progress_while_warm(camp, sky, index, pace, until - 1)
+    never_negative(pace.warm, sky, until - 1, until)
+  }
+}

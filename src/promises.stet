@@ -1,0 +1,75 @@
+// The three promises of SPEC.md. `Camp.advance` equals `left_running`, so they hold of both.
+part of camp
+
+// One long absence gives exactly the same camp and diary as any number of short ones.
+pub fn splitting_changes_nothing(camp: Camp, sky: Sky, visits: [Ticks], until: Ticks) -> Bool {
+  require camp.now <= until, visits.is_sorted(), visits.all(visit => camp.now <= visit <= until)
+
+  claim result
+
+  var split = copy camp, split_diary = List<Entry>()
+  for visit in visits {
+    invariant camp.now <= split.now <= until and split == left_running(camp, sky, split.now)
+    invariant split_diary == running_diary(camp, sky, split.now)
+
+    spec left = split.now
+    split_diary.append(split.advance(sky, visit))
+    proof running_in_two_parts(camp, sky, left, visit)
+  }
+
+  proof running_in_two_parts(camp, sky, split.now, until)
+  split_diary.append(split.advance(sky, until))
+
+  var whole = copy camp
+  whole_diary = whole.advance(sky, until)
+  whole == split and whole_diary == split_diary
+}
+
+// Fuel never goes below zero and never grows, so a dead fire stays dead. A fire that still burns
+// has lost just what its rate gives.
+pub proof fn fuel_only_burns_down(camp: Camp, sky: Sky, index: Size, until: Ticks) {
+  require index < camp.fires.size, camp.now <= until
+
+  spec fire = camp.fires[index]
+  spec used = fire.burns.given(sky, camp.now, until)
+  spec fuel = left_running(camp, sky, until).fires[index].fuel
+  claim 0 <= fuel <= fire.fuel
+  claim if used < fire.fuel { fuel == fire.fuel - used } else { fuel == 0 }
+
+  fire_burns_alone(camp, sky, index, until)
+}
+
+// If an item's last fire dies at `death`, the item gets the warm rate up to that exact moment, and
+// the cold rate from then on. This follows it for as long as it stays in one state.
+pub proof fn rate_changes_as_the_fire_dies(
+  camp: Camp,
+  sky: Sky,
+  index: Size,
+  pace: Pace,
+  death: Ticks,
+  until: Ticks,
+) {
+  require index < camp.items.size, camp.now <= death <= until
+  require camp.items[index].state.pace() == pace
+  require every at in camp.now..death {
+    is_warmed(camp.items[index], left_running(camp, sky, at).fires)
+  }
+
+  require not is_warmed(camp.items[index], left_running(camp, sky, death).fires)
+  decreases until
+
+  spec item = camp.items[index]
+  spec progress =
+    item.progress + gained(pace.warm, sky, camp.now, death) + gained(pace.cold, sky, death, until)
+  claim if progress < camp.full_progress {
+    left_running(camp, sky, until).items[index] == Item { ..item, progress }
+  }
+
+  if until == death {
+    progress_while_warm(camp, sky, index, pace, death)
+  } else {
+    rate_changes_as_the_fire_dies(camp, sky, index, pace, death, until - 1)
+    stays_cold(camp, sky, item, death, until - 1)
+    never_negative(pace.cold, sky, until - 1, until)
+  }
+}
