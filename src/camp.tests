@@ -75,3 +75,132 @@ test "a fire that dies as the player returns is in that absence's diary, and not
   expect diary(camp, 10) == "10 died"
   expect diary(after(camp, 10), 20) == ""
 }
+
+// A small world, whose numbers are low enough for events to fall together.
+type Hour = Int where 0 <= it <= 24
+type Few = Int where 0 <= it <= 4
+type Many = Int where 0 <= it <= 99
+data SmallRate { light: Few, dark: Few, night: Many }
+data SmallPace { warm: SmallRate, cold: SmallRate }
+data SmallFire { burns: SmallRate, fuel: Many }
+type Stage = frozen | fresh | spoiled | wet | dry
+
+data SmallItem {
+  near: List<Few>,
+  stage: Stage,
+  progress: Many,
+  thaws_or_dries: SmallPace,
+  spoils: SmallPace,
+}
+
+type Suns = List<(Hour, Hour)> where 1 <= it.size <= 4
+data SmallWorld { suns: Suns, now: Size, fires: List<SmallFire>, items: List<SmallItem> }
+
+fn SmallRate.real(self) -> Rate {
+  Rate { per_light_tick: @light, per_dark_tick: @dark, per_night: @night }
+}
+
+fn SmallPace.real(self) -> Pace { Pace { warm: @warm.real(), cold: @cold.real() } }
+
+fn SmallWorld.real(self) -> Camp {
+  var camp = Camp { now: @now, fires: [], items: [], full_progress: 100 }
+  for index, small in @fires {
+    camp.fires.push(Fire {
+      name: "f{index}",
+      kind: "",
+      burns: small.burns.real(),
+      fuel: small.fuel,
+    })
+  }
+
+  for index, item in @items {
+    state: State = match item.stage {
+      :frozen => :frozen(item.thaws_or_dries.real(), item.spoils.real())
+      :fresh => :fresh(item.spoils.real())
+      :spoiled => :spoiled
+      :wet => :wet(item.thaws_or_dries.real())
+      :dry => :dry
+    }
+
+    near = item.near.filter(at => at < @fires.size).map(at => Size(at))
+    camp.items.push(Item { name: "i{index}", kind: "", near, state, progress: item.progress })
+  }
+
+  camp
+}
+
+// The model keeps no totals. It looks up the sun afresh for every tick.
+fn SmallWorld.gain(self, rate: SmallRate) -> Int {
+  for day in @now / 24 - 1..=@now / 24 {
+    (evening, morning) = (@suns[day.floor_mod(@suns.size)], @suns[(day + 1) % @suns.size])
+    sunset = day * 24 + max(evening.0, evening.1)
+    sunrise = (day + 1) * 24 + min(morning.0, morning.1)
+    if sunset <= @now < sunrise {
+      (gone, length) = (@now - sunset, sunrise - sunset)
+      return rate.dark + rate.night * (gone + 1) / length - rate.night * gone / length
+    }
+  }
+
+  rate.light
+}
+
+fn has_fire(item: SmallItem, fires: [SmallFire]) -> Bool {
+  item.near.any(index => index < fires.size and fires[index].fuel > 0)
+}
+
+fn SmallWorld.tick(edit self, edit entries: List<Entry>) {
+  was = copy self
+  @now += 1
+  for index, edit item in @items {
+    (next, event): (Stage, Event) = match item.stage {
+      :frozen => (:fresh, :thawed)
+      :fresh => (:spoiled, :spoiled)
+      :wet => (:dry, :dried)
+      :spoiled | :dry => continue
+    }
+
+    rates = if item.stage == :fresh { item.spoils } else { item.thaws_or_dries }
+    progress =
+      item.progress + was.gain(if has_fire(item, was.fires) { rates.warm } else { rates.cold })
+    item.progress = if progress < 100 { progress } else { 0 }
+    if progress >= 100 {
+      item.stage = next
+      entries.push(Entry { at: @now, name: "i{index}", event })
+    }
+  }
+
+  for index, edit small in @fires {
+    if small.fuel == 0 { continue }
+    small.fuel = max(small.fuel - was.gain(small.burns), 0)
+    if small.fuel == 0 {
+      entries.push(Entry { at: @now, name: "f{index}", event: :died })
+    }
+  }
+
+  for index, item in @items {
+    if item.stage is :spoiled | :dry { continue }
+    if has_fire(item, was.fires) and not has_fire(item, @fires) {
+      entries.push(Entry { at: @now, name: "i{index}", event: :went_cold })
+    }
+  }
+}
+
+test "long and split absences both match a model that goes tick by tick" (
+  suns: Suns,
+  start: Many,
+  fires: List<SmallFire>,
+  items: List<SmallItem>,
+  absences: List<Many>,
+) {
+  sky = Sky.of_days(suns.map(((a, b)) => Day { sunrise: min(a, b), sunset: max(a, b) }), 24)
+  var model = SmallWorld { suns, now: start, fires, items }, model_diary = List<Entry>()
+  var whole = model.real(), split = model.real(), split_diary = List<Entry>()
+  for absence in absences {
+    for _ in 0..absence { model.tick(edit model_diary) }
+    split_diary.append(split.advance(sky, model.now))
+    expect split == model.real() and split_diary == model_diary
+  }
+
+  expect whole.advance(sky, model.now) == model_diary
+  expect whole == model.real()
+}
