@@ -9,7 +9,7 @@ part proofs/rates
 pub type Grains = i128 where it >= 0
 
 // The amount in a rate, as a designer writes it. The limit keeps a rate's total inside an i128.
-type Millionths = Decimal(6)
+pub type Millionths = Decimal(6)
 pub type Amount = Millionths where 0 <= it <= 1_000_000
 
 fn grains_per_millionth(ratio: Ratio) -> Grains { ms_per_hour * ratio.real * ratio.game }

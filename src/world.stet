@@ -1,0 +1,162 @@
+// The designers' file: the ratio, the calendar, and the rates of each kind of fire, food and hide.
+import json { Json }
+import time { TimeOfDay }
+import ./calendar { Calendar, Minute, Season, SeasonLength, SunTimes, minutes_per_day }
+import ./camp { Pace }
+import ./rates { Amount, Hours, Millionths, Period, Rate, Term }
+import ./ticks { Ratio, max_ratio_term, ms_per_minute }
+
+pub data World {
+  ratio: Ratio,
+  calendar: Calendar,
+  fires: Map<Text, Rate> = Map(),
+  food: Map<Text, FoodKind> = Map(),
+  hides: Map<Text, Pace> = Map(),
+}
+
+pub data FoodKind { thaws: Pace, spoils: Pace }
+
+// A mistake in a file that's well formed, such as a name that refers to nothing.
+pub data Mistake { place: Text, reason: Text }
+
+data WorldFile {
+  ratio: WrittenRatio,
+  seasons: List<WrittenSeason>,
+  fires: Map<Text, WrittenFire> = Map(),
+  food: Map<Text, WrittenFood> = Map(),
+  hides: Map<Text, WrittenHide> = Map(),
+}
+
+WorldFile is Json
+
+pub type Name = Text where not it.is_blank(), "can't be blank"
+
+data WrittenRatio { real: Int, game: Int }
+
+data WrittenSeason {
+  name: Name,
+  days: SeasonLength,
+  sunrise: Text,
+  sunset: Text,
+  steady: Bool = false,
+}
+
+data WrittenFire { burns: Text }
+data WrittenFood { thaws: WrittenPace, spoils: WrittenPace }
+data WrittenHide { dries: WrittenPace }
+data WrittenPace { warm: Text, cold: Text }
+
+pub fn World.parse(source: [u8]) -> World {
+  file = json.decode_strict<WorldFile>(source)
+  ratio = Ratio.reduced(file.ratio.real, file.ratio.game) else fail Mistake {
+    place: "ratio",
+    reason: "both numbers must be from 1 to {max_ratio_term}, in lowest terms",
+  }
+
+  var world = World { ratio, calendar: parse_calendar(file.seasons) }
+  for kind, fire in file.fires {
+    world.fires[kind] = parse_rate(fire.burns, :fuel, ratio, "fires.{kind}.burns")
+  }
+
+  for kind, food in file.food {
+    world.food[kind] = FoodKind {
+      thaws: parse_pace(food.thaws, ratio, "food.{kind}.thaws"),
+      spoils: parse_pace(food.spoils, ratio, "food.{kind}.spoils"),
+    }
+  }
+
+  for kind, hide in file.hides {
+    world.hides[kind] = parse_pace(hide.dries, ratio, "hides.{kind}.dries")
+  }
+
+  world
+}
+
+fn parse_calendar(written: [WrittenSeason]) -> Calendar {
+  var seasons = List<Season>()
+  for index, season in written {
+    place = "seasons[{index}]"
+    if seasons.any(earlier => earlier.name == season.name) {
+      fail Mistake { place, reason: "the name \"{season.name}\" is already taken" }
+    }
+
+    sunrise = parse_minute(season.sunrise, "{place}.sunrise")
+    sunset = parse_minute(season.sunset, "{place}.sunset")
+    if sunset < sunrise {
+      fail Mistake { place, reason: "the sun sets before it rises" }
+    }
+
+    sun = SunTimes { sunrise, sunset }
+    seasons.push(Season { name: season.name, days: season.days, sun, is_steady: season.steady })
+  }
+
+  if seasons.is_empty() {
+    fail Mistake { place: "seasons", reason: "there must be at least one" }
+  }
+
+  Calendar { seasons }
+}
+
+fn parse_minute(text: Str, place: Str) -> Minute {
+  if text == "24:00" { return minutes_per_day }
+  if text.size == "HH:MM".size and TimeOfDay.parse(text) is some(time_of_day) {
+    return time_of_day.ms_since_midnight() / ms_per_minute
+  }
+
+  fail Mistake { place, reason: "must be a time from 00:00 to 24:00" }
+}
+
+// The sign keeps a designer from taking a fire's rate for a share of its fuel.
+table Unit | sign: Str {
+  fuel     | ""
+  percent  | "%"
+}
+
+table Phrase      | words: Str                 | period: Period | hours: Hours {
+  minute          | "per real minute"          | :real_minute   | :any_time
+  minute_by_day   | "per real minute by day"   | :real_minute   | :by_day
+  minute_by_night | "per real minute by night" | :real_minute   | :by_night
+  hour            | "per game hour"            | :game_hour     | :any_time
+  hour_by_day     | "per game hour by day"     | :game_hour     | :by_day
+  hour_by_night   | "per game hour by night"   | :game_hour     | :by_night
+  night           | "per night"                | :night         | :any_time
+}
+
+fn parse_pace(pace: WrittenPace, ratio: Ratio, place: Str) -> Pace {
+  Pace {
+    warm: parse_rate(pace.warm, :percent, ratio, "{place}.warm"),
+    cold: parse_rate(pace.cold, :percent, ratio, "{place}.cold"),
+  }
+}
+
+// Reads a rate such as "1 per game hour + 4 per night", or "0".
+fn parse_rate(text: Str, unit: Unit, ratio: Ratio, place: Str) -> Rate {
+  var rate = Rate {}, used = List<Phrase>()
+  if text.trim().trim_suffix(unit.sign) == "0" { return rate }
+  for term in text.split('+') {
+    (number, words) = term.trim().cut(' ')
+    amount = parse_amount(number, unit) else fail Mistake {
+      place,
+      reason: "\"{number}\" must be an amount such as 2.5{unit.sign}, from 0 to a million, with at most 6 decimals",
+    }
+
+    phrase = Phrase.all.first_where(known => words?.trim() == known.words) else fail Mistake {
+      place,
+      reason: "after {number}, write one of: {Phrase.all.map(known => known.words).join(", ")}",
+    }
+
+    if used.has(phrase) {
+      fail Mistake { place, reason: "\"{phrase.words}\" is there twice" }
+    }
+
+    used.push(phrase)
+    rate =
+      rate.plus(Rate.of_term(Term { amount, period: phrase.period, hours: phrase.hours }, ratio))
+  }
+
+  rate
+}
+
+fn parse_amount(text: Str, unit: Unit) -> Amount? {
+  Amount.of(try Millionths.read(try text.strip_suffix(unit.sign)))
+}

@@ -1,0 +1,72 @@
+const norrland: Str = embed "../examples/norrland.json"
+
+// Returns what's said of the example once `was` is replaced in it.
+fn complaint(was: Str, replacement: Str) -> Text {
+  _ = World.parse(norrland.replace(was, replacement)) catch e {
+    return match e {
+      Mistake(mistake) => "{mistake.place}: {mistake.reason}"
+      json.Error(error) => "{error.path}: {error.reason}"
+    }
+  }
+
+  ""
+}
+
+test "the example's ratio, seasons and kinds are read" {
+  world = World.parse(norrland)
+  expect world.ratio == Ratio { real: 1, game: 12 }
+  expect world.calendar.seasons[3]
+    == Season { name: "Vinter", days: 10, sun: SunTimes { sunrise: 600, sunset: 840 } }
+  expect world.fires.keys() == ["campfire", "log fire"]
+  expect world.food.get("meat")?.thaws.cold == Rate {}
+}
+
+test "each phrase has its own period and hours" {
+  (text, light, dark, night) = each(
+    ("0", 0, 0, 0),
+    ("0.000001 per real minute", 60, 60, 0),
+    ("0.000001 per real minute by day", 60, 0, 0),
+    ("0.000001 per real minute by night", 0, 60, 0),
+    ("0.000001 per game hour", 12, 12, 0),
+    ("0.000001 per game hour by day", 12, 0, 0),
+    ("0.000001 per game hour by night", 0, 12, 0),
+    ("0.000001 per night", 0, 0, 43_200_000),
+    (" 0.000001 per game hour+0.000002  per real minute by day ", 132, 12, 0),
+  )
+  expect parse_rate(text, :fuel, Ratio { real: 1, game: 12 }, "")
+    == Rate { per_light_tick: light, per_dark_tick: dark, per_night: night }
+}
+
+test "a bad amount is refused" {
+  amount = each("-1", "1000000.000001", "0.0000001", "0,25", "5%", "much")
+  expect complaint("0.25 per", "{amount} per")
+    .starts_with("fires.campfire.burns: \"{amount}\" must be")
+  expect complaint("20%", "20")
+    .starts_with(`food.meat.thaws.warm: "20" must be an amount such as 2.5%`)
+}
+
+test "a rate has to say which clock it means, and say it once" {
+  expect complaint("0.25 per real minute", each("0.25 per minute", "0.25", "0.25 per night by day"))
+    .starts_with("fires.campfire.burns: after 0.25, write one of: per real minute, ")
+  expect complaint("4 per night", "4 per game hour")
+    == `fires.log fire.burns: "per game hour" is there twice`
+}
+
+test "a bad ratio or calendar is refused" {
+  expect complaint(`"game": 12`, each(`"game": 0`, `"game": -1`, `"game": 10001`))
+    .starts_with("ratio: ")
+  expect complaint("14:00", "09:59") == "seasons[3]: the sun sets before it rises"
+  expect complaint("14:00", each("24:01", "14:00:30", "2 pm")).starts_with("seasons[3].sunset: ")
+  expect complaint("Vinter", "Höst") == `seasons[3]: the name "Höst" is already taken`
+  expect complaint(`"days": 10`, `"days": 0`).starts_with("seasons[0].days: ")
+  expect World.parse(`{"ratio": {"real": 1, "game": 1}, "seasons": []}`) fails Mistake {
+    place: "seasons",
+    ..,
+  }
+}
+
+test "the sun may stay up until midnight, or not rise at all" {
+  expect complaint("14:00", each("24:00", "10:00")) == ""
+}
+
+test "a misspelled field isn't skipped" { expect complaint("hides", "hids").contains("hids") }
