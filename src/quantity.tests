@@ -1,0 +1,26 @@
+const one_to_twelve = Ratio { real: 1, game: 12 }
+
+test "a quantity is written as a decimal where that's exact, and else in lowest terms" {
+  (given, written) = each(
+    ("0", "0"),
+    ("100", "100"),
+    ("2.50", "2.5"),
+    ("1/8", "0.125"),
+    ("20/6", "10/3"),
+    ("1000000000", "1000000000"),
+  )
+  grains = Quantity.read(given)?.grains(one_to_twelve) else panic("that's a quantity")
+  expect "{Quantity.of_grains(grains, one_to_twelve)}" == written
+}
+
+test "any number of grains reads back" (whole: u32, part: Grains, ratio: Ratio) {
+  unit = grains_per_unit(ratio)
+  grains = unit * (whole % max_units) + part % unit
+  expect Quantity.read("{Quantity.of_grains(grains, ratio)}")?.grains(ratio) == grains
+}
+
+test "what's negative, too large or too fine is refused, and not rounded" {
+  expect Quantity.read(each("-1", "-1/2", "1/-2", "1/0", "1/", "0.0000001", "1000000000.5", ""))
+    is none
+  expect Quantity { numerator: 1, denominator: 7 }.grains(one_to_twelve) is none
+}
