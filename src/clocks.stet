@@ -1,0 +1,57 @@
+// Converts between the real clock and ticks, from the moment at which the player left.
+import time { Offset, Timestamp }
+import ./ticks { Ratio, Ticks, ms_per_minute }
+
+// Milliseconds since 1970, and the offset from UTC in which to show them.
+pub data RealTime { ms: Int, offset: Offset }
+
+pub RealTime is Shown, FromText {
+  misfit = "must be a time such as 2027-01-07T22:00:00+01:00, in whole milliseconds"
+
+  fn text(self) -> Text {
+    Timestamp.of(Moment.from_ms(@ms)).format_with_offset(@offset)
+  }
+
+  fn read(text: Str) -> RealTime? {
+    (timestamp, offset) = Timestamp.parse_zoned(text) catch _ { return none }
+    ms = timestamp.moment().ms()
+    if Timestamp.of(Moment.from_ms(ms)) == timestamp { RealTime { ms, offset } } else { none }
+  }
+}
+
+// The moment at which a clock in UTC shows what the player's clock shows now.
+pub fn RealTime.wall_clock(self) -> Moment { Moment.from_ms(@ms + @offset * ms_per_minute) }
+
+// `left_real` and `left_game` are the same moment.
+pub data Clocks { ratio: Ratio, left_real: RealTime, left_game: Ticks }
+
+pub table BadAbsence | message: Str {
+  negative           | "the player can't return before leaving"
+  too_fine           | "the absence must be a whole number of milliseconds"
+  past_real_calendar | "the absence ends after the real year 9999"
+  past_game_calendar | "the absence ends after the last game year that can be counted"
+}
+
+// Returns the moment at which the player returns from an absence in real time.
+pub fn Clocks.return_after(self, absence: Duration) -> Ticks {
+  // The conversion is exact, so short absences add up to a long one.
+  claim if succeeds {
+    result >= @left_game and (result - @left_game) * 1000 == absence.micros() * @ratio.game
+  }
+
+  if absence < 0s { fail BadAbsence.negative }
+  if absence.micros() % 1000 != 0 { fail BadAbsence.too_fine }
+  if max(@left_real.ms, @left_real.wall_clock().ms()) + absence.ms() > time.max_millis {
+    fail BadAbsence.past_real_calendar
+  }
+
+  Ticks.of(i128(absence.ms()) * @ratio.ticks_per_real_ms() + @left_game)
+    else fail BadAbsence.past_game_calendar
+}
+
+// Returns the real millisecond in which a moment of the absence falls.
+pub fn Clocks.real_time_at(self, at: Ticks) -> RealTime {
+  require at >= @left_game
+
+  RealTime { ..@left_real, ms: @left_real.ms + (at - @left_game) / @ratio.ticks_per_real_ms() }
+}
