@@ -1,0 +1,67 @@
+import ./sky
+import ./ticks
+
+const norrland: Str = embed "../examples/norrland.json"
+const example: Str = embed "../examples/camp.json"
+
+// Returns what's said of the example once `was` is replaced in it.
+fn complaint(was: Str, replacement: Str) -> Text {
+  _ = Save.parse(example.replace(was, replacement), World.parse(norrland)) catch e {
+    return match e {
+      Mistake(mistake) => "{mistake.place}: {mistake.reason}"
+      json.Error(error) => "{error.path}: {error.reason}"
+    }
+  }
+
+  ""
+}
+
+test "the example's moment, fuel and items are read" {
+  world = World.parse(norrland)
+  camp = Save.parse(example, world).camp
+  expect camp.now == (28 * 24 + 17) * 3_600_000
+  expect camp.fires[1].fuel == 40 * grains_per_unit(world.ratio)
+  expect camp.items[1].near == [0, 1] and camp.items[2].near == [] and camp.items[4].near == [1]
+  expect camp.items[3].progress * 10 == camp.full_progress
+}
+
+test "a camp that's saved at any tick reads back the same" (
+  ratio: ticks.Ratio,
+  hours: u8,
+  extra: u16,
+) {
+  world = World.parse(
+    norrland.replace(`"real": 1, "game": 12`, "\"real\": {ratio.real}, \"game\": {ratio.game}")
+  )
+  var saved = Save.parse(example, world)
+  until = saved.camp.now + Int(hours) * ticks.ms_per_hour * world.ratio.ticks_per_game_ms() + extra
+  _ = saved.camp.advance(sky.Sky(world.calendar, world.ratio), until)
+  expect Save.parse(saved.to_json(world), world) == saved
+}
+
+test "fuel can't start below zero" {
+  expect complaint(`"fuel": 10`, each(`"fuel": -1`, `"fuel": "-1/3"`))
+    .starts_with("fires[0].fuel: must be from 0")
+}
+
+test "an amount that would have to be rounded is refused" {
+  expect complaint(`"fuel": 10`, `"fuel": "10/3"`) == ""
+  expect complaint(`"fuel": 10`, `"fuel": "10/7"`)
+    .starts_with("fires[0].fuel: 10/7 can't be held exactly")
+}
+
+test "progress has to fit the state" {
+  expect complaint(`"progress": 10`, `"progress": 100`)
+    == "items[3].progress: must be less than 100"
+  expect complaint(`"wet"`, `"dry"`) == "items[3].progress: must be 0 for what's already dry"
+}
+
+test "each name has to refer to one thing" {
+  expect complaint("campfire", "stove")
+    == `fires[0].kind: the world has no kind of fire called "stove"`
+  expect complaint("thin", "meat")
+    == `items[3].kind: the world has no kind called "meat" that can be wet`
+  expect complaint(`["nying"]`, `["sauna"]`) == `items[4].near: the camp has no fire called "sauna"`
+  expect complaint("elk hide", "nying") == `items: the name "nying" is already taken`
+  expect complaint("Höst", "Autumn") == "left.game: the calendar has no such season"
+}
