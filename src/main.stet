@@ -1,4 +1,4 @@
-// away WORLD CAMP (--for LENGTH | --until TIME)
+// away WORLD CAMP (--for LENGTH | --until TIME) [--save FILE]
 import cli
 import io
 import json
@@ -15,10 +15,15 @@ data Options {
   camp: cli.File,     // the camp as the player left it
   length: Duration?,  // how long the player is away in real time, such as 9h30m or 14d
   until: RealTime?,   // when the player returns, such as 2027-01-08T07:30:00+01:00
+  save: cli.File?,    // write the final camp here, to start the next absence from. It may be CAMP
 } where (length is none) != (until is none), "give either --for or --until"
 
 Options is cli.Cli {
-  world as "WORLD", camp as "CAMP", length as "--for LENGTH", until as "--until TIME"
+  world as "WORLD",
+  camp as "CAMP",
+  length as "--for LENGTH",
+  until as "--until TIME",
+  save as "--save FILE"
 }
 
 data Failure { exit_code: u8, message: Text }
@@ -45,18 +50,47 @@ fn Options.absence(self, left: RealTime) -> Duration {
   @length else never
 }
 
-fn run(options: Options) {
-  world = load(options.world, source => World.parse(source))
-  var save = load(options.camp, source => Save.parse(source, world))
-  clocks = Clocks { ratio: world.ratio, left_real: save.real_time, left_game: save.camp.now }
-  back = clocks.return_after(options.absence(save.real_time)) catch e {
+fn play_absence(options: Options, world: World, sky: Sky) -> Report {
+  var left = load(options.camp, source => Save.parse(source, world))
+  clocks = Clocks { ratio: world.ratio, left_real: left.real_time, left_game: left.camp.now }
+  back = clocks.return_after(options.absence(left.real_time)) catch e {
     fail Failure { exit_code: bad_request, message: e.message }
   }
 
+  diary = left.camp.advance(sky, back)
+  Report { clocks, diary, camp: left.camp }
+}
+
+// The camp is read during the update, so two runs that advance one file take turns, and neither
+// absence is lost.
+fn play_and_save(options: Options, world: World, sky: Sky, target: Path) -> Report {
+  if io.is_same_file(target, options.world.path()) {
+    fail Failure { exit_code: bad_request, message: "--save would overwrite the world" }
+  }
+
+  var played: Report? = none
+  io.update(target, _ => {
+    report = play_absence(options, world, sky)
+    back = Save { real_time: report.clocks.real_time_at(report.camp.now), camp: report.camp }
+    played = report
+    back.to_json(world).into_bytes()
+  })
+
+  played else panic("an update that succeeds has called its closure")
+}
+
+fn run(options: Options) {
+  world = load(options.world, source => World.parse(source))
   sky = Sky(world.calendar, world.ratio)
-  diary = save.camp.advance(sky, back)
-  text = Report { clocks, diary, camp: save.camp }.render(world.calendar, sky)
-  io.with_stdout(add => add(text)) catch e {
+  report = if options.save is some(target) {
+    play_and_save(options, world, sky, target.path()) catch io.Error(e) {
+      fail Failure { exit_code: lost_output, message: "couldn't save the camp: {e}" }
+    }
+  } else {
+    play_absence(options, world, sky)
+  }
+
+  io.with_stdout(add => add(report.render(world.calendar, sky))) catch e {
     fail Failure { exit_code: lost_output, message: "the output is incomplete: {e}" }
   }
 }

@@ -1,5 +1,9 @@
 // These tests run the real main on a simulated machine.
-import server/scenarios { CommandResult, run_command, start_command, write_file }
+import server/scenarios {
+  CommandResult, check_all_or_nothing, check_concurrent, read_file, run_command, start_command,
+  write_file,
+}
+import ./ticks { Ratio }
 
 const norrland: Str = embed "../examples/norrland.json"
 const example: Str = embed "../examples/camp.json"
@@ -99,4 +103,75 @@ test "a reader that goes away ends the tool with 141" with scenarios {
     process.close_output()
     expect process.wait_for_exit(1m) == 141
   })
+}
+
+// Runs a command that has to succeed, and returns its diary without the player's comings and
+// goings.
+fn events_of(command: Str) -> List<Text> {
+  outcome = run_command(command)
+  expect outcome.exit_code == 0
+  outcome.stdout.lines()
+    .filter(line => line.starts_with("20") and not line.contains("  you "))
+    .map(line => line.words().list().join(" "))
+}
+
+type ShortAbsence = Int where 0 <= it <= 7_200_000
+type ShortAbsences = List<ShortAbsence> where 2 <= it.size <= 6
+
+test "absences that are saved one by one end in the same file and diary as one long one" (
+  ratio: Ratio,
+  absences: ShortAbsences,
+) with scenarios {
+  with_tool(() => {
+    write_file(
+      "world",
+      norrland.replace(`"real": 1, "game": 12`, "\"real\": {ratio.real}, \"game\": {ratio.game}"),
+    )
+    whole = events_of("world camp --for {absences.sum()}ms --save whole")
+    var split = List<Text>()
+    for ms in absences {
+      split.append(events_of("world camp --for {ms}ms --save camp"))
+    }
+
+    expect split == whole
+    expect read_file("camp") == read_file("whole")
+  })
+}
+
+test "saving prints the same report, and leaves the inputs alone" with scenarios {
+  with_tool(() => {
+    expect run_command("world camp --for 9h --save next") == CommandResult { stdout: nine_hours }
+    expect run_command("world camp --for 9h --save ./world")
+      == refusal(2, "--save would overwrite the world")
+    expect run_command("world camp --for 8000y --save camp").exit_code == 2
+    expect read_file("world") == norrland and read_file("camp") == example
+  })
+}
+
+test "a camp that can't be saved exits with 3" with scenarios {
+  with_tool(() => {
+    expect run_command("world camp --for 9h --save nowhere/next")
+      == refusal(3, `couldn't save the camp: "nowhere/next": no such file or folder`)
+  })
+}
+
+table Concurrent | arguments: Str {
+  look           | "world camp --for 1h"
+  short          | "world camp --for 20m --save camp"
+  long           | "world camp --for 3h --save camp"
+}
+
+test "two commands at once act as if one ran after the other" (
+  first: Concurrent,
+  second: Concurrent,
+) with scenarios {
+  with_tool(() => check_concurrent(first.arguments, second.arguments))
+}
+
+test "whatever fails, the saved camp is the old one or the new one" with scenarios {
+  with_tool(
+    () => check_all_or_nothing("world camp --until 2027-01-08T07:00:00Z --save camp", reads: [
+      "world camp --for 0s",
+    ])
+  )
 }
