@@ -91,7 +91,9 @@ fn run(options: Options) {
   }
 
   io.with_stdout(add => add(report.render(world.calendar, sky))) catch e {
-    fail Failure { exit_code: lost_output, message: "the output is incomplete: {e}" }
+    // Someone who didn't know this might run it again, and advance the camp twice.
+    saved = if options.save is none { "" } else { "the camp was saved, but " }
+    fail Failure { exit_code: lost_output, message: "{saved}the output is incomplete: {e}" }
   }
 }
 

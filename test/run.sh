@@ -13,3 +13,10 @@ for _ in $(seq 100); do
   "$PROGRAM" "$examples/norrland.json" split.json --for 5m24s --save split.json > out
 done
 cmp whole.json split.json
+
+if [ -w /dev/full ]; then
+  code=0
+  "$PROGRAM" "$examples/norrland.json" split.json --for 1h --save split.json > /dev/full 2> err || code=$?
+  [ "$code" = 3 ]
+  grep -q 'the camp was saved, but the output is incomplete' err
+fi
