@@ -20,3 +20,23 @@ SPEC.md is a short brief, so these were decided without the studio.
 5. A rate gives just what the designer wrote, in each real minute, game hour or night, whatever the
    ratio and the season.
 6. The two dates on a line of the diary are the same moment.
+
+## Other rules
+- Sunrise and sunset are rounded down to the game minute, and both fall within one calendar day.
+- Under the midnight sun, a rate per night gives nothing. In the polar night, each night runs from
+  one day's equal sunrise and sunset to the next day's.
+- An event at the very moment of return belongs to that absence, and not to the next.
+- Events of one tick are listed as: items that change state, fires that die, items that go cold.
+  Within each group they're in the camp's order.
+- The diary doesn't say that a dry hide or spoiled food goes cold. Nor does it list sunrises,
+  sunsets or new seasons.
+- Food starts to spoil in the tick after it thaws. Nothing carries over from the thawing.
+- The report rounds times down to the second. It rounds fuel up and progress down, to 3 decimals, so
+  a burning fire never shows 0 and an unfinished item never shows 100%.
+- Real times are shown at the offset from UTC with which the player left, even if summer time begins
+  or ends meanwhile.
+- No two fires or items of a camp may share a name, and nor may two seasons. A field that isn't
+  known is refused, and so is a rate that has the same phrase twice.
+- A fraction that can't be held exactly is refused, not rounded. That can happen to a saved camp if
+  the world's ratio has changed since.
+- `--save` never overwrites the world's file. It saves before the report is printed.
