@@ -75,7 +75,6 @@ fn Camp.next_event(self, sky: Sky, limit: Ticks) -> Ticks {
 
   var next = limit
   for index, fire in @fires {
-    invariant @now < next <= limit
     invariant every i in 0..index {
       every at in @now..next { keeps_burning(@fires[i], sky, @now, at) }
     }
@@ -84,7 +83,6 @@ fn Camp.next_event(self, sky: Sky, limit: Ticks) -> Ticks {
   }
 
   for index, item in @items {
-    invariant @now < next <= limit
     invariant every fire in @fires {
       every at in @now..next { keeps_burning(fire, sky, @now, at) }
     }
@@ -134,8 +132,10 @@ pub fn Camp.advance(edit self, sky: Sky, until: Ticks) -> List<Entry> {
 
   var diary = List<Entry>()
   while @now < until {
-    invariant old @now <= @now <= until and self == left_running(old self, sky, @now)
-    invariant diary == running_diary(old self, sky, @now)
+    // After each jump, the camp and the diary are those of a game that was left running.
+    invariant old @now <= @now <= until
+      and self == left_running(old self, sky, @now)
+      and diary == running_diary(old self, sky, @now)
 
     next = @next_event(sky, until)
     proof jump_skips_nothing(self, sky, next)

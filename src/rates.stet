@@ -88,9 +88,7 @@ pub fn Rate.reaches(self, goal: Grains, sky: Sky, from: Ticks, limit: Ticks) -> 
   var short: Ticks = if @gain(sky, from, limit - 1) < goal { limit - 1 } else { from }
   var enough = limit
   while enough - short > 1 {
-    invariant from <= short < enough <= limit
     invariant @given(sky, from, short) < goal
-    invariant enough == limit or @given(sky, from, enough) >= goal
 
     middle = short + (enough - short) / 2
     if @gain(sky, from, middle) < goal { short = middle } else { enough = middle }

@@ -36,16 +36,8 @@ proof fn jumps_join(camp: Camp, sky: Sky, middle: Ticks, to: Ticks) {
   spec halfway = at_present_rates(camp, sky, middle)
   claim at_present_rates(halfway, sky, to) == at_present_rates(camp, sky, to)
 
-  prove every i, fire in camp.fires { (halfway.fires[i].fuel > 0) == (fire.fuel > 0) }
-  prove every i, fire in camp.fires {
-    burned(halfway.fires[i], sky, middle, to) == burned(fire, sky, camp.now, to)
-  }
-
   prove every i, item in camp.items {
     progressed(halfway.items[i], halfway, sky, to) == progressed(item, camp, sky, to)
-  } by {
-    prove is_warmed(halfway.items[i], halfway.fires) == is_warmed(item, camp.fires)
-    prove rate_of(halfway.items[i], halfway.fires) == rate_of(item, camp.fires)
   }
 }
 
@@ -94,8 +86,6 @@ proof fn same_news(a: Camp, b: Camp, later: Camp, count: Int) {
   claim deaths(a, later, count) == deaths(b, later, count)
   claim chills(a, later, count) == chills(b, later, count)
 
-  prove every item: Item { is_warmed(item, a.fires) == is_warmed(item, b.fires) }
-
   if count > 0 { same_news(a, b, later, count - 1) }
 }
 
@@ -110,7 +100,6 @@ proof fn jump_misses_no_news(camp: Camp, sky: Sky, to: Ticks) {
   if camp.now < to - 1 {
     spec earlier = at_present_rates(camp, sky, to - 1)
     quiet_earlier(camp, sky, to - 1)
-    jump_skips_nothing(camp, sky, to - 1)
     jump_misses_no_news(camp, sky, to - 1)
     same_news(camp, earlier, later, camp.items.size)
     same_news(camp, earlier, later, camp.fires.size)
@@ -124,10 +113,7 @@ proof fn fire_burns_alone(camp: Camp, sky: Sky, index: Size, until: Ticks) {
   claim left_running(camp, sky, until).fires[index]
     == burned(camp.fires[index], sky, camp.now, until)
 
-  if camp.now < until {
-    fire_burns_alone(camp, sky, index, until - 1)
-    never_negative(camp.fires[index].burns, sky, until - 1, until)
-  }
+  if camp.now < until { fire_burns_alone(camp, sky, index, until - 1) }
 }
 
 proof fn stays_cold(camp: Camp, sky: Sky, item: Item, from: Ticks, until: Ticks) {

@@ -42,18 +42,6 @@ pub proof fn never_negative(rate: Rate, sky: Sky, from: Int, to: Int) {
   }
 }
 
-proof fn steady(rate: Rate, sky: Sky, from: Int, to: Int) {
-  require 0 <= from <= to, rate.per_light_tick == rate.per_dark_tick, rate.per_night == 0
-  decreases to - from
-
-  claim rate.given(sky, from, to) == rate.per_light_tick * (to - from)
-
-  if from < to {
-    steady(rate, sky, from, to - 1)
-    given_in_one_tick(rate, sky, to - 1)
-  }
-}
-
 spec fn is_worth(grains: Int, amount: Amount, ratio: Ratio) -> Bool {
   grains * 1_000_000 == amount.units * grains_per_unit(ratio)
 }
@@ -62,16 +50,12 @@ pub proof fn any_real_minute_gives_the_amount(amount: Amount, ratio: Ratio, sky:
   spec rate = Rate.of_term(Term { amount, period: :real_minute }, ratio)
   spec to = from + 60_000 * ratio.ticks_per_real_ms()
   claim is_worth(rate.given(sky, from, to), amount, ratio)
-
-  steady(rate, sky, from, to)
 }
 
 pub proof fn any_game_hour_gives_the_amount(amount: Amount, ratio: Ratio, sky: Sky, from: Ticks) {
   spec rate = Rate.of_term(Term { amount, period: :game_hour }, ratio)
   spec to = from + 3_600_000 * ratio.ticks_per_game_ms()
   claim is_worth(rate.given(sky, from, to), amount, ratio)
-
-  steady(rate, sky, from, to)
 }
 
 spec fn night_begins(sky: Sky, at: Int) -> Bool { not sky.is_light(at) and sky.night_gone(at) == 0 }
@@ -87,7 +71,6 @@ proof fn through_the_night(sky: Sky, sunset: Ticks, at: Int) {
   if at > sunset {
     through_the_night(sky, sunset, at - 1)
     one_tick(sky, at - 1)
-    one_tick(sky, at)
   }
 }
 
@@ -98,7 +81,6 @@ pub proof fn any_night_gives_the_amount(amount: Amount, ratio: Ratio, sky: Sky, 
   spec sunrise = sunset + sky.night_length(sunset)
   claim is_worth(rate.given(sky, sunset, sunrise), amount, ratio)
 
-  one_tick(sky, sunset)
   through_the_night(sky, sunset, sunrise - 1)
   one_tick(sky, sunrise - 1)
 }

@@ -57,8 +57,6 @@ proof fn total_of_one_day(totals: [Int], day: Int) {
 
   spec index = day % (totals.size - 1)
   claim total_until(totals, day + 1) == total_until(totals, day) + totals[index + 1] - totals[index]
-
-  count_up(day, totals.size - 1)
 }
 
 proof fn one_day(sky: Sky, number: Int) {
@@ -72,9 +70,7 @@ proof fn one_day(sky: Sky, number: Int) {
       + dawns_between(sky.sun_on(number - 1), today, sky.day_length)
 
   total_of_one_day(sky.daylight_before, number)
-  total_of_one_day(sky.dawns_before, number)
   if number > 0 { count_up(number - 1, sky.days.size) }
-  prove (number - 1).floor_mod(sky.days.size) == previous(number % sky.days.size, sky.days.size)
 }
 
 // A light tick adds only daylight. A dark one adds to the night, and the night's last one ends it.
@@ -99,6 +95,5 @@ pub proof fn one_tick(sky: Sky, at: Int) {
   }
 
   count_up(at, sky.day_length)
-  one_day(sky, at / sky.day_length)
   one_day(sky, at / sky.day_length + 1)
 }
