@@ -1,3 +1,4 @@
+import ./drawn
 import ./sky
 import ./ticks
 
@@ -35,6 +36,21 @@ test "a camp that's saved at any tick reads back the same" (
   )
   var saved = Save.parse(example, world)
   until = saved.camp.now + Int(hours) * ticks.ms_per_hour * world.ratio.ticks_per_game_ms() + extra
+  _ = saved.camp.advance(sky.Sky(world.calendar, world.ratio), until)
+  expect Save.parse(saved.to_json(world), world) == saved
+}
+
+test "any camp in any world reads back the same, whatever is in its names" (
+  game: drawn.Game,
+  suffix: Text,
+  minutes: u8,
+  extra: u16,
+) {
+  world = World.parse(game.world_file())
+  var saved = Save.parse(game.camp_file(suffix), world)
+  expect saved.camp.now == game.start()
+
+  until = game.start() + game.tick_of(0, minutes) + extra
   _ = saved.camp.advance(sky.Sky(world.calendar, world.ratio), until)
   expect Save.parse(saved.to_json(world), world) == saved
 }

@@ -1,0 +1,191 @@
+// Worlds and camps for tests to draw, and the two files that describe them. This uses none of the
+// program's code.
+import json
+import time
+
+type RatioTerm = Int where 1 <= it <= 10_000
+type Minute = Int where 0 <= it <= 1440
+type Days = Int where 1 <= it <= 5
+
+pub data Season { days: Days, sun: (Minute, Minute), is_steady: Bool }
+
+pub fn Season.sunrise(self) -> Int { min(@sun.0, @sun.1) }
+
+pub fn Season.sunset(self) -> Int { max(@sun.0, @sun.1) }
+
+// Most of these make something happen within a few game days, and the round ones make ties.
+pub table Amount | written: Str | millionths: Int {
+  one            | "1"          | 1_000_000
+  five           | "5"          | 5_000_000
+  quarter        | "0.25"       | 250_000
+  uneven         | "13.333337"  | 13_333_337
+  fifty          | "50.0"       | 50_000_000
+  least          | "0.000001"   | 1
+}
+
+pub table Phrase  | words: Str {
+  hour            | "per game hour"
+  night           | "per night"
+  hour_by_day     | "per game hour by day"
+  hour_by_night   | "per game hour by night"
+  minute          | "per real minute"
+  minute_by_day   | "per real minute by day"
+  minute_by_night | "per real minute by night"
+}
+
+type Terms = List<(Phrase, Amount)> where it.size <= 3
+pub data Rate { drawn: Terms }
+
+// A rate may have each phrase only once.
+pub fn Rate.terms(self) -> Map<Phrase, Amount> { Map.of_pairs(@drawn) }
+
+pub data Pace { warm: Rate, cold: Rate }
+
+// Fuel and progress are drawn in twelfths, so that some are decimals and some only fractions.
+type Twelfths = Int where 0 <= it < 1200
+
+pub data Fire { burns: Rate, fuel: Twelfths }
+pub type State = frozen | wet | fresh | spoiled | dry
+
+pub data Item {
+  state: State,
+  twelfths: Twelfths,
+  is_near: [Bool; 3],
+  thaws_or_dries: Pace,
+  spoils: Pace,
+}
+
+pub fn Item.progress(self) -> Int {
+  if @state is :spoiled | :dry { 0 } else { @twelfths }
+}
+
+type Seasons = List<Season> where 1 <= it.size <= 4
+type Fires = List<Fire> where it.size <= 3
+type Items = List<Item> where it.size <= 4
+
+// These leave room for a test's absences at any ratio.
+type RealMs = Int where -60_000_000_000_000 <= it <= 200_000_000_000_000
+type Day = Int where 0 <= it <= 4_000_000
+
+// `day` counts from the first day of year 1, and `ticks` from the start of `minute`.
+pub data Leaving { real_ms: RealMs, offset: time.Offset, day: Day, minute: Minute, ticks: u16 }
+
+pub data Game {
+  ratio: (RatioTerm, RatioTerm),
+  seasons: Seasons,
+  left: Leaving,
+  fires: Fires,
+  items: Items,
+}
+
+pub fn Game.ticks_per_game_ms(self) -> Int { @ratio.0 / @ratio.0.gcd(@ratio.1) }
+
+pub fn Game.ticks_per_real_ms(self) -> Int { @ratio.1 / @ratio.0.gcd(@ratio.1) }
+
+pub fn Game.tick_of(self, day: Int, minute: Int) -> Int {
+  (day * 1440 + minute) * 60_000 * @ticks_per_game_ms()
+}
+
+pub fn Game.start(self) -> Int { @tick_of(@left.day, @left.minute) + @left.ticks }
+
+// Gives each day of the year its season's position, and the days of that season before it.
+pub fn Game.year(self) -> List<(Int, Int)> {
+  var days = List<(Int, Int)>()
+  for index, season in @seasons {
+    for gone in 0..season.days { days.push((index, gone)) }
+  }
+
+  days
+}
+
+pub data Date { year: Int, season: Text, day: Int, time: time.TimeOfDay, ticks: Int }
+
+Date is json.Json
+
+pub fn Game.date(self, at: Int) -> Date {
+  (year, ms) = (@year(), at / @ticks_per_game_ms())
+  (index, gone) = year[ms / 86_400_000 % year.size]
+  Date {
+    year: ms / 86_400_000 / year.size + 1,
+    season: "Årstid {index}",
+    day: gone + 1,
+    time: time.TimeOfDay.from_ms_since_midnight(ms),
+    ticks: at % @ticks_per_game_ms(),
+  }
+}
+
+fn object(members: [Text]) -> Text { "\{" + members.join(", ") + "}" }
+
+fn Rate.written(self, sign: Str) -> Text {
+  terms = @terms().map((phrase, amount) => "{amount.written}{sign} {phrase.words}")
+  json.encode(if terms.is_empty() { "0" } else { terms.join(" + ") })
+}
+
+fn Pace.written(self) -> Text {
+  object(["\"warm\": {@warm.written("%")}", "\"cold\": {@cold.written("%")}"])
+}
+
+fn minute_text(minute: Int) -> Text {
+  "\"{(minute / 60).zero_pad(2)}:{(minute % 60).zero_pad(2)}\""
+}
+
+// Each fire and item has a kind of its own. An item's is the name of both a food and a hide.
+pub fn Game.world_file(self) -> Text {
+  var seasons = List<Text>(), fires = List<Text>(), food = List<Text>(), hides = List<Text>()
+  for index, season in @seasons {
+    seasons.push(object([
+      "\"name\": \"Årstid {index}\", \"days\": {season.days}, \"steady\": {season.is_steady}",
+      "\"sunrise\": {minute_text(season.sunrise())}, \"sunset\": {minute_text(season.sunset())}",
+    ]))
+  }
+
+  for index, fire in @fires {
+    fires.push("\"wood {index}\": \{\"burns\": {fire.burns.written("")}}")
+  }
+
+  for index, item in @items {
+    (first, spoils) = (item.thaws_or_dries.written(), item.spoils.written())
+    food.push("\"sort {index}\": \{\"thaws\": {first}, \"spoils\": {spoils}}")
+    hides.push("\"sort {index}\": \{\"dries\": {first}}")
+  }
+
+  object([
+    "\"ratio\": \{\"real\": {@ratio.0}, \"game\": {@ratio.1}}, \"seasons\": [{seasons.join(", ")}]",
+    "\"fires\": {object(fires)}, \"food\": {object(food)}, \"hides\": {object(hides)}",
+  ])
+}
+
+fn twelfths_text(count: Int) -> Text {
+  if count % 3 == 0 { "{count / 12}.{count % 12 / 3 * 25}" } else { "\"{count}/12\"" }
+}
+
+// `suffix` is added to the name of each fire and item.
+pub fn Game.camp_file(self, suffix: Str = "") -> Text {
+  fire_names = List.filled_by(@fires.size, index => json.encode("fire {index}{suffix}"))
+  var fires = List<Text>(), items = List<Text>()
+  for index, fire in @fires {
+    fires.push(object([
+      "\"name\": {fire_names[index]}, \"kind\": \"wood {index}\"",
+      "\"fuel\": {twelfths_text(fire.fuel)}",
+    ]))
+  }
+
+  for index, item in @items {
+    var near = List<Text>()
+    for position, name in reverse fire_names {
+      if item.is_near[position] { near.push(name) }
+    }
+
+    items.push(object([
+      "\"name\": {json.encode("item {index}{suffix}")}, \"kind\": \"sort {index}\"",
+      "\"state\": \"{item.state.name}\", \"progress\": {twelfths_text(item.progress())}",
+      "\"near\": [{near.join(", ")}]",
+    ]))
+  }
+
+  real = time.Timestamp.of(Moment.from_ms(@left.real_ms)).format_with_offset(@left.offset)
+  object([
+    "\"left\": \{\"real\": \"{real}\", \"game\": {json.encode(@date(@start()))}}",
+    "\"fires\": [{fires.join(", ")}], \"items\": [{items.join(", ")}]",
+  ])
+}
