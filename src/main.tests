@@ -3,6 +3,8 @@ import server/scenarios {
   CommandResult, check_all_or_nothing, check_concurrent, read_file, run_command, start_command,
   write_file,
 }
+import ./drawn
+import ./model
 import ./ticks { Ratio }
 
 const norrland: Str = embed "../examples/norrland.json"
@@ -135,6 +137,32 @@ test "absences that are saved one by one end in the same file and diary as one l
 
     expect split == whole
     expect read_file("camp") == read_file("whole")
+  })
+}
+
+type GameHours = Int where 0 <= it <= 200
+type Milliseconds = Int where 0 <= it <= 999
+type Absences = List<(GameHours, Milliseconds)> where 1 <= it.size <= 3
+
+test "in any world, long and split absences print the model's reports and save the same file" (
+  game: drawn.Game,
+  absences: Absences,
+) with scenarios {
+  with_tool(() => {
+    write_file("world", game.world_file())
+    write_file("whole", game.camp_file())
+    write_file("split", game.camp_file())
+    var away = 0
+    for (hours, extra) in absences {
+      ms = game.tick_of(0, hours * 60) / game.ticks_per_real_ms() + extra
+      expect run_command("world split --for {ms}ms --save split")
+        == CommandResult { stdout: model.report(game, away, away + ms) }
+      away += ms
+    }
+
+    expect run_command("world whole --for {away}ms --save whole")
+      == CommandResult { stdout: model.report(game, 0, away) }
+    expect read_file("split") == read_file("whole")
   })
 }
 

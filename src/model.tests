@@ -1,0 +1,220 @@
+// The report that README.md and NOTES.md call for, worked out with none of the program's code. The
+// program moves the whole camp from event to event, by a year's running totals. This follows each
+// fire and item alone, and adds up its days and nights one at a time.
+import time
+import ./drawn { Fire, Game, Item, Pace, Rate, State }
+
+fn floor_of(a: i128, b: i128, divisor: i128) -> i128 { a.mul_div(b, divisor, :floor) else never }
+
+fn grains_per_unit(game: Game) -> i128 {
+  i128(3_600_000_000_000) * game.ticks_per_game_ms() * game.ticks_per_real_ms()
+}
+
+// Returns the ticks at which the sun rises and sets on a day.
+fn sun_on(game: Game, day: Int) -> (Int, Int) {
+  year = game.year()
+  (index, gone) = year[day.floor_mod(year.size)]
+  season = game.seasons[index]
+  next = if season.is_steady { season } else { game.seasons[(index + 1) % game.seasons.size] }
+  sunrise = season.sunrise() + ((next.sunrise() - season.sunrise()) * gone).floor_div(season.days)
+  sunset = season.sunset() + ((next.sunset() - season.sunset()) * gone).floor_div(season.days)
+  (game.tick_of(day, sunrise), game.tick_of(day, sunset))
+}
+
+fn gain(game: Game, rate: Rate, from: Int, to: Int) -> i128 {
+  (minute, hour) = (60_000 * game.ticks_per_real_ms(), game.tick_of(0, 60))
+  terms = rate.terms()
+  var total: i128 = 0
+  for day in from / game.tick_of(1, 0) - 1..=to / game.tick_of(1, 0) {
+    ((sunrise, sunset), (dawn, _)) = (sun_on(game, day), sun_on(game, day + 1))
+    light = to.clamp(sunrise, sunset) - from.clamp(sunrise, sunset)
+    (dark_from, dark_to) = (from.clamp(sunset, dawn) - sunset, to.clamp(sunset, dawn) - sunset)
+    dark = dark_to - dark_from
+    for phrase, amount in terms {
+      grains = grains_per_unit(game) / 1_000_000 * amount.millionths
+      total += match phrase {
+        :minute => floor_of(grains, light + dark, minute)
+        :minute_by_day => floor_of(grains, light, minute)
+        :minute_by_night => floor_of(grains, dark, minute)
+        :hour => floor_of(grains, light + dark, hour)
+        :hour_by_day => floor_of(grains, light, hour)
+        :hour_by_night => floor_of(grains, dark, hour)
+        :night if dark == 0 => 0
+        :night =>
+          floor_of(grains, dark_to, dawn - sunset) - floor_of(grains, dark_from, dawn - sunset)
+      }
+    }
+  }
+
+  total
+}
+
+// Returns the first tick of `from..=to` by which something is done, or `to + 1`.
+fn first_tick(from: Int, to: Int, is_done: fn(Int) -> Bool) -> Int {
+  var low = from, high = to + 1
+  while low < high {
+    middle = low + (high - low) / 2
+    if is_done(middle) { high = middle } else { low = middle + 1 }
+  }
+
+  low
+}
+
+fn fuel_at(game: Game, fire: Fire, at: Int) -> i128 {
+  max(grains_per_unit(game) * fire.fuel / 12 - gain(game, fire.burns, game.start(), at), 0)
+}
+
+fn paced_gain(game: Game, pace: Pace, cold_from: Int, from: Int, to: Int) -> i128 {
+  turn = cold_from.clamp(from, to)
+  gain(game, pace.warm, from, turn) + gain(game, pace.cold, turn, to)
+}
+
+// The events of one tick are listed in this order.
+type Group = change | death | chill
+data Event { at: Int, group: Group, text: Text }
+
+// An item's state at the end of an absence, and when it changed on the way there.
+data Story { state: State, progress: i128, changes: List<(Int, Text)> = [] }
+
+fn follow(game: Game, item: Item, cold_from: Int, end: Int) -> Story {
+  unit = grains_per_unit(game)
+  var story = Story { state: item.state, progress: unit * item.progress() / 12 }
+  var from = game.start()
+  loop {
+    (pace, next, words): (Pace, State, Text) = match story.state {
+      :frozen => (item.thaws_or_dries, :fresh, "thaws")
+      :fresh => (item.spoils, :spoiled, "spoils")
+      :wet => (item.thaws_or_dries, :dry, "is dry")
+      :spoiled | :dry => return story
+    }
+
+    needed = 100 * unit - story.progress
+    done = first_tick(from, end, at => paced_gain(game, pace, cold_from, from, at) >= needed)
+    if done > end {
+      story.progress += paced_gain(game, pace, cold_from, from, end)
+      return story
+    }
+
+    story = Story { state: next, progress: 0, changes: story.changes + [(done, words)] }
+    from = done
+  }
+}
+
+fn thousandths_text(count: i128) -> Text {
+  "{count / 1000}.{Int(count % 1000).zero_pad(3)}".trim_end_chars("0").trim_suffix(".")
+}
+
+fn length_text(ms: Int) -> Text {
+  parts: List<Text> = [
+    "{ms / 86_400_000}d",
+    "{ms / 3_600_000 % 24}h",
+    "{ms / 60_000 % 60}m",
+    "{thousandths_text(ms % 60_000)}s",
+  ]
+  if ms == 0 {
+    "0s"
+  } else {
+    parts.filter(text => text.size > 2 or text[0] != '0').join(" ")
+  }
+}
+
+fn table_text(rows: [List<Text>]) -> Text {
+  var text = ""
+  for row in rows {
+    for column in 0..row.size - 1 {
+      width = rows.map(other => other[column].char_count()).max() else never
+      text.add(row[column].pad_end(width + 2))
+    }
+
+    text.add("{row[row.size - 1]}\n")
+  }
+
+  text
+}
+
+// Returns a time such as 2027-01-07T22:00:00+01:00, rounded down to the second.
+fn real_time(game: Game, at: Int) -> Text {
+  ms = game.left.real_ms + (at - game.start()) / game.ticks_per_real_ms()
+  time.Timestamp.of(Moment.from_seconds(ms.floor_div(1000)))
+    .format_with_offset(game.left.offset)
+    .replace("Z", "+00:00")
+}
+
+fn diary_row(game: Game, at: Int, what: Str) -> List<Text> {
+  (sunrise, sunset) = sun_on(game, at / game.tick_of(1, 0))
+  date = game.date(at)
+  [
+    real_time(game, at)[..19].replace("T", " "),
+    "year {date.year}, {date.season} {date.day}, {date.time.text()[..8]}",
+    if sunrise <= at < sunset { "day" } else { "night" },
+    what,
+  ]
+}
+
+fn diary_text(game: Game, events: [Event], left: Int, end: Int) -> Text {
+  var rows: List<List<Text>> = [
+    ["REAL TIME ({real_time(game, left)[19..]})", "GAME TIME", "SKY", "EVENT"],
+    diary_row(game, left, "you leave"),
+  ]
+  for event in events.sorted_by(each => (each.at, Int(each.group))) {
+    if left < event.at <= end { rows.push(diary_row(game, event.at, event.text)) }
+  }
+
+  rows.push(diary_row(game, end, "you return"))
+  table_text(rows)
+}
+
+fn Story.state_text(self, game: Game) -> Text {
+  percent = thousandths_text(floor_of(@progress, 1000, grains_per_unit(game)))
+  match @state {
+    :frozen => "frozen, {percent}% thawed"
+    :fresh => "fresh, {percent}% spoiled"
+    :wet => "wet, {percent}% dry"
+    :spoiled | :dry => @state.name
+  }
+}
+
+// Returns the report of one absence. Both of its ends are in real milliseconds since the player
+// first left, so the model never saves or reloads a camp.
+pub fn report(game: Game, left_ms: Int, back_ms: Int) -> Text {
+  left = game.start() + left_ms * game.ticks_per_real_ms()
+  end = game.start() + back_ms * game.ticks_per_real_ms()
+  deaths = game.fires.map(fire => first_tick(game.start(), end, at => fuel_at(game, fire, at) == 0))
+
+  var events = List<Event>(), fires: List<List<Text>> = [["FIRE", "KIND", "STATE", "FUEL"]]
+  for index, fire in game.fires {
+    events.push(Event { at: deaths[index], group: :death, text: "fire {index} burns out" })
+    fuel = -floor_of(-fuel_at(game, fire, end), 1000, grains_per_unit(game))
+    state = if deaths[index] > end { "burning" } else { "out" }
+    fires.push(["fire {index}", "wood {index}", state, thousandths_text(fuel)])
+  }
+
+  var items: List<List<Text>> = [["ITEM", "KIND", "WARMTH", "STATE"]]
+  for index, item in game.items {
+    var cold_from = game.start()
+    for position, death in deaths {
+      if item.is_near[position] { cold_from = max(cold_from, death) }
+    }
+
+    story = follow(game, item, cold_from, end)
+    for (at, words) in story.changes {
+      events.push(Event { at, group: :change, text: "item {index} {words}" })
+    }
+
+    if story.state is not :spoiled | :dry or story.changes.any(((at, _)) => at > cold_from) {
+      events.push(Event { at: cold_from, group: :chill, text: "item {index} goes cold" })
+    }
+
+    warmth = if cold_from > end { "warm" } else { "cold" }
+    items.push(["item {index}", "sort {index}", warmth, story.state_text(game)])
+  }
+
+  in_game = length_text((end - left) / game.ticks_per_game_ms())
+  var text = "You were away for {length_text(back_ms - left_ms)}, which is {in_game} in the game.\n"
+  text.add("\n{diary_text(game, events, left, end)}")
+  for rows in [fires, items] {
+    if rows.size > 1 { text.add("\n{table_text(rows)}") }
+  }
+
+  text
+}
