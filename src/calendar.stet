@@ -2,6 +2,8 @@
 import time { TimeOfDay }
 import ./ticks { Ratio, Ticks, ms_per_minute }
 
+part proofs/calendar
+
 pub const minutes_per_day = 1440
 const ms_per_day = minutes_per_day * ms_per_minute
 
@@ -18,7 +20,11 @@ pub type SeasonLength = Int where 1 <= it <= 100_000
 // the season is steady.
 pub data Season { name: Text, days: SeasonLength, sun: SunTimes, is_steady: Bool = false }
 
-pub data Calendar { seasons: List<Season> } where seasons.size > 0
+// A date names its season, so no two may share a name.
+pub data Calendar { seasons: List<Season> }
+  where seasons.size > 0 and every i, season in seasons {
+    every earlier in 0..i { seasons[earlier].name != season.name }
+  }
 
 // Years and days count from 1. `ticks` is what's left over after the time's last millisecond.
 pub data GameDate { year: Int, season: Text, day: Int, time: TimeOfDay, ticks: Int = 0 }
@@ -49,12 +55,32 @@ pub fn Calendar.sun_times(self) -> List<SunTimes> {
 
 fn Calendar.days_per_year(self) -> Int { @seasons.sum(season => season.days) }
 
+// The days of the year that come before the season at `index`.
+pub spec fn Calendar.days_before(self, index: Int) -> Int {
+  @seasons[..index.clamp(0, @seasons.size)].sum(season => season.days)
+}
+
+// The moment that a date stands for, or none if the calendar has no such date.
+pub spec fn Calendar.meaning(self, date: GameDate, ratio: Ratio) -> Int? {
+  index = try @seasons.find_where(season => season.name == date.season)
+  if date.year < 1 or not 1 <= date.day <= @seasons[index].days { return none }
+  if not 0 <= date.ticks < ratio.real { return none }
+
+  days = (date.year - 1) * @days_before(@seasons.size) + @days_before(index) + date.day - 1
+  (days * 86_400_000 + date.time.ms_since_midnight()) * ratio.real + date.ticks
+}
+
 pub fn Calendar.date_at(self, at: Ticks, ratio: Ratio) -> GameDate {
+  claim @meaning(result, ratio) == at
+
   (ms, ticks) = (at / ratio.ticks_per_game_ms(), at % ratio.ticks_per_game_ms())
   time_of_day = TimeOfDay.from_ms_since_midnight(ms % ms_per_day)
   year = ms / ms_per_day / @days_per_year() + 1
   var day = ms / ms_per_day % @days_per_year() + 1
-  for season in @seasons {
+  spec day_of_year = day
+  for index, season in @seasons {
+    invariant day >= 1 and day + @days_before(index) == day_of_year
+
     if day <= season.days {
       return GameDate { year, season: season.name, day, time: time_of_day, ticks }
     }
@@ -73,6 +99,9 @@ pub table BadDate | message: Str {
 }
 
 pub fn Calendar.moment_of(self, date: GameDate, ratio: Ratio) -> Ticks {
+  claim succeeds == (@meaning(date, ratio) is some(at) and at <= 4_000_000_000_000_000_000)
+  claim if succeeds { @meaning(date, ratio) == result }
+
   index = @seasons.find_where(season => season.name == date.season) else fail BadDate.season
   if not 1 <= date.day <= @seasons[index].days { fail BadDate.day }
   if not 0 <= date.ticks < ratio.ticks_per_game_ms() { fail BadDate.ticks }

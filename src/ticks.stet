@@ -17,6 +17,9 @@ pub data Ratio { real: RatioTerm, game: RatioTerm }
 
 // Returns the ratio in its lowest terms, or none if a term isn't positive or is still too large.
 pub fn Ratio.reduced(real: Int, game: Int) -> Ratio? {
+  claim if result is some(lowest) { lowest.real * game == lowest.game * real }
+  claim if 1 <= real <= 10_000 and 1 <= game <= 10_000 { result is not none }
+
   if real < 1 or game < 1 { return none }
   common = real.gcd(game)
   Ratio { real: try RatioTerm.of(real / common), game: try RatioTerm.of(game / common) }
