@@ -29,6 +29,24 @@ pub data Calendar { seasons: List<Season> }
 // Years and days count from 1. `ticks` is what's left over after the time's last millisecond.
 pub data GameDate { year: Int, season: Text, day: Int, time: TimeOfDay, ticks: Int = 0 }
 
+// The days of the year that come before the season at `index`.
+pub spec fn Calendar.days_before(self, index: Int) -> Int {
+  @seasons[..index.clamp(0, @seasons.size)].sum(season => season.days)
+}
+
+// The minutes of sunrise and sunset that the designer asked for, once `gone` days of the season at
+// `index` have passed.
+pub spec fn Calendar.designed_sun(self, index: Int, gone: Int) -> (Int, Int) {
+  opaque
+  season = @seasons.get(index) else return (0, 0)
+  first = season.sun
+  goal = if season.is_steady { first } else { (@seasons.get(index + 1) else @seasons[0]).sun }
+  (
+    first.sunrise + ((goal.sunrise - first.sunrise) * gone).floor_div(season.days),
+    first.sunset + ((goal.sunset - first.sunset) * gone).floor_div(season.days),
+  )
+}
+
 // Returns the sun's times once `days_gone` days of the season have passed, rounded down to the
 // minute.
 fn Season.sun_after(self, days_gone: Size, next: SunTimes) -> SunTimes {
@@ -42,23 +60,38 @@ fn Season.sun_after(self, days_gone: Size, next: SunTimes) -> SunTimes {
   }
 }
 
+// `year` has the designer's times for the first `count` days of the season at `index`.
+pub spec fn Calendar.is_listed(self, year: [SunTimes], index: Int, count: Int) -> Bool {
+  every gone in 0..count {
+    year.get(@days_before(index) + gone) is some(sun)
+      and (sun.sunrise, sun.sunset) == @designed_sun(index, gone)
+  }
+}
+
 // Lists the sun's times for each day of the year.
 pub fn Calendar.sun_times(self) -> List<SunTimes> {
+  claim result.size == @days_before(@seasons.size)
+  claim every index, season in @seasons { @is_listed(result, index, season.days) }
+
   var year = List<SunTimes>()
   for index, season in @seasons {
+    invariant year.size == @days_before(index)
+    invariant every i in 0..index { @is_listed(year, i, @seasons[i].days) }
+
     next = @seasons[(index + 1) % @seasons.size]
-    for days_gone in 0..season.days { year.push(season.sun_after(days_gone, next.sun)) }
+    for days_gone in 0..season.days {
+      invariant year.size == @days_before(index) + days_gone and @is_listed(year, index, days_gone)
+      invariant every i in 0..index { @is_listed(year, i, @seasons[i].days) }
+
+      proof sun_moves_evenly(self, index, days_gone)
+      year.push(season.sun_after(days_gone, next.sun))
+    }
   }
 
   year
 }
 
 fn Calendar.days_per_year(self) -> Int { @seasons.sum(season => season.days) }
-
-// The days of the year that come before the season at `index`.
-pub spec fn Calendar.days_before(self, index: Int) -> Int {
-  @seasons[..index.clamp(0, @seasons.size)].sum(season => season.days)
-}
 
 // The moment that a date stands for, or none if the calendar has no such date.
 pub spec fn Calendar.meaning(self, date: GameDate, ratio: Ratio) -> Int? {

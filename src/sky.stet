@@ -1,6 +1,6 @@
 // Says how much daylight and how many nights have gone by at any moment, without walking through
 // the days. Every rate is worked out from these totals.
-import ./calendar { Calendar, minutes_per_day }
+import ./calendar { Calendar, GameDate, minutes_per_day }
 import ./ticks { Ratio, Ticks, ms_per_minute }
 
 part proofs/sky
@@ -54,7 +54,28 @@ fn dawns_between(evening: Day, morning: Day, day_length: DayTicks) -> Int {
   if night_between(evening, morning, day_length) > 0 { 1 } else { 0 }
 }
 
+// The moments at which the sun rises and sets on a day, where year 1 begins with day 0.
+pub spec fn Sky.sunrise(self, number: Int) -> Int { number * @day_length + @sun_on(number).sunrise }
+
+pub spec fn Sky.sunset(self, number: Int) -> Int { number * @day_length + @sun_on(number).sunset }
+
+// The sky has a day of 24 game hours for each day of the calendar, with the designer's sun.
+pub spec fn Sky.follows(self, calendar: Calendar, ratio: Ratio) -> Bool {
+  minute = 60_000 * ratio.real
+  @day_length == 1440 * minute
+    and @days.size == calendar.days_before(calendar.seasons.size)
+    and every index, season in calendar.seasons {
+      every gone in 0..season.days {
+        @days.get(calendar.days_before(index) + gone) is some(day)
+          and day.sunrise == calendar.designed_sun(index, gone).0 * minute
+          and day.sunset == calendar.designed_sun(index, gone).1 * minute
+      }
+    }
+}
+
 pub fn Sky.new(calendar: Calendar, ratio: Ratio) -> Sky {
+  claim result.follows(calendar, ratio)
+
   minute = ms_per_minute * ratio.ticks_per_game_ms()
   days = calendar.sun_times()
     .map(sun => Day { sunrise: sun.sunrise * minute, sunset: sun.sunset * minute })

@@ -4,3 +4,22 @@ part of calendar
 pub proof fn date_reads_back(calendar: Calendar, at: Ticks, ratio: Ratio) {
   claim calendar.moment_of(calendar.date_at(at, ratio), ratio) == at
 }
+
+proof fn weighted_mean(from: Minute, to: Minute, gone: Size, days: SeasonLength) {
+  require gone < days
+
+  claim (from * (days - gone) + to * gone) / days == from + ((to - from) * gone).floor_div(days)
+}
+
+proof fn sun_moves_evenly(calendar: Calendar, index: Size, gone: Size) {
+  require index < calendar.seasons.size, gone < calendar.seasons[index].days
+
+  spec season = calendar.seasons[index]
+  spec next = calendar.seasons[(index + 1) % calendar.seasons.size]
+  spec sun = season.sun_after(gone, next.sun)
+  claim (sun.sunrise, sun.sunset) == calendar.designed_sun(index, gone)
+
+  prove next == (calendar.seasons.get(index + 1) else calendar.seasons[0])
+  weighted_mean(season.sun.sunrise, next.sun.sunrise, gone, season.days)
+  weighted_mean(season.sun.sunset, next.sun.sunset, gone, season.days)
+}
