@@ -1,5 +1,5 @@
 // Rates per real minute, game hour or night, and how much they give between two moments.
-import ./sky { Elapsed, Sky, one_tick }
+import ./sky { Elapsed, Sky, daylight_is_counted, during_the_day, during_the_night, one_tick }
 import ./ticks { Ratio, Ticks, ms_per_hour, ms_per_minute }
 
 part proofs/rates
@@ -46,6 +46,26 @@ pub fn Rate.plus(self, other: Rate) -> Rate {
     per_dark_tick: @per_dark_tick + other.per_dark_tick,
     per_night: @per_night + other.per_night,
   }
+}
+
+// Adds up the terms that a designer joined with `+`.
+pub fn Rate.of_terms(terms: [Term], ratio: Ratio) -> Rate {
+  claim result.is_sum_of(terms, ratio)
+
+  var rate = Rate {}
+  for index, term in terms {
+    invariant rate.is_sum_of(terms[..index], ratio)
+
+    rate = rate.plus(Rate.of_term(term, ratio))
+  }
+
+  rate
+}
+
+pub spec fn Rate.is_sum_of(self, terms: [Term], ratio: Ratio) -> Bool {
+  @per_light_tick == terms.sum(term => Rate.of_term(term, ratio).per_light_tick)
+    and @per_dark_tick == terms.sum(term => Rate.of_term(term, ratio).per_dark_tick)
+    and @per_night == terms.sum(term => Rate.of_term(term, ratio).per_night)
 }
 
 // Returns all that the rate has given since the start of year 1. Only the share of an unfinished

@@ -129,11 +129,20 @@ fn parse_pace(pace: WrittenPace, ratio: Ratio, place: Str) -> Pace {
   }
 }
 
-// Reads a rate such as "1 per game hour + 4 per night", or "0".
 fn parse_rate(text: Str, unit: Unit, ratio: Ratio, place: Str) -> Rate {
-  var rate = Rate {}, used = List<Phrase>()
-  if text.trim().trim_suffix(unit.sign) == "0" { return rate }
+  Rate.of_terms(parse_terms(text, unit, place), ratio)
+}
+
+// Reads a rate such as "1 per game hour + 4 per night", or "0".
+fn parse_terms(text: Str, unit: Unit, place: Str) -> List<Term> {
+  // The proof that terms add up relies on this.
+  claim if succeeds { result.count(term => term.period == :night) <= 1 }
+
+  var terms = List<Term>(), used = List<Phrase>()
+  if text.trim().trim_suffix(unit.sign) == "0" { return terms }
   for term in text.split('+') {
+    invariant terms.count(each => each.period == :night) == if used.has(:night) { 1 } else { 0 }
+
     (number, words) = term.trim().cut(' ')
     amount = parse_amount(number, unit) else fail Mistake {
       place,
@@ -150,11 +159,10 @@ fn parse_rate(text: Str, unit: Unit, ratio: Ratio, place: Str) -> Rate {
     }
 
     used.push(phrase)
-    rate =
-      rate.plus(Rate.of_term(Term { amount, period: phrase.period, hours: phrase.hours }, ratio))
+    terms.push(Term { amount, period: phrase.period, hours: phrase.hours })
   }
 
-  rate
+  terms
 }
 
 fn parse_amount(text: Str, unit: Unit) -> Amount? {

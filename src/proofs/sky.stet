@@ -98,6 +98,52 @@ pub proof fn one_tick(sky: Sky, at: Int) {
   one_day(sky, at / sky.day_length + 1)
 }
 
+pub spec fn Sky.light_ticks(self, from: Int, to: Int) -> Int {
+  decreases to - from
+
+  if to <= from { return 0 }
+  @light_ticks(from, to - 1) + if @is_light(to - 1) { 1 } else { 0 }
+}
+
+pub proof fn daylight_is_counted(sky: Sky, from: Int, to: Int) {
+  require 0 <= from <= to
+  decreases to - from
+
+  claim sky.daylight_until(to) - sky.daylight_until(from) == sky.light_ticks(from, to)
+
+  if from < to {
+    daylight_is_counted(sky, from, to - 1)
+    one_tick(sky, to - 1)
+  }
+}
+
+proof fn on_the_day(day_length: Int, number: Int, at: Int) {
+  require day_length > 0, at >= 0, number * day_length <= at < (number + 1) * day_length
+
+  claim at / day_length == number and at % day_length == at - number * day_length
+}
+
+pub proof fn during_the_day(sky: Sky, number: Int, at: Int) {
+  require at >= 0, sky.sunrise(number) <= at < sky.sunset(number)
+
+  claim sky.is_light(at)
+
+  on_the_day(sky.day_length, number, at)
+}
+
+pub proof fn during_the_night(sky: Sky, evening: Int, at: Int) {
+  require at >= 0, sky.sunset(evening) <= at < sky.sunrise(evening + 1)
+
+  claim not sky.is_light(at) and sky.night_gone(at) == at - sky.sunset(evening)
+  claim sky.night_length(at) == sky.sunrise(evening + 1) - sky.sunset(evening)
+
+  if at < (evening + 1) * sky.day_length {
+    on_the_day(sky.day_length, evening, at)
+  } else {
+    on_the_day(sky.day_length, evening + 1, at)
+  }
+}
+
 // In every year, the sun rises and sets on each day of each season when the designer said.
 pub proof fn sun_keeps_to_the_seasons(
   sky: Sky,
