@@ -8,6 +8,11 @@ test "a quantity is written as a decimal where that's exact, and else in lowest 
     ("1/8", "0.125"),
     ("20/6", "10/3"),
     ("1000000000", "1000000000"),
+    ("3000000000/3", "1000000000"),
+    ("0/7", "0"),
+    ("1.5e3", "1500"),
+    ("0.000001", "0.000001"),
+    ("{i128.max_value()}/{i128.max_value()}", "1"),
   )
   grains = Quantity.read(given)?.grains(one_to_twelve) else panic("that's a quantity")
   expect "{Quantity.of_grains(grains, one_to_twelve)}" == written
@@ -22,5 +27,6 @@ test "any number of grains reads back" (whole: u32, part: Grains, ratio: Ratio) 
 test "what's negative, too large or too fine is refused, and not rounded" {
   expect Quantity.read(each("-1", "-1/2", "1/-2", "1/0", "1/", "0.0000001", "1000000000.5", ""))
     is none
-  expect Quantity { numerator: 1, denominator: 7 }.grains(one_to_twelve) is none
+  expect Quantity.read("3000000001/3") is none
+  expect Quantity.fraction(Fraction { numerator: 1, denominator: 7 }).grains(one_to_twelve) is none
 }

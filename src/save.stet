@@ -22,7 +22,7 @@ data SavedItem {
   name: Name,
   kind: Text,
   state: StateName,
-  progress: Quantity = Quantity {},
+  progress: Quantity = :decimal(0),
   near: List<Text> = [],
 }
 
