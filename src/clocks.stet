@@ -3,7 +3,14 @@ import time { Offset, Timestamp }
 import ./ticks { Ratio, Ticks, ms_per_minute }
 
 // Milliseconds since 1970, and the offset from UTC in which to show them.
-pub data RealTime { ms: Int, offset: Offset }
+pub type RealTime { pub readonly ms: Int, pub readonly offset: Offset }
+  claim can_be_written(@ms, @offset)
+
+// Says whether a time is in the years 0 to 9999, both in UTC and on the player's clock.
+fn can_be_written(ms: Int, offset: Offset) -> Bool {
+  time.min_millis <= ms <= time.max_millis
+    and time.min_millis <= ms + offset * ms_per_minute <= time.max_millis
+}
 
 pub RealTime is Shown, FromText {
   misfit = "must be a time such as 2027-01-07T22:00:00+01:00, in whole milliseconds"
@@ -15,8 +22,24 @@ pub RealTime is Shown, FromText {
   fn read(text: Str) -> RealTime? {
     (timestamp, offset) = Timestamp.parse_zoned(text) catch _ { return none }
     ms = timestamp.moment().ms()
-    if Timestamp.of(Moment.from_ms(ms)) == timestamp { RealTime { ms, offset } } else { none }
+    if Timestamp.of(Moment.from_ms(ms)) != timestamp or not can_be_written(ms, offset) {
+      return none
+    }
+
+    RealTime { ms, offset }
   }
+}
+
+pub proof fn real_time_reads_back(real: RealTime) {
+  claim RealTime.read(real.text()) == real
+
+  spec nanos = real.ms.floor_mod(1000) * 1_000_000
+  time.fraction_digits_give_nanos(nanos)
+  time.timestamp_round_trip(
+    real.ms.floor_div(1000),
+    time.without_trailing_zeros(zero_padded(nanos, 9)),
+    real.offset,
+  )
 }
 
 // The moment at which a clock in UTC shows what the player's clock shows now.
@@ -39,6 +62,14 @@ pub fn Clocks.return_after(self, absence: Duration) -> Ticks {
     result >= @left_game and (result - @left_game) * 1000 == absence.micros() * @ratio.game
   }
 
+  // Every absence that both clocks can count is accepted.
+  spec ms = absence.micros() / 1000
+  claim succeeds
+    == (absence.micros() >= 0
+      and absence.micros() % 1000 == 0
+      and @left_real.ms + ms + max(@left_real.offset, 0) * 60_000 <= time.max_millis
+      and @left_game + ms * @ratio.game <= 4_000_000_000_000_000_000)
+
   if absence < 0s { fail BadAbsence.negative }
   if absence.micros() % 1000 != 0 { fail BadAbsence.too_fine }
   if max(@left_real.ms, @left_real.wall_clock().ms()) + absence.ms() > time.max_millis {
@@ -49,9 +80,19 @@ pub fn Clocks.return_after(self, absence: Duration) -> Ticks {
     else fail BadAbsence.past_game_calendar
 }
 
+// The tick `at` falls in this real millisecond, which is counted from 1970.
+pub spec fn Clocks.is_during(self, at: Int, real_ms: Int) -> Bool {
+  gone = real_ms - @left_real.ms
+  gone * @ratio.game <= at - @left_game < (gone + 1) * @ratio.game
+}
+
 // Returns the real millisecond in which a moment of the absence falls.
 pub fn Clocks.real_time_at(self, at: Ticks) -> RealTime {
   require at >= @left_game
 
-  RealTime { ..@left_real, ms: @left_real.ms + (at - @left_game) / @ratio.ticks_per_real_ms() }
+  claim @is_during(at, result.ms) and result.offset == @left_real.offset
+
+  ms = @left_real.ms + (at - @left_game) / @ratio.ticks_per_real_ms()
+  if not can_be_written(ms, @left_real.offset) { panic("an absence ends by the year 9999") }
+  RealTime { ..@left_real, ms }
 }

@@ -6,7 +6,7 @@ import ./clocks { Clocks }
 import ./rates { Grains, grains_per_unit }
 import ./sky { Sky }
 import ./ticks { Ratio, Ticks, ms_per_hour, ms_per_minute }
-import ./calendar { Calendar }
+import ./calendar { Calendar, GameDate }
 
 pub data Report { clocks: Clocks, diary: List<Entry>, camp: Camp }
 
@@ -53,6 +53,25 @@ table event_text(event: Event) -> Str {
   :went_cold => "goes cold"
 }
 
+// What a line of the diary says of its moment. `date` and `time` are on the player's clock.
+data Stamp { date: time.Date, time: time.TimeOfDay, game: GameDate, is_day: Bool }
+
+fn Stamp.new(at: Ticks, clocks: Clocks, calendar: Calendar, sky: Sky) -> Stamp {
+  // The two dates are the same moment.
+  spec wall_ms = time.epoch_day(result.date) * 86_400_000 + result.time.ms_since_midnight()
+  claim clocks.is_during(at, wall_ms - clocks.left_real.offset * 60_000)
+  claim calendar.meaning(result.game, clocks.ratio) == at
+  claim result.is_day == sky.is_light(at)
+
+  real = clocks.real_time_at(at).wall_clock()
+  Stamp {
+    date: time.date(real),
+    time: time.time_of_day(real),
+    game: calendar.date_at(at, clocks.ratio),
+    is_day: sky.elapsed(at).night is none,
+  }
+}
+
 fn Report.diary_table(self, calendar: Calendar, sky: Sky) -> Text {
   var lines: List<(Ticks, Text)> = [(@clocks.left_game, "you leave")]
   for entry in @diary {
@@ -65,12 +84,12 @@ fn Report.diary_table(self, calendar: Calendar, sky: Sky) -> Text {
     ["REAL TIME ({offset_text(@clocks.left_real.offset)})", "GAME TIME", "SKY", "EVENT"],
   ]
   for (at, what) in lines {
-    real = @clocks.real_time_at(at).wall_clock()
-    game = calendar.date_at(at, @clocks.ratio)
+    stamp = Stamp(at, @clocks, calendar, sky)
+    game = stamp.game
     rows.push([
-      "{time.date(real)} {time_text(time.time_of_day(real))}",
+      "{stamp.date} {time_text(stamp.time)}",
       "year {game.year}, {game.season} {game.day}, {time_text(game.time)}",
-      if sky.elapsed(at).night is none { "day" } else { "night" },
+      if stamp.is_day { "day" } else { "night" },
       what,
     ])
   }
