@@ -15,11 +15,29 @@ fn can_be_written(ms: Int, offset: Offset) -> Bool {
 pub RealTime is Shown, FromText {
   misfit = "must be a time such as 2027-01-07T22:00:00+01:00, in whole milliseconds"
 
+  spec fn printed(self) -> List<u8> {
+    claim is_utf8(result)
+      and time.parsed_timestamp(result)
+        == (@ms.floor_div(1000), @ms.floor_mod(1000) * 1_000_000, Int(@offset))
+
+    nanos = @ms.floor_mod(1000) * 1_000_000
+    digits = time.without_trailing_zeros(zero_padded(nanos, 9))
+    proof time.fraction_digits_give_nanos(nanos)
+    proof time.timestamp_round_trip(@ms.floor_div(1000), digits, @offset)
+    time.timestamp_text(@ms.floor_div(1000), digits, @offset)
+  }
+
   fn text(self) -> Text {
+    claim result == @printed()
+
     Timestamp.of(Moment.from_ms(@ms)).format_with_offset(@offset)
   }
 
   fn read(text: Str) -> RealTime? {
+    claim every real: RealTime {
+      if text == real.printed() { result == real }
+    }
+
     (timestamp, offset) = Timestamp.parse_zoned(text) catch _ { return none }
     ms = timestamp.moment().ms()
     if Timestamp.of(Moment.from_ms(ms)) != timestamp or not can_be_written(ms, offset) {

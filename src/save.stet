@@ -4,9 +4,11 @@ import json { Json }
 import ./calendar { GameDate }
 import ./camp { Camp, Fire, Item, State }
 import ./clocks { RealTime }
-import ./quantity { Quantity }
+import ./quantity { Quantity, max_units }
 import ./rates { Grains, grains_per_unit }
 import ./world { Mistake, Name, World }
+
+part proofs/save
 
 // `real_time` is the same moment as the camp's `now`.
 pub data Save { real_time: RealTime, camp: Camp }
@@ -29,17 +31,52 @@ data SavedItem {
 type StateName = frozen | fresh | spoiled | wet | dry
 
 pub fn Save.parse(source: [u8], world: World) -> Save {
-  file = json.decode_strict<CampFile>(source)
-  check_names(file)
-  now = world.calendar.moment_of(file.left.game, world.ratio) catch bad_date {
+  claim if succeeds { can_be_saved(result.camp, world) }
+
+  json.decode_strict<CampFile>(source).load(world)
+}
+
+fn CampFile.load(self, world: World) -> Save {
+  claim if succeeds { can_be_saved(result.camp, world) }
+  claim every save: Save {
+    if @describes(save, world) { succeeds and result == save }
+  }
+
+  check_names(self)
+  now = world.calendar.moment_of(@left.game, world.ratio) catch bad_date {
     fail Mistake { place: "left.game", reason: bad_date.message }
   }
 
   var fires = List<Fire>(), items = List<Item>()
-  for index, fire in file.fires { fires.push(fire.load(world, "fires[{index}]")) }
-  for index, item in file.items { items.push(item.load(fires, world, "items[{index}]")) }
+  for index, fire in @fires {
+    invariant fires.size == index and every i in 0..index { @fires[i].describes(fires[i], world) }
+    invariant every i in 0..index {
+      every other: Fire {
+        if @fires[i].describes(other, world) { fires[i] == other }
+      }
+    }
+
+    fires.push(fire.load(world, "fires[{index}]"))
+  }
+
+  prove are_distinct(@fires.map(fire => fire.name)) by {
+    prove every i, fire in @fires { @names()[i] == fire.name }
+  }
+
+  for index, item in @items {
+    invariant items.size == index
+      and every i in 0..index { @items[i].describes(items[i], @fires, world) }
+    invariant every i in 0..index {
+      every other: Item {
+        if @items[i].describes(other, @fires, world) { items[i] == other }
+      }
+    }
+
+    items.push(item.load(@fires, world, "items[{index}]"))
+  }
+
   Save {
-    real_time: file.left.real,
+    real_time: @left.real,
     camp: Camp { now, fires, items, full_progress: full_progress(world) },
   }
 }
@@ -48,18 +85,20 @@ fn full_progress(world: World) -> Grains { 100 * grains_per_unit(world.ratio) }
 
 // The diary has only names to tell things apart.
 fn check_names(file: CampFile) {
-  var taken = Set<Text>()
-  for (place, names) in [
-    ("fires", file.fires.map(fire => fire.name)),
-    ("items", file.items.map(item => item.name)),
-  ] {
-    for name in names {
-      if taken.has(name) {
-        fail Mistake { place, reason: "the name \"{name}\" is already taken" }
-      }
+  claim succeeds == are_distinct(file.names())
 
-      taken.add(name)
+  names = file.fires.map(fire => fire.name) + file.items.map(item => item.name)
+  var taken = Set<Name>()
+  for index, name in names {
+    invariant are_distinct(names[..index])
+    invariant every other: Name { taken.has(other) == names[..index].has(other) }
+
+    if taken.has(name) {
+      place = if index < file.fires.size { "fires" } else { "items" }
+      fail Mistake { place, reason: "the name \"{name}\" is already taken" }
     }
+
+    taken.add(name)
   }
 }
 
@@ -71,6 +110,11 @@ fn load_grains(quantity: Quantity, world: World, place: Str) -> Grains {
 }
 
 fn SavedFire.load(self, world: World, place: Str) -> Fire {
+  claim if succeeds { @describes(result, world) }
+  claim every fire: Fire {
+    if @describes(fire, world) { succeeds and result == fire }
+  }
+
   burns = world.fires.get(@kind) else fail Mistake {
     place: "{place}.kind",
     reason: "the world has no kind of fire called \"{@kind}\"",
@@ -79,8 +123,15 @@ fn SavedFire.load(self, world: World, place: Str) -> Fire {
   Fire { name: @name, kind: @kind, burns, fuel: load_grains(@fuel, world, "{place}.fuel") }
 }
 
-fn SavedItem.load(self, fires: [Fire], world: World, place: Str) -> Item {
-  state = @load_state(world) else fail Mistake {
+fn SavedItem.load(self, fires: [SavedFire], world: World, place: Str) -> Item {
+  proved require are_distinct(fires.map(fire => fire.name))
+
+  claim if succeeds { @describes(result, fires, world) }
+  claim every item: Item {
+    if @describes(item, fires, world) { succeeds and result == item }
+  }
+
+  state = load_state(@state, @kind, world) else fail Mistake {
     place: "{place}.kind",
     reason: "the world has no kind called \"{@kind}\" that can be {@state.name}",
   }
@@ -102,9 +153,9 @@ fn SavedItem.load(self, fires: [Fire], world: World, place: Str) -> Item {
   Item { name: @name, kind: @kind, near, state, progress }
 }
 
-fn SavedItem.load_state(self, world: World) -> State? {
-  (food, hide) = (world.food.get(@kind), world.hides.get(@kind))
-  match @state {
+fn load_state(name: StateName, kind_name: Str, world: World) -> State? {
+  (food, hide) = (world.food.get(kind_name), world.hides.get(kind_name))
+  match name {
     :frozen => food.map(kind => State.frozen(kind.thaws, kind.spoils))
     :fresh => food.map(kind => State.fresh(kind.spoils))
     :spoiled => food.map(_ => State.spoiled)
@@ -121,21 +172,50 @@ table state_name(state: State) -> StateName {
   :dry          => :dry
 }
 
-pub fn Save.to_json(self, world: World) -> Text {
+fn Save.to_file(self, world: World) -> CampFile {
+  claim if can_be_saved(@camp, world) { result.describes(self, world) }
+
   left = BothClocks { real: @real_time, game: world.calendar.date_at(@camp.now, world.ratio) }
-  fires = @camp.fires.map(fire => SavedFire {
-    name: fire.name,
-    kind: fire.kind,
-    fuel: Quantity.of_grains(fire.fuel, world.ratio),
-  })
+  var fires = List<SavedFire>(), items = List<SavedItem>()
+  for index, fire in @camp.fires {
+    invariant fires.size == index
+    invariant if can_be_saved(@camp, world) {
+      every i in 0..index { fires[i].describes(@camp.fires[i], world) }
+    }
 
-  items = @camp.items.map(item => SavedItem {
-    name: item.name,
-    kind: item.kind,
-    state: state_name(item.state),
-    progress: Quantity.of_grains(item.progress, world.ratio),
-    near: item.near.map(index => @camp.fires[index].name),
-  })
+    fuel = Quantity.of_grains(fire.fuel, world.ratio)
+    fires.push(SavedFire { name: fire.name, kind: fire.kind, fuel })
+  }
 
-  json.pretty(json.encode(CampFile { left, fires, items })) + "\n"
+  for index, item in @camp.items {
+    invariant items.size == index
+    invariant if can_be_saved(@camp, world) {
+      every i in 0..index { items[i].describes(@camp.items[i], fires, world) }
+    }
+
+    items.push(SavedItem {
+      name: item.name,
+      kind: item.kind,
+      state: state_name(item.state),
+      progress: Quantity.of_grains(item.progress, world.ratio),
+      near: item.near.map(position => @camp.fires[position].name),
+    })
+  }
+
+  CampFile { left, fires, items }
+}
+
+fn CampFile.to_json(self) -> Text {
+  claim json.decode_strict<CampFile>(result) == self
+
+  // std doesn't claim that indenting adds no broken escape, which a strict reader would refuse.
+  compact = json.encode(self)
+  indented = json.pretty(compact) + "\n"
+  if json.has_lone_surrogate(indented) { compact } else { indented }
+}
+
+pub fn Save.to_json(self, world: World) -> Text {
+  claim if can_be_saved(@camp, world) { Save.parse(result, world) == self }
+
+  @to_file(world).to_json()
 }

@@ -1,0 +1,71 @@
+// What a camp's file means, and which camps a file can hold.
+part of save
+
+spec fn are_distinct(names: [Text]) -> Bool {
+  every i, name in names {
+    every earlier in 0..i { names[earlier] != name }
+  }
+}
+
+spec fn CampFile.names(self) -> [Text] {
+  @fires.map(fire => fire.name) + @items.map(item => item.name)
+}
+
+// A file has kinds in place of rates, so a camp's rates have to be the world's.
+pub spec fn can_be_saved(camp: Camp, world: World) -> Bool {
+  camp.full_progress == 100 * grains_per_unit(world.ratio)
+    and are_distinct(camp.fires.map(fire => fire.name) + camp.items.map(item => item.name))
+    and (every fire in camp.fires { fire_fits(fire, world) })
+    and every item in camp.items { item_fits(item, camp.fires.size, world) }
+}
+
+spec fn fire_fits(fire: Fire, world: World) -> Bool {
+  not fire.name.is_blank()
+    and world.fires.get(fire.kind) == fire.burns
+    and fire.fuel <= max_units * grains_per_unit(world.ratio)
+}
+
+spec fn item_fits(item: Item, fire_count: Int, world: World) -> Bool {
+  (food, hide) = (world.food.get(item.kind), world.hides.get(item.kind))
+  has_its_kinds_rates = match item.state {
+    :frozen(thaws, spoils) => food is some(kind) and kind.thaws == thaws and kind.spoils == spoils
+    :fresh(spoils) => food is some(kind) and kind.spoils == spoils
+    :spoiled => food is not none and item.progress == 0
+    :wet(dries) => hide == dries
+    :dry => hide is not none and item.progress == 0
+  }
+
+  has_its_kinds_rates
+    and not item.name.is_blank()
+    and item.progress < 100 * grains_per_unit(world.ratio)
+    and every index in item.near { index < fire_count }
+}
+
+spec fn SavedFire.describes(self, fire: Fire, world: World) -> Bool {
+  fire_fits(fire, world)
+    and @name == fire.name
+    and @kind == fire.kind
+    and @fuel.is_exactly(fire.fuel, world.ratio)
+}
+
+spec fn SavedItem.describes(self, item: Item, fires: [SavedFire], world: World) -> Bool {
+  item_fits(item, fires.size, world)
+    and @name == item.name
+    and @kind == item.kind
+    and @state == state_name(item.state)
+    and @progress.is_exactly(item.progress, world.ratio)
+    and @near.size == item.near.size
+    and every i, index in item.near { @near[i] == fires[index].name }
+}
+
+spec fn CampFile.describes(self, save: Save, world: World) -> Bool {
+  camp = save.camp
+  are_distinct(@names())
+    and @left.real == save.real_time
+    and world.calendar.meaning(@left.game, world.ratio) == camp.now
+    and camp.full_progress == 100 * grains_per_unit(world.ratio)
+    and @fires.size == camp.fires.size
+    and @items.size == camp.items.size
+    and (every i, fire in @fires { fire.describes(camp.fires[i], world) })
+    and every i, item in @items { item.describes(camp.items[i], @fires, world) }
+}
