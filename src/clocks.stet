@@ -73,6 +73,15 @@ pub table BadAbsence | message: Str {
   past_game_calendar | "the absence ends after the last game year that can be counted"
 }
 
+// The absence is a whole number of milliseconds, and ends before either clock runs out.
+pub spec fn Clocks.can_count(self, absence: Duration) -> Bool {
+  ms = absence.micros() / 1000
+  absence.micros() >= 0
+    and absence.micros() % 1000 == 0
+    and @left_real.ms + ms + max(@left_real.offset, 0) * 60_000 <= time.max_millis
+    and @left_game + ms * @ratio.game <= 4_000_000_000_000_000_000
+}
+
 // Returns the moment at which the player returns from an absence in real time.
 pub fn Clocks.return_after(self, absence: Duration) -> Ticks {
   // The conversion is exact, so short absences add up to a long one.
@@ -80,13 +89,7 @@ pub fn Clocks.return_after(self, absence: Duration) -> Ticks {
     result >= @left_game and (result - @left_game) * 1000 == absence.micros() * @ratio.game
   }
 
-  // Every absence that both clocks can count is accepted.
-  spec ms = absence.micros() / 1000
-  claim succeeds
-    == (absence.micros() >= 0
-      and absence.micros() % 1000 == 0
-      and @left_real.ms + ms + max(@left_real.offset, 0) * 60_000 <= time.max_millis
-      and @left_game + ms * @ratio.game <= 4_000_000_000_000_000_000)
+  claim succeeds == @can_count(absence)
 
   if absence < 0s { fail BadAbsence.negative }
   if absence.micros() % 1000 != 0 { fail BadAbsence.too_fine }

@@ -3,7 +3,8 @@ import cli
 import io
 import json
 import system
-import ./clocks { Clocks, RealTime }
+import ./absence { play, saved_after }
+import ./clocks { RealTime }
 import ./report { Report }
 import ./save { Save }
 import ./sky { Sky }
@@ -46,19 +47,22 @@ fn load<T: Owned>(file: cli.File, parse: fn([u8]) -> T fails Mistake | json.Erro
 }
 
 fn Options.absence(self, left: RealTime) -> Duration {
+  claim if @until is some(back) {
+    result.micros() == (back.ms - left.ms) * 1000
+  } else {
+    @length == result
+  }
+
   if @until is some(back) { return Duration.from_ms(back.ms - left.ms) }
   @length else never
 }
 
 fn play_absence(options: Options, world: World, sky: Sky) -> Report {
-  var left = load(options.camp, source => Save.parse(source, world))
-  clocks = Clocks { ratio: world.ratio, left_real: left.real_time, left_game: left.camp.now }
-  back = clocks.return_after(options.absence(left.real_time)) catch e {
+  left = load(options.camp, source => Save.parse(source, world))
+  length = options.absence(left.real_time)
+  play(left, world.ratio, sky, length) catch e {
     fail Failure { exit_code: bad_request, message: e.message }
   }
-
-  diary = left.camp.advance(sky, back)
-  Report { clocks, diary, camp: left.camp }
 }
 
 // The camp is read during the update, so two runs that advance one file take turns, and neither
@@ -71,9 +75,9 @@ fn play_and_save(options: Options, world: World, sky: Sky, target: Path) -> Repo
   var played: Report? = none
   io.update(target, _ => {
     report = play_absence(options, world, sky)
-    back = Save { real_time: report.clocks.real_time_at(report.camp.now), camp: report.camp }
+    saved = saved_after(report, world)
     played = report
-    back.to_json(world).into_bytes()
+    saved.into_bytes()
   })
 
   played else panic("an update that succeeds has called its closure")

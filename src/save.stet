@@ -2,10 +2,12 @@
 // it reads, so one absence can start where another ended.
 import json { Json }
 import ./calendar { GameDate }
-import ./camp { Camp, Fire, Item, State }
+import ./camp { Camp, Fire, Item, State, left_running }
 import ./clocks { RealTime }
 import ./quantity { Quantity, max_units }
 import ./rates { Grains, grains_per_unit }
+import ./sky { Sky }
+import ./ticks { Ticks }
 import ./world { Mistake, Name, World }
 
 part proofs/save

@@ -54,7 +54,7 @@ proof fn jump_skips_nothing(camp: Camp, sky: Sky, to: Ticks) {
   }
 }
 
-proof fn running_in_two_parts(camp: Camp, sky: Sky, middle: Ticks, until: Ticks) {
+pub proof fn running_in_two_parts(camp: Camp, sky: Sky, middle: Ticks, until: Ticks) {
   require camp.now <= middle <= until
   decreases until
 

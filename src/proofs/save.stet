@@ -69,3 +69,21 @@ spec fn CampFile.describes(self, save: Save, world: World) -> Bool {
     and (every i, fire in @fires { fire.describes(camp.fires[i], world) })
     and every i, item in @items { item.describes(camp.items[i], @fires, world) }
 }
+
+// No absence leads to a camp that a file can't hold.
+pub proof fn can_still_be_saved(camp: Camp, world: World, sky: Sky, until: Ticks) {
+  require can_be_saved(camp, world)
+  decreases until
+
+  claim can_be_saved(left_running(camp, sky, until), world)
+
+  if camp.now < until {
+    can_still_be_saved(camp, world, sky, until - 1)
+    spec before = left_running(camp, sky, until - 1)
+    spec after = left_running(camp, sky, until)
+    prove after.fires.map(fire => fire.name) == before.fires.map(fire => fire.name)
+    prove after.items.map(item => item.name) == before.items.map(item => item.name)
+    prove every fire in after.fires { fire_fits(fire, world) }
+    prove every item in after.items { item_fits(item, after.fires.size, world) }
+  }
+}

@@ -1,0 +1,83 @@
+// Splitting an absence as a user does, through the camp's file.
+part of absence
+
+// If a long absence is accepted, so are any short ones that add up to it, each of which starts from
+// the bytes that the last one saved. They give the same diary, and end in the same bytes.
+pub fn saving_changes_nothing(
+  source: [u8],
+  world: World,
+  sky: Sky,
+  earlier: [Duration],
+  last: Duration,
+  total: Duration,
+) -> Bool {
+  proved require every length in earlier { is_whole_ms(length) }
+  proved require is_whole_ms(last) and total.micros() == micros_in(earlier) + last.micros()
+
+  claim succeeds and result
+
+  first = Save.parse(source, world) catch _ { return true }
+  whole = play(first, world.ratio, sky, total) catch _ { return true }
+
+  var left = copy first, diary = List<Entry>()
+  for index, length in earlier {
+    invariant is_later_by(left, first, micros_in(earlier[..index]), world.ratio)
+    invariant left.camp == left_running(first.camp, sky, left.camp.now)
+    invariant diary == running_diary(first.camp, sky, left.camp.now)
+
+    prove micros_in(earlier[..index]) + length.micros() <= micros_in(earlier)
+    proof next_absence(left, first, world.ratio, micros_in(earlier[..index]), length, total)
+    short = play(left, world.ratio, sky, length)
+    proof running_in_two_parts(first.camp, sky, short.clocks.left_game, short.camp.now)
+    proof can_still_be_saved(first.camp, world, sky, short.camp.now)
+    left = Save.parse(saved_after(short, world), world)
+    diary.extend(short.diary)
+  }
+
+  proof next_absence(left, first, world.ratio, micros_in(earlier), last, total)
+  final = play(left, world.ratio, sky, last)
+  proof running_in_two_parts(first.camp, sky, final.clocks.left_game, final.camp.now)
+  prove final.camp.now == whole.camp.now
+  prove final.clocks.real_time_at(final.camp.now) == whole.clocks.real_time_at(whole.camp.now)
+  diary + final.diary == whole.diary
+    and final.camp == whole.camp
+    and saved_after(final, world) == saved_after(whole, world)
+}
+
+pub spec fn is_whole_ms(length: Duration) -> Bool {
+  length.micros() >= 0 and length.micros() % 1000 == 0
+}
+
+pub spec fn micros_in(lengths: [Duration]) -> Int { lengths.sum(length => length.micros()) }
+
+spec fn is_later_by(later: Save, first: Save, micros: Int, ratio: Ratio) -> Bool {
+  ms = later.real_time.ms - first.real_time.ms
+  ms >= 0
+    and ms * 1000 == micros
+    and later.real_time.offset == first.real_time.offset
+    and later.camp.now == first.camp.now + ms * ratio.game
+}
+
+// A part of an absence that the clocks can count can be counted too, and keeps them in step.
+proof fn next_absence(
+  left: Save,
+  first: Save,
+  ratio: Ratio,
+  gone: Int,
+  length: Duration,
+  total: Duration,
+) {
+  require is_later_by(left, first, gone, ratio), clocks_of(first, ratio).can_count(total)
+  require is_whole_ms(length), gone + length.micros() <= total.micros()
+
+  spec ms = length.micros() / 1000
+  spec back = left.camp.now + ms * ratio.game
+  claim clocks_of(left, ratio).can_count(length)
+  claim every real_ms: Int {
+    if clocks_of(left, ratio).is_during(back, real_ms) { real_ms == left.real_time.ms + ms }
+  }
+
+  prove left.real_time.ms - first.real_time.ms + ms <= total.micros() / 1000
+  prove (left.real_time.ms - first.real_time.ms + ms) * ratio.game
+    <= total.micros() / 1000 * ratio.game
+}
