@@ -13,6 +13,9 @@ const example: Str = embed "../examples/camp.json"
 // Its times and amounts were checked by hand.
 const nine_hours: Str = embed "../examples/nine-hours.txt"
 
+// The first version of the program saved this, and players may still have files like it.
+const first_save: Str = embed "../examples/after-17-minutes.json"
+
 fn with_tool(scene: fn()) {
   scenarios.run(main, autostart: false, files: [("world", norrland), ("camp", example)], scene)
 }
@@ -53,6 +56,18 @@ test "doubling the ratio moves a per-minute event on the game's clock, and a per
     diary = run_command("world camp --for 1h").stdout
     expect diary.contains("22:10:00  year 1, Höst 9, 21:00:00   night  char thaws")
     expect diary.contains("22:12:30  year 1, Höst 9, 22:00:00   night  elk steak thaws")
+  })
+}
+
+test "both clocks and the sky turn over in the very tick of sunset" with scenarios {
+  (absence, line) = each(
+    ("59m59.999s", "22:59:59  year 1, Höst 1, 17:59:59  day  you return"),
+    ("1h", "23:00:00  year 1, Höst 1, 18:00:00  night  you return"),
+  )
+  with_tool(() => {
+    write_file("world", norrland.replace(`"game": 12`, `"game": 1`))
+    write_file("camp", example.replace(`"day": 9`, `"day": 1`))
+    expect run_command("world camp --for {absence}").stdout.contains(line)
   })
 }
 
@@ -163,6 +178,17 @@ test "in any world, long and split absences print the model's reports and save t
     expect run_command("world whole --for {away}ms --save whole")
       == CommandResult { stdout: model.report(game, 0, away) }
     expect read_file("split") == read_file("whole")
+  })
+}
+
+test "a save keeps its layout, and an old one can be carried on from" with scenarios {
+  with_tool(() => {
+    expect run_command("world camp --for 17m1ms --save next").exit_code == 0
+    expect read_file("next") == first_save
+
+    write_file("old", first_save)
+    rest = run_command("world old --until 2027-01-08T07:00:00+01:00").stdout
+    expect rest.cut_text("\nFIRE").1 == nine_hours.cut_text("\nFIRE").1
   })
 }
 

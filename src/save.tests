@@ -55,6 +55,13 @@ test "any camp in any world reads back the same, whatever is in its names" (
   expect Save.parse(saved.to_json(world), world) == saved
 }
 
+test "a camp at the game clock's last tick reads back" (game: drawn.Game) {
+  world = World.parse(game.world_file())
+  var saved = Save.parse(game.camp_file(), world)
+  _ = saved.camp.advance(sky.Sky(world.calendar, world.ratio), 4_000_000_000_000_000_000)
+  expect Save.parse(saved.to_json(world), world) == saved
+}
+
 test "fuel can't start below zero" {
   expect complaint(`"fuel": 10`, each(`"fuel": -1`, `"fuel": "-1/3"`))
     .starts_with("fires[0].fuel: must be from 0")
