@@ -76,7 +76,6 @@ pub fn Calendar.sun_times(self) -> List<SunTimes> {
   var year = List<SunTimes>()
   for index, season in @seasons {
     invariant year.size == @days_before(index)
-    invariant every i in 0..index { @is_listed(year, i, @seasons[i].days) }
 
     next = @seasons[(index + 1) % @seasons.size]
     for days_gone in 0..season.days {

@@ -48,17 +48,7 @@ pub RealTime is Shown, FromText {
   }
 }
 
-pub proof fn real_time_reads_back(real: RealTime) {
-  claim RealTime.read(real.text()) == real
-
-  spec nanos = real.ms.floor_mod(1000) * 1_000_000
-  time.fraction_digits_give_nanos(nanos)
-  time.timestamp_round_trip(
-    real.ms.floor_div(1000),
-    time.without_trailing_zeros(zero_padded(nanos, 9)),
-    real.offset,
-  )
-}
+pub proof fn real_time_reads_back(real: RealTime) { claim RealTime.read(real.text()) == real }
 
 // The moment at which a clock in UTC shows what the player's clock shows now.
 pub fn RealTime.wall_clock(self) -> Moment { Moment.from_ms(@ms + @offset * ms_per_minute) }

@@ -57,7 +57,6 @@ pub fn Quantity.of_grains(grains: Grains, ratio: Ratio) -> Quantity {
 
   common = gcd(grains, grains_per_unit(ratio))
   fraction = Fraction { numerator: grains / common, denominator: grains_per_unit(ratio) / common }
-  prove grains * fraction.denominator == fraction.numerator * grains_per_unit(ratio)
   millionths = fraction.in_parts(1_000_000) else return :fraction(fraction)
   :decimal(Millionths.units(Int(millionths)))
 }

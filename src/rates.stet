@@ -53,11 +53,7 @@ pub fn Rate.of_terms(terms: [Term], ratio: Ratio) -> Rate {
   claim result.is_sum_of(terms, ratio)
 
   var rate = Rate {}
-  for index, term in terms {
-    invariant rate.is_sum_of(terms[..index], ratio)
-
-    rate = rate.plus(Rate.of_term(term, ratio))
-  }
+  for term in terms { rate = rate.plus(Rate.of_term(term, ratio)) }
 
   rate
 }

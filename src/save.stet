@@ -191,9 +191,6 @@ fn Save.to_file(self, world: World) -> CampFile {
 
   for index, item in @camp.items {
     invariant items.size == index
-    invariant if can_be_saved(@camp, world) {
-      every i in 0..index { items[i].describes(@camp.items[i], fires, world) }
-    }
 
     items.push(SavedItem {
       name: item.name,

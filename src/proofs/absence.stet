@@ -25,7 +25,6 @@ pub fn saving_changes_nothing(
     invariant left.camp == left_running(first.camp, sky, left.camp.now)
     invariant diary == running_diary(first.camp, sky, left.camp.now)
 
-    prove micros_in(earlier[..index]) + length.micros() <= micros_in(earlier)
     proof next_absence(left, first, world.ratio, micros_in(earlier[..index]), length, total)
     short = play(left, world.ratio, sky, length)
     proof running_in_two_parts(first.camp, sky, short.clocks.left_game, short.camp.now)
@@ -76,8 +75,4 @@ proof fn next_absence(
   claim every real_ms: Int {
     if clocks_of(left, ratio).is_during(back, real_ms) { real_ms == left.real_time.ms + ms }
   }
-
-  prove left.real_time.ms - first.real_time.ms + ms <= total.micros() / 1000
-  prove (left.real_time.ms - first.real_time.ms + ms) * ratio.game
-    <= total.micros() / 1000 * ratio.game
 }

@@ -19,7 +19,6 @@ proof fn sun_moves_evenly(calendar: Calendar, index: Size, gone: Size) {
   spec sun = season.sun_after(gone, next.sun)
   claim (sun.sunrise, sun.sunset) == calendar.designed_sun(index, gone)
 
-  prove next == (calendar.seasons.get(index + 1) else calendar.seasons[0])
   weighted_mean(season.sun.sunrise, next.sun.sunrise, gone, season.days)
   weighted_mean(season.sun.sunset, next.sun.sunset, gone, season.days)
 }

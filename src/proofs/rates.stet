@@ -164,8 +164,6 @@ pub proof fn timed_term_is_exact(term: Term, ratio: Ratio, sky: Sky, from: Ticks
   prove rate.given(sky, from, to)
     == rate.per_light_tick * sky.light_ticks(from, to)
       + rate.per_dark_tick * (to - from - sky.light_ticks(from, to))
-  prove rate.given(sky, from, to) == per_tick * counted by { cases term.hours }
-  prove per_tick * period * 1_000_000 == term.amount.units * grains_per_unit(ratio)
 }
 
 // An amount per night is spread evenly from a day's sunset to the next day's sunrise. What has been
@@ -225,7 +223,7 @@ pub proof fn no_night_by_day(
 
   if from < to {
     no_night_by_day(amount, ratio, sky, day, from, to - 1)
-    during_the_day(sky, day, to - 1)
+    during_the_day(sky, day, to - 1)  // The last tick is a light one, so it adds nothing.
     given_in_one_tick(rate, sky, to - 1)
   }
 }

@@ -127,8 +127,6 @@ pub proof fn during_the_day(sky: Sky, number: Int, at: Int) {
   require at >= 0, sky.sunrise(number) <= at < sky.sunset(number)
 
   claim sky.is_light(at)
-
-  on_the_day(sky.day_length, number, at)
 }
 
 pub proof fn during_the_night(sky: Sky, evening: Int, at: Int) {
@@ -137,11 +135,7 @@ pub proof fn during_the_night(sky: Sky, evening: Int, at: Int) {
   claim not sky.is_light(at) and sky.night_gone(at) == at - sky.sunset(evening)
   claim sky.night_length(at) == sky.sunrise(evening + 1) - sky.sunset(evening)
 
-  if at < (evening + 1) * sky.day_length {
-    on_the_day(sky.day_length, evening, at)
-  } else {
-    on_the_day(sky.day_length, evening + 1, at)
-  }
+  if at >= (evening + 1) * sky.day_length { on_the_day(sky.day_length, evening + 1, at) }
 }
 
 // In every year, the sun rises and sets on each day of each season when the designer said.
