@@ -13,7 +13,7 @@ SPEC.md is a short brief, so these were decided without the studio.
 
 ## Rules that must always hold
 1. One long absence gives exactly the same camp and diary as the same time split into many short
-   ones.
+   ones, with the camp saved and read again between them.
 2. Fuel never goes below zero, and a dead fire stays dead.
 3. When a fire dies, everything that depends on its warmth changes rate at that exact moment.
 4. Jumping from event to event skips nothing: the camp is what a game left running would have.

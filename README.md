@@ -92,21 +92,54 @@ size. A camp of 1,000 items that all change at different moments takes about 2 s
 
 ## What's proved
 
-These hold for every camp, calendar and rate, once the files have been read:
+These hold for every camp, calendar and rate, once the world's file has been read.
+
+The camp:
 
 - Jumping from event to event ends, and gives the same camp and diary as a game that was left
   running, tick by tick. [src/tick_by_tick.stet](src/tick_by_tick.stet) defines that game.
-- One long absence gives exactly the same camp and diary as any number of short ones. That a camp
-  survives being saved and read between them is only tested.
+- One long absence gives exactly the same camp and diary as any number of short ones, even if each
+  starts from the bytes that the last one saved. If the long one is accepted, so are short ones of
+  whole milliseconds, and the last of them saves the same bytes.
+- A saved camp reads back in the same world just as it was: its fuel, progress, states, nearby
+  fires and both dates.
 - Fuel never goes below zero and never grows.
 - An item gets its warm rate up to the tick at which its last fire dies, and its cold rate from
   then on.
-- A plain rate per real minute, per game hour or per night gives exactly its amount in any such
-  minute, hour or whole night.
-- An absence that's accepted becomes ticks with no rounding.
 
-That the arithmetic doesn't overflow is checked at run time, and tested at the limits above.
+Rates and seasons:
 
-Only tested: reading and saving the files, `by day`, `by night` and `+` in rates, each day's
-sunrise and sunset, the dates on both clocks, the printed report, and that a save survives a crash
-or another run at the same time.
+- An amount per real minute or game hour is given exactly, over any stretch of time. `by day` counts
+  only the light part of that, and `by night` only the dark.
+- An amount per night is spread evenly from a day's sunset to the next day's sunrise. A whole night
+  gives all of it, and daylight gives none.
+- A rate with `+` gives the sum of what its parts would give alone.
+- On every day of every year, the sun rises and sets as the seasons say, rounded down to the minute.
+
+The clocks:
+
+- An absence is accepted if it's a whole number of milliseconds, isn't negative and ends within both
+  clocks' limits. It becomes ticks with no rounding, and a ratio keeps its value in lowest terms.
+- The two dates that are worked out for a line of the diary are the same moment, to the real
+  millisecond. It counts as day just when the game's time is from that date's sunrise up to its
+  sunset.
+
+### Where the proofs stop
+
+They say nothing of a run that panics. That the arithmetic doesn't overflow, and that indexes, dates
+and amounts stay in range, is partly checked at run time, and is tested at the limits above. They
+also rely on what Stet's library claims of JSON, decimals and real dates.
+
+Two steps that only make a save easier to read are checked on every call: dropping a decimal's last
+zeros, and indenting. If a check failed, the plainer form would be saved, which the proof covers.
+
+These are only tested:
+
+- Reading the world's file, including which words mean which rate, and refusing mistakes in either
+  file.
+- Printing the report: its words, its rounding, and putting each event beside its own dates.
+- That the command hands the right values from one proved part to the next.
+- That a save reaches the disk, and survives a crash or another run at the same time.
+
+The widest test draws a world, a camp and some absences, and runs the command on their files. Each
+report has to match that of [a model](src/model.tests) which uses none of the program's code.
