@@ -209,6 +209,21 @@ test "a camp that can't be saved exits with 3" with scenarios {
   })
 }
 
+test "a save whose last sync fails isn't said to have been left undone" with scenarios {
+  with_tool(() => {
+    (outcome, left_behind) = simulate(
+      replay: "error(Disk.sync_yielding, 2, failed(other))",
+      () => (run_command("world camp --for 9h --save camp"), read_file("camp")),
+    )
+    expect left_behind is some(camp) and camp.contains("2027-01-08T07:00:00+01:00")
+    expect outcome == refusal(
+      3,
+      `the camp may or may not have been saved: "camp": the system reported an error. `
+        + "To try again without advancing it twice, give --until 2027-01-08T07:00:00+01:00",
+    )
+  })
+}
+
 table Concurrent | arguments: Str {
   look           | "world camp --for 1h"
   short          | "world camp --for 20m --save camp"
