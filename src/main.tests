@@ -244,3 +244,23 @@ test "whatever fails, the saved camp is the old one or the new one" with scenari
     ])
   )
 }
+
+test "whatever fails, someone who acts on the message advances the camp just once" with scenarios {
+  with_tool(() => {
+    expect run_command("world camp --for 9h --save expected").exit_code == 0
+    simulate(() => {
+      outcome = run_command("world camp --for 9h --save camp")
+      if outcome.exit_code == 137 {
+        // A run that's killed leaves no message to act on.
+        expect read_file("camp") == example or read_file("camp") == read_file("expected")
+      } else if outcome.exit_code == 0 or outcome.stderr.contains("the camp was saved") {
+        expect read_file("camp") == read_file("expected")
+      } else if outcome.stderr.trim().cut_text(", give ").1 is some(advice) {
+        retry = run_command("world camp {advice} --save camp")
+        if retry.exit_code == 0 { expect read_file("camp") == read_file("expected") }
+      } else {
+        expect read_file("camp") == example
+      }
+    })
+  })
+}
