@@ -44,7 +44,8 @@ camp that was read. These two ways of spending nine hours end in the same bytes:
     cmp tmp/whole.json tmp/split.json
 
 The exit code is 1 for a mistake in a file, 2 for a wrong command or a file that can't be read, and
-3 if the camp couldn't be saved or the report couldn't be printed.
+3 if saving the camp or printing the report failed. After a 3, or a run that was killed, the camp
+may have moved on all the same. So try again with `--until`, which can't advance it twice.
 
 ## The world
 

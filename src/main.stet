@@ -78,7 +78,16 @@ fn play_and_save(options: Options, world: World, sky: Sky, target: Path) -> Repo
     saved = saved_after(report, world)
     played = report
     saved.into_bytes()
-  })
+  }) catch io.Error(e) {
+    // Once there's a camp to save, an update can fail after it has replaced the file.
+    report = played else fail e
+    back = report.clocks.real_time_at(report.camp.now)
+    fail Failure {
+      exit_code: lost_output,
+      message: "the camp may or may not have been saved: {e}. "
+        + "To try again without advancing it twice, give --until {back}",
+    }
+  }
 
   played else panic("an update that succeeds has called its closure")
 }
