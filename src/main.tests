@@ -99,6 +99,24 @@ test "a mistake in a file exits with 1, and says where it is" with scenarios {
   })
 }
 
+// A world whose seasons have these lengths, at the ratio that gives a day the most ticks.
+fn long_world(lengths: [Int]) -> Text {
+  seasons = List.filled_by(
+    lengths.size,
+    index => "\{\"name\": \"{index}\", \"days\": {lengths[index]}, "
+      + `"sunrise": "00:00", "sunset": "24:00"}`,
+  )
+  `{"ratio": {"real": 10000, "game": 1}, "seasons": [` + seasons.join(", ") + "]}"
+}
+
+test "a year that the game's clock can't hold is a mistake in the world" with scenarios {
+  with_tool(() => {
+    write_file("world", long_world(List.filled(107, 100_000)))
+    expect run_command("world camp --for 1h")
+      == refusal(1, "world: seasons: a year can have at most 4,000,000 days")
+  })
+}
+
 test "a command that can't be carried out exits with 2" with scenarios {
   with_tool(() => {
     expect run_command("world x --for 1h") == refusal(2, `"x": no such file or folder`)
