@@ -1,4 +1,6 @@
 // The game's year: its seasons and dates, and when the sun rises and sets on each day.
+must only panic explicitly
+
 import time { TimeOfDay }
 import ./ticks { Ratio, Ticks, ms_per_minute }
 

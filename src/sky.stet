@@ -1,5 +1,7 @@
 // Says how much daylight and how many nights have gone by at any moment, without walking through
 // the days. Every rate is worked out from these totals.
+must only panic explicitly
+
 import ./calendar { Calendar, GameDate, minutes_per_day }
 import ./ticks { Ratio, Ticks, ms_per_minute }
 
