@@ -84,8 +84,8 @@ game time has the `ticks` that are left over from its last millisecond. The shar
 night is counted to within a trillionth of a unit, and that error doesn't build up.
 
 Numbers may have 6 decimals. A ratio's lowest terms go up to 10,000, a rate's amounts to a million,
-fuel to a billion, a season to 100,000 days and real time to the year 9999. The game's clock holds
-at least 4 million days. Anything beyond these is refused.
+fuel to a billion, a season to 100,000 days, a game year to 4 million days and real time to the year
+9999. The game's clock holds at least one such year. Anything beyond these is refused.
 
 An absence's length hardly affects the running time, but that grows with the square of the camp's
 size. A camp of 1,000 items that all change at different moments takes about 2 seconds, and one of
@@ -127,9 +127,10 @@ The clocks:
 
 ### Where the proofs stop
 
-They say nothing of a run that panics. That the arithmetic doesn't overflow, and that indexes, dates
-and amounts stay in range, is partly checked at run time, and is tested at the limits above. They
-also rely on what Stet's library claims of JSON, decimals and real dates.
+They say nothing of a run that panics. Counting the calendar's days, daylight and nights is proved
+not to overflow. Elsewhere, that numbers stay in range is partly checked at run time, and is tested
+at the limits above. The proofs also rely on what Stet's library claims of JSON, decimals and real
+dates.
 
 Two steps that only make a save easier to read are checked on every call: dropping a decimal's last
 zeros, and indenting. If a check failed, the plainer form would be saved, which the proof covers.

@@ -15,7 +15,8 @@ pub type Minute = Int where 0 <= it <= minutes_per_day
 // The two are equal on a day when the sun doesn't rise.
 pub data SunTimes { sunrise: Minute, sunset: Minute } where sunrise <= sunset
 
-// The sun's times are kept for each day of the year, so a season's length needs some limit.
+// A year has to fit in `Ticks` at any ratio. The sun's times are kept for each of its days.
+pub const max_year_days = 4_000_000
 pub type SeasonLength = Int where 1 <= it <= 100_000
 
 // `sun` is for the season's first day. From there it moves evenly toward the next season's, unless
@@ -24,9 +25,16 @@ pub data Season { name: Text, days: SeasonLength, sun: SunTimes, is_steady: Bool
 
 // A date names its season, so no two may share a name.
 pub data Calendar { seasons: List<Season> }
-  where seasons.size > 0 and every i, season in seasons {
-    every earlier in 0..i { seasons[earlier].name != season.name }
-  }
+  where seasons.size > 0
+    and every i, season in seasons {
+      every earlier in 0..i { seasons[earlier].name != season.name }
+    }
+    and fit_in_a_year(seasons)
+
+pub fn fit_in_a_year(seasons: [Season]) -> Bool {
+  // The first test keeps the sum from overflowing.
+  seasons.size <= max_year_days and seasons.sum(season => season.days) <= max_year_days
+}
 
 // Years and days count from 1. `ticks` is what's left over after the time's last millisecond.
 pub data GameDate { year: Int, season: Text, day: Int, time: TimeOfDay, ticks: Int = 0 }

@@ -117,6 +117,18 @@ test "a year that the game's clock can't hold is a mistake in the world" with sc
   })
 }
 
+test "the longest year can be played through, and one more day is refused" with scenarios {
+  with_tool(() => {
+    game = `{"year": 1, "season": "39", "day": 100000, "time": "23:59:59.999"}`
+    write_file("camp", `{"left": {"real": "2027-01-07T22:00:00Z", "game": ` + game + "}}")
+    write_file("world", long_world(List.filled(40, 100_000)))
+    expect run_command("world camp --for 10s").stdout.contains("year 2, 0 1, 00:00:00")
+
+    write_file("world", long_world(List.filled(40, 100_000) + [1]))
+    expect run_command("world camp --for 10s").exit_code == 1
+  })
+}
+
 test "a command that can't be carried out exits with 2" with scenarios {
   with_tool(() => {
     expect run_command("world x --for 1h") == refusal(2, `"x": no such file or folder`)

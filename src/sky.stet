@@ -2,7 +2,7 @@
 // the days. Every rate is worked out from these totals.
 must only panic explicitly
 
-import ./calendar { Calendar, GameDate, minutes_per_day }
+import ./calendar { Calendar, GameDate, max_year_days, minutes_per_day }
 import ./ticks { Ratio, Ticks, ms_per_minute }
 
 part proofs/sky
@@ -25,6 +25,8 @@ pub type Sky {
   claim every day in @days { day.sunset <= @day_length }
   claim @daylight_before.size == @days.size + 1 and @daylight_before[0] == 0
   claim @dawns_before.size == @days.size + 1 and @dawns_before[0] == 0
+  claim every i, total in @daylight_before { 0 <= total <= i * @day_length }
+  claim every i, total in @dawns_before { 0 <= total <= i }
   claim every i, day in @days {
     @daylight_before[i + 1] == @daylight_before[i] + day.sunset - day.sunrise
   }
@@ -37,7 +39,7 @@ pub type Sky {
 pub data Elapsed {
   daylight: Ticks,
   darkness: Ticks,
-  nights: Ticks,  // Only those that have ended count.
+  nights: Int,    // Only those that have ended count.
   night: Night?,  // This is none while the sun is up.
 }
 
@@ -85,10 +87,13 @@ pub fn Sky.new(calendar: Calendar, ratio: Ratio) -> Sky {
 }
 
 pub fn Sky.of_days(take days: List<Day>, day_length: DayTicks) -> Sky {
-  require day_length > 0, days.size > 0, days.all(day => day.sunset <= day_length)
+  require day_length > 0, 0 < days.size <= max_year_days, days.all(day => day.sunset <= day_length)
 
   var daylight_before: List<Int> = [0], dawns_before: List<Int> = [0]
   for index, day in days {
+    invariant every i, total in daylight_before { 0 <= total <= i * day_length }
+    invariant every i, total in dawns_before { 0 <= total <= i }
+
     yesterday = days[previous(index, days.size)]
     daylight_before.push(daylight_before[index] + day.sunset - day.sunrise)
     dawns_before.push(dawns_before[index] + dawns_between(yesterday, day, day_length))
@@ -99,6 +104,11 @@ pub fn Sky.of_days(take days: List<Day>, day_length: DayTicks) -> Sky {
 
 // Extends one year's running totals to the start of any day.
 fn total_before(totals: [Int], day: Int) -> Int {
+  proved require totals.size > 1, day >= 0, totals.all(total => total >= 0)
+  proved require total_until(totals, day) <= Int.max_value()
+
+  claim result == total_until(totals, day)
+
   days_per_year = totals.size - 1
   day / days_per_year * totals[days_per_year] + totals[day % days_per_year]
 }
@@ -120,6 +130,9 @@ pub fn Sky.elapsed(self, at: Ticks) -> Elapsed {
   }
 
   (number, time) = (at / @day_length, at % @day_length)
+  proof total_is_bounded(@daylight_before, number, @day_length)
+  proof total_is_bounded(@dawns_before, number, 1)
+  proof total_is_bounded(@dawns_before, number + 1, 1)
   today = @day(number)
   daylight =
     total_before(@daylight_before, number) + time.clamp(today.sunrise, today.sunset) - today.sunrise

@@ -1,7 +1,9 @@
 // The designers' file: the ratio, the calendar, and the rates of each kind of fire, food and hide.
 import json { Json }
 import time { TimeOfDay }
-import ./calendar { Calendar, Minute, Season, SeasonLength, SunTimes, minutes_per_day }
+import ./calendar {
+  Calendar, Minute, Season, SeasonLength, SunTimes, fit_in_a_year, max_year_days, minutes_per_day,
+}
 import ./camp { Pace }
 import ./rates { Amount, Hours, Millionths, Period, Rate, Term }
 import ./ticks { Ratio, max_ratio_term, ms_per_minute }
@@ -92,6 +94,13 @@ fn parse_calendar(written: [WrittenSeason]) -> Calendar {
 
   if seasons.is_empty() {
     fail Mistake { place: "seasons", reason: "there must be at least one" }
+  }
+
+  if not fit_in_a_year(seasons) {
+    fail Mistake {
+      place: "seasons",
+      reason: "a year can have at most {max_year_days.with_commas()} days",
+    }
   }
 
   Calendar { seasons }

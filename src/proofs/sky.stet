@@ -8,6 +8,13 @@ spec fn total_until(totals: [Int], day: Int) -> Int {
   day / days_per_year * totals[days_per_year] + totals[day % days_per_year]
 }
 
+// No day adds more than `most` to these totals.
+proof fn total_is_bounded(totals: [Int], day: Int, most: Int) {
+  require totals.size > 1, day >= 0, every i, total in totals { 0 <= total <= i * most }
+
+  claim 0 <= total_until(totals, day) <= day * most
+}
+
 spec fn Sky.sun_on(self, number: Int) -> Day { @days[number.floor_mod(@days.size)] }
 
 pub spec fn Sky.daylight_until(self, at: Int) -> Int {
