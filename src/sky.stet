@@ -91,9 +91,6 @@ pub fn Sky.of_days(take days: List<Day>, day_length: DayTicks) -> Sky {
 
   var daylight_before: List<Int> = [0], dawns_before: List<Int> = [0]
   for index, day in days {
-    invariant every i, total in daylight_before { 0 <= total <= i * day_length }
-    invariant every i, total in dawns_before { 0 <= total <= i }
-
     yesterday = days[previous(index, days.size)]
     daylight_before.push(daylight_before[index] + day.sunset - day.sunrise)
     dawns_before.push(dawns_before[index] + dawns_between(yesterday, day, day_length))
@@ -131,8 +128,6 @@ pub fn Sky.elapsed(self, at: Ticks) -> Elapsed {
 
   (number, time) = (at / @day_length, at % @day_length)
   proof total_is_bounded(@daylight_before, number, @day_length)
-  proof total_is_bounded(@dawns_before, number, 1)
-  proof total_is_bounded(@dawns_before, number + 1, 1)
   today = @day(number)
   daylight =
     total_before(@daylight_before, number) + time.clamp(today.sunrise, today.sunset) - today.sunrise

@@ -21,6 +21,7 @@ pub fn saving_changes_nothing(
 
   var left = copy first, diary = List<Entry>()
   for index, length in earlier {
+    // Both clocks have moved on by just the absences so far.
     invariant is_later_by(left, first, micros_in(earlier[..index]), world.ratio)
     invariant left.camp == left_running(first.camp, sky, left.camp.now)
     invariant diary == running_diary(first.camp, sky, left.camp.now)
@@ -37,7 +38,6 @@ pub fn saving_changes_nothing(
   final = play(left, world.ratio, sky, last)
   proof running_in_two_parts(first.camp, sky, final.clocks.left_game, final.camp.now)
   prove final.camp.now == whole.camp.now
-  prove final.clocks.real_time_at(final.camp.now) == whole.clocks.real_time_at(whole.camp.now)
   diary + final.diary == whole.diary
     and final.camp == whole.camp
     and saved_after(final, world) == saved_after(whole, world)
