@@ -93,7 +93,7 @@ size. A camp of 1,000 items that all change at different moments takes about 2 s
 
 ## What's proved
 
-These hold for every camp, calendar and rate, once the world's file has been read.
+These hold for every camp, calendar and rate, once the two files have been read.
 
 The camp:
 
@@ -120,7 +120,7 @@ Rates and seasons:
 The clocks:
 
 - An absence is accepted if it's a whole number of milliseconds, isn't negative and ends within both
-  clocks' limits. It becomes ticks with no rounding, and a ratio keeps its value in lowest terms.
+  clocks' limits. It becomes ticks with no rounding, and reducing a ratio doesn't change its value.
 - The two dates that are worked out for a line of the diary are the same moment, to the real
   millisecond. It counts as day just when the game's time is from that date's sunrise up to its
   sunset.
@@ -137,11 +137,13 @@ zeros, and indenting. If a check failed, the plainer form would be saved, which 
 
 These are only tested:
 
-- Reading the world's file, including which words mean which rate, and refusing mistakes in either
-  file.
+- Reading what people write: the command line, the world's file, including which words mean which
+  rate, and a camp that this program didn't save. Refusing their mistakes is only tested too.
+- That ratios and saved fractions are in their lowest terms.
 - Printing the report: its words, its rounding, and putting each event beside its own dates.
 - That the command hands the right values from one proved part to the next.
-- That a save reaches the disk, and survives a crash or another run at the same time.
+- That a save reaches the disk, survives a crash or another run at the same time, and says truly
+  what happened if it fails.
 
 The widest test draws a world, a camp and some absences, and runs the command on their files. Each
 report has to match that of [a model](src/model.tests) which uses none of the program's code.
