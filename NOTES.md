@@ -4,12 +4,20 @@
 SPEC.md is a short brief, so these were decided without the studio.
 
 - **What does "per night" mean as nights change length?** The amount is spread evenly from sunset
-  to sunrise, so each whole night gives exactly that amount. It isn't a lump at dawn.
+  to sunrise, so each whole night gives exactly that amount. It isn't a lump at dawn. Next to the
+  midnight sun, even a night of one minute gives all of it.
 - **How exact is "that exact moment"?** Time moves in ticks of at most a millisecond on either
   clock. A fire dies at the end of the tick in which its fuel runs out, and the next tick is cold.
 - **Does thawed food freeze again?** No, since the brief has no temperatures. Food doesn't spoil
   until it has thawed.
 - **Are two fires warmer than one?** No. A thing is warm while any fire that it's near burns.
+- **Should a save survive a change of ratio?** Often it doesn't. It's refused if its fuel or progress
+  can't be held exactly at the new ratio, or if its `ticks` make a game millisecond or more. Fewer
+  `ticks` are taken for the new ratio's. The alternative is to round old saves as they're read.
+- **Can the sun set after midnight,** as it does in Norrland in June? No, such a season is refused.
+  Allowing it would let a day's light run on into the next date.
+- **What of a game time that's finer than a millisecond?** `17:00:00.0009` is read as `17:00:00`,
+  with no warning, though such a real time is refused. The alternative is to refuse both.
 
 ## Rules that must always hold
 1. One long absence gives exactly the same camp and diary as the same time split into many short
@@ -37,6 +45,6 @@ SPEC.md is a short brief, so these were decided without the studio.
   or ends meanwhile.
 - No two fires or items of a camp may share a name, and nor may two seasons. A field that isn't
   known is refused, and so is a rate that has the same phrase twice.
-- A fraction that can't be held exactly is refused, not rounded. That can happen to a saved camp if
-  the world's ratio has changed since.
-- `--save` never overwrites the world's file. It saves before the report is printed.
+- A fraction that can't be held exactly is refused, not rounded.
+- `--save` never overwrites the world's file. It saves before the report is printed, so if the
+  report is lost, the saved camp can't give that absence's diary again.
