@@ -222,6 +222,79 @@ test "a save keeps its layout, and an old one can be carried on from" with scena
   })
 }
 
+fn set_ratio(real: Int, game: Int) {
+  write_file(
+    "world",
+    norrland.replace(`"real": 1, "game": 12`, "\"real\": {real}, \"game\": {game}"),
+  )
+}
+
+// Runs a command that has to succeed with no complaint, and returns its report.
+fn report_of(command: Str) -> Text {
+  outcome = run_command(command)
+  expect outcome.stderr == "" and outcome.exit_code == 0
+  outcome.stdout
+}
+
+test "a camp that was saved at 1:12 carries on at 1:20" with scenarios {
+  with_tool(() => {
+    _ = report_of("world camp --for 1h7s --save camp")
+    expect read_file("camp") is some(saved) and saved.contains("274519914893617/10800000000000")
+
+    set_ratio(1, 20)
+    expect report_of("world camp --for 1h") == """
+      You were away for 1h, which is 20h in the game.
+
+      REAL TIME (+01:00)   GAME TIME                   SKY    EVENT
+      2027-01-07 23:00:07  year 1, Höst 10, 05:01:24   night  you leave
+      2027-01-07 23:20:02  year 1, Höst 10, 11:40:00   day    char spoils
+      2027-01-08 00:00:07  year 1, Vinter 1, 01:01:24  night  you return
+
+      FIRE          KIND      STATE    FUEL
+      cooking fire  campfire  out      0
+      nying         log fire  burning  2.277
+
+      ITEM          KIND   WARMTH  STATE
+      elk steak     meat   cold    fresh, 10.505% spoiled
+      char          fish   warm    spoiled
+      reindeer leg  meat   cold    frozen, 0% thawed
+      hare pelt     thin   cold    wet, 59.6% dry
+      elk hide      thick  warm    wet, 30.974% dry
+
+      """
+  })
+}
+
+test "a camp that was saved within a game millisecond at 70:1440 carries on at 1:24"
+    with scenarios {
+  with_tool(() => {
+    set_ratio(70, 1440)
+    _ = report_of("world camp --for 17m --save camp")
+    expect read_file("camp") is some(saved) and saved.contains(`"ticks": 1`)
+
+    set_ratio(1, 24)
+    expect report_of("world camp --for 20m") == """
+      You were away for 20m, which is 8h in the game.
+
+      REAL TIME (+01:00)   GAME TIME                  SKY    EVENT
+      2027-01-07 22:17:00  year 1, Höst 9, 22:49:42   night  you leave
+      2027-01-07 22:37:00  year 1, Höst 10, 06:49:42  night  you return
+
+      FIRE          KIND      STATE    FUEL
+      cooking fire  campfire  burning  0.75
+      nying         log fire  burning  23.23
+
+      ITEM          KIND   WARMTH  STATE
+      elk steak     meat   warm    fresh, 13.242% spoiled
+      char          fish   warm    fresh, 62.4% spoiled
+      reindeer leg  meat   cold    frozen, 0% thawed
+      hare pelt     thin   warm    wet, 79.142% dry
+      elk hide      thick  warm    wet, 11.033% dry
+
+      """
+  })
+}
+
 test "saving prints the same report, and leaves the inputs alone" with scenarios {
   with_tool(() => {
     expect run_command("world camp --for 9h --save next") == CommandResult { stdout: nine_hours }
