@@ -7,10 +7,10 @@ import ./clocks { RealTime }
 import ./quantity { Quantity, max_units }
 import ./rates { Grains, grains_per_unit }
 import ./sky { Sky }
-import ./ticks { Ticks }
+import ./ticks { Ratio, Ticks }
 import ./world { Mistake, Name, World }
 
-part proofs/save
+part proofs/save, proofs/new_ratio
 
 // `real_time` is the same moment as the camp's `now`.
 pub data Save { real_time: RealTime, camp: Camp }

@@ -62,6 +62,40 @@ test "a camp at the game clock's last tick reads back" (game: drawn.Game) {
   expect Save.parse(saved.to_json(world), world) == saved
 }
 
+test "any saved camp opens at any other ratio, with each amount within a trillionth" (
+  game: drawn.Game,
+  ratio: Ratio,
+  minutes: u8,
+  extra: u16,
+) {
+  world = World.parse(game.world_file())
+  var saved = Save.parse(game.camp_file(), world)
+  until = game.start() + game.tick_of(0, minutes) + extra
+  _ = saved.camp.advance(sky.Sky(world.calendar, world.ratio), until)
+
+  tuned = World.parse(drawn.Game { ..game, ratio: (ratio.real, ratio.game) }.world_file())
+  opened = Save.parse(saved.to_json(world), tuned)
+  expect opened.real_time == saved.real_time
+  expect opened.camp.now / tuned.ratio.real == until / world.ratio.real
+  expect opened.camp.fires.map(fire => (fire.name, fire.kind, fire.is_burning()))
+    == saved.camp.fires.map(fire => (fire.name, fire.kind, fire.is_burning()))
+  expect opened.camp.items.map(item => (item.name, item.kind, item.near, state_name(item.state)))
+    == saved.camp.items.map(item => (item.name, item.kind, item.near, state_name(item.state)))
+
+  // Amounts are compared in a part of a unit that divides both worlds' grains.
+  (was, now) = (world.ratio.real * world.ratio.game, tuned.ratio.real * tuned.ratio.game)
+  unit = grains_per_unit(world.ratio) * now
+  for i, fire in saved.camp.fires {
+    added = opened.camp.fires[i].fuel * was - fire.fuel * now
+    expect 0 <= added * 1_000_000_000_000 < unit
+  }
+
+  for i, item in saved.camp.items {
+    lost = item.progress * now - opened.camp.items[i].progress * was
+    expect 0 <= lost * 1_000_000_000_000 < unit
+  }
+}
+
 test "fuel can't start below zero" {
   expect complaint(`"fuel": 10`, each(`"fuel": -1`, `"fuel": "-1/3"`))
     .starts_with("fires[0].fuel: must be from 0")
