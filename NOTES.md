@@ -11,9 +11,6 @@ SPEC.md is a short brief, so these were decided without the studio.
 - **Does thawed food freeze again?** No, since the brief has no temperatures. Food doesn't spoil
   until it has thawed.
 - **Are two fires warmer than one?** No. A thing is warm while any fire that it's near burns.
-- **Should a save survive a change of ratio?** Often it doesn't. It's refused if its fuel or progress
-  can't be held exactly at the new ratio, or if its `ticks` make a game millisecond or more. Fewer
-  `ticks` are taken for the new ratio's. The alternative is to round old saves as they're read.
 - **Can the sun set after midnight,** as it does in Norrland in June? No, such a season is refused.
   Allowing it would let a day's light run on into the next date.
 - **What of a game time that's finer than a millisecond?** `17:00:00.0009` is read as `17:00:00`,
@@ -21,13 +18,17 @@ SPEC.md is a short brief, so these were decided without the studio.
 
 ## Rules that must always hold
 1. One long absence gives exactly the same camp and diary as the same time split into many short
-   ones, with the camp saved and read again between them.
+   ones, with the camp saved and read again between them. That's so even if the first camp was
+   rounded as it was read.
 2. Fuel never goes below zero, and a dead fire stays dead.
 3. When a fire dies, everything that depends on its warmth changes rate at that exact moment.
 4. Jumping from event to event skips nothing: the camp is what a game left running would have.
 5. A rate gives just what the designer wrote, in each real minute, game hour or night, whatever the
    ratio and the season.
 6. The two dates on a line of the diary are the same moment.
+7. Saving rounds nothing: in a world that hasn't changed, a save reads back exactly.
+8. A camp saved at any ratio opens at any other, within the clocks' limits, with the same things in
+   the same states, the same fires burning, and each amount within a trillionth of a unit.
 
 ## Other rules
 - Sunrise and sunset are rounded down to the game minute, and both fall within one calendar day.
@@ -45,6 +46,7 @@ SPEC.md is a short brief, so these were decided without the studio.
   or ends meanwhile.
 - No two fires or items of a camp may share a name, and nor may two seasons. A field that isn't
   known is refused, and so is a rate that has the same phrase twice.
-- A fraction that can't be held exactly is refused, not rounded.
+- Fuel and progress are held to their limits as they're written, before any rounding. So a dry hide
+  or spoiled food with any progress is refused, even if it's so little that it would be read as 0.
 - `--save` never overwrites the world's file. It saves before the report is printed, so if the
   report is lost, the saved camp can't give that absence's diary again.

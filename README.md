@@ -76,6 +76,21 @@ See [examples/camp.json](examples/camp.json).
 
 Fuel and progress may be fractions, such as `"10/3"`, which is how a save avoids rounding them.
 
+## Changing the ratio
+
+A save survives a change of ratio, so long as both clocks stay within their limits. It opens with
+the same things in the same states, and the same fires burning. Two things can move a little as it's
+read, and nothing is printed about either:
+
+- **Amounts move by less than a trillionth of a unit.** Fuel or progress that can't be held exactly
+  at the world's ratio is rounded, fuel up and progress down. So reading never puts out a fire,
+  lights one or finishes an item. The same goes for a fraction that you write, such as `"10/7"`.
+- **The game time moves by less than a game millisecond,** forward or back. A save doesn't say which
+  ratio made it, so its `ticks` are taken as this ratio's if they make less than a game millisecond,
+  and otherwise count as 0. They have to be from 0 to 9,999. The real time doesn't move.
+
+In a world that hasn't changed, a save reads back exactly.
+
 ## Precision and limits
 
 Time moves in ticks. At a ratio of 7 to 144, in lowest terms, a tick is 1/7 of a game millisecond

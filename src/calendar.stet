@@ -2,7 +2,7 @@
 must only panic explicitly
 
 import time { TimeOfDay }
-import ./ticks { Ratio, Ticks, ms_per_minute }
+import ./ticks { Ratio, Ticks, max_ratio_term, ms_per_minute }
 
 part proofs/calendar
 
@@ -136,21 +136,32 @@ pub fn Calendar.date_at(self, at: Ticks, ratio: Ratio) -> GameDate {
 pub table BadDate | message: Str {
   season          | "the calendar has no such season"
   day             | "the season has no such day"
-  ticks           | "`ticks` must be from 0 to less than a game millisecond"
+  ticks           | "`ticks` must be from 0 to 9,999"
   year            | "the year is out of range"
 }
 
+// The moment that a saved date is taken for. Its `ticks` may be those of any ratio.
+pub spec fn Calendar.reading(self, date: GameDate, ratio: Ratio) -> Int? {
+  @meaning(
+    if ratio.real <= date.ticks <= 9999 { GameDate { ..date, ticks: 0 } } else { date },
+    ratio,
+  )
+}
+
 pub fn Calendar.moment_of(self, date: GameDate, ratio: Ratio) -> Ticks {
-  claim succeeds == (@meaning(date, ratio) is some(at) and at <= 4_000_000_000_000_000_000)
-  claim if succeeds { @meaning(date, ratio) == result }
+  claim succeeds == (@reading(date, ratio) is some(at) and at <= 4_000_000_000_000_000_000)
+  claim if succeeds { @reading(date, ratio) == result }
 
   index = @seasons.find_where(season => season.name == date.season) else fail BadDate.season
   if not 1 <= date.day <= @seasons[index].days { fail BadDate.day }
-  if not 0 <= date.ticks < ratio.ticks_per_game_ms() { fail BadDate.ticks }
+  if not 0 <= date.ticks < max_ratio_term { fail BadDate.ticks }
   if date.year < 1 { fail BadDate.year }
 
   day_of_year = @seasons[..index].sum(season => season.days) + date.day - 1
   days = Size.of(i128(date.year - 1) * @days_per_year() + day_of_year) else fail BadDate.year
   ms = i128(days) * ms_per_day + date.time.ms_since_midnight()
-  Ticks.of(ms * ratio.ticks_per_game_ms() + date.ticks) else fail BadDate.year
+
+  // Ticks that would make a game millisecond are another ratio's, and a date doesn't say which.
+  ticks = if date.ticks < ratio.ticks_per_game_ms() { date.ticks } else { 0 }
+  Ticks.of(ms * ratio.ticks_per_game_ms() + ticks) else fail BadDate.year
 }

@@ -47,7 +47,13 @@ test "a date that isn't in the calendar is refused" {
   expect calendar.moment_of(noon(1, "Winter", each(0, 3)), one_to_twelve) fails :day
   expect calendar.moment_of(noon(each(0, Int.max_value()), "Winter", 1), one_to_twelve) fails :year
   expect calendar.moment_of(
-    GameDate { ..noon(1, "Winter", 1), ticks: 1 },
+    GameDate { ..noon(1, "Winter", 1), ticks: each(-1, 10_000) },
     one_to_twelve,
   ) fails :ticks
+}
+
+test "ticks that make a game millisecond or more count as 0" {
+  (written, counted) = each((0, 0), (6, 6), (7, 0), (8, 0), (9999, 0))
+  date = GameDate { ..noon(1, "Summer", 1), ticks: written }
+  expect two_seasons().moment_of(date, Ratio { real: 7, game: 144 }) == ms_per_day / 2 * 7 + counted
 }

@@ -13,6 +13,8 @@ pub data Fraction { numerator: i128, denominator: i128 } where is_in_range(numer
 // A quantity keeps the form in which it's written, so its text reads back as the same value.
 pub type Quantity = decimal(Units) | fraction(Fraction)
 
+pub type Rounding = up | down
+
 fn is_in_range(numerator: i128, denominator: i128) -> Bool {
   numerator >= 0 and denominator > 0 and (numerator - 1) / denominator < max_units
 }
@@ -26,20 +28,38 @@ fn gcd(a: i128, b: i128) -> i128 {
   if a % b == 0 { b } else { gcd(b, a % b) }
 }
 
-// Counts the fraction in parts of a unit, or returns none if it isn't a whole number of them.
-fn Fraction.in_parts(self, parts_per_unit: i128) -> i128? {
+// Counts the fraction in whole parts of a unit.
+fn Fraction.in_parts(self, parts_per_unit: i128, rounding: Rounding) -> i128 {
   require parts_per_unit > 0
 
-  claim if result is some(parts) { parts * @denominator == @numerator * parts_per_unit }
-  claim if result is some(parts) { parts <= max_units * parts_per_unit }
-  claim every parts: i128 {
-    if parts * @denominator == @numerator * parts_per_unit { result == parts }
-  }
+  claim is_rounded(result, @numerator * parts_per_unit, @denominator, rounding)
+  claim 0 <= result <= max_units * parts_per_unit
 
   (units, rest) = (@numerator / @denominator, @numerator % @denominator)
-  parts = parts_per_unit.mul_div(rest, @denominator, :floor) else never
-  if parts_per_unit.mul_div(rest, @denominator, :ceiling) != parts { return none }
+  parts = match rounding {
+    :up => parts_per_unit.mul_div(rest, @denominator, :ceiling) else never
+    :down => parts_per_unit.mul_div(rest, @denominator, :floor) else never
+  }
+
   units * parts_per_unit + parts
+}
+
+// `whole` is `above / below`, or else the next whole number on that side of it.
+spec fn is_rounded(whole: Int, above: Int, below: Int, rounding: Rounding) -> Bool {
+  match rounding {
+    :up => (whole - 1) * below < above <= whole * below
+    :down => whole * below <= above < (whole + 1) * below
+  }
+}
+
+pub spec fn Quantity.rounds_to(self, grains: Int, ratio: Ratio, rounding: Rounding) -> Bool {
+  opaque
+  match self {
+    :decimal(number) =>
+      is_rounded(grains, number.units * grains_per_unit(ratio), 1_000_000, rounding)
+    :fraction(parts) =>
+      is_rounded(grains, parts.numerator * grains_per_unit(ratio), parts.denominator, rounding)
+  }
 }
 
 pub spec fn Quantity.is_exactly(self, grains: Int, ratio: Ratio) -> Bool {
@@ -57,16 +77,14 @@ pub fn Quantity.of_grains(grains: Grains, ratio: Ratio) -> Quantity {
 
   common = gcd(grains, grains_per_unit(ratio))
   fraction = Fraction { numerator: grains / common, denominator: grains_per_unit(ratio) / common }
-  millionths = fraction.in_parts(1_000_000) else return :fraction(fraction)
+  millionths = fraction.in_parts(1_000_000, :down)
+  if fraction.in_parts(1_000_000, :up) != millionths { return :fraction(fraction) }
   :decimal(Millionths.units(Int(millionths)))
 }
 
-// Returns none for a fraction that falls between two grains.
-pub fn Quantity.grains(self, ratio: Ratio) -> Grains? {
-  claim if result is some(grains) {
-    @is_exactly(grains, ratio) and grains <= max_units * grains_per_unit(ratio)
-  }
-
+// Only a fraction that falls between two grains is rounded.
+pub fn Quantity.grains(self, ratio: Ratio, rounding: Rounding) -> Grains {
+  claim @rounds_to(result, ratio, rounding) and result <= max_units * grains_per_unit(ratio)
   claim every grains: Grains {
     if @is_exactly(grains, ratio) { result == grains }
   }
@@ -76,7 +94,7 @@ pub fn Quantity.grains(self, ratio: Ratio) -> Grains? {
     :fraction(given) => given
   }
 
-  Grains.of(try fraction.in_parts(grains_per_unit(ratio)))
+  fraction.in_parts(grains_per_unit(ratio), rounding)
 }
 
 // std claims nothing about dropping zeros, so the short text is used only if it reads back.
@@ -115,11 +133,11 @@ pub proof fn text_reads_back(quantity: Quantity) {
   claim Quantity.read(quantity.text()) == quantity
 }
 
-pub proof fn grains_read_back(grains: Grains, ratio: Ratio) {
+pub proof fn grains_read_back(grains: Grains, ratio: Ratio, rounding: Rounding) {
   require grains <= max_units * grains_per_unit(ratio)
 
   spec quantity = Quantity.of_grains(grains, ratio)
-  claim Quantity.read(quantity.text())?.grains(ratio) == grains
+  claim Quantity.read(quantity.text())?.grains(ratio, rounding) == grains
 
   text_reads_back(quantity)
 }

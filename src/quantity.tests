@@ -14,19 +14,37 @@ test "a quantity is written as a decimal where that's exact, and else in lowest 
     ("0.000001", "0.000001"),
     ("{i128.max_value()}/{i128.max_value()}", "1"),
   )
-  grains = Quantity.read(given)?.grains(one_to_twelve) else panic("that's a quantity")
+  grains =
+    Quantity.read(given)?.grains(one_to_twelve, each(Rounding.all)) else panic("that's a quantity")
   expect "{Quantity.of_grains(grains, one_to_twelve)}" == written
 }
 
-test "any number of grains reads back" (whole: u32, part: Grains, ratio: Ratio) {
+test "any number of grains reads back" (
+  whole: u32,
+  part: Grains,
+  ratio: Ratio,
+  rounding: Rounding,
+) {
   unit = grains_per_unit(ratio)
   grains = unit * (whole % max_units) + part % unit
-  expect Quantity.read("{Quantity.of_grains(grains, ratio)}")?.grains(ratio) == grains
+  expect Quantity.read("{Quantity.of_grains(grains, ratio)}")?.grains(ratio, rounding) == grains
 }
 
-test "what's negative, too large or too fine is refused, and not rounded" {
+test "what's negative, too large or has too many decimals is refused, and not rounded" {
   expect Quantity.read(each("-1", "-1/2", "1/-2", "1/0", "1/", "0.0000001", "1000000000.5", ""))
     is none
   expect Quantity.read("3000000001/3") is none
-  expect Quantity.fraction(Fraction { numerator: 1, denominator: 7 }).grains(one_to_twelve) is none
+}
+
+test "a fraction that falls between two grains is rounded to one of them" {
+  most = i128.max_value()
+  (given, below): (Text, i128) = each(
+    ("1/7", 6_171_428_571_428),
+    ("1/{most}", 0),
+    ("{most - 1}/{most}", 43_199_999_999_999),
+    ("6999999999/7", 43_199_999_993_828_571_428_571),
+  )
+  quantity = Quantity.read(given) else panic("that's a quantity")
+  expect quantity.grains(one_to_twelve, :down) == below
+  expect quantity.grains(one_to_twelve, :up) == below + 1
 }

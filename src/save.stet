@@ -104,13 +104,6 @@ fn check_names(file: CampFile) {
   }
 }
 
-fn load_grains(quantity: Quantity, world: World, place: Str) -> Grains {
-  quantity.grains(world.ratio) else fail Mistake {
-    place,
-    reason: "{quantity} can't be held exactly at this world's ratio, so write it as a decimal",
-  }
-}
-
 fn SavedFire.load(self, world: World, place: Str) -> Fire {
   claim if succeeds { @describes(result, world) }
   claim every fire: Fire {
@@ -122,7 +115,8 @@ fn SavedFire.load(self, world: World, place: Str) -> Fire {
     reason: "the world has no kind of fire called \"{@kind}\"",
   }
 
-  Fire { name: @name, kind: @kind, burns, fuel: load_grains(@fuel, world, "{place}.fuel") }
+  // Fuel is rounded up, so that reading never puts out a fire.
+  Fire { name: @name, kind: @kind, burns, fuel: @fuel.grains(world.ratio, :up) }
 }
 
 fn SavedItem.load(self, fires: [SavedFire], world: World, place: Str) -> Item {
@@ -138,12 +132,14 @@ fn SavedItem.load(self, fires: [SavedFire], world: World, place: Str) -> Item {
     reason: "the world has no kind called \"{@kind}\" that can be {@state.name}",
   }
 
-  progress = load_grains(@progress, world, "{place}.progress")
+  // Progress is rounded down, so that reading never finishes an item.
+  progress = @progress.grains(world.ratio, :down)
   if progress >= full_progress(world) {
     fail Mistake { place: "{place}.progress", reason: "must be less than 100" }
   }
 
-  if progress > 0 and @state is :spoiled | :dry {
+  // Even what would be rounded away is a mistake, or the ratio would decide which files are valid.
+  if @state is :spoiled | :dry and @progress.grains(world.ratio, :up) > 0 {
     fail Mistake { place: "{place}.progress", reason: "must be 0 for what's already {@state.name}" }
   }
 

@@ -101,16 +101,20 @@ test "fuel can't start below zero" {
     .starts_with("fires[0].fuel: must be from 0")
 }
 
-test "an amount that would have to be rounded is refused" {
-  expect complaint(`"fuel": 10`, `"fuel": "10/3"`) == ""
-  expect complaint(`"fuel": 10`, `"fuel": "10/7"`)
-    .starts_with("fires[0].fuel: 10/7 can't be held exactly")
+test "an amount that falls between two grains is accepted, unless it's too much" {
+  expect complaint(`"fuel": 10`, each(`"fuel": "10/3"`, `"fuel": "10/7"`)) == ""
+  expect complaint(`"fuel": 10`, `"fuel": "7000000001/7"`)
+    .starts_with("fires[0].fuel: must be from 0")
+  expect complaint(`"progress": 10`, `"progress": "701/7"`)
+    == "items[3].progress: must be less than 100"
 }
 
 test "progress has to fit the state" {
   expect complaint(`"progress": 10`, `"progress": 100`)
     == "items[3].progress: must be less than 100"
   expect complaint(`"wet"`, `"dry"`) == "items[3].progress: must be 0 for what's already dry"
+  expect complaint(`"wet", "progress": 10`, `"dry", "progress": "1/100000000000000000039"`)
+    == "items[3].progress: must be 0 for what's already dry"
 }
 
 test "each name has to refer to one thing" {
