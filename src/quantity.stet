@@ -45,46 +45,61 @@ fn Fraction.in_parts(self, parts_per_unit: i128, rounding: Rounding) -> i128 {
 }
 
 // `whole` is `above / below`, or else the next whole number on that side of it.
-spec fn is_rounded(whole: Int, above: Int, below: Int, rounding: Rounding) -> Bool {
+pub spec fn is_rounded(whole: Int, above: Int, below: Int, rounding: Rounding) -> Bool {
   match rounding {
     :up => (whole - 1) * below < above <= whole * below
     :down => whole * below <= above < (whole + 1) * below
   }
 }
 
-pub spec fn Quantity.rounds_to(self, grains: Int, ratio: Ratio, rounding: Rounding) -> Bool {
-  opaque
+// The quantity is `above() / below()`.
+pub spec fn Quantity.above(self) -> Int {
   match self {
-    :decimal(number) =>
-      is_rounded(grains, number.units * grains_per_unit(ratio), 1_000_000, rounding)
-    :fraction(parts) =>
-      is_rounded(grains, parts.numerator * grains_per_unit(ratio), parts.denominator, rounding)
+    :decimal(number) => number.units
+    :fraction(parts) => parts.numerator
   }
 }
 
+pub spec fn Quantity.below(self) -> Int {
+  if self is :fraction(parts) { parts.denominator } else { 1_000_000 }
+}
+
+pub spec fn Quantity.is_zero(self) -> Bool { @above() == 0 }
+
+pub spec fn Quantity.is_below(self, units: Int) -> Bool { @above() < units * @below() }
+
 pub spec fn Quantity.is_exactly(self, grains: Int, ratio: Ratio) -> Bool {
   opaque
-  match self {
-    :decimal(number) => grains * 1_000_000 == number.units * grains_per_unit(ratio)
-    :fraction(parts) => grains * parts.denominator == parts.numerator * grains_per_unit(ratio)
-  }
+  grains * @below() == @above() * grains_per_unit(ratio)
+}
+
+pub spec fn Quantity.rounds_to(self, grains: Int, ratio: Ratio, rounding: Rounding) -> Bool {
+  opaque
+  is_rounded(grains, @above() * grains_per_unit(ratio), @below(), rounding)
 }
 
 pub fn Quantity.of_grains(grains: Grains, ratio: Ratio) -> Quantity {
   require grains <= max_units * grains_per_unit(ratio)
 
   claim result.is_exactly(grains, ratio)
+  claim result.rounds_to(grains, ratio, :up) and result.rounds_to(grains, ratio, :down)
 
   common = gcd(grains, grains_per_unit(ratio))
   fraction = Fraction { numerator: grains / common, denominator: grains_per_unit(ratio) / common }
   millionths = fraction.in_parts(1_000_000, :down)
   if fraction.in_parts(1_000_000, :up) != millionths { return :fraction(fraction) }
+  prove millionths * fraction.denominator == fraction.numerator * 1_000_000
+  prove grains == fraction.numerator * common
+    and grains_per_unit(ratio) == fraction.denominator * common
+  prove grains * 1_000_000 == millionths * grains_per_unit(ratio)
   :decimal(Millionths.units(Int(millionths)))
 }
 
 // Only a fraction that falls between two grains is rounded.
 pub fn Quantity.grains(self, ratio: Ratio, rounding: Rounding) -> Grains {
   claim @rounds_to(result, ratio, rounding) and result <= max_units * grains_per_unit(ratio)
+  claim if rounding == :up { (result == 0) == @is_zero() }
+  claim if rounding == :down { (result < 100 * grains_per_unit(ratio)) == @is_below(100) }
   claim every grains: Grains {
     if @is_exactly(grains, ratio) { result == grains }
   }
@@ -140,4 +155,40 @@ pub proof fn grains_read_back(grains: Grains, ratio: Ratio, rounding: Rounding) 
   claim Quantity.read(quantity.text())?.grains(ratio, rounding) == grains
 
   text_reads_back(quantity)
+}
+
+pub proof fn limits_hold_at_any_ratio(quantity: Quantity, grains: Grains, ratio: Ratio) {
+  require quantity.is_exactly(grains, ratio)
+
+  claim quantity.is_zero() == (grains == 0)
+  claim quantity.is_below(100) == (grains < 100 * grains_per_unit(ratio))
+}
+
+// Reading what was saved at one ratio only rounds it to the other's grains.
+pub proof fn changes_grains(
+  quantity: Quantity,
+  saved: Grains,
+  was: Ratio,
+  opened: Grains,
+  now: Ratio,
+  rounding: Rounding,
+) {
+  require quantity.is_exactly(saved, was), quantity.rounds_to(opened, now, rounding)
+
+  claim is_rounded(opened, saved * grains_per_unit(now), grains_per_unit(was), rounding)
+
+  same_quotient(
+    opened,
+    quantity.above() * grains_per_unit(now),
+    quantity.below(),
+    saved * grains_per_unit(now),
+    grains_per_unit(was),
+    rounding,
+  )
+}
+
+proof fn same_quotient(whole: Int, a: Int, b: Int, c: Int, d: Int, rounding: Rounding) {
+  require b > 0, d > 0, a * d == c * b, is_rounded(whole, a, b, rounding)
+
+  claim is_rounded(whole, c, d, rounding)
 }

@@ -1,10 +1,10 @@
 // The camp's file: what the player left, and when on both clocks. A run writes the same form that
 // it reads, so one absence can start where another ended.
 import json { Json }
-import ./calendar { GameDate }
+import ./calendar { GameDate, keeps_its_millisecond }
 import ./camp { Camp, Fire, Item, State, left_running }
 import ./clocks { RealTime }
-import ./quantity { Quantity, max_units }
+import ./quantity { Quantity, changes_grains, limits_hold_at_any_ratio, max_units }
 import ./rates { Grains, grains_per_unit }
 import ./sky { Sky }
 import ./ticks { Ratio, Ticks }
@@ -39,7 +39,11 @@ pub fn Save.parse(source: [u8], world: World) -> Save {
 }
 
 fn CampFile.load(self, world: World) -> Save {
-  claim if succeeds { can_be_saved(result.camp, world) }
+  claim succeeds == @is_valid(world)
+  claim if succeeds {
+    can_be_saved(result.camp, world) and @is_read_as(result, world)
+  }
+
   claim every save: Save {
     if @describes(save, world) { succeeds and result == save }
   }
@@ -51,7 +55,7 @@ fn CampFile.load(self, world: World) -> Save {
 
   var fires = List<Fire>(), items = List<Item>()
   for index, fire in @fires {
-    invariant fires.size == index and every i in 0..index { @fires[i].describes(fires[i], world) }
+    invariant fires.size == index and every i in 0..index { @fires[i].is_read_as(fires[i], world) }
     invariant every i in 0..index {
       every other: Fire {
         if @fires[i].describes(other, world) { fires[i] == other }
@@ -67,7 +71,7 @@ fn CampFile.load(self, world: World) -> Save {
 
   for index, item in @items {
     invariant items.size == index
-      and every i in 0..index { @items[i].describes(items[i], @fires, world) }
+      and every i in 0..index { @items[i].is_read_as(items[i], @fires, world) }
     invariant every i in 0..index {
       every other: Item {
         if @items[i].describes(other, @fires, world) { items[i] == other }
@@ -105,7 +109,8 @@ fn check_names(file: CampFile) {
 }
 
 fn SavedFire.load(self, world: World, place: Str) -> Fire {
-  claim if succeeds { @describes(result, world) }
+  claim succeeds == world.fires.has(@kind)
+  claim if succeeds { @is_read_as(result, world) }
   claim every fire: Fire {
     if @describes(fire, world) { succeeds and result == fire }
   }
@@ -122,7 +127,8 @@ fn SavedFire.load(self, world: World, place: Str) -> Fire {
 fn SavedItem.load(self, fires: [SavedFire], world: World, place: Str) -> Item {
   proved require are_distinct(fires.map(fire => fire.name))
 
-  claim if succeeds { @describes(result, fires, world) }
+  claim succeeds == @is_valid(fires, world)
+  claim if succeeds { @is_read_as(result, fires, world) }
   claim every item: Item {
     if @describes(item, fires, world) { succeeds and result == item }
   }
@@ -187,6 +193,9 @@ fn Save.to_file(self, world: World) -> CampFile {
 
   for index, item in @camp.items {
     invariant items.size == index
+    invariant if can_be_saved(@camp, world) {
+      every i in 0..index { items[i].describes(@camp.items[i], fires, world) }
+    }
 
     items.push(SavedItem {
       name: item.name,
@@ -195,6 +204,11 @@ fn Save.to_file(self, world: World) -> CampFile {
       progress: Quantity.of_grains(item.progress, world.ratio),
       near: item.near.map(position => @camp.fires[position].name),
     })
+  }
+
+  prove if can_be_saved(@camp, world) {
+    fires.map(fire => fire.name) == @camp.fires.map(fire => fire.name)
+      and items.map(item => item.name) == @camp.items.map(item => item.name)
   }
 
   CampFile { left, fires, items }

@@ -5,6 +5,19 @@ pub proof fn date_reads_back(calendar: Calendar, at: Ticks, ratio: Ratio) {
   claim calendar.moment_of(calendar.date_at(at, ratio), ratio) == at
 }
 
+// A date that was saved at one ratio is read as the same game millisecond at any other.
+pub proof fn keeps_its_millisecond(
+  calendar: Calendar,
+  date: GameDate,
+  at: Ticks,
+  was: Ratio,
+  now: Ratio,
+) {
+  require calendar.meaning(date, was) == at
+
+  claim calendar.reading(date, now) is some(moment) and moment / now.real == at / was.real
+}
+
 proof fn weighted_mean(from: Minute, to: Minute, gone: Size, days: SeasonLength) {
   require gone < days
 

@@ -6,13 +6,14 @@ part of save
 pub fn opens_at_any_ratio(saved: Save, world: World, tuned: World) -> ProofOnly<Bool> {
   proved require can_be_saved(saved.camp, world), keeps_calendar_and_kinds(tuned, world)
 
-  // The game's clock can count to the end of that millisecond at the new ratio.
-  proved require (saved.camp.now / world.ratio.real + 1) * tuned.ratio.real - 1
-    <= 4_000_000_000_000_000_000
+  proved require clock_reaches(saved.camp.now, world.ratio, tuned.ratio)
 
   claim succeeds and result
 
+  spec file = saved.to_file(world)
+  proof stays_valid(file, saved, world, tuned)
   opened = Save.parse(saved.to_json(world), tuned)
+  proof is_read_alike(file, saved, world, opened, tuned)
   proof_only(
     opened.real_time == saved.real_time
       and is_same_camp(saved.camp, world.ratio, opened.camp, tuned.ratio)
@@ -26,6 +27,11 @@ pub spec fn keeps_calendar_and_kinds(tuned: World, world: World) -> Bool {
       and tuned.food.has(kind) == world.food.has(kind)
       and tuned.hides.has(kind) == world.hides.has(kind)
   }
+}
+
+// At the new ratio, the game's clock can count to the end of the millisecond that `at` is in.
+pub spec fn clock_reaches(at: Ticks, was: Ratio, now: Ratio) -> Bool {
+  (at / was.real + 1) * now.real - 1 <= 4_000_000_000_000_000_000
 }
 
 spec fn is_same_camp(saved: Camp, was: Ratio, opened: Camp, now: Ratio) -> Bool {
@@ -55,4 +61,54 @@ spec fn is_same_item(saved: Item, was: Ratio, opened: Item, now: Ratio) -> Bool 
 spec fn is_within_a_trillionth(low: Int, low_ratio: Ratio, high: Int, high_ratio: Ratio) -> Bool {
   gap = high * grains_per_unit(low_ratio) - low * grains_per_unit(high_ratio)
   gap >= 0 and gap * 1_000_000_000_000 < grains_per_unit(low_ratio) * grains_per_unit(high_ratio)
+}
+
+proof fn stays_valid(file: CampFile, saved: Save, world: World, tuned: World) {
+  require file.describes(saved, world), keeps_calendar_and_kinds(tuned, world)
+  require clock_reaches(saved.camp.now, world.ratio, tuned.ratio)
+
+  claim file.is_valid(tuned)
+
+  keeps_its_millisecond(world.calendar, file.left.game, saved.camp.now, world.ratio, tuned.ratio)
+  prove every i, item in file.items { item.is_valid(file.fires, tuned) } by {
+    limits_hold_at_any_ratio(item.progress, saved.camp.items[i].progress, world.ratio)
+  }
+}
+
+proof fn is_read_alike(file: CampFile, saved: Save, world: World, opened: Save, tuned: World) {
+  require file.describes(saved, world), file.is_read_as(opened, tuned)
+  require tuned.calendar == world.calendar
+
+  claim is_same_camp(saved.camp, world.ratio, opened.camp, tuned.ratio)
+
+  spec was = world.ratio
+  spec now = tuned.ratio
+  keeps_its_millisecond(world.calendar, file.left.game, saved.camp.now, was, now)
+  prove every i, fire in saved.camp.fires {
+    is_same_fire(fire, was, opened.camp.fires[i], now)
+  } by {
+    changes_grains(file.fires[i].fuel, fire.fuel, was, opened.camp.fires[i].fuel, now, :up)
+  }
+
+  prove are_distinct(file.fires.map(fire => fire.name)) by {
+    prove every i, fire in file.fires { file.names()[i] == fire.name }
+  }
+
+  prove every i, item in saved.camp.items {
+    is_same_item(item, was, opened.camp.items[i], now)
+  } by {
+    spec loaded = opened.camp.items[i]
+    changes_grains(file.items[i].progress, item.progress, was, loaded.progress, now, :down)
+    names_tell_fires_apart(file.fires, file.items[i].near, item.near, loaded.near)
+  }
+}
+
+proof fn names_tell_fires_apart(fires: [SavedFire], names: [Text], a: [Size], b: [Size]) {
+  require are_distinct(fires.map(fire => fire.name)), a.size == names.size, b.size == names.size
+  require every i, index in a { index < fires.size and names[i] == fires[index].name }
+  require every i, index in b { index < fires.size and names[i] == fires[index].name }
+
+  claim a == b
+
+  prove every i, index in a { b[i] == index }
 }

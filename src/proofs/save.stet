@@ -41,31 +41,64 @@ spec fn item_fits(item: Item, fire_count: Int, world: World) -> Bool {
     and every index in item.near { index < fire_count }
 }
 
-spec fn SavedFire.describes(self, fire: Fire, world: World) -> Bool {
+// Only the game clock's limit depends on the ratio.
+spec fn CampFile.is_valid(self, world: World) -> Bool {
+  are_distinct(@names())
+    and world.calendar.reading(@left.game, world.ratio) is some(now)
+    and now <= 4_000_000_000_000_000_000
+    and (every fire in @fires { world.fires.has(fire.kind) })
+    and every item in @items { item.is_valid(@fires, world) }
+}
+
+spec fn SavedItem.is_valid(self, fires: [SavedFire], world: World) -> Bool {
+  (if @state is :wet | :dry { world.hides.has(@kind) } else { world.food.has(@kind) })
+    and @progress.is_below(100)
+    and (@state is not :spoiled | :dry or @progress.is_zero())
+    and every name in @near { fires.any(fire => fire.name == name) }
+}
+
+spec fn SavedFire.is_read_as(self, fire: Fire, world: World) -> Bool {
   fire_fits(fire, world)
     and @name == fire.name
     and @kind == fire.kind
-    and @fuel.is_exactly(fire.fuel, world.ratio)
+    and @fuel.rounds_to(fire.fuel, world.ratio, :up)
 }
 
-spec fn SavedItem.describes(self, item: Item, fires: [SavedFire], world: World) -> Bool {
+spec fn SavedItem.is_read_as(self, item: Item, fires: [SavedFire], world: World) -> Bool {
   item_fits(item, fires.size, world)
     and @name == item.name
     and @kind == item.kind
     and @state == state_name(item.state)
-    and @progress.is_exactly(item.progress, world.ratio)
+    and @progress.rounds_to(item.progress, world.ratio, :down)
     and @near.size == item.near.size
     and every i, index in item.near { @near[i] == fires[index].name }
 }
 
-spec fn CampFile.describes(self, save: Save, world: World) -> Bool {
+spec fn CampFile.is_read_as(self, save: Save, world: World) -> Bool {
   camp = save.camp
   are_distinct(@names())
     and @left.real == save.real_time
-    and world.calendar.meaning(@left.game, world.ratio) == camp.now
+    and world.calendar.reading(@left.game, world.ratio) == camp.now
     and camp.full_progress == 100 * grains_per_unit(world.ratio)
     and @fires.size == camp.fires.size
     and @items.size == camp.items.size
+    and (every i, fire in @fires { fire.is_read_as(camp.fires[i], world) })
+    and every i, item in @items { item.is_read_as(camp.items[i], @fires, world) }
+}
+
+// A file describes what it's read as, if reading rounds nothing.
+spec fn SavedFire.describes(self, fire: Fire, world: World) -> Bool {
+  @is_read_as(fire, world) and @fuel.is_exactly(fire.fuel, world.ratio)
+}
+
+spec fn SavedItem.describes(self, item: Item, fires: [SavedFire], world: World) -> Bool {
+  @is_read_as(item, fires, world) and @progress.is_exactly(item.progress, world.ratio)
+}
+
+spec fn CampFile.describes(self, save: Save, world: World) -> Bool {
+  camp = save.camp
+  @is_read_as(save, world)
+    and world.calendar.meaning(@left.game, world.ratio) == camp.now
     and (every i, fire in @fires { fire.describes(camp.fires[i], world) })
     and every i, item in @items { item.describes(camp.items[i], @fires, world) }
 }
