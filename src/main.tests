@@ -20,6 +20,13 @@ fn with_tool(scene: fn()) {
   scenarios.run(main, autostart: false, files: [("world", norrland), ("camp", example)], scene)
 }
 
+fn set_ratio(real: Int, game: Int) {
+  write_file(
+    "world",
+    norrland.replace(`"real": 1, "game": 12`, "\"real\": {real}, \"game\": {game}"),
+  )
+}
+
 fn refusal(exit_code: u8, message: Str) -> CommandResult {
   CommandResult { exit_code, stderr: "away: {message}\n" }
 }
@@ -170,10 +177,7 @@ test "absences that are saved one by one end in the same file and diary as one l
   absences: ShortAbsences,
 ) with scenarios {
   with_tool(() => {
-    write_file(
-      "world",
-      norrland.replace(`"real": 1, "game": 12`, "\"real\": {ratio.real}, \"game\": {ratio.game}"),
-    )
+    set_ratio(ratio.real, ratio.game)
     whole = events_of("world camp --for {absences.sum()}ms --save whole")
     var split = List<Text>()
     for ms in absences {
@@ -220,13 +224,6 @@ test "a save keeps its layout, and an old one can be carried on from" with scena
     rest = run_command("world old --until 2027-01-08T07:00:00+01:00").stdout
     expect rest.cut_text("\nFIRE").1 == nine_hours.cut_text("\nFIRE").1
   })
-}
-
-fn set_ratio(real: Int, game: Int) {
-  write_file(
-    "world",
-    norrland.replace(`"real": 1, "game": 12`, "\"real\": {real}, \"game\": {game}"),
-  )
 }
 
 // Runs a command that has to succeed with no complaint, and returns its report.
@@ -292,6 +289,126 @@ test "a camp that was saved within a game millisecond at 70:1440 carries on at 1
       elk hide      thick  warm    wet, 11.033% dry
 
       """
+  })
+}
+
+// Writes a camp that's left when the example is. `fires` and `items` are what's in those lists.
+fn write_camp(fires: Str = "", items: Str = "", ticks: Int = 0) {
+  game = `{"year": 1, "season": "Höst", "day": 9, "time": "17:00", "ticks": ` + "{ticks}}"
+  left = `{"real": "2027-01-07T22:00:00+01:00", "game": ` + game + "}"
+  write_file("camp", "\{\"left\": {left}, \"fires\": [{fires}], \"items\": [{items}]}")
+}
+
+test "fractions that a person wrote are rounded, and then splitting changes nothing"
+    with scenarios {
+  with_tool(() => {
+    write_camp(
+      fires: `{"name": "cooking fire", "kind": "campfire", "fuel": "10/7"}`,
+      items: `{"name": "hare pelt", "kind": "thin", "state": "wet", "progress": "100/7", `
+        + `"near": ["cooking fire"]}`,
+    )
+    expect report_of("world camp --for 3m --save next") == """
+      You were away for 3m, which is 36m in the game.
+
+      REAL TIME (+01:00)   GAME TIME                 SKY    EVENT
+      2027-01-07 22:00:00  year 1, Höst 9, 17:00:00  night  you leave
+      2027-01-07 22:03:00  year 1, Höst 9, 17:36:00  night  you return
+
+      FIRE          KIND      STATE    FUEL
+      cooking fire  campfire  burning  0.679
+
+      ITEM       KIND  WARMTH  STATE
+      hare pelt  thin  warm    wet, 17.285% dry
+
+      """
+    expect report_of("world next --for 7m --save next") == """
+      You were away for 7m, which is 1h 24m in the game.
+
+      REAL TIME (+01:00)   GAME TIME                 SKY    EVENT
+      2027-01-07 22:03:00  year 1, Höst 9, 17:36:00  night  you leave
+      2027-01-07 22:05:42  year 1, Höst 9, 18:08:34  night  cooking fire burns out
+      2027-01-07 22:05:42  year 1, Höst 9, 18:08:34  night  hare pelt goes cold
+      2027-01-07 22:10:00  year 1, Höst 9, 19:00:00  night  you return
+
+      FIRE          KIND      STATE  FUEL
+      cooking fire  campfire  out    0
+
+      ITEM       KIND  WARMTH  STATE
+      hare pelt  thin  cold    wet, 20% dry
+
+      """
+
+    _ = report_of("world camp --for 10m --save whole")
+    expect read_file("next") == read_file("whole")
+  })
+}
+
+test "reading never puts out a fire, lights one or finishes an item" with scenarios {
+  with_tool(() => {
+    write_camp(
+      fires: `{"name": "ember", "kind": "campfire", "fuel": "1/100000000000000000039"}, `
+        + `{"name": "ashes", "kind": "campfire", "fuel": "0/7"}`,
+      items: `{"name": "char", "kind": "fish", "state": "fresh", "near": ["ember"], `
+        + `"progress": "10000000000000000003899/100000000000000000039"}`,
+      ticks: 9999,
+    )
+    expect report_of("world camp --for 0s") == """
+      You were away for 0s, which is 0s in the game.
+
+      REAL TIME (+01:00)   GAME TIME                 SKY    EVENT
+      2027-01-07 22:00:00  year 1, Höst 9, 17:00:00  night  you leave
+      2027-01-07 22:00:00  year 1, Höst 9, 17:00:00  night  you return
+
+      FIRE   KIND      STATE    FUEL
+      ember  campfire  burning  0.001
+      ashes  campfire  out      0
+
+      ITEM  KIND  WARMTH  STATE
+      char  fish  warm    fresh, 99.999% spoiled
+
+      """
+    expect report_of("world camp --for 1s") == """
+      You were away for 1s, which is 12s in the game.
+
+      REAL TIME (+01:00)   GAME TIME                 SKY    EVENT
+      2027-01-07 22:00:00  year 1, Höst 9, 17:00:00  night  you leave
+      2027-01-07 22:00:00  year 1, Höst 9, 17:00:00  night  char spoils
+      2027-01-07 22:00:00  year 1, Höst 9, 17:00:00  night  ember burns out
+      2027-01-07 22:00:01  year 1, Höst 9, 17:00:12  night  you return
+
+      FIRE   KIND      STATE  FUEL
+      ember  campfire  out    0
+      ashes  campfire  out    0
+
+      ITEM  KIND  WARMTH  STATE
+      char  fish  cold    spoiled
+
+      """
+  })
+}
+
+test "ticks and progress that no ratio could have saved are refused" with scenarios {
+  with_tool(() => {
+    for ticks in [-1, 10_000] {
+      write_camp(ticks: ticks)
+      expect run_command("world camp --for 1h")
+        == refusal(1, "camp: left.game: `ticks` must be from 0 to 9,999")
+    }
+
+    write_camp(items: `{"name": "char", "kind": "fish", "state": "fresh", "progress": "701/7"}`)
+    expect run_command("world camp --for 1h")
+      == refusal(1, "camp: items[0].progress: must be less than 100")
+  })
+}
+
+test "a camp that's past the game clock's end at the new ratio is refused" with scenarios {
+  with_tool(() => {
+    write_file("camp", example.replace(`"year": 1`, `"year": 200000`))
+    _ = report_of("world camp --for 1h7s --save camp")
+
+    set_ratio(10_000, 1)
+    expect run_command("world camp --for 0s")
+      == refusal(1, "camp: left.game: the year is out of range")
   })
 }
 
