@@ -41,22 +41,24 @@ pub fn Rate.terms(self) -> Map<Phrase, Amount> { Map.of_pairs(@drawn) }
 
 pub data Pace { warm: Rate, cold: Rate }
 
-// Fuel and progress are drawn in twelfths, so that some are decimals and some only fractions.
-type Twelfths = Int where 0 <= it < 1200
-
-pub data Fire { burns: Rate, fuel: Twelfths }
-pub type State = frozen | wet | fresh | spoiled | dry
-
-pub data Item {
-  state: State,
-  twelfths: Twelfths,
-  is_near: [Bool; 3],
-  thaws_or_dries: Pace,
-  spoils: Pace,
+// Some twelfths are decimals and some only fractions. Few ratios can hold thirteenths exactly.
+pub table Parts | per_unit: Int {
+  twelfths      | 12
+  thirteenths   | 13
 }
 
-pub fn Item.progress(self) -> Int {
-  if @state is :spoiled | :dry { 0 } else { @twelfths }
+type PartCount = Int where 0 <= it < 1200
+
+// An amount of fuel or progress.
+pub data Share { count: PartCount, parts: Parts }
+
+pub data Fire { burns: Rate, fuel: Share }
+pub type State = frozen | wet | fresh | spoiled | dry
+
+pub data Item { state: State, share: Share, is_near: [Bool; 3], thaws_or_dries: Pace, spoils: Pace }
+
+pub fn Item.progress(self) -> Share {
+  if @state is :spoiled | :dry { Share { ..@share, count: 0 } } else { @share }
 }
 
 type Seasons = List<Season> where 1 <= it.size <= 4
@@ -67,8 +69,16 @@ type Items = List<Item> where it.size <= 4
 type RealMs = Int where -60_000_000_000_000 <= it <= 200_000_000_000_000
 type Day = Int where 0 <= it <= 4_000_000
 
-// `day` counts from the first day of year 1, and `ticks` from the start of `minute`.
-pub data Leaving { real_ms: RealMs, offset: time.Offset, day: Day, minute: Minute, ticks: u16 }
+type SavedTicks = Int where 0 <= it <= 9999
+
+pub data Leaving {
+  real_ms: RealMs,
+  offset: time.Offset,
+  day: Day,  // This counts from the first day of year 1.
+  minute: Minute,
+  ticks: u16,                  // These count from the start of `minute`.
+  foreign_ticks: SavedTicks?,  // Another ratio saved these, after the last whole millisecond.
+}
 
 pub data Game {
   ratio: (RatioTerm, RatioTerm),
@@ -86,7 +96,11 @@ pub fn Game.tick_of(self, day: Int, minute: Int) -> Int {
   (day * 1440 + minute) * 60_000 * @ticks_per_game_ms()
 }
 
-pub fn Game.start(self) -> Int { @tick_of(@left.day, @left.minute) + @left.ticks }
+pub fn Game.start(self) -> Int {
+  at = @tick_of(@left.day, @left.minute) + @left.ticks
+  foreign = @left.foreign_ticks else return at
+  at - at % @ticks_per_game_ms() + if foreign < @ticks_per_game_ms() { foreign } else { 0 }
+}
 
 // Gives each day of the year its season's position, and the days of that season before it.
 pub fn Game.year(self) -> List<(Int, Int)> {
@@ -155,8 +169,12 @@ pub fn Game.world_file(self) -> Text {
   ])
 }
 
-fn twelfths_text(count: Int) -> Text {
-  if count % 3 == 0 { "{count / 12}.{count % 12 / 3 * 25}" } else { "\"{count}/12\"" }
+fn Share.written(self) -> Text {
+  if @parts == :twelfths and @count % 3 == 0 {
+    "{@count / 12}.{@count % 12 / 3 * 25}"
+  } else {
+    "\"{@count}/{@parts.per_unit}\""
+  }
 }
 
 // `suffix` is added to the name of each fire and item.
@@ -166,7 +184,7 @@ pub fn Game.camp_file(self, suffix: Str = "") -> Text {
   for index, fire in @fires {
     fires.push(object([
       "\"name\": {fire_names[index]}, \"kind\": \"wood {index}\"",
-      "\"fuel\": {twelfths_text(fire.fuel)}",
+      "\"fuel\": {fire.fuel.written()}",
     ]))
   }
 
@@ -178,14 +196,16 @@ pub fn Game.camp_file(self, suffix: Str = "") -> Text {
 
     items.push(object([
       "\"name\": {json.encode("item {index}{suffix}")}, \"kind\": \"sort {index}\"",
-      "\"state\": \"{item.state.name}\", \"progress\": {twelfths_text(item.progress())}",
+      "\"state\": \"{item.state.name}\", \"progress\": {item.progress().written()}",
       "\"near\": [{near.join(", ")}]",
     ]))
   }
 
   real = time.Timestamp.of(Moment.from_ms(@left.real_ms)).format_with_offset(@left.offset)
+  var date = @date(@start())
+  if @left.foreign_ticks is some(ticks) { date.ticks = ticks }
   object([
-    "\"left\": \{\"real\": \"{real}\", \"game\": {json.encode(@date(@start()))}}",
+    "\"left\": \{\"real\": \"{real}\", \"game\": {json.encode(date)}}",
     "\"fires\": [{fires.join(", ")}], \"items\": [{items.join(", ")}]",
   ])
 }

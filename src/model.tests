@@ -61,7 +61,8 @@ fn first_tick(from: Int, to: Int, is_done: fn(Int) -> Bool) -> Int {
 }
 
 fn fuel_at(game: Game, fire: Fire, at: Int) -> i128 {
-  max(grains_per_unit(game) * fire.fuel / 12 - gain(game, fire.burns, game.start(), at), 0)
+  rounded_up = -floor_of(-grains_per_unit(game), fire.fuel.count, fire.fuel.parts.per_unit)
+  max(rounded_up - gain(game, fire.burns, game.start(), at), 0)
 }
 
 fn paced_gain(game: Game, pace: Pace, cold_from: Int, from: Int, to: Int) -> i128 {
@@ -78,7 +79,8 @@ data Story { state: State, progress: i128, changes: List<(Int, Text)> = [] }
 
 fn follow(game: Game, item: Item, cold_from: Int, end: Int) -> Story {
   unit = grains_per_unit(game)
-  var story = Story { state: item.state, progress: unit * item.progress() / 12 }
+  rounded_down = floor_of(unit, item.progress().count, item.progress().parts.per_unit)
+  var story = Story { state: item.state, progress: rounded_down }
   var from = game.start()
   loop {
     (pace, next, words): (Pace, State, Text) = match story.state {
