@@ -53,6 +53,15 @@ for ratio in '9999 10000' '10000 9999' '1 10000' '10000 1'; do
   expect_spoiled 3
 done
 
+# One camp goes through each extreme ratio in turn, with nearly the most fuel, in the finest grains.
+write_camp 4 1000000000 1000
+for ratio in '9999 10000' '10000 9997' '1 10000' '10000 1' '1 1'; do
+  write_world $ratio 0.000001
+  "$PROGRAM" world.json camp.json --for 1h7ms --save camp.json > out
+  grep -q '^hearth  *fire  *burning ' out
+  [ "$(grep -c ' warm  *frozen, ' out)" = 1000 ]
+done
+
 write_world 1 72 0.000001
 write_camp 1 150 1000
 expect_spoiled 1000
