@@ -1,20 +1,8 @@
 # Notes
 
 ## Open questions
-SPEC.md is a short brief, so these were decided without the studio.
-
-- **What does "per night" mean as nights change length?** The amount is spread evenly from sunset
-  to sunrise, so each whole night gives exactly that amount. It isn't a lump at dawn. Next to the
-  midnight sun, even a night of one minute gives all of it.
-- **How exact is "that exact moment"?** Time moves in ticks of at most a millisecond on either
-  clock. A fire dies at the end of the tick in which its fuel runs out, and the next tick is cold.
-- **Does thawed food freeze again?** No, since the brief has no temperatures. Food doesn't spoil
-  until it has thawed.
-- **Are two fires warmer than one?** No. A thing is warm while any fire that it's near burns.
-- **Can the sun set after midnight,** as it does in Norrland in June? No, such a season is refused.
-  Allowing it would let a day's light run on into the next date.
-- **What of a game time that's finer than a millisecond?** `17:00:00.0009` is read as `17:00:00`,
-  with no warning, though such a real time is refused. The alternative is to refuse both.
+- **Should a decimal with more than 6 places be rounded as it's read,** as a fraction is? It's
+  refused, by README.md's limit on numbers. No save has one, so this only affects hand-written camps.
 
 ## Rules that must always hold
 1. One long absence gives exactly the same camp and diary as the same time split into many short
@@ -31,15 +19,24 @@ SPEC.md is a short brief, so these were decided without the studio.
    the same states, the same fires burning, and each amount within a trillionth of a unit.
 
 ## Other rules
-- Sunrise and sunset are rounded down to the game minute, and both fall within one calendar day.
+- Sunrise and sunset are rounded down to the game minute, and both fall within one calendar day. A
+  sunset after midnight is refused, and designers can write `24:00`.
+- An amount per night is spread evenly from sunset to sunrise, however short the night. Even a night
+  of one minute gives all of it.
 - Under the midnight sun, a rate per night gives nothing. In the polar night, each night runs from
   one day's equal sunrise and sunset to the next day's.
+- "That exact moment" is exact to the tick. A fire dies at the end of the tick in which its fuel
+  runs out, and the next tick is cold.
+- Two fires are as warm as one.
 - An event at the very moment of return belongs to that absence, and not to the next.
 - Events of one tick are listed as: items that change state, fires that die, items that go cold.
   Within each group they're in the camp's order.
 - The diary doesn't say that a dry hide or spoiled food goes cold. Nor does it list sunrises,
   sunsets or new seasons.
 - Food starts to spoil in the tick after it thaws. Nothing carries over from the thawing.
+- Thawed food doesn't freeze again.
+- A game time that's finer than a millisecond is cut to the millisecond, with no warning. Such a
+  real time is refused.
 - The report rounds times down to the second. It rounds fuel up and progress down, to 3 decimals, so
   a burning fire never shows 0 and an unfinished item never shows 100%.
 - Real times are shown at the offset from UTC with which the player left, even if summer time begins

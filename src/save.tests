@@ -26,6 +26,12 @@ test "the example's moment, fuel and items are read" {
   expect camp.items[3].progress * 10 == camp.full_progress
 }
 
+test "a game time is cut to the millisecond" {
+  world = World.parse(norrland)
+  expect Save.parse(example.replace(`"17:00"`, `"17:00:00.0009"`), world)
+    == Save.parse(example, world)
+}
+
 test "a camp that's saved at any tick reads back the same" (
   ratio: ticks.Ratio,
   hours: u8,
