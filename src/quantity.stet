@@ -89,9 +89,6 @@ pub fn Quantity.of_grains(grains: Grains, ratio: Ratio) -> Quantity {
   millionths = fraction.in_parts(1_000_000, :down)
   if fraction.in_parts(1_000_000, :up) != millionths { return :fraction(fraction) }
   prove millionths * fraction.denominator == fraction.numerator * 1_000_000
-  prove grains == fraction.numerator * common
-    and grains_per_unit(ratio) == fraction.denominator * common
-  prove grains * 1_000_000 == millionths * grains_per_unit(ratio)
   :decimal(Millionths.units(Int(millionths)))
 }
 

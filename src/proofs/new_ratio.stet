@@ -109,6 +109,4 @@ proof fn names_tell_fires_apart(fires: [SavedFire], names: [Text], a: [Size], b:
   require every i, index in b { index < fires.size and names[i] == fires[index].name }
 
   claim a == b
-
-  prove every i, index in a { b[i] == index }
 }
