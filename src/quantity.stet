@@ -52,30 +52,29 @@ pub spec fn is_rounded(whole: Int, above: Int, below: Int, rounding: Rounding) -
   }
 }
 
-// The quantity is `above() / below()`.
-pub spec fn Quantity.above(self) -> Int {
+pub spec fn Quantity.numerator(self) -> Int {
   match self {
     :decimal(number) => number.units
     :fraction(parts) => parts.numerator
   }
 }
 
-pub spec fn Quantity.below(self) -> Int {
+pub spec fn Quantity.denominator(self) -> Int {
   if self is :fraction(parts) { parts.denominator } else { 1_000_000 }
 }
 
-pub spec fn Quantity.is_zero(self) -> Bool { @above() == 0 }
+pub spec fn Quantity.is_zero(self) -> Bool { @numerator() == 0 }
 
-pub spec fn Quantity.is_below(self, units: Int) -> Bool { @above() < units * @below() }
+pub spec fn Quantity.is_below(self, units: Int) -> Bool { @numerator() < units * @denominator() }
 
 pub spec fn Quantity.is_exactly(self, grains: Int, ratio: Ratio) -> Bool {
   opaque
-  grains * @below() == @above() * grains_per_unit(ratio)
+  grains * @denominator() == @numerator() * grains_per_unit(ratio)
 }
 
 pub spec fn Quantity.rounds_to(self, grains: Int, ratio: Ratio, rounding: Rounding) -> Bool {
   opaque
-  is_rounded(grains, @above() * grains_per_unit(ratio), @below(), rounding)
+  is_rounded(grains, @numerator() * grains_per_unit(ratio), @denominator(), rounding)
 }
 
 pub fn Quantity.of_grains(grains: Grains, ratio: Ratio) -> Quantity {
@@ -165,21 +164,21 @@ pub proof fn limits_hold_at_any_ratio(quantity: Quantity, grains: Grains, ratio:
 pub proof fn changes_grains(
   quantity: Quantity,
   saved: Grains,
-  was: Ratio,
+  from: Ratio,
   opened: Grains,
-  now: Ratio,
+  to: Ratio,
   rounding: Rounding,
 ) {
-  require quantity.is_exactly(saved, was), quantity.rounds_to(opened, now, rounding)
+  require quantity.is_exactly(saved, from), quantity.rounds_to(opened, to, rounding)
 
-  claim is_rounded(opened, saved * grains_per_unit(now), grains_per_unit(was), rounding)
+  claim is_rounded(opened, saved * grains_per_unit(to), grains_per_unit(from), rounding)
 
   same_quotient(
     opened,
-    quantity.above() * grains_per_unit(now),
-    quantity.below(),
-    saved * grains_per_unit(now),
-    grains_per_unit(was),
+    quantity.numerator() * grains_per_unit(to),
+    quantity.denominator(),
+    saved * grains_per_unit(to),
+    grains_per_unit(from),
     rounding,
   )
 }

@@ -10,12 +10,12 @@ pub proof fn keeps_its_millisecond(
   calendar: Calendar,
   date: GameDate,
   at: Ticks,
-  was: Ratio,
-  now: Ratio,
+  from: Ratio,
+  to: Ratio,
 ) {
-  require calendar.meaning(date, was) == at
+  require calendar.meaning(date, from) == at
 
-  claim calendar.reading(date, now) is some(moment) and moment / now.real == at / was.real
+  claim calendar.reading(date, to) is some(moment) and moment / to.real == at / from.real
 }
 
 proof fn weighted_mean(from: Minute, to: Minute, gone: Size, days: SeasonLength) {

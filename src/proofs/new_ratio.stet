@@ -5,7 +5,6 @@ part of save
 // millisecond, and with the same fires and items.
 pub fn opens_at_any_ratio(saved: Save, world: World, tuned: World) -> ProofOnly<Bool> {
   proved require can_be_saved(saved.camp, world), keeps_calendar_and_kinds(tuned, world)
-
   proved require clock_reaches(saved.camp.now, world.ratio, tuned.ratio)
 
   claim succeeds and result
@@ -30,31 +29,31 @@ pub spec fn keeps_calendar_and_kinds(tuned: World, world: World) -> Bool {
 }
 
 // At the new ratio, the game's clock can count to the end of the millisecond that `at` is in.
-pub spec fn clock_reaches(at: Ticks, was: Ratio, now: Ratio) -> Bool {
-  (at / was.real + 1) * now.real - 1 <= 4_000_000_000_000_000_000
+pub spec fn clock_reaches(at: Ticks, from: Ratio, to: Ratio) -> Bool {
+  (at / from.real + 1) * to.real - 1 <= 4_000_000_000_000_000_000
 }
 
-spec fn is_same_camp(saved: Camp, was: Ratio, opened: Camp, now: Ratio) -> Bool {
-  opened.now / now.real == saved.now / was.real
+spec fn is_same_camp(saved: Camp, from: Ratio, opened: Camp, to: Ratio) -> Bool {
+  opened.now / to.real == saved.now / from.real
     and opened.fires.size == saved.fires.size
     and opened.items.size == saved.items.size
-    and (every i, fire in saved.fires { is_same_fire(fire, was, opened.fires[i], now) })
-    and every i, item in saved.items { is_same_item(item, was, opened.items[i], now) }
+    and (every i, fire in saved.fires { is_same_fire(fire, from, opened.fires[i], to) })
+    and every i, item in saved.items { is_same_item(item, from, opened.items[i], to) }
 }
 
-spec fn is_same_fire(saved: Fire, was: Ratio, opened: Fire, now: Ratio) -> Bool {
+spec fn is_same_fire(saved: Fire, from: Ratio, opened: Fire, to: Ratio) -> Bool {
   opened.name == saved.name
     and opened.kind == saved.kind
     and opened.is_burning() == saved.is_burning()
-    and is_within_a_trillionth(saved.fuel, was, opened.fuel, now)
+    and is_within_a_trillionth(saved.fuel, from, opened.fuel, to)
 }
 
-spec fn is_same_item(saved: Item, was: Ratio, opened: Item, now: Ratio) -> Bool {
+spec fn is_same_item(saved: Item, from: Ratio, opened: Item, to: Ratio) -> Bool {
   opened.name == saved.name
     and opened.kind == saved.kind
     and opened.near == saved.near
     and state_name(opened.state) == state_name(saved.state)
-    and is_within_a_trillionth(opened.progress, now, saved.progress, was)
+    and is_within_a_trillionth(opened.progress, to, saved.progress, from)
 }
 
 // The second amount is no less than the first, and less than a trillionth of a unit more.
@@ -81,13 +80,13 @@ proof fn is_read_alike(file: CampFile, saved: Save, world: World, opened: Save, 
 
   claim is_same_camp(saved.camp, world.ratio, opened.camp, tuned.ratio)
 
-  spec was = world.ratio
-  spec now = tuned.ratio
-  keeps_its_millisecond(world.calendar, file.left.game, saved.camp.now, was, now)
+  spec from = world.ratio
+  spec to = tuned.ratio
+  keeps_its_millisecond(world.calendar, file.left.game, saved.camp.now, from, to)
   prove every i, fire in saved.camp.fires {
-    is_same_fire(fire, was, opened.camp.fires[i], now)
+    is_same_fire(fire, from, opened.camp.fires[i], to)
   } by {
-    changes_grains(file.fires[i].fuel, fire.fuel, was, opened.camp.fires[i].fuel, now, :up)
+    changes_grains(file.fires[i].fuel, fire.fuel, from, opened.camp.fires[i].fuel, to, :up)
   }
 
   prove are_distinct(file.fires.map(fire => fire.name)) by {
@@ -95,10 +94,10 @@ proof fn is_read_alike(file: CampFile, saved: Save, world: World, opened: Save, 
   }
 
   prove every i, item in saved.camp.items {
-    is_same_item(item, was, opened.camp.items[i], now)
+    is_same_item(item, from, opened.camp.items[i], to)
   } by {
     spec loaded = opened.camp.items[i]
-    changes_grains(file.items[i].progress, item.progress, was, loaded.progress, now, :down)
+    changes_grains(file.items[i].progress, item.progress, from, loaded.progress, to, :down)
     names_tell_fires_apart(file.fires, file.items[i].near, item.near, loaded.near)
   }
 }
