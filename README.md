@@ -119,6 +119,10 @@ The camp:
   whole milliseconds, and the last of them saves the same bytes.
 - A saved camp reads back in the same world just as it was: its fuel, progress, states, nearby
   fires and both dates.
+- A saved camp opens at any other ratio, if the calendar and the kinds are the same and the game's
+  clock can count to the end of the saved millisecond. It has the same real time and game
+  millisecond, the same things in the same states, and the same fires burning. Fuel can only go up
+  and progress only down, each by less than a trillionth of a unit.
 - Fuel never goes below zero and never grows.
 - An item gets its warm rate up to the tick at which its last fire dies, and its cold rate from
   then on.
@@ -154,6 +158,7 @@ These are only tested:
 
 - Reading what people write: the command line, the world's file, including which words mean which
   rate, and a camp that this program didn't save. Refusing their mistakes is only tested too.
+- That changing the ratio in the world's file leaves its calendar and kinds as they were.
 - That ratios and saved fractions are in their lowest terms.
 - Printing the report: its words, its rounding, and putting each event beside its own dates.
 - That the command hands the right values from one proved part to the next.
