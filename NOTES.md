@@ -2,7 +2,7 @@
 
 ## Open questions
 - **Should a decimal with more than 6 places be rounded as it's read,** as a fraction is? It's
-  refused, by README.md's limit on numbers. No save has one, so this only affects hand-written camps.
+  refused, by README.md's limit on numbers. Only a hand-written camp can have one.
 
 ## Rules that must always hold
 1. One long absence gives exactly the same camp and diary as the same time split into many short
