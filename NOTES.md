@@ -1,22 +1,24 @@
 # Notes
 
 ## Open questions
-- **Should a decimal with more than 6 places be rounded as it's read,** as a fraction is? It's
-  refused, by README.md's limit on numbers. Only a hand-written camp can have one.
+None.
 
 ## Rules that must always hold
-1. One long absence gives exactly the same camp and diary as the same time split into many short
-   ones, with the camp saved and read again between them. That's so even if the first camp was
-   rounded as it was read.
+1. One long absence that's accepted gives exactly the same camp and diary as the same time split
+   into many short ones, with the camp saved and read again between them. That's so even if the
+   first camp was rounded as it was read.
 2. Fuel never goes below zero, and a dead fire stays dead.
 3. When a fire dies, everything that depends on its warmth changes rate at that exact moment.
 4. Jumping from event to event skips nothing: the camp is what a game left running would have.
-5. A rate gives just what the designer wrote, in each real minute, game hour or night, whatever the
-   ratio and the season.
+5. At every moment, each rate is the one that the designer wrote for that moment's season. It gives
+   just that in each real minute, game hour or night, whatever the ratio. Only a night that spans
+   two seasons with different amounts may round, by less than a trillionth of a unit.
 6. The two dates on a line of the diary are the same moment.
 7. Saving rounds nothing: in a world that hasn't changed, a save reads back exactly.
 8. A camp saved at any ratio opens at any other, within the clocks' limits, with the same things in
    the same states, the same fires burning, and each amount within a trillionth of a unit.
+9. Freezing never makes food fresher. As time passes, through any number of freezes, thaws and
+   saves, its spoilage never goes down, and it doesn't change while the food is frozen.
 
 ## Other rules
 - Sunrise and sunset are rounded down to the game minute, and both fall within one calendar day. A
@@ -33,17 +35,24 @@
   Within each group they're in the camp's order.
 - The diary doesn't say that a dry hide or spoiled food goes cold. Nor does it list sunrises,
   sunsets or new seasons.
-- Food starts to spoil in the tick after it thaws. Nothing carries over from the thawing.
-- Thawed food doesn't freeze again.
+- Food starts to spoil and to freeze in the tick after it thaws, and to thaw in the tick after it
+  freezes. Nothing carries over from what went past 100%.
+- Food keeps the spoilage that it gains in the tick in which it freezes.
+- Partly thawed food stays as thawed as it is, however cold it gets. Only fresh food freezes.
+- The limit of 10,000 freezes counts all of a camp's items together, in one absence. So an absence
+  that's refused for it can still be played in shorter ones.
 - A game time that's finer than a millisecond is cut to the millisecond, with no warning. Such a
   real time is refused.
 - The report rounds times down to the second. It rounds fuel up and progress down, to 3 decimals, so
   a burning fire never shows 0 and an unfinished item never shows 100%.
+- Freezing or spoilage that's above zero is reported even if it rounds to nothing, as "0% frozen".
 - Real times are shown at the offset from UTC with which the player left, even if summer time begins
   or ends meanwhile.
 - No two fires or items of a camp may share a name, and nor may two seasons. A field that isn't
   known is refused, and so is a rate that has the same phrase twice.
 - Fuel and progress are held to their limits as they're written, before any rounding. So a dry hide
   or spoiled food with any progress is refused, even if it's so little that it would be read as 0.
+- `freezing` or `spoilage` in a state that can't have it is refused even if it's 0.
+- A decimal with more than 6 places is refused, and not rounded as a fraction is.
 - `--save` never overwrites the world's file. It saves before the report is printed, so if the
   report is lost, the saved camp can't give that absence's diary again.
