@@ -13,7 +13,7 @@ pub type DayTicks = Int where 0 <= it <= minutes_per_day * ms_per_minute * ticks
 pub data Day { sunrise: DayTicks, sunset: DayTicks } where sunrise <= sunset
 
 pub type Sky {
-  day_length: DayTicks,
+  pub readonly day_length: DayTicks,
   days: List<Day>,  // These are one year's, and every year is the same.
 
   // Running totals for the start of each day, and last for the whole year. A dawn is a sunrise that
