@@ -1,15 +1,16 @@
 // The camp, and how it moves through time by jumping from one event to the next.
-import ./rates { Grains, Rate, never_negative }
+import ./rates { Grains, Rate }
+import ./schedule { Schedule, never_negative }
 import ./sky { Sky }
 import ./ticks { Ticks }
 
 part diary, tick_by_tick, promises, proofs/camp
 
 // A fire burns for as long as it has fuel.
-pub data Fire { name: Text, kind: Text, burns: Rate, fuel: Grains }
+pub data Fire { name: Text, kind: Text, burns: Schedule, fuel: Grains }
 
 // How fast something happens beside a burning fire, and without one.
-pub data Pace { warm: Rate, cold: Rate }
+pub data Pace { warm: Schedule, cold: Schedule }
 
 // Each state holds the paces of the changes that are still ahead.
 pub type State =
@@ -59,7 +60,7 @@ pub fn Item.is_warm(self, fires: [Fire]) -> Bool {
 }
 
 // Returns none if the item has stopped changing.
-fn Item.rate(self, fires: [Fire]) -> Rate? {
+fn Item.rate(self, fires: [Fire]) -> Schedule? {
   claim result == rate_of(self, fires)
 
   pace = try @state.pace()

@@ -3,7 +3,9 @@ import ./sky { Day }
 // Days of 24 ticks, whose sun is up from 6 to 18.
 fn even_days() -> Sky { Sky.of_days([Day { sunrise: 6, sunset: 18 }], 24) }
 
-fn per_tick(grains: Grains) -> Rate { Rate { per_light_tick: grains, per_dark_tick: grains } }
+fn per_tick(grains: Grains) -> Schedule {
+  :all_year(Rate { per_light_tick: grains, per_dark_tick: grains })
+}
 
 fn pace(warm: Grains, cold: Grains) -> Pace { Pace { warm: per_tick(warm), cold: per_tick(cold) } }
 
@@ -96,8 +98,8 @@ data SmallItem {
 type Suns = List<(Hour, Hour)> where 1 <= it.size <= 4
 data SmallWorld { suns: Suns, now: Size, fires: List<SmallFire>, items: List<SmallItem> }
 
-fn SmallRate.real(self) -> Rate {
-  Rate { per_light_tick: @light, per_dark_tick: @dark, per_night: @night }
+fn SmallRate.real(self) -> Schedule {
+  :all_year(Rate { per_light_tick: @light, per_dark_tick: @dark, per_night: @night })
 }
 
 fn SmallPace.real(self) -> Pace { Pace { warm: @warm.real(), cold: @cold.real() } }

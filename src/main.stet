@@ -7,7 +7,6 @@ import ./absence { play, saved_after }
 import ./clocks { RealTime }
 import ./report { Report }
 import ./save { Save }
-import ./sky { Sky }
 import ./world { Mistake, World }
 
 // Advances a camp through an absence, and prints its diary and what the player comes back to.
@@ -57,24 +56,24 @@ fn Options.absence(self, left: RealTime) -> Duration {
   @length else never
 }
 
-fn play_absence(options: Options, world: World, sky: Sky) -> Report {
+fn play_absence(options: Options, world: World) -> Report {
   left = load(options.camp, source => Save.parse(source, world))
   length = options.absence(left.real_time)
-  play(left, world.ratio, sky, length) catch e {
+  play(left, world.ratio, world.sky, length) catch e {
     fail Failure { exit_code: bad_request, message: e.message }
   }
 }
 
 // The camp is read during the update, so two runs that advance one file take turns, and neither
 // absence is lost.
-fn play_and_save(options: Options, world: World, sky: Sky, target: Path) -> Report {
+fn play_and_save(options: Options, world: World, target: Path) -> Report {
   if io.is_same_file(target, options.world.path()) {
     fail Failure { exit_code: bad_request, message: "--save would overwrite the world" }
   }
 
   var played: Report? = none
   io.update(target, _ => {
-    report = play_absence(options, world, sky)
+    report = play_absence(options, world)
     saved = saved_after(report, world)
     played = report
     saved.into_bytes()
@@ -94,16 +93,15 @@ fn play_and_save(options: Options, world: World, sky: Sky, target: Path) -> Repo
 
 fn run(options: Options) {
   world = load(options.world, source => World.parse(source))
-  sky = Sky(world.calendar, world.ratio)
   report = if options.save is some(target) {
-    play_and_save(options, world, sky, target.path()) catch io.Error(e) {
+    play_and_save(options, world, target.path()) catch io.Error(e) {
       fail Failure { exit_code: lost_output, message: "couldn't save the camp: {e}" }
     }
   } else {
-    play_absence(options, world, sky)
+    play_absence(options, world)
   }
 
-  io.with_stdout(add => add(report.render(world.calendar, sky))) catch e {
+  io.with_stdout(add => add(report.render(world.calendar, world.sky))) catch e {
     // Someone who didn't know this might run it again, and advance the camp twice.
     saved = if options.save is none { "" } else { "the camp was saved, but " }
     fail Failure { exit_code: lost_output, message: "{saved}the output is incomplete: {e}" }

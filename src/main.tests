@@ -78,6 +78,16 @@ test "both clocks and the sky turn over in the very tick of sunset" with scenari
   })
 }
 
+test "a fire that burns faster in winter dies sooner" with scenarios {
+  with_tool(() => {
+    usual = `"1 per game hour + 4 per night"`
+    winter = `"in": {"Vinter": "2 per game hour + 8 per night"}`
+    write_file("world", norrland.replace(usual, "\{\"usually\": {usual}, {winter}}"))
+    expect run_command("world camp --for 4h").stdout
+      .contains("00:42:17  year 1, Vinter 1, 01:27:25  night  nying burns out")
+  })
+}
+
 test "an empty camp, and no time away" with scenarios {
   with_tool(() => {
     game = `{"year": 2, "season": "Vår", "day": 1, "time": "06:00"}`

@@ -90,29 +90,3 @@ pub fn Rate.gain(self, sky: Sky, from: Ticks, to: Ticks) -> Grains {
   proof one_tick(sky, to)
   @total(sky.elapsed(to)) - @total(sky.elapsed(from))
 }
-
-// Returns the first moment after `from` by which the rate has given `goal`, or `limit` if that
-// comes sooner.
-pub fn Rate.reaches(self, goal: Grains, sky: Sky, from: Ticks, limit: Ticks) -> Ticks {
-  require from < limit, goal > 0
-
-  claim from < result <= limit
-  claim every at in from..result { @given(sky, from, at) < goal }
-  claim result == limit or @given(sky, from, result) >= goal
-
-  // Most goals are beyond the limit, and those need no search.
-  var short: Ticks = if @gain(sky, from, limit - 1) < goal { limit - 1 } else { from }
-  var enough = limit
-  while enough - short > 1 {
-    invariant @given(sky, from, short) < goal
-
-    middle = short + (enough - short) / 2
-    if @gain(sky, from, middle) < goal { short = middle } else { enough = middle }
-  }
-
-  prove every at in from..enough { @given(sky, from, at) < goal } by {
-    never_negative(self, sky, at, short)
-  }
-
-  enough
-}

@@ -12,17 +12,6 @@ test "a short night and a long one give the same amount, spread evenly" {
   expect rate.gain(sky, 30, 39) == 0
 }
 
-test "a goal that's met at sunrise is reached then, and not later in the idle day" {
-  (sky, rate) = (uneven_nights(), Rate { per_night: 36 })
-  expect rate.reaches(36, sky, 12, 1000) == 30
-  expect rate.reaches(37, sky, 12, 1000) == 40
-  expect rate.reaches(37, sky, 12, 35) == 35
-}
-
-test "a rate of nothing never reaches its goal" {
-  expect Rate {}.reaches(1, uneven_nights(), 0, 1000) == 1000
-}
-
 test "where a game day takes 70 real minutes, 12 per real minute is 35 per game hour" {
   ratio = Ratio { real: 7, game: 144 }
   hours = each(Hours.all)

@@ -1,5 +1,4 @@
 import ./drawn
-import ./sky
 import ./ticks
 
 const norrland: Str = embed "../examples/norrland.json"
@@ -42,7 +41,7 @@ test "a camp that's saved at any tick reads back the same" (
   )
   var saved = Save.parse(example, world)
   until = saved.camp.now + Int(hours) * ticks.ms_per_hour * world.ratio.ticks_per_game_ms() + extra
-  _ = saved.camp.advance(sky.Sky(world.calendar, world.ratio), until)
+  _ = saved.camp.advance(world.sky, until)
   expect Save.parse(saved.to_json(world), world) == saved
 }
 
@@ -57,14 +56,14 @@ test "any camp in any world reads back the same, whatever is in its names" (
   expect saved.camp.now == game.start()
 
   until = game.start() + game.tick_of(0, minutes) + extra
-  _ = saved.camp.advance(sky.Sky(world.calendar, world.ratio), until)
+  _ = saved.camp.advance(world.sky, until)
   expect Save.parse(saved.to_json(world), world) == saved
 }
 
 test "a camp at the game clock's last tick reads back" (game: drawn.Game) {
   world = World.parse(game.world_file())
   var saved = Save.parse(game.camp_file(), world)
-  _ = saved.camp.advance(sky.Sky(world.calendar, world.ratio), 4_000_000_000_000_000_000)
+  _ = saved.camp.advance(world.sky, 4_000_000_000_000_000_000)
   expect Save.parse(saved.to_json(world), world) == saved
 }
 
@@ -77,7 +76,7 @@ test "any saved camp opens at any other ratio, with each amount within a trillio
   world = World.parse(game.world_file())
   var saved = Save.parse(game.camp_file(), world)
   until = game.start() + game.tick_of(0, minutes) + extra
-  _ = saved.camp.advance(sky.Sky(world.calendar, world.ratio), until)
+  _ = saved.camp.advance(world.sky, until)
 
   tuned = World.parse(drawn.Game { ..game, ratio: (ratio.real, ratio.game) }.world_file())
   opened = Save.parse(saved.to_json(world), tuned)

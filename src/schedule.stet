@@ -5,6 +5,8 @@ import ./rates { Grains, Rate }
 import ./sky { Sky }
 import ./ticks { Ticks }
 
+part proofs/schedule
+
 pub type Schedule = all_year(Rate) | seasonal(Frozen<SeasonRates>)
 
 pub type SeasonRates {
@@ -13,6 +15,30 @@ pub type SeasonRates {
   // These count from New Year to the start of each season, and last to the end of the year.
   ticks_before: List<Ticks>,
   given_before: List<Grains>,
+}
+
+// The rate during the tick that begins at `at`.
+pub spec fn Schedule.rate_at(self, at: Int) -> Rate {
+  match self {
+    :all_year(rate) => rate
+    :seasonal(seasons) => seasons.rate_at(at)
+  }
+}
+
+spec fn SeasonRates.rate_at(self, at: Int) -> Rate {
+  time = at % @ticks_before[@rates.size]
+  @rates[@ticks_before[1..].find_where(end => time < end) else 0]
+}
+
+// Each tick gives what the rate of its own season gives in it.
+pub spec fn Schedule.total_at(self, sky: Sky, at: Int) -> Int {
+  opaque
+  if at <= 0 { return 0 }
+  @total_at(sky, at - 1) + @rate_at(at - 1).given(sky, at - 1, at)
+}
+
+pub spec fn Schedule.given(self, sky: Sky, from: Int, to: Int) -> Int {
+  @total_at(sky, to) - @total_at(sky, from)
 }
 
 // `exceptions` has the names of the seasons that don't have the usual rate.
@@ -48,8 +74,36 @@ fn SeasonRates.total(self, sky: Sky, at: Ticks) -> Grains {
 pub fn Schedule.gain(self, sky: Sky, from: Ticks, to: Ticks) -> Grains {
   require from <= to
 
+  claim result == @given(sky, from, to)
+
   match self {
     :all_year(rate) => rate.gain(sky, from, to)
     :seasonal(seasons) => seasons.total(sky, to) - seasons.total(sky, from)
   }
+}
+
+// Returns the first moment after `from` by which the schedule has given `goal`, or `limit` if that
+// comes sooner.
+pub fn Schedule.reaches(self, goal: Grains, sky: Sky, from: Ticks, limit: Ticks) -> Ticks {
+  require from < limit, goal > 0
+
+  claim from < result <= limit
+  claim every at in from..result { @given(sky, from, at) < goal }
+  claim result == limit or @given(sky, from, result) >= goal
+
+  // Most goals are beyond the limit, and those need no search.
+  var short: Ticks = if @gain(sky, from, limit - 1) < goal { limit - 1 } else { from }
+  var enough = limit
+  while enough - short > 1 {
+    invariant @given(sky, from, short) < goal
+
+    middle = short + (enough - short) / 2
+    if @gain(sky, from, middle) < goal { short = middle } else { enough = middle }
+  }
+
+  prove every at in from..enough { @given(sky, from, at) < goal } by {
+    never_negative(self, sky, at, short)
+  }
+
+  enough
 }

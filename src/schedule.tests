@@ -39,6 +39,24 @@ test "such a night rounds by less than a grain, and only if the amounts differ" 
   expect error.abs() < 15 and (first != second or error == 0)
 }
 
+test "a goal that's met at sunrise is reached then, and not later in the idle day" {
+  sky = Sky.of_days([Day { sunrise: 9, sunset: 18 }, Day { sunrise: 6, sunset: 15 }], 24)
+  schedule = Schedule.all_year(Rate { per_night: 36 })
+  expect schedule.reaches(36, sky, 12, 1000) == 30
+  expect schedule.reaches(37, sky, 12, 1000) == 40
+  expect schedule.reaches(37, sky, 12, 35) == 35
+}
+
+test "a goal that's just missed in one year is reached when its season comes again" {
+  schedule = two_seasons(Rate {}, Rate { per_light_tick: 1, per_dark_tick: 1 })
+  expect schedule.reaches(24, three_days(), 0, 1000) == 72
+  expect schedule.reaches(25, three_days(), 0, 1000) == 121
+}
+
+test "a rate of nothing never reaches its goal" {
+  expect Schedule.all_year(Rate {}).reaches(1, three_days(), 0, 1000) == 1000
+}
+
 type Hour = Int where 0 <= it <= 24
 type Length = Int where 1 <= it <= 3
 data SmallSeason { days: Length, sun: (Hour, Hour), rate: (u8, u8, u8) }

@@ -38,7 +38,7 @@ spec fn progressed(item: Item, camp: Camp, sky: Sky, to: Ticks) -> Item {
   }
 }
 
-spec fn rate_of(item: Item, fires: [Fire]) -> Rate? {
+spec fn rate_of(item: Item, fires: [Fire]) -> Schedule? {
   match item.state {
     :frozen(thaws, _) => if is_warmed(item, fires) { thaws.warm } else { thaws.cold }
     :fresh(spoils) => if is_warmed(item, fires) { spoils.warm } else { spoils.cold }
@@ -51,7 +51,7 @@ pub spec fn is_warmed(item: Item, fires: [Fire]) -> Bool {
   any index in item.near { index < fires.size and fires[index].fuel > 0 }
 }
 
-spec fn gained(rate: Rate, sky: Sky, from: Ticks, to: Int) -> Int {
+spec fn gained(rate: Schedule, sky: Sky, from: Ticks, to: Int) -> Int {
   claim result >= 0
 
   if to < from { return 0 }

@@ -6,12 +6,15 @@ import ./calendar {
 }
 import ./camp { Pace }
 import ./rates { Amount, Hours, Millionths, Period, Rate, Term }
+import ./schedule { Schedule }
+import ./sky { Sky }
 import ./ticks { Ratio, max_ratio_term, ms_per_minute }
 
 pub data World {
   ratio: Ratio,
   calendar: Calendar,
-  fires: Map<Text, Rate> = Map(),
+  sky: Sky,
+  fires: Map<Text, Schedule> = Map(),
   food: Map<Text, FoodKind> = Map(),
   hides: Map<Text, Pace> = Map(),
 }
@@ -43,10 +46,18 @@ data WrittenSeason {
   steady: Bool = false,
 }
 
-data WrittenFire { burns: Text }
+data WrittenFire { burns: WrittenRate }
 data WrittenFood { thaws: WrittenPace, spoils: WrittenPace }
 data WrittenHide { dries: WrittenPace }
-data WrittenPace { warm: Text, cold: Text }
+data WrittenPace { warm: WrittenRate, cold: WrittenRate }
+
+type WrittenRate = all_year(Text) | by_season(WrittenBySeason)
+
+WrittenRate is Json { tag = :untagged }
+
+data WrittenBySeason { usually: Text, exceptions: Map<Text, Text> }
+
+WrittenBySeason is Json { exceptions as "in" }
 
 pub fn World.parse(source: [u8]) -> World {
   file = json.decode_strict<WorldFile>(source)
@@ -55,20 +66,21 @@ pub fn World.parse(source: [u8]) -> World {
     reason: "both numbers must be from 1 to {max_ratio_term}, in lowest terms",
   }
 
-  var world = World { ratio, calendar: parse_calendar(file.seasons) }
+  calendar = parse_calendar(file.seasons)
+  var world = World { ratio, calendar, sky: Sky(calendar, ratio) }
   for kind, fire in file.fires {
-    world.fires[kind] = parse_rate(fire.burns, :fuel, ratio, "fires.{kind}.burns")
+    world.fires[kind] = parse_schedule(fire.burns, :fuel, world, "fires.{kind}.burns")
   }
 
   for kind, food in file.food {
     world.food[kind] = FoodKind {
-      thaws: parse_pace(food.thaws, ratio, "food.{kind}.thaws"),
-      spoils: parse_pace(food.spoils, ratio, "food.{kind}.spoils"),
+      thaws: parse_pace(food.thaws, world, "food.{kind}.thaws"),
+      spoils: parse_pace(food.spoils, world, "food.{kind}.spoils"),
     }
   }
 
   for kind, hide in file.hides {
-    world.hides[kind] = parse_pace(hide.dries, ratio, "hides.{kind}.dries")
+    world.hides[kind] = parse_pace(hide.dries, world, "hides.{kind}.dries")
   }
 
   world
@@ -131,11 +143,33 @@ table Phrase      | words: Str                 | period: Period | hours: Hours {
   night           | "per night"                | :night         | :any_time
 }
 
-fn parse_pace(pace: WrittenPace, ratio: Ratio, place: Str) -> Pace {
+fn parse_pace(pace: WrittenPace, world: World, place: Str) -> Pace {
   Pace {
-    warm: parse_rate(pace.warm, :percent, ratio, "{place}.warm"),
-    cold: parse_rate(pace.cold, :percent, ratio, "{place}.cold"),
+    warm: parse_schedule(pace.warm, :percent, world, "{place}.warm"),
+    cold: parse_schedule(pace.cold, :percent, world, "{place}.cold"),
   }
+}
+
+fn parse_schedule(written: WrittenRate, unit: Unit, world: World, place: Str) -> Schedule {
+  match written {
+    :all_year(text) => :all_year(parse_rate(text, unit, world.ratio, place))
+    :by_season(rates) => parse_by_season(rates, unit, world, place)
+  }
+}
+
+fn parse_by_season(written: WrittenBySeason, unit: Unit, world: World, place: Str) -> Schedule {
+  usually = parse_rate(written.usually, unit, world.ratio, "{place}.usually")
+  seasons = Set.of(world.calendar.seasons.map(season => season.name))
+  var exceptions = Map<Text, Rate>()
+  for name, text in written.exceptions {
+    if not seasons.has(name) {
+      fail Mistake { place: "{place}.in", reason: "the calendar has no season called \"{name}\"" }
+    }
+
+    exceptions[name] = parse_rate(text, unit, world.ratio, "{place}.in.{name}")
+  }
+
+  Schedule.by_season(usually, exceptions, world.calendar, world.sky)
 }
 
 fn parse_rate(text: Str, unit: Unit, ratio: Ratio, place: Str) -> Rate {

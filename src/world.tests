@@ -18,7 +18,7 @@ test "the example's ratio, seasons and kinds are read" {
   expect world.calendar.seasons[3]
     == Season { name: "Vinter", days: 10, sun: SunTimes { sunrise: 600, sunset: 840 } }
   expect world.fires.keys() == ["campfire", "log fire"]
-  expect world.food.get("meat")?.thaws.cold == Rate {}
+  expect world.food.get("meat")?.thaws.cold == :all_year(Rate {})
 }
 
 test "each phrase has its own period and hours" {
@@ -70,3 +70,27 @@ test "the sun may stay up until midnight, or not rise at all" {
 }
 
 test "a misspelled field isn't skipped" { expect complaint("hides", "hids").contains("hids") }
+
+// Returns what's said of the example once the campfire burns at this rate.
+fn rate_complaint(rate: Str) -> Text { complaint(`"0.25 per real minute"`, rate) }
+
+test "a rate by season needs both of its fields, and has plain rates inside" {
+  (rate, start) = each(
+    (`{"usually": "0"}`, "fires.campfire.burns.in: "),
+    (`{"in": {"Vinter": "0"}}`, "fires.campfire.burns.usually: "),
+    (`{"usually": "0", "in": {}, "else": "0"}`, "fires.campfire.burns.else: "),
+    (`{"usually": {"usually": "0", "in": {}}, "in": {}}`, "fires.campfire.burns.usually: "),
+    (`{"usually": "0", "in": {"Sommar": {"usually": "0", "in": {}}}}`, "fires.campfire.burns.in"),
+    (`{"usually": "0", "in": {"Sommar": "0", "Sommar": "0"}}`, "fires.campfire.burns.in"),
+    (`{"usually": "1% per night", "in": {}}`, `fires.campfire.burns.usually: "1%" must be`),
+    (`{"usually": "0", "in": {"Vår": "1 per day"}}`, "fires.campfire.burns.in.Vår: after 1, "),
+    ("0", "fires.campfire.burns: "),
+  )
+  expect rate_complaint(rate).starts_with(start)
+}
+
+test "a rate may name no season, but not one that the calendar lacks" {
+  expect rate_complaint(`{"usually": "1 per night", "in": {}}`) == ""
+  expect rate_complaint(`{"usually": "0", "in": {"Vår": "0", "vinter": "0"}}`)
+    == `fires.campfire.burns.in: the calendar has no season called "vinter"`
+}

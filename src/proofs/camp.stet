@@ -26,7 +26,7 @@ proof fn quiet_earlier(camp: Camp, sky: Sky, to: Ticks) {
   }
 
   prove every item in camp.items { keeps_state(item, camp, sky, to - 1) } by {
-    never_negative(rate_of(item, camp.fires) else Rate {}, sky, to - 1, to)
+    never_negative(rate_of(item, camp.fires) else :all_year(Rate {}), sky, to - 1, to)
   }
 }
 
