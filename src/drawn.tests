@@ -39,7 +39,15 @@ pub data Rate { drawn: Terms }
 // A rate may have each phrase only once.
 pub fn Rate.terms(self) -> Map<Phrase, Amount> { Map.of_pairs(@drawn) }
 
-pub data Pace { warm: Rate, cold: Rate }
+// Without `exceptions`, it's written as a plain rate. Those past the last season are left out.
+pub data Schedule { usually: Rate, exceptions: [Rate?; 4]? }
+
+pub fn Schedule.in_season(self, index: Int) -> Rate {
+  exceptions = @exceptions else return @usually
+  exceptions[index] else @usually
+}
+
+pub data Pace { warm: Schedule, cold: Schedule }
 
 // Some twelfths are decimals and some only fractions. Few ratios can hold thirteenths exactly.
 pub table Parts | per_unit: Int {
@@ -52,7 +60,7 @@ type PartCount = Int where 0 <= it < 1200
 // An amount of fuel or progress.
 pub data Share { count: PartCount, parts: Parts }
 
-pub data Fire { burns: Rate, fuel: Share }
+pub data Fire { burns: Schedule, fuel: Share }
 pub type State = frozen | wet | fresh | spoiled | dry
 
 pub data Item { state: State, share: Share, is_near: [Bool; 3], thaws_or_dries: Pace, spoils: Pace }
@@ -135,8 +143,18 @@ fn Rate.written(self, sign: Str) -> Text {
   json.encode(if terms.is_empty() { "0" } else { terms.join(" + ") })
 }
 
-fn Pace.written(self) -> Text {
-  object(["\"warm\": {@warm.written("%")}", "\"cold\": {@cold.written("%")}"])
+fn Schedule.written(self, sign: Str, seasons: Int) -> Text {
+  exceptions = @exceptions else return @usually.written(sign)
+  var named = List<Text>()
+  for index in reverse 0..seasons {
+    if exceptions[index] is some(rate) { named.push("\"Årstid {index}\": {rate.written(sign)}") }
+  }
+
+  object(["\"usually\": {@usually.written(sign)}", "\"in\": {object(named)}"])
+}
+
+fn Pace.written(self, seasons: Int) -> Text {
+  object(["\"warm\": {@warm.written("%", seasons)}", "\"cold\": {@cold.written("%", seasons)}"])
 }
 
 fn minute_text(minute: Int) -> Text {
@@ -154,11 +172,12 @@ pub fn Game.world_file(self) -> Text {
   }
 
   for index, fire in @fires {
-    fires.push("\"wood {index}\": \{\"burns\": {fire.burns.written("")}}")
+    fires.push("\"wood {index}\": \{\"burns\": {fire.burns.written("", @seasons.size)}}")
   }
 
   for index, item in @items {
-    (first, spoils) = (item.thaws_or_dries.written(), item.spoils.written())
+    (first, spoils) =
+      (item.thaws_or_dries.written(@seasons.size), item.spoils.written(@seasons.size))
     food.push("\"sort {index}\": \{\"thaws\": {first}, \"spoils\": {spoils}}")
     hides.push("\"sort {index}\": \{\"dries\": {first}}")
   }

@@ -2,7 +2,7 @@
 // program moves the whole camp from event to event, by a year's running totals. This follows each
 // fire and item alone, and adds up its days and nights one at a time.
 import time
-import ./drawn { Fire, Game, Item, Pace, Rate, State }
+import ./drawn { Fire, Game, Item, Pace, Rate, Schedule, State }
 
 fn floor_of(a: i128, b: i128, divisor: i128) -> i128 { a.mul_div(b, divisor, :floor) else never }
 
@@ -21,29 +21,42 @@ fn sun_on(game: Game, day: Int) -> (Int, Int) {
   (game.tick_of(day, sunrise), game.tick_of(day, sunset))
 }
 
-fn gain(game: Game, rate: Rate, from: Int, to: Int) -> i128 {
+// What a rate gives in `light` ticks of day, and over a part of a night that's `night` ticks long.
+fn part_gain(game: Game, rate: Rate, light: Int, dark_from: Int, dark_to: Int, night: Int) -> i128 {
   (minute, hour) = (60_000 * game.ticks_per_real_ms(), game.tick_of(0, 60))
-  terms = rate.terms()
+  dark = dark_to - dark_from
+  var total: i128 = 0
+  for phrase, amount in rate.terms() {
+    grains = grains_per_unit(game) / 1_000_000 * amount.millionths
+    total += match phrase {
+      :minute => floor_of(grains, light + dark, minute)
+      :minute_by_day => floor_of(grains, light, minute)
+      :minute_by_night => floor_of(grains, dark, minute)
+      :hour => floor_of(grains, light + dark, hour)
+      :hour_by_day => floor_of(grains, light, hour)
+      :hour_by_night => floor_of(grains, dark, hour)
+      :night if dark == 0 => 0
+      :night => floor_of(grains, dark_to, night) - floor_of(grains, dark_from, night)
+    }
+  }
+
+  total
+}
+
+fn gain(game: Game, schedule: Schedule, from: Int, to: Int) -> i128 {
+  year = game.year()
   var total: i128 = 0
   for day in from / game.tick_of(1, 0) - 1..=to / game.tick_of(1, 0) {
     ((sunrise, sunset), (dawn, _)) = (sun_on(game, day), sun_on(game, day + 1))
     light = to.clamp(sunrise, sunset) - from.clamp(sunrise, sunset)
     (dark_from, dark_to) = (from.clamp(sunset, dawn) - sunset, to.clamp(sunset, dawn) - sunset)
-    dark = dark_to - dark_from
-    for phrase, amount in terms {
-      grains = grains_per_unit(game) / 1_000_000 * amount.millionths
-      total += match phrase {
-        :minute => floor_of(grains, light + dark, minute)
-        :minute_by_day => floor_of(grains, light, minute)
-        :minute_by_night => floor_of(grains, dark, minute)
-        :hour => floor_of(grains, light + dark, hour)
-        :hour_by_day => floor_of(grains, light, hour)
-        :hour_by_night => floor_of(grains, dark, hour)
-        :night if dark == 0 => 0
-        :night =>
-          floor_of(grains, dark_to, dawn - sunset) - floor_of(grains, dark_from, dawn - sunset)
-      }
-    }
+
+    // After midnight, the night is in the next day's season.
+    midnight = (game.tick_of(day + 1, 0) - sunset).clamp(dark_from, dark_to)
+    today = schedule.in_season(year[day.floor_mod(year.size)].0)
+    tomorrow = schedule.in_season(year[(day + 1) % year.size].0)
+    total += part_gain(game, today, light, dark_from, midnight, dawn - sunset)
+    total += part_gain(game, tomorrow, 0, midnight, dark_to, dawn - sunset)
   }
 
   total
