@@ -27,6 +27,8 @@ pub data Item {
   near: List<Size>,  // These are positions in the camp's fires.
   state: State,
   progress: Grains = 0,  // This is how far it has come toward its next state.
+  freezing: Grains = 0,  // Only fresh food has any.
+  spoilage: Grains = 0,  // This is what frozen food had when it froze.
 }
 
 pub data Camp {
@@ -34,7 +36,12 @@ pub data Camp {
   fires: List<Fire>,
   items: List<Item>,
   full_progress: Grains,  // This is 100%, at which an item changes state.
-} where every item in items { item.progress < full_progress }
+}
+  where every item in items {
+    item.progress < full_progress
+      and item.freezing < full_progress
+      and item.spoilage < full_progress
+  }
 
 fn State.pace(self) -> Pace? {
   match self {
@@ -43,11 +50,14 @@ fn State.pace(self) -> Pace? {
   }
 }
 
-fn State.next(self) -> State {
-  match self {
-    :frozen(_, spoils) => :fresh(spoils)
-    :fresh(_) | :spoiled => :spoiled
-    :wet(_) | :dry => :dry
+// Moves on to the next state, once progress has reached 100%.
+fn Item.finish(edit self) {
+  match @state {
+    :frozen(_, spoils) =>
+      (@state, @progress, @freezing, @spoilage) = (:fresh(spoils), @spoilage, 0, 0)
+    :fresh(_) => (@state, @progress, @freezing) = (:spoiled, 0, 0)
+    :wet(_) => (@state, @progress) = (:dry, 0)
+    :spoiled | :dry => {}
   }
 }
 
@@ -110,12 +120,7 @@ fn Camp.jump(edit self, sky: Sky, to: Ticks) {
   for edit item in @items {
     rate = item.rate(@fires) else continue
     progress = item.progress + rate.gain(sky, @now, to)
-    if progress < @full_progress {
-      item.progress = progress
-    } else {
-      item.state = item.state.next()
-      item.progress = 0
-    }
+    if progress < @full_progress { item.progress = progress } else { item.finish() }
   }
 
   // A fire's last tick burns only what's left.

@@ -397,6 +397,39 @@ test "reading never puts out a fire, lights one or finishes an item" with scenar
   })
 }
 
+test "frozen food spoils on from where it was, even if its kind never freezes" with scenarios {
+  with_tool(() => {
+    write_camp(
+      fires: `{"name": "hearth", "kind": "campfire", "fuel": 10}`,
+      items: `{"name": "loin", "kind": "meat", "state": "frozen", "spoilage": 29.5, `
+        + `"near": ["hearth"]}`,
+    )
+    expect report_of("world camp --for 5m --save camp")
+      .ends_with("  frozen, 20% thawed, 29.5% spoiled\n")
+    expect read_file("camp") is some(frozen) and frozen.contains(`"spoilage": "29.5"`)
+
+    expect report_of("world camp --for 25m --save camp").ends_with("  fresh, 31% spoiled\n")
+    expect read_file("camp") is some(fresh) and not fresh.contains("spoilage")
+  })
+}
+
+test "freezing is shown and saved just when it's above zero" with scenarios {
+  (written, shown, saved) = each(
+    ("40", ", 40% frozen", `"40"`),
+    (`"200/3"`, ", 66.666% frozen", `"200/3"`),
+    ("0.000001", ", 0% frozen", `"0.000001"`),
+    (`"1/100000000000000000039"`, "", ""),
+    ("0", "", ""),
+  )
+  with_tool(() => {
+    write_camp(
+      items: `{"name": "char", "kind": "fish", "state": "fresh", "freezing": ` + "{written}}"
+    )
+    expect report_of("world camp --for 5m --save camp").ends_with("  fresh, 1% spoiled{shown}\n")
+    expect (read_file("camp")?.cut_text(`"freezing": `).1?.cut(',').0 else "") == saved
+  })
+}
+
 test "ticks and progress that no ratio could have saved are refused" with scenarios {
   with_tool(() => {
     for ticks in [-1, 10_000] {

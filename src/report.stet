@@ -131,10 +131,14 @@ fn state_text(item: Item, ratio: Ratio) -> Text {
   // Progress is rounded down, so that what's unfinished never shows 100%.
   percent = amount_text(item.progress, ratio, :floor)
   match item.state {
-    :frozen(_, _) => "frozen, {percent}% thawed"
-    :fresh(_) => "fresh, {percent}% spoiled"
+    :frozen(_, _) => "frozen, {percent}% thawed" + extra_text(item.spoilage, "spoiled", ratio)
+    :fresh(_) => "fresh, {percent}% spoiled" + extra_text(item.freezing, "frozen", ratio)
     :spoiled => "spoiled"
     :wet(_) => "wet, {percent}% dry"
     :dry => "dry"
   }
+}
+
+fn extra_text(grains: Grains, word: Str, ratio: Ratio) -> Text {
+  if grains == 0 { "" } else { ", {amount_text(grains, ratio, :floor)}% {word}" }
 }

@@ -27,8 +27,12 @@ data SavedItem {
   kind: Text,
   state: StateName,
   progress: Quantity = :decimal(0),
+  freezing: Quantity? = none,
+  spoilage: Quantity? = none,
   near: List<Text> = [],
 }
+
+SavedItem is Json { null_is_none = false }
 
 type StateName = frozen | fresh | spoiled | wet | dry
 
@@ -138,23 +142,42 @@ fn SavedItem.load(self, fires: [SavedFire], world: World, place: Str) -> Item {
     reason: "the world has no kind called \"{@kind}\" that can be {@state.name}",
   }
 
-  // Progress is rounded down, so that reading never finishes an item.
-  progress = @progress.grains(world.ratio, :down)
-  if progress >= full_progress(world) {
-    fail Mistake { place: "{place}.progress", reason: "must be less than 100" }
-  }
+  progress = load_percent(@progress, world, "{place}.progress")
 
   // Even what would be rounded away is a mistake, or the ratio would decide which files are valid.
   if @state is :spoiled | :dry and @progress.grains(world.ratio, :up) > 0 {
     fail Mistake { place: "{place}.progress", reason: "must be 0 for what's already {@state.name}" }
   }
 
+  if @freezing is not none and @state != :fresh {
+    fail Mistake { place: "{place}.freezing", reason: "is only for fresh food" }
+  }
+
+  if @spoilage is not none and @state != :frozen {
+    fail Mistake { place: "{place}.spoilage", reason: "is only for frozen food" }
+  }
+
+  freezing = load_percent(or_zero(@freezing), world, "{place}.freezing")
+  spoilage = load_percent(or_zero(@spoilage), world, "{place}.spoilage")
   near: List<Size> = @near.map(
     name => fires.find_where(fire => fire.name == name)
       else fail Mistake { place: "{place}.near", reason: "the camp has no fire called \"{name}\"" }
   )
 
-  Item { name: @name, kind: @kind, near, state, progress }
+  Item { name: @name, kind: @kind, near, state, progress, freezing, spoilage }
+}
+
+// A percentage is rounded down, so that reading never finishes an item.
+fn load_percent(percent: Quantity, world: World, place: Str) -> Grains {
+  grains = percent.grains(world.ratio, :down)
+  if grains >= full_progress(world) { fail Mistake { place, reason: "must be less than 100" } }
+  grains
+}
+
+fn or_zero(percent: Quantity?) -> Quantity { percent else :decimal(0) }
+
+fn unless_zero(grains: Grains, ratio: Ratio) -> Quantity? {
+  if grains == 0 { none } else { Quantity.of_grains(grains, ratio) }
 }
 
 fn load_state(name: StateName, kind_name: Str, world: World) -> State? {
@@ -202,6 +225,8 @@ fn Save.to_file(self, world: World) -> CampFile {
       kind: item.kind,
       state: state_name(item.state),
       progress: Quantity.of_grains(item.progress, world.ratio),
+      freezing: unless_zero(item.freezing, world.ratio),
+      spoilage: unless_zero(item.spoilage, world.ratio),
       near: item.near.map(position => @camp.fires[position].name),
     })
   }

@@ -122,6 +122,30 @@ test "progress has to fit the state" {
     == "items[3].progress: must be 0 for what's already dry"
 }
 
+// Returns what's said of the example once its hare pelt is in this state, and has this member.
+fn member_complaint(state: StateName, name: Str, value: Str) -> Text {
+  kind = if state is :wet | :dry { "thin" } else { "fish" }
+  complaint(
+    `"thin", "state": "wet", "progress": 10`,
+    "\"{kind}\", \"state\": \"{state.name}\", \"{name}\": {value}",
+  )
+}
+
+test "only fresh food may have freezing, and only frozen food spoilage, even of 0" {
+  (name, owner) = each(("freezing", StateName.fresh), ("spoilage", StateName.frozen))
+  state = each(StateName.all)
+  expect member_complaint(state, name, each("0", "40", `"10/7"`))
+    == if state == owner { "" } else { "items[3].{name}: is only for {owner.name} food" }
+}
+
+test "freezing and spoilage have the limits of progress" {
+  (name, state) = each(("freezing", StateName.fresh), ("spoilage", StateName.frozen))
+  value = each("100", `"701/7"`, "-1", "0.0000001", "null")
+  refused = member_complaint(state, name, value)
+  expect refused.starts_with("items[3].{name}: ")
+  expect refused == member_complaint(state, "progress", value).replace("progress", name)
+}
+
 test "each name has to refer to one thing" {
   expect complaint("campfire", "stove")
     == `fires[0].kind: the world has no kind of fire called "stove"`

@@ -31,8 +31,14 @@ spec fn progressed(item: Item, camp: Camp, sky: Sky, to: Ticks) -> Item {
   progress = item.progress + gained(rate, sky, camp.now, to)
   if progress < camp.full_progress { return Item { ..item, progress } }
   match item.state {
-    :frozen(_, spoils) => Item { ..item, state: :fresh(spoils), progress: 0 }
-    :fresh(_) => Item { ..item, state: :spoiled, progress: 0 }
+    :frozen(_, spoils) => Item {
+      ..item,
+      state: :fresh(spoils),
+      progress: item.spoilage,
+      freezing: 0,
+      spoilage: 0,
+    }
+    :fresh(_) => Item { ..item, state: :spoiled, progress: 0, freezing: 0 }
     :wet(_) => Item { ..item, state: :dry, progress: 0 }
     :spoiled | :dry => item
   }
