@@ -12,10 +12,13 @@ pub data Fire { name: Text, kind: Text, burns: Schedule, fuel: Grains }
 // How fast something happens beside a burning fire, and without one.
 pub data Pace { warm: Schedule, cold: Schedule }
 
-// Each state holds the paces of the changes that are still ahead.
+// A kind without `freezes` never does.
+pub data FoodKind { thaws: Pace, spoils: Pace, freezes: Schedule? = none }
+
+// Each state holds the rates of the changes that may still be ahead.
 pub type State =
-  | frozen(thaws: Pace, spoils: Pace)
-  | fresh(spoils: Pace)
+  | frozen(Frozen<FoodKind>)
+  | fresh(Frozen<FoodKind>)
   | spoiled
   | wet(dries: Pace)
   | dry
@@ -45,7 +48,9 @@ pub data Camp {
 
 fn State.pace(self) -> Pace? {
   match self {
-    :frozen(pace, _) | :fresh(pace) | :wet(pace) => pace
+    :frozen(food) => food.thaws
+    :fresh(food) => food.spoils
+    :wet(dries) => dries
     :spoiled | :dry => none
   }
 }
@@ -53,8 +58,7 @@ fn State.pace(self) -> Pace? {
 // Moves on to the next state, once progress has reached 100%.
 fn Item.finish(edit self) {
   match @state {
-    :frozen(_, spoils) =>
-      (@state, @progress, @freezing, @spoilage) = (:fresh(spoils), @spoilage, 0, 0)
+    :frozen(food) => (@state, @progress, @freezing, @spoilage) = (:fresh(food), @spoilage, 0, 0)
     :fresh(_) => (@state, @progress, @freezing) = (:spoiled, 0, 0)
     :wet(_) => (@state, @progress) = (:dry, 0)
     :spoiled | :dry => {}
@@ -75,6 +79,15 @@ fn Item.rate(self, fires: [Fire]) -> Schedule? {
 
   pace = try @state.pace()
   if @is_warm(fires) { pace.warm } else { pace.cold }
+}
+
+// Returns none unless the item is fresh and cold, and of a kind that freezes.
+fn Item.freezing_rate(self, fires: [Fire]) -> Schedule? {
+  claim result == freezing_rate_of(self, fires)
+
+  :fresh(food) = @state else return none
+  freezes = try food.freezes
+  if @is_warm(fires) { none } else { freezes }
 }
 
 // Returns when the next fire dies or item changes state, or `limit` if that comes sooner.
@@ -105,6 +118,10 @@ fn Camp.next_event(self, sky: Sky, limit: Ticks) -> Ticks {
     if item.rate(@fires) is some(rate) {
       next = rate.reaches(@full_progress - item.progress, sky, @now, next)
     }
+
+    if item.freezing_rate(@fires) is some(rate) {
+      next = rate.reaches(@full_progress - item.freezing, sky, @now, next)
+    }
   }
 
   next
@@ -120,7 +137,16 @@ fn Camp.jump(edit self, sky: Sky, to: Ticks) {
   for edit item in @items {
     rate = item.rate(@fires) else continue
     progress = item.progress + rate.gain(sky, @now, to)
-    if progress < @full_progress { item.progress = progress } else { item.finish() }
+    freezing = item.freezing + (item.freezing_rate(@fires)?.gain(sky, @now, to) else 0)
+
+    // Food that would spoil and freeze in the same tick spoils.
+    if progress >= @full_progress {
+      item.finish()
+    } else if freezing >= @full_progress and item.state is :fresh(food) {
+      (item.state, item.progress, item.freezing, item.spoilage) = (:frozen(food), 0, 0, progress)
+    } else {
+      (item.progress, item.freezing) = (progress, freezing)
+    }
   }
 
   // A fire's last tick burns only what's left.

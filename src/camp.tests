@@ -9,6 +9,10 @@ fn per_tick(grains: Grains) -> Schedule {
 
 fn pace(warm: Grains, cold: Grains) -> Pace { Pace { warm: per_tick(warm), cold: per_tick(cold) } }
 
+fn food(thaws: Pace, spoils: Pace, freezes: Grains? = none) -> Frozen<FoodKind> {
+  Frozen.of(FoodKind { thaws, spoils, freezes: freezes.map(grains => per_tick(grains)) })
+}
+
 fn fire(fuel: Grains, burns: Grains = 1) -> Fire {
   Fire { name: "fire", kind: "fire", burns: per_tick(burns), fuel }
 }
@@ -45,8 +49,8 @@ test "an item stays warm until its last fire dies, and two fires are no warmer t
 }
 
 test "food starts to spoil when it has thawed" {
-  camp = camp_of([fire(10)], :frozen(pace(25, 0), pace(5, 1)))
-  expect after(camp, 3).items[0].state is :frozen(_, _)
+  camp = camp_of([fire(10)], :frozen(food(pace(25, 0), pace(5, 1))))
+  expect after(camp, 3).items[0].state is :frozen(_)
   expect after(camp, 4).items[0] is Item { state: :fresh(_), progress: 0, .. }
   expect after(camp, 79).items[0] is Item { state: :fresh(_), progress: 99, .. }
   expect after(camp, 80).items[0].state is :spoiled
@@ -62,13 +66,13 @@ fn diary(take camp: Camp, until: Ticks) -> Text {
 }
 
 test "the diary has each event at its own moment" {
-  camp = camp_of([fire(10), fire(2)], :frozen(pace(25, 0), pace(5, 1)))
+  camp = camp_of([fire(10), fire(2)], :frozen(food(pace(25, 0), pace(5, 1))))
   expect diary(camp, 1000) == "2 died, 4 thawed, 10 died, 10 went_cold, 80 spoiled"
 }
 
 test "what finishes just as its fire dies is written first" {
   expect diary(camp_of([fire(10)], :wet(pace(10, 0))), 50) == "10 dried, 10 died"
-  expect diary(camp_of([fire(10)], :frozen(pace(10, 0), pace(0, 0))), 50)
+  expect diary(camp_of([fire(10)], :frozen(food(pace(10, 0), pace(0, 0)))), 50)
     == "10 thawed, 10 died, 10 went_cold"
 }
 
@@ -76,6 +80,27 @@ test "a fire that dies as the player returns is in that absence's diary, and not
   camp = camp_of([fire(10)], :dry)
   expect diary(camp, 10) == "10 died"
   expect diary(after(camp, 10), 20) == ""
+}
+
+test "cold food freezes, and keeps the spoilage that it had by then" {
+  camp = camp_of([fire(10)], :fresh(food(pace(50, 0), pace(2, 1), freezes: 25)))
+  expect after(camp, 10).items[0] is Item { progress: 20, freezing: 0, .. }
+  expect after(camp, 13).items[0] is Item { progress: 23, freezing: 75, spoilage: 0, .. }
+  expect after(camp, each(14, 1000)).items[0]
+    is Item { state: :frozen(_), progress: 0, freezing: 0, spoilage: 24, .. }
+  expect diary(camp, 1000) == "10 died, 10 went_cold, 14 froze"
+}
+
+test "food that would spoil and freeze in the same tick spoils" {
+  expect diary(camp_of([], :fresh(food(pace(0, 0), pace(0, 10), freezes: 11))), 50) == "10 spoiled"
+  expect diary(camp_of([], :fresh(food(pace(0, 0), pace(0, 10), freezes: 12))), 50) == "9 froze"
+}
+
+test "food that thaws by day and freezes by night spoils a little each time" {
+  thaws = Pace { warm: per_tick(0), cold: :all_year(Rate { per_light_tick: 10 }) }
+  kind = FoodKind { thaws, spoils: pace(0, 5), freezes: :all_year(Rate { per_night: 200 }) }
+  expect diary(camp_of([], :frozen(Frozen.of(kind))), 1000)
+    == "16 thawed, 24 froze, 40 thawed, 48 froze, 64 thawed, 68 spoiled"
 }
 
 // A small world, whose numbers are low enough for events to fall together.
@@ -93,6 +118,9 @@ data SmallItem {
   progress: Many,
   thaws_or_dries: SmallPace,
   spoils: SmallPace,
+  freezes: SmallRate?,
+  freezing: Many,
+  spoilage: Many,
 }
 
 type Suns = List<(Hour, Hour)> where 1 <= it.size <= 4
@@ -116,16 +144,30 @@ fn SmallWorld.real(self) -> Camp {
   }
 
   for index, item in @items {
+    kind = Frozen.of(FoodKind {
+      thaws: item.thaws_or_dries.real(),
+      spoils: item.spoils.real(),
+      freezes: item.freezes?.real(),
+    })
+
     state: State = match item.stage {
-      :frozen => :frozen(item.thaws_or_dries.real(), item.spoils.real())
-      :fresh => :fresh(item.spoils.real())
+      :frozen => :frozen(kind)
+      :fresh => :fresh(kind)
       :spoiled => :spoiled
       :wet => :wet(item.thaws_or_dries.real())
       :dry => :dry
     }
 
     near = item.near.filter(at => at < @fires.size).map(at => Size(at))
-    camp.items.push(Item { name: "i{index}", kind: "", near, state, progress: item.progress })
+    camp.items.push(Item {
+      name: "i{index}",
+      kind: "",
+      near,
+      state,
+      progress: item.progress,
+      freezing: if item.stage == :fresh { item.freezing } else { 0 },
+      spoilage: if item.stage == :frozen { item.spoilage } else { 0 },
+    })
   }
 
   camp
@@ -166,8 +208,19 @@ fn SmallWorld.tick(edit self, edit entries: List<Entry>) {
       item.progress + was.gain(if has_fire(item, was.fires) { rates.warm } else { rates.cold })
     item.progress = if progress < 100 { progress } else { 0 }
     if progress >= 100 {
+      if item.stage == :frozen { (item.progress, item.freezing) = (item.spoilage, 0) }
       item.stage = next
       entries.push(Entry { at: @now, name: "i{index}", event })
+    } else if item.stage == :fresh
+        and not has_fire(item, was.fires)
+        and item.freezes is some(rate) {
+      freezing = item.freezing + was.gain(rate)
+      if freezing < 100 {
+        item.freezing = freezing
+      } else {
+        (item.stage, item.progress, item.spoilage) = (:frozen, 0, progress)
+        entries.push(Entry { at: @now, name: "i{index}", event: :froze })
+      }
     }
   }
 

@@ -1,19 +1,18 @@
 // What's written in the diary as the camp moves.
 part of camp
 
-pub type Event = thawed | spoiled | dried | died | went_cold
+pub type Event = thawed | froze | spoiled | dried | died | went_cold
 
 // `name` is the fire's or the item's.
 pub data Entry { at: Ticks, name: Text, event: Event }
 
-// Returns the event that ends this state.
-fn State.ending(self) -> Event? {
-  match self {
-    :frozen(_, _) => :thawed
-    :fresh(_) => :spoiled
-    :wet(_) => :dried
-    :spoiled | :dry => none
-  }
+// Returns none if the item stayed as it was.
+table change_of_state(before: State, after: State) -> Event? {
+  :frozen(_) | :fresh(_)  => :thawed
+  :fresh(_)  | :frozen(_) => :froze
+  :fresh(_)  | :spoiled   => :spoiled
+  :wet(_)    | :dry       => :dried
+  _          | _          => none
 }
 
 // Lists what happened at the end of a jump. An item that finishes just as its fire dies was warm to
@@ -27,7 +26,7 @@ fn entries_between(before: Camp, after: Camp) -> List<Entry> {
   for index, item in before.items {
     invariant entries == changes(before, after, index)
 
-    if after.items[index].state != item.state and item.state.ending() is some(event) {
+    if change_of_state(item.state, after.items[index].state) is some(event) {
       entries.push(Entry { at: after.now, name: item.name, event })
     }
   }
@@ -46,7 +45,7 @@ fn entries_between(before: Camp, after: Camp) -> List<Entry> {
   for index, item in after.items {
     invariant entries == changed_or_died + chills(before, after, index)
 
-    if item.state.ending() is not none
+    if item.state is not :spoiled | :dry
         and item.is_warm(before.fires)
         and not item.is_warm(after.fires) {
       entries.push(Entry { at: after.now, name: item.name, event: :went_cold })

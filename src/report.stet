@@ -47,6 +47,7 @@ fn amount_text(grains: Grains, ratio: Ratio, rounding: Round) -> Text {
 
 table event_text(event: Event) -> Str {
   :thawed    => "thaws"
+  :froze     => "freezes"
   :spoiled   => "spoils"
   :dried     => "is dry"
   :died      => "burns out"
@@ -131,7 +132,7 @@ fn state_text(item: Item, ratio: Ratio) -> Text {
   // Progress is rounded down, so that what's unfinished never shows 100%.
   percent = amount_text(item.progress, ratio, :floor)
   match item.state {
-    :frozen(_, _) => "frozen, {percent}% thawed" + extra_text(item.spoilage, "spoiled", ratio)
+    :frozen(_) => "frozen, {percent}% thawed" + extra_text(item.spoilage, "spoiled", ratio)
     :fresh(_) => "fresh, {percent}% spoiled" + extra_text(item.freezing, "frozen", ratio)
     :spoiled => "spoiled"
     :wet(_) => "wet, {percent}% dry"

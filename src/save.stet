@@ -183,8 +183,8 @@ fn unless_zero(grains: Grains, ratio: Ratio) -> Quantity? {
 fn load_state(name: StateName, kind_name: Str, world: World) -> State? {
   (food, hide) = (world.food.get(kind_name), world.hides.get(kind_name))
   match name {
-    :frozen => food.map(kind => State.frozen(kind.thaws, kind.spoils))
-    :fresh => food.map(kind => State.fresh(kind.spoils))
+    :frozen => food.map(kind => State.frozen(kind))
+    :fresh => food.map(kind => State.fresh(kind))
     :spoiled => food.map(_ => State.spoiled)
     :wet => hide.map(dries => State.wet(dries))
     :dry => hide.map(_ => State.dry)
@@ -192,11 +192,11 @@ fn load_state(name: StateName, kind_name: Str, world: World) -> State? {
 }
 
 table state_name(state: State) -> StateName {
-  :frozen(_, _) => :frozen
-  :fresh(_)     => :fresh
-  :spoiled      => :spoiled
-  :wet(_)       => :wet
-  :dry          => :dry
+  :frozen(_) => :frozen
+  :fresh(_)  => :fresh
+  :spoiled   => :spoiled
+  :wet(_)    => :wet
+  :dry       => :dry
 }
 
 fn Save.to_file(self, world: World) -> CampFile {

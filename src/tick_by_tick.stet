@@ -29,11 +29,11 @@ spec fn burned(fire: Fire, sky: Sky, from: Ticks, to: Ticks) -> Fire {
 spec fn progressed(item: Item, camp: Camp, sky: Sky, to: Ticks) -> Item {
   rate = rate_of(item, camp.fires) else return item
   progress = item.progress + gained(rate, sky, camp.now, to)
-  if progress < camp.full_progress { return Item { ..item, progress } }
+  if progress < camp.full_progress { return chilled(Item { ..item, progress }, camp, sky, to) }
   match item.state {
-    :frozen(_, spoils) => Item {
+    :frozen(food) => Item {
       ..item,
-      state: :fresh(spoils),
+      state: :fresh(food),
       progress: item.spoilage,
       freezing: 0,
       spoilage: 0,
@@ -44,10 +44,22 @@ spec fn progressed(item: Item, camp: Camp, sky: Sky, to: Ticks) -> Item {
   }
 }
 
+// Only food that hasn't spoiled by `to` can freeze then.
+spec fn chilled(item: Item, camp: Camp, sky: Sky, to: Ticks) -> Item {
+  (:fresh(food), some(rate)) = (item.state, freezing_rate_of(item, camp.fires)) else return item
+  freezing = item.freezing + gained(rate, sky, camp.now, to)
+  if freezing < camp.full_progress { return Item { ..item, freezing } }
+  Item { ..item, state: :frozen(food), progress: 0, freezing: 0, spoilage: item.progress }
+}
+
+spec fn freezing_rate_of(item: Item, fires: [Fire]) -> Schedule? {
+  if item.state is :fresh(food) and not is_warmed(item, fires) { food.freezes } else { none }
+}
+
 spec fn rate_of(item: Item, fires: [Fire]) -> Schedule? {
   match item.state {
-    :frozen(thaws, _) => if is_warmed(item, fires) { thaws.warm } else { thaws.cold }
-    :fresh(spoils) => if is_warmed(item, fires) { spoils.warm } else { spoils.cold }
+    :frozen(food) => if is_warmed(item, fires) { food.thaws.warm } else { food.thaws.cold }
+    :fresh(food) => if is_warmed(item, fires) { food.spoils.warm } else { food.spoils.cold }
     :wet(dries) => if is_warmed(item, fires) { dries.warm } else { dries.cold }
     :spoiled | :dry => none
   }
@@ -84,13 +96,15 @@ spec fn news(before: Camp, after: Camp) -> [Entry] {
 spec fn changes(before: Camp, after: Camp, count: Int) -> [Entry] {
   (some(was), some(item)) = (before.items.get(count - 1), after.items.get(count - 1)) else return []
   earlier = changes(before, after, count - 1)
-  if item.state == was.state { return earlier }
-  match was.state {
-    :frozen(_, _) => earlier + [Entry { at: after.now, name: was.name, event: :thawed }]
-    :fresh(_) => earlier + [Entry { at: after.now, name: was.name, event: :spoiled }]
-    :wet(_) => earlier + [Entry { at: after.now, name: was.name, event: :dried }]
-    :spoiled | :dry => earlier
+  event: Event = match (was.state, item.state) {
+    (:frozen(_), :fresh(_)) => :thawed
+    (:fresh(_), :frozen(_)) => :froze
+    (:fresh(_), :spoiled) => :spoiled
+    (:wet(_), :dry) => :dried
+    else => return earlier
   }
+
+  earlier + [Entry { at: after.now, name: was.name, event }]
 }
 
 spec fn deaths(before: Camp, after: Camp, count: Int) -> [Entry] {

@@ -4,7 +4,7 @@ import time { TimeOfDay }
 import ./calendar {
   Calendar, Minute, Season, SeasonLength, SunTimes, fit_in_a_year, max_year_days, minutes_per_day,
 }
-import ./camp { Pace }
+import ./camp { FoodKind, Pace }
 import ./rates { Amount, Hours, Millionths, Period, Rate, Term }
 import ./schedule { Schedule }
 import ./sky { Sky }
@@ -15,11 +15,9 @@ pub data World {
   calendar: Calendar,
   sky: Sky,
   fires: Map<Text, Schedule> = Map(),
-  food: Map<Text, FoodKind> = Map(),
+  food: Map<Text, Frozen<FoodKind>> = Map(),
   hides: Map<Text, Pace> = Map(),
 }
-
-pub data FoodKind { thaws: Pace, spoils: Pace }
 
 // A mistake in a file that's well formed, such as a name that refers to nothing.
 pub data Mistake { place: Text, reason: Text }
@@ -47,7 +45,10 @@ data WrittenSeason {
 }
 
 data WrittenFire { burns: WrittenRate }
-data WrittenFood { thaws: WrittenPace, spoils: WrittenPace }
+data WrittenFood { thaws: WrittenPace, spoils: WrittenPace, freezes: WrittenRate? }
+
+WrittenFood is Json { null_is_none = false }
+
 data WrittenHide { dries: WrittenPace }
 data WrittenPace { warm: WrittenRate, cold: WrittenRate }
 
@@ -73,10 +74,7 @@ pub fn World.parse(source: [u8]) -> World {
   }
 
   for kind, food in file.food {
-    world.food[kind] = FoodKind {
-      thaws: parse_pace(food.thaws, world, "food.{kind}.thaws"),
-      spoils: parse_pace(food.spoils, world, "food.{kind}.spoils"),
-    }
+    world.food[kind] = Frozen.of(parse_food(food, world, "food.{kind}"))
   }
 
   for kind, hide in file.hides {
@@ -141,6 +139,14 @@ table Phrase      | words: Str                 | period: Period | hours: Hours {
   hour_by_day     | "per game hour by day"     | :game_hour     | :by_day
   hour_by_night   | "per game hour by night"   | :game_hour     | :by_night
   night           | "per night"                | :night         | :any_time
+}
+
+fn parse_food(food: WrittenFood, world: World, place: Str) -> FoodKind {
+  FoodKind {
+    thaws: parse_pace(food.thaws, world, "{place}.thaws"),
+    spoils: parse_pace(food.spoils, world, "{place}.spoils"),
+    freezes: food.freezes.map(rate => parse_schedule(rate, :percent, world, "{place}.freezes")),
+  }
 }
 
 fn parse_pace(pace: WrittenPace, world: World, place: Str) -> Pace {

@@ -94,3 +94,8 @@ test "a rate may name no season, but not one that the calendar lacks" {
   expect rate_complaint(`{"usually": "0", "in": {"Vår": "0", "vinter": "0"}}`)
     == `fires.campfire.burns.in: the calendar has no season called "vinter"`
 }
+
+test "`freezes` is a single rate in percent" {
+  rate = each(`"4 per game hour"`, `{"warm": "0", "cold": "4% per game hour"}`, "null")
+  expect complaint(`"meat": {`, `"meat": {"freezes": ` + "{rate},").starts_with("food.meat.freezes")
+}

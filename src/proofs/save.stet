@@ -28,8 +28,7 @@ spec fn fire_fits(fire: Fire, world: World) -> Bool {
 spec fn item_fits(item: Item, fire_count: Int, world: World) -> Bool {
   (food, hide) = (world.food.get(item.kind), world.hides.get(item.kind))
   has_its_kinds_rates = match item.state {
-    :frozen(thaws, spoils) => food is some(kind) and kind.thaws == thaws and kind.spoils == spoils
-    :fresh(spoils) => food is some(kind) and kind.spoils == spoils
+    :frozen(kind) | :fresh(kind) => food == kind
     :spoiled => food is not none and item.progress == 0
     :wet(dries) => hide == dries
     :dry => hide is not none and item.progress == 0
