@@ -64,6 +64,13 @@ pub spec fn Rate.is_sum_of(self, terms: [Term], ratio: Ratio) -> Bool {
     and @per_night == terms.sum(term => Rate.of_term(term, ratio).per_night)
 }
 
+// Says whether both are above zero by day, or both by night, however long those are.
+pub fn Rate.overlaps(self, other: Rate) -> Bool {
+  (@per_light_tick > 0 and other.per_light_tick > 0) or (@runs_by_night() and other.runs_by_night())
+}
+
+fn Rate.runs_by_night(self) -> Bool { @per_dark_tick > 0 or @per_night > 0 }
+
 // Returns all that the rate has given since the start of year 1. Only the share of an unfinished
 // night is rounded. Gains are differences of these totals, so that rounding never builds up, and
 // doesn't depend on where an absence is split.

@@ -60,6 +60,14 @@ pub fn Schedule.by_season(
   :seasonal(Frozen.of(SeasonRates { rates, ticks_before, given_before }))
 }
 
+// `index` is the season's position in the calendar.
+pub fn Schedule.in_season(self, index: Size) -> Rate {
+  match self {
+    :all_year(rate) => rate
+    :seasonal(seasons) => seasons.rates[index]
+  }
+}
+
 // Returns all that the rates have given since the start of year 1.
 fn SeasonRates.total(self, sky: Sky, at: Ticks) -> Grains {
   year_length = @ticks_before[@rates.size]

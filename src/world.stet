@@ -142,11 +142,23 @@ table Phrase      | words: Str                 | period: Period | hours: Hours {
 }
 
 fn parse_food(food: WrittenFood, world: World, place: Str) -> FoodKind {
-  FoodKind {
+  kind = FoodKind {
     thaws: parse_pace(food.thaws, world, "{place}.thaws"),
     spoils: parse_pace(food.spoils, world, "{place}.spoils"),
     freezes: food.freezes.map(rate => parse_schedule(rate, :percent, world, "{place}.freezes")),
   }
+
+  freezes = kind.freezes else return kind
+  for index, season in world.calendar.seasons {
+    if freezes.in_season(index).overlaps(kind.thaws.cold.in_season(index)) {
+      fail Mistake {
+        place,
+        reason: "in {season.name}, `freezes` and `thaws.cold` can't both be above zero by day, or both by night",
+      }
+    }
+  }
+
+  kind
 }
 
 fn parse_pace(pace: WrittenPace, world: World, place: Str) -> Pace {

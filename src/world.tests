@@ -99,3 +99,44 @@ test "`freezes` is a single rate in percent" {
   rate = each(`"4 per game hour"`, `{"warm": "0", "cold": "4% per game hour"}`, "null")
   expect complaint(`"meat": {`, `"meat": {"freezes": ` + "{rate},").starts_with("food.meat.freezes")
 }
+
+// Returns what's said of the example once its meat has these rates.
+fn meat_complaint(freezes: Str, thaws_cold: Str) -> Text {
+  complaint(
+    `"thaws": { "warm": "20% per game hour", "cold": "0" }`,
+    "\"thaws\": \{\"warm\": \"20% per game hour\", \"cold\": {thaws_cold}}, \"freezes\": {freezes}",
+  )
+}
+
+fn clash_in(season: Str) -> Text {
+  "food.meat: in {season}, `freezes` and `thaws.cold` can't both be above zero by day, or both by night"
+}
+
+test "cold food can't both freeze and thaw by day, or both by night" {
+  (freezes, thaws) = (each(Phrase.all), each(Phrase.all))
+  are_apart = (freezes.words.ends_with("day") and thaws.words.ends_with("night"))
+    or (freezes.words.ends_with("night") and thaws.words.ends_with("day"))
+  expect meat_complaint("\"0.000001% {freezes.words}\"", "\"0.000001% {thaws.words}\"")
+    == if are_apart { "" } else { clash_in("Vår") }
+  expect meat_complaint("\"0% {freezes.words}\"", "\"1% {thaws.words}\"") == ""
+}
+
+test "freezing and thawing are compared season by season" {
+  winter = `{"usually": "0", "in": {"Vinter": "4% per game hour"}}`
+  expect meat_complaint(winter, `{"usually": "1% per night", "in": {"Vinter": "0"}}`) == ""
+  expect meat_complaint(winter, `"1% per night"`) == clash_in("Vinter")
+
+  unused =
+    `{"usually": "1% per night", "in": {"Vår": "0", "Sommar": "0", "Höst": "0", "Vinter": "0"}}`
+  expect meat_complaint(unused, `"1% per night"`) == ""
+}
+
+test "rates that clash by night are refused even under the midnight sun" {
+  world = """
+    \{"ratio": \{"real": 1, "game": 1},
+     "seasons": [\{"name": "Sol", "days": 1, "sunrise": "00:00", "sunset": "24:00"}],
+     "food": \{"meat": \{"thaws": \{"warm": "0", "cold": "1% per night"},
+                       "spoils": \{"warm": "0", "cold": "0"}, "freezes": "1% per night"}}}
+    """
+  expect World.parse(world) fails Mistake { place: "food.meat", .. }
+}
