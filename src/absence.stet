@@ -1,5 +1,5 @@
 // One absence: from the camp that was read to the report and the camp that's saved.
-import ./camp { Camp, Entry, left_running, running_diary, running_in_two_parts }
+import ./camp { Camp, Entry, freezes_in, left_running, running_diary, running_in_two_parts }
 import ./clocks { Clocks }
 import ./report { Report }
 import ./save { Save, can_be_saved, can_still_be_saved }
@@ -9,22 +9,31 @@ import ./world { World }
 
 part proofs/absence
 
+pub const max_freezes = 10_000
+
+// The diary would say "freezes" more than `max_freezes` times.
+pub data TooManyFreezes {}
+
 pub spec fn clocks_of(left: Save, ratio: Ratio) -> Clocks {
   Clocks { ratio, left_real: left.real_time, left_game: left.camp.now }
 }
 
 pub fn play(take left: Save, ratio: Ratio, sky: Sky, length: Duration) -> Report {
   spec start = clocks_of(old left, ratio)
-  claim succeeds == start.can_count(length)
+  spec back = start.left_game + length.micros() / 1000 * ratio.game
+  claim succeeds
+    == (start.can_count(length) and freezes_in(running_diary((old left).camp, sky, back)) <= 10_000)
   claim if succeeds {
     result.clocks == start
-      and result.camp.now == start.left_game + length.micros() / 1000 * ratio.game
+      and result.camp.now == back
       and result.camp == left_running((old left).camp, sky, result.camp.now)
       and result.diary == running_diary((old left).camp, sky, result.camp.now)
   }
 
   clocks = Clocks { ratio, left_real: left.real_time, left_game: left.camp.now }
-  diary = left.camp.advance(sky, clocks.return_after(length))
+  until = clocks.return_after(length)
+  if left.camp.freezes_more_than(max_freezes, sky, until) { fail TooManyFreezes {} }
+  diary = left.camp.advance(sky, until)
   Report { clocks, diary, camp: left.camp }
 }
 

@@ -4,7 +4,7 @@ import ./schedule { Schedule, never_negative }
 import ./sky { Sky }
 import ./ticks { Ticks }
 
-part diary, tick_by_tick, promises, proofs/camp
+part diary, freeze_count, tick_by_tick, promises, proofs/camp
 
 // A fire burns for as long as it has fuel.
 pub data Fire { name: Text, kind: Text, burns: Schedule, fuel: Grains }
@@ -154,6 +154,22 @@ fn Camp.jump(edit self, sky: Sky, to: Ticks) {
   @now = to
 }
 
+// Moves to the next event, or to `limit` if that comes sooner, and returns what happened then.
+fn Camp.step(edit self, sky: Sky, limit: Ticks) -> List<Entry> {
+  require @now < limit
+
+  claim old @now < @now <= limit and self == left_running(old self, sky, @now)
+  claim result == running_diary(old self, sky, @now)
+
+  next = @next_event(sky, limit)
+  proof jump_skips_nothing(self, sky, next)
+  proof jump_misses_no_news(self, sky, next)
+
+  before = copy self
+  @jump(sky, next)
+  entries_between(before, self)
+}
+
 // Moves the camp to `until`, and returns the diary of what happened.
 pub fn Camp.advance(edit self, sky: Sky, until: Ticks) -> List<Entry> {
   require @now <= until
@@ -169,14 +185,9 @@ pub fn Camp.advance(edit self, sky: Sky, until: Ticks) -> List<Entry> {
       and self == left_running(old self, sky, @now)
       and diary == running_diary(old self, sky, @now)
 
-    next = @next_event(sky, until)
-    proof jump_skips_nothing(self, sky, next)
-    proof jump_misses_no_news(self, sky, next)
-    proof running_in_two_parts(old self, sky, @now, next)
-
-    before = copy self
-    @jump(sky, next)
-    diary.append(entries_between(before, self))
+    spec left = @now
+    diary.append(@step(sky, until))
+    proof running_in_two_parts(old self, sky, left, @now)
   }
 
   diary

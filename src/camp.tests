@@ -103,6 +103,13 @@ test "food that thaws by day and freezes by night spoils a little each time" {
     == "16 thawed, 24 froze, 40 thawed, 48 froze, 64 thawed, 68 spoiled"
 }
 
+test "freezes are counted from when an item's last fire dies" {
+  fires: List<Fire> = [fire(0), fire(3), fire(each(8, 7)), fire(8), fire(1)]
+  camp = camp_of(fires, :fresh(food(pace(0, 0), pace(0, 0), freezes: 50)))
+  expect not camp.freezes_more_than(0, even_days(), 9)
+    and camp.freezes_more_than(0, even_days(), 10)
+}
+
 // A small world, whose numbers are low enough for events to fall together.
 type Hour = Int where 0 <= it <= 24
 type Few = Int where 0 <= it <= 4
@@ -255,6 +262,10 @@ test "long and split absences both match a model that goes tick by tick" (
     split_diary.append(split.advance(sky, model.now))
     expect split == model.real() and split_diary == model_diary
   }
+
+  freezes = model_diary.count(entry => entry.event == :froze)
+  expect not whole.freezes_more_than(freezes, sky, model.now)
+  expect freezes == 0 or whole.freezes_more_than(freezes - 1, sky, model.now)
 
   expect whole.advance(sky, model.now) == model_diary
   expect whole == model.real()

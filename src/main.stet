@@ -3,8 +3,8 @@ import cli
 import io
 import json
 import system
-import ./absence { play, saved_after }
-import ./clocks { RealTime }
+import ./absence { TooManyFreezes, max_freezes, play, saved_after }
+import ./clocks { BadAbsence, RealTime }
 import ./report { Report }
 import ./save { Save }
 import ./world { Mistake, World }
@@ -60,7 +60,13 @@ fn play_absence(options: Options, world: World) -> Report {
   left = load(options.camp, source => Save.parse(source, world))
   length = options.absence(left.real_time)
   play(left, world.ratio, world.sky, length) catch e {
-    fail Failure { exit_code: bad_request, message: e.message }
+    message: Text = match e {
+      BadAbsence(absence) => absence.message
+      TooManyFreezes(_) =>
+        "food would freeze more than {max_freezes.with_commas()} times in this absence"
+    }
+
+    fail Failure { exit_code: bad_request, message }
   }
 }
 

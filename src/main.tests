@@ -161,6 +161,40 @@ test "a command that can't be carried out exits with 2" with scenarios {
   })
 }
 
+// Its meat thaws by day and freezes by night, and spoils at this rate while it's cold.
+fn two_season_world(spoils: Str) -> Text {
+  `{"ratio": {"real": 1, "game": 12}, "seasons": [`
+    + `{"name": "Vår", "days": 2, "sunrise": "06:00", "sunset": "18:00", "steady": true}, `
+    + `{"name": "Sen vinter", "days": 2, "sunrise": "08:00", "sunset": "14:00", "steady": true}], `
+    + `"fires": {"log fire": `
+    + `{"burns": {"usually": "8 per night", "in": {"Sen vinter": "16 per night"}}}}, `
+    + `"food": {"meat": {"freezes": "200% per night", `
+    + `"thaws": {"warm": "20% per game hour", "cold": "25% per game hour by day"}, `
+    + `"spoils": {"warm": "1% per game hour", "cold": "`
+    + spoils
+    + `"}}}}`
+}
+
+const frozen_loin: Str = `{"name": "loin", "kind": "meat", "state": "frozen"}`
+const spring_dawn: Str = `"season": "Vår", "day": 1, "time": "06:00"`
+
+test "an absence may have 10,000 freezes in all, and one with more saves nothing" with scenarios {
+  with_tool(() => {
+    write_file("world", two_season_world(spoils: "0"))
+    write_camp(items: "{frozen_loin}, {frozen_loin.replace("loin", "ribs")}", date: spring_dawn)
+    left = read_file("camp")
+
+    // Each freezes once in a game day, which is 2 real hours.
+    expect report_of("world camp --for 10000h").count(" freezes\n") == 10_000
+    for absence in ["10002h", "10002h --save camp", "100000d --save next"] {
+      expect run_command("world camp --for {absence}")
+        == refusal(2, "food would freeze more than 10,000 times in this absence")
+    }
+
+    expect read_file("camp") == left and read_file("next") is none
+  })
+}
+
 test "a reader that goes away ends the tool with 141" with scenarios {
   with_tool(() => {
     process = start_command("world camp --for 9h")
@@ -302,9 +336,15 @@ test "a camp that was saved within a game millisecond at 70:1440 carries on at 1
   })
 }
 
-// Writes a camp that's left when the example is. `fires` and `items` are what's in those lists.
-fn write_camp(fires: Str = "", items: Str = "", ticks: Int = 0) {
-  game = `{"year": 1, "season": "Höst", "day": 9, "time": "17:00", "ticks": ` + "{ticks}}"
+// Writes a camp that's left when the example is, unless it has another `date` in year 1. `fires`
+// and `items` are what's in those lists.
+fn write_camp(
+  fires: Str = "",
+  items: Str = "",
+  ticks: Int = 0,
+  date: Str = `"season": "Höst", "day": 9, "time": "17:00"`,
+) {
+  game = "\{\"year\": 1, {date}, \"ticks\": {ticks}}"
   left = `{"real": "2027-01-07T22:00:00+01:00", "game": ` + game + "}"
   write_file("camp", "\{\"left\": {left}, \"fires\": [{fires}], \"items\": [{items}]}")
 }
