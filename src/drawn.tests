@@ -1,5 +1,6 @@
 // Worlds and camps for tests to draw, and the two files that describe them. This uses none of the
 // program's code.
+import arrays
 import json
 import time
 
@@ -23,14 +24,14 @@ pub table Amount | written: Str | millionths: Int {
   least          | "0.000001"   | 1
 }
 
-pub table Phrase  | words: Str {
-  hour            | "per game hour"
-  night           | "per night"
-  hour_by_day     | "per game hour by day"
-  hour_by_night   | "per game hour by night"
-  minute          | "per real minute"
-  minute_by_day   | "per real minute by day"
-  minute_by_night | "per real minute by night"
+pub table Phrase  | words: Str                 | by_day: Bool | by_night: Bool {
+  hour            | "per game hour"            | true         | true
+  night           | "per night"                | false        | true
+  hour_by_day     | "per game hour by day"     | true         | false
+  hour_by_night   | "per game hour by night"   | false        | true
+  minute          | "per real minute"          | true         | true
+  minute_by_day   | "per real minute by day"   | true         | false
+  minute_by_night | "per real minute by night" | false        | true
 }
 
 type Terms = List<(Phrase, Amount)> where it.size <= 3
@@ -38,6 +39,16 @@ pub data Rate { drawn: Terms }
 
 // A rate may have each phrase only once.
 pub fn Rate.terms(self) -> Map<Phrase, Amount> { Map.of_pairs(@drawn) }
+
+fn Rate.apart_from(self, other: Rate) -> Rate {
+  by_day = other.drawn.any(((phrase, _)) => phrase.by_day)
+  by_night = other.drawn.any(((phrase, _)) => phrase.by_night)
+  Rate {
+    drawn: @drawn.filter(
+      ((phrase, _)) => not (by_day and phrase.by_day) and not (by_night and phrase.by_night)
+    ),
+  }
+}
 
 // Without `exceptions`, it's written as a plain rate. Those past the last season are left out.
 pub data Schedule { usually: Rate, exceptions: [Rate?; 4]? }
@@ -63,7 +74,27 @@ pub data Share { count: PartCount, parts: Parts }
 pub data Fire { burns: Schedule, fuel: Share }
 pub type State = frozen | wet | fresh | spoiled | dry
 
-pub data Item { state: State, share: Share, is_near: [Bool; 3], thaws_or_dries: Pace, spoils: Pace }
+pub data Item {
+  state: State,
+  share: Share,
+  extra: Share?,  // This is fresh food's freezing, or frozen food's spoilage.
+  is_near: [Bool; 3],
+  thaws_or_dries: Pace,
+  spoils: Pace,
+  drawn_freezes: Schedule?,
+}
+
+// Returns the drawn rate, less the terms that would have the world refused.
+pub fn Item.freezes(self) -> Schedule? {
+  drawn = try @drawn_freezes
+  exceptions = arrays.map([0, 1, 2, 3], index => {
+    rate: Rate? = drawn.in_season(index).apart_from(@thaws_or_dries.cold.in_season(index))
+    rate
+  })
+
+  is_allowed = [0, 1, 2, 3].all(index => exceptions[index] == drawn.in_season(index))
+  if is_allowed { drawn } else { Schedule { ..drawn, exceptions } }
+}
 
 pub fn Item.progress(self) -> Share {
   if @state is :spoiled | :dry { Share { ..@share, count: 0 } } else { @share }
@@ -178,7 +209,12 @@ pub fn Game.world_file(self) -> Text {
   for index, item in @items {
     (first, spoils) =
       (item.thaws_or_dries.written(@seasons.size), item.spoils.written(@seasons.size))
-    food.push("\"sort {index}\": \{\"thaws\": {first}, \"spoils\": {spoils}}")
+    var rates: List<Text> = ["\"thaws\": {first}", "\"spoils\": {spoils}"]
+    if item.freezes() is some(freezes) {
+      rates.push("\"freezes\": {freezes.written("%", @seasons.size)}")
+    }
+
+    food.push("\"sort {index}\": {object(rates)}")
     hides.push("\"sort {index}\": \{\"dries\": {first}}")
   }
 
@@ -213,11 +249,17 @@ pub fn Game.camp_file(self, suffix: Str = "") -> Text {
       if item.is_near[position] { near.push(name) }
     }
 
-    items.push(object([
+    var members: List<Text> = [
       "\"name\": {json.encode("item {index}{suffix}")}, \"kind\": \"sort {index}\"",
       "\"state\": \"{item.state.name}\", \"progress\": {item.progress().written()}",
       "\"near\": [{near.join(", ")}]",
-    ]))
+    ]
+    if item.extra is some(extra) {
+      if item.state == :fresh { members.push("\"freezing\": {extra.written()}") }
+      if item.state == :frozen { members.push("\"spoilage\": {extra.written()}") }
+    }
+
+    items.push(object(members))
   }
 
   real = time.Timestamp.of(Moment.from_ms(@left.real_ms)).format_with_offset(@left.offset)

@@ -2,7 +2,7 @@
 // program moves the whole camp from event to event, by a year's running totals. This follows each
 // fire and item alone, and adds up its days and nights one at a time.
 import time
-import ./drawn { Fire, Game, Item, Pace, Rate, Schedule, State }
+import ./drawn { Fire, Game, Item, Pace, Rate, Schedule, Share, State }
 
 fn floor_of(a: i128, b: i128, divisor: i128) -> i128 { a.mul_div(b, divisor, :floor) else never }
 
@@ -87,13 +87,23 @@ fn paced_gain(game: Game, pace: Pace, cold_from: Int, from: Int, to: Int) -> i12
 type Group = change | death | chill
 data Event { at: Int, group: Group, text: Text }
 
-// An item's state at the end of an absence, and when it changed on the way there.
-data Story { state: State, progress: i128, changes: List<(Int, Text)> = [] }
+// An item's state at the end of an absence, and when it changed on the way there. `extra` is fresh
+// food's freezing, or frozen food's spoilage.
+data Story { state: State, progress: i128, extra: i128, changes: List<(Int, Text)> = [] }
+
+fn rounded_down(game: Game, share: Share) -> i128 {
+  floor_of(grains_per_unit(game), share.count, share.parts.per_unit)
+}
 
 fn follow(game: Game, item: Item, cold_from: Int, end: Int) -> Story {
-  unit = grains_per_unit(game)
-  rounded_down = floor_of(unit, item.progress().count, item.progress().parts.per_unit)
-  var story = Story { state: item.state, progress: rounded_down }
+  full = 100 * grains_per_unit(game)
+  var story = Story {
+    state: item.state,
+    progress: rounded_down(game, item.progress()),
+    extra: item.extra.map(share => rounded_down(game, share)) else 0,
+  }
+
+  nothing = Schedule { usually: Rate { drawn: [] }, exceptions: none }
   var from = game.start()
   loop {
     (pace, next, words): (Pace, State, Text) = match story.state {
@@ -103,15 +113,44 @@ fn follow(game: Game, item: Item, cold_from: Int, end: Int) -> Story {
       :spoiled | :dry => return story
     }
 
-    needed = 100 * unit - story.progress
-    done = first_tick(from, end, at => paced_gain(game, pace, cold_from, from, at) >= needed)
-    if done > end {
-      story.progress += paced_gain(game, pace, cold_from, from, end)
-      return story
+    freezes = Pace {
+      warm: nothing,
+      cold: if story.state == :fresh { item.freezes() else nothing } else { nothing },
     }
 
-    story = Story { state: next, progress: 0, changes: story.changes + [(done, words)] }
-    from = done
+    done = first_tick(
+      from,
+      end,
+      at => story.progress + paced_gain(game, pace, cold_from, from, at) >= full,
+    )
+    frozen = first_tick(
+      from,
+      end,
+      at => story.extra + paced_gain(game, freezes, cold_from, from, at) >= full,
+    )
+    to = min(min(done, frozen), end)
+    progress = story.progress + paced_gain(game, pace, cold_from, from, to)
+    extra = story.extra + paced_gain(game, freezes, cold_from, from, to)
+    if done == to {
+      spoilage = if next == :fresh { extra } else { 0 }
+      story = Story {
+        state: next,
+        progress: spoilage,
+        extra: 0,
+        changes: story.changes + [(to, words)],
+      }
+    } else if frozen == to {
+      story = Story {
+        state: :frozen,
+        progress: 0,
+        extra: progress,
+        changes: story.changes + [(to, "freezes")],
+      }
+    } else {
+      return Story { ..story, progress, extra }
+    }
+
+    from = to
   }
 }
 
@@ -181,8 +220,11 @@ fn diary_text(game: Game, events: [Event], left: Int, end: Int) -> Text {
 
 fn Story.state_text(self, game: Game) -> Text {
   percent = thousandths_text(floor_of(@progress, 1000, grains_per_unit(game)))
+  extra = thousandths_text(floor_of(@extra, 1000, grains_per_unit(game)))
   match @state {
+    :frozen if @extra > 0 => "frozen, {percent}% thawed, {extra}% spoiled"
     :frozen => "frozen, {percent}% thawed"
+    :fresh if @extra > 0 => "fresh, {percent}% spoiled, {extra}% frozen"
     :fresh => "fresh, {percent}% spoiled"
     :wet => "wet, {percent}% dry"
     :spoiled | :dry => @state.name

@@ -63,7 +63,14 @@ test "any camp in any world reads back the same, whatever is in its names" (
 test "a camp at the game clock's last tick reads back" (game: drawn.Game) {
   world = World.parse(game.world_file())
   var saved = Save.parse(game.camp_file(), world)
-  _ = saved.camp.advance(world.sky, 4_000_000_000_000_000_000)
+  last = 4_000_000_000_000_000_000
+
+  // Food that keeps freezing would have the absence refused, so such a camp is left later.
+  if saved.camp.freezes_more_than(100, world.sky, last) {
+    saved.camp.now = last - game.tick_of(100, 0)
+  }
+
+  _ = saved.camp.advance(world.sky, last)
   expect Save.parse(saved.to_json(world), world) == saved
 }
 
@@ -96,8 +103,15 @@ test "any saved camp opens at any other ratio, with each amount within a trillio
   }
 
   for i, item in saved.camp.items {
-    lost = item.progress * now - opened.camp.items[i].progress * was
-    expect 0 <= lost * 1_000_000_000_000 < unit
+    loaded = opened.camp.items[i]
+    for (before, after) in [
+      (item.progress, loaded.progress),
+      (item.freezing, loaded.freezing),
+      (item.spoilage, loaded.spoilage),
+    ] {
+      lost = before * now - after * was
+      expect 0 <= lost * 1_000_000_000_000 < unit
+    }
   }
 }
 
