@@ -1,5 +1,7 @@
 // One absence: from the camp that was read to the report and the camp that's saved.
-import ./camp { Camp, Entry, freezes_in, left_running, running_diary, running_in_two_parts }
+import ./camp {
+  Camp, Entry, freezes_in, left_running, running_diary, running_in_two_parts, still_fits,
+}
 import ./clocks { Clocks }
 import ./report { Report }
 import ./save { Save, can_be_saved, can_still_be_saved }
@@ -19,6 +21,8 @@ pub spec fn clocks_of(left: Save, ratio: Ratio) -> Clocks {
 }
 
 pub fn play(take left: Save, ratio: Ratio, sky: Sky, length: Duration) -> Report {
+  proved require left.camp.fits(sky)
+
   spec start = clocks_of(old left, ratio)
   spec back = start.left_game + length.micros() / 1000 * ratio.game
   claim succeeds

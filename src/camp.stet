@@ -4,7 +4,7 @@ import ./schedule { Schedule, never_negative }
 import ./sky { Sky }
 import ./ticks { Ticks }
 
-part diary, freeze_count, tick_by_tick, promises, proofs/camp
+part diary, freeze_count, tick_by_tick, promises, proofs/camp, proofs/freeze_count
 
 // A fire burns for as long as it has fuel.
 pub data Fire { name: Text, kind: Text, burns: Schedule, fuel: Grains }
@@ -45,6 +45,25 @@ pub data Camp {
       and item.freezing < full_progress
       and item.spoilage < full_progress
   }
+
+// All of the camp's schedules were made for this sky.
+pub spec fn Camp.fits(self, sky: Sky) -> Bool {
+  (every fire in @fires { fire.burns.fits(sky) }) and every item in @items { item.state.fits(sky) }
+}
+
+spec fn State.fits(self, sky: Sky) -> Bool {
+  match self {
+    :frozen(food) | :fresh(food) => food.fits(sky)
+    :wet(dries) => dries.fits(sky)
+    :spoiled | :dry => true
+  }
+}
+
+pub spec fn FoodKind.fits(self, sky: Sky) -> Bool {
+  @thaws.fits(sky) and @spoils.fits(sky) and (@freezes?.fits(sky) else true)
+}
+
+pub spec fn Pace.fits(self, sky: Sky) -> Bool { @warm.fits(sky) and @cold.fits(sky) }
 
 fn State.pace(self) -> Pace? {
   match self {
@@ -93,6 +112,7 @@ fn Item.freezing_rate(self, fires: [Fire]) -> Schedule? {
 // Returns when the next fire dies or item changes state, or `limit` if that comes sooner.
 fn Camp.next_event(self, sky: Sky, limit: Ticks) -> Ticks {
   require @now < limit
+  proved require @fits(sky)
 
   claim @now < result <= limit
   claim is_quiet(self, sky, result - 1)
@@ -127,27 +147,37 @@ fn Camp.next_event(self, sky: Sky, limit: Ticks) -> Ticks {
   next
 }
 
+// Moves the item from one moment to another, and changes its state if it has got to `full`.
+fn Item.jump(edit self, fires: [Fire], full: Grains, sky: Sky, from: Ticks, to: Ticks) {
+  require from < to
+  proved require @state.fits(sky), @freezing < full
+
+  spec camp = Camp { now: from, fires, items: [], full_progress: full }
+  claim self == progressed(old self, camp, sky, to)
+
+  rate = @rate(fires) else return
+  progress = @progress + rate.gain(sky, from, to)
+  freezing = @freezing + (@freezing_rate(fires)?.gain(sky, from, to) else 0)
+
+  // Food that would spoil and freeze in the same tick spoils.
+  if progress >= full {
+    @finish()
+  } else if freezing >= full and @state is :fresh(food) {
+    (@state, @progress, @freezing, @spoilage) = (:frozen(food), 0, 0, progress)
+  } else {
+    (@progress, @freezing) = (progress, freezing)
+  }
+}
+
 // Moves to `to` at the present rates, so no event may come before it.
 fn Camp.jump(edit self, sky: Sky, to: Ticks) {
   require @now < to
+  proved require @fits(sky)
 
   claim self == at_present_rates(old self, sky, to)
 
   // The items go first, since a fire that dies at `to` has warmed them all the way there.
-  for edit item in @items {
-    rate = item.rate(@fires) else continue
-    progress = item.progress + rate.gain(sky, @now, to)
-    freezing = item.freezing + (item.freezing_rate(@fires)?.gain(sky, @now, to) else 0)
-
-    // Food that would spoil and freeze in the same tick spoils.
-    if progress >= @full_progress {
-      item.finish()
-    } else if freezing >= @full_progress and item.state is :fresh(food) {
-      (item.state, item.progress, item.freezing, item.spoilage) = (:frozen(food), 0, 0, progress)
-    } else {
-      (item.progress, item.freezing) = (progress, freezing)
-    }
-  }
+  for edit item in @items { item.jump(@fires, @full_progress, sky, @now, to) }
 
   // A fire's last tick burns only what's left.
   for edit fire in @fires { fire.fuel -= min(fire.burns.gain(sky, @now, to), fire.fuel) }
@@ -157,13 +187,15 @@ fn Camp.jump(edit self, sky: Sky, to: Ticks) {
 // Moves to the next event, or to `limit` if that comes sooner, and returns what happened then.
 fn Camp.step(edit self, sky: Sky, limit: Ticks) -> List<Entry> {
   require @now < limit
+  proved require @fits(sky)
 
   claim old @now < @now <= limit and self == left_running(old self, sky, @now)
-  claim result == running_diary(old self, sky, @now)
+  claim result == running_diary(old self, sky, @now) and @fits(sky)
 
   next = @next_event(sky, limit)
   proof jump_skips_nothing(self, sky, next)
   proof jump_misses_no_news(self, sky, next)
+  proof still_fits(self, sky, next)
 
   before = copy self
   @jump(sky, next)
@@ -173,6 +205,7 @@ fn Camp.step(edit self, sky: Sky, limit: Ticks) -> List<Entry> {
 // Moves the camp to `until`, and returns the diary of what happened.
 pub fn Camp.advance(edit self, sky: Sky, until: Ticks) -> List<Entry> {
   require @now <= until
+  proved require @fits(sky)
 
   claim self == left_running(old self, sky, until)
   claim result == running_diary(old self, sky, until)
@@ -184,6 +217,7 @@ pub fn Camp.advance(edit self, sky: Sky, until: Ticks) -> List<Entry> {
     invariant old @now <= @now <= until
       and self == left_running(old self, sky, @now)
       and diary == running_diary(old self, sky, @now)
+      and @fits(sky)
 
     spec left = @now
     diary.append(@step(sky, until))

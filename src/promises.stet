@@ -1,9 +1,11 @@
-// The three promises of SPEC.md. `Camp.advance` equals `left_running`, so they hold of both.
+// The promises of SPEC.md, and those about freezing. `Camp.advance` equals `left_running`, so they
+// hold of both.
 part of camp
 
 // One long absence gives exactly the same camp and diary as any number of short ones.
 pub fn splitting_changes_nothing(camp: Camp, sky: Sky, visits: [Ticks], until: Ticks) -> Bool {
   require camp.now <= until, visits.is_sorted(), visits.all(visit => camp.now <= visit <= until)
+  proved require camp.fits(sky)
 
   claim result
 
@@ -13,11 +15,13 @@ pub fn splitting_changes_nothing(camp: Camp, sky: Sky, visits: [Ticks], until: T
     invariant split_diary == running_diary(camp, sky, split.now)
 
     spec left = split.now
+    proof still_fits(camp, sky, left)
     split_diary.append(split.advance(sky, visit))
     proof running_in_two_parts(camp, sky, left, visit)
   }
 
   proof running_in_two_parts(camp, sky, split.now, until)
+  proof still_fits(camp, sky, split.now)
   split_diary.append(split.advance(sky, until))
 
   var whole = copy camp
@@ -40,7 +44,8 @@ pub proof fn fuel_only_burns_down(camp: Camp, sky: Sky, index: Size, until: Tick
 }
 
 // If an item's last fire dies at `death`, the item gets the warm rate up to that exact moment, and
-// the cold rate from then on. This follows it for as long as it stays in one state.
+// the cold rate from then on, which is also when it starts to freeze. This follows it for as long
+// as it stays in one state.
 pub proof fn rate_changes_as_the_fire_dies(
   camp: Camp,
   sky: Sky,
@@ -61,8 +66,11 @@ pub proof fn rate_changes_as_the_fire_dies(
   spec item = camp.items[index]
   spec progress =
     item.progress + gained(pace.warm, sky, camp.now, death) + gained(pace.cold, sky, death, until)
-  claim if progress < camp.full_progress {
-    left_running(camp, sky, until).items[index] == Item { ..item, progress }
+  spec freezes = freezing_rate_of(item, [])
+  spec freezing = item.freezing
+    + if freezes is some(rate) { gained(rate, sky, death, until) } else { 0 }
+  claim if progress < camp.full_progress and freezing < camp.full_progress {
+    left_running(camp, sky, until).items[index] == Item { ..item, progress, freezing }
   }
 
   if until == death {
@@ -71,5 +79,6 @@ pub proof fn rate_changes_as_the_fire_dies(
     rate_changes_as_the_fire_dies(camp, sky, index, pace, death, until - 1)
     stays_cold(camp, sky, item, death, until - 1)
     never_negative(pace.cold, sky, until - 1, until)
+    never_negative(freezes else pace.cold, sky, until - 1, until)
   }
 }

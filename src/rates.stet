@@ -1,5 +1,7 @@
 // Rates per real minute, game hour or night, and how much they give between two moments.
-import ./sky { Elapsed, Sky, daylight_is_counted, during_the_day, during_the_night, one_tick }
+import ./sky {
+  Elapsed, Sky, daylight_is_counted, during_the_day, during_the_night, one_tick, years_are_alike,
+}
 import ./ticks { Ratio, Ticks, ms_per_hour, ms_per_minute }
 
 part proofs/rates

@@ -37,7 +37,9 @@ SavedItem is Json { null_is_none = false }
 type StateName = frozen | fresh | spoiled | wet | dry
 
 pub fn Save.parse(source: [u8], world: World) -> Save {
-  claim if succeeds { can_be_saved(result.camp, world) }
+  claim if succeeds {
+    can_be_saved(result.camp, world) and result.camp.fits(world.sky)
+  }
 
   json.decode_strict<CampFile>(source).load(world)
 }
@@ -169,6 +171,16 @@ fn SavedItem.load(self, fires: [SavedFire], world: World, place: Str) -> Item {
 
 // A percentage is rounded down, so that reading never finishes an item.
 fn load_percent(percent: Quantity, world: World, place: Str) -> Grains {
+  claim succeeds == percent.is_below(100)
+  claim if succeeds {
+    percent.rounds_to(result, world.ratio, :down) and result < full_progress(world)
+  }
+
+  claim if succeeds and percent.is_zero() { result == 0 }
+  claim every exact: Grains {
+    if succeeds and percent.is_exactly(exact, world.ratio) { result == exact }
+  }
+
   grains = percent.grains(world.ratio, :down)
   if grains >= full_progress(world) { fail Mistake { place, reason: "must be less than 100" } }
   grains
@@ -177,6 +189,10 @@ fn load_percent(percent: Quantity, world: World, place: Str) -> Grains {
 fn or_zero(percent: Quantity?) -> Quantity { percent else :decimal(0) }
 
 fn unless_zero(grains: Grains, ratio: Ratio) -> Quantity? {
+  claim (result is none) == (grains == 0)
+  claim or_zero(result).is_exactly(grains, ratio)
+    and or_zero(result).rounds_to(grains, ratio, :down)
+
   if grains == 0 { none } else { Quantity.of_grains(grains, ratio) }
 }
 

@@ -63,6 +63,8 @@ pub spec fn Sky.sunrise(self, number: Int) -> Int { number * @day_length + @sun_
 
 pub spec fn Sky.sunset(self, number: Int) -> Int { number * @day_length + @sun_on(number).sunset }
 
+pub spec fn Sky.year_length(self) -> Int { @days.size * @day_length }
+
 // The sky has a day of 24 game hours for each day of the calendar, with the designer's sun.
 pub spec fn Sky.follows(self, calendar: Calendar, ratio: Ratio) -> Bool {
   minute = 60_000 * ratio.real

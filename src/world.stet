@@ -10,14 +10,18 @@ import ./schedule { Schedule }
 import ./sky { Sky }
 import ./ticks { Ratio, max_ratio_term, ms_per_minute }
 
-pub data World {
-  ratio: Ratio,
-  calendar: Calendar,
-  sky: Sky,
-  fires: Map<Text, Schedule> = Map(),
-  food: Map<Text, Frozen<FoodKind>> = Map(),
-  hides: Map<Text, Pace> = Map(),
+pub type World {
+  pub readonly ratio: Ratio,
+  pub readonly calendar: Calendar,
+  pub readonly sky: Sky,
+  pub readonly fires: Map<Text, Schedule> = Map(),
+  pub readonly food: Map<Text, Frozen<FoodKind>> = Map(),
+  pub readonly hides: Map<Text, Pace> = Map(),
 }
+  claim @sky.follows(@calendar, @ratio)
+  claim every _, burns in @fires { burns.fits(@sky) }
+  claim every _, kind in @food { kind.fits(@sky) }
+  claim every _, dries in @hides { dries.fits(@sky) }
 
 // A mistake in a file that's well formed, such as a name that refers to nothing.
 pub data Mistake { place: Text, reason: Text }
@@ -142,6 +146,8 @@ table Phrase      | words: Str                 | period: Period | hours: Hours {
 }
 
 fn parse_food(food: WrittenFood, world: World, place: Str) -> FoodKind {
+  claim if succeeds { result.fits(world.sky) }
+
   kind = FoodKind {
     thaws: parse_pace(food.thaws, world, "{place}.thaws"),
     spoils: parse_pace(food.spoils, world, "{place}.spoils"),
@@ -162,6 +168,8 @@ fn parse_food(food: WrittenFood, world: World, place: Str) -> FoodKind {
 }
 
 fn parse_pace(pace: WrittenPace, world: World, place: Str) -> Pace {
+  claim if succeeds { result.fits(world.sky) }
+
   Pace {
     warm: parse_schedule(pace.warm, :percent, world, "{place}.warm"),
     cold: parse_schedule(pace.cold, :percent, world, "{place}.cold"),
@@ -169,6 +177,8 @@ fn parse_pace(pace: WrittenPace, world: World, place: Str) -> Pace {
 }
 
 fn parse_schedule(written: WrittenRate, unit: Unit, world: World, place: Str) -> Schedule {
+  claim if succeeds { result.fits(world.sky) }
+
   match written {
     :all_year(text) => :all_year(parse_rate(text, unit, world.ratio, place))
     :by_season(rates) => parse_by_season(rates, unit, world, place)
@@ -176,6 +186,8 @@ fn parse_schedule(written: WrittenRate, unit: Unit, world: World, place: Str) ->
 }
 
 fn parse_by_season(written: WrittenBySeason, unit: Unit, world: World, place: Str) -> Schedule {
+  claim if succeeds { result.fits(world.sky) }
+
   usually = parse_rate(written.usually, unit, world.ratio, "{place}.usually")
   seasons = Set.of(world.calendar.seasons.map(season => season.name))
   var exceptions = Map<Text, Rate>()

@@ -6,7 +6,6 @@ part of absence
 pub fn saving_changes_nothing(
   source: [u8],
   world: World,
-  sky: Sky,
   earlier: [Duration],
   last: Duration,
   total: Duration,
@@ -16,6 +15,7 @@ pub fn saving_changes_nothing(
 
   claim succeeds and result
 
+  sky = world.sky
   first = Save.parse(source, world) catch _ { return true }
   whole = play(first, world.ratio, sky, total) catch _ { return true }
 
@@ -27,6 +27,13 @@ pub fn saving_changes_nothing(
     invariant diary == running_diary(first.camp, sky, left.camp.now)
 
     proof next_absence(left, first, world.ratio, micros_in(earlier[..index]), length, total)
+    proof fewer_freezes(
+      first.camp,
+      sky,
+      left.camp.now,
+      left.camp.now + length.micros() / 1000 * world.ratio.game,
+      whole.camp.now,
+    )
     short = play(left, world.ratio, sky, length)
     proof running_in_two_parts(first.camp, sky, short.clocks.left_game, short.camp.now)
     proof can_still_be_saved(first.camp, world, sky, short.camp.now)
@@ -35,6 +42,7 @@ pub fn saving_changes_nothing(
   }
 
   proof next_absence(left, first, world.ratio, micros_in(earlier), last, total)
+  proof fewer_freezes(first.camp, sky, left.camp.now, whole.camp.now, whole.camp.now)
   final = play(left, world.ratio, sky, last)
   proof running_in_two_parts(first.camp, sky, final.clocks.left_game, final.camp.now)
   prove final.camp.now == whole.camp.now
@@ -72,7 +80,21 @@ proof fn next_absence(
   spec ms = length.micros() / 1000
   spec back = left.camp.now + ms * ratio.game
   claim clocks_of(left, ratio).can_count(length)
+  claim left.camp.now <= back <= first.camp.now + total.micros() / 1000 * ratio.game
   claim every real_ms: Int {
     if clocks_of(left, ratio).is_during(back, real_ms) { real_ms == left.real_time.ms + ms }
   }
+}
+
+// A part of an absence has no more freezes than the whole.
+proof fn fewer_freezes(camp: Camp, sky: Sky, from: Ticks, to: Ticks, until: Ticks) {
+  require camp.fits(sky), camp.now <= from <= to <= until
+
+  spec later = left_running(camp, sky, from)
+  claim later.fits(sky)
+  claim freezes_in(running_diary(later, sky, to)) <= freezes_in(running_diary(camp, sky, until))
+
+  still_fits(camp, sky, from)
+  running_in_two_parts(camp, sky, from, to)
+  running_in_two_parts(camp, sky, to, until)
 }

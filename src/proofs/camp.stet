@@ -8,6 +8,21 @@ spec fn keeps_burning(fire: Fire, sky: Sky, from: Ticks, to: Int) -> Bool {
 spec fn keeps_state(item: Item, camp: Camp, sky: Sky, to: Int) -> Bool {
   rate = rate_of(item, camp.fires) else return true
   item.progress + gained(rate, sky, camp.now, to) < camp.full_progress
+    and item.freezing + freezing_gained(item, camp, sky, to) < camp.full_progress
+}
+
+spec fn freezing_gained(item: Item, camp: Camp, sky: Sky, to: Int) -> Int {
+  rate = freezing_rate_of(item, camp.fires) else return 0
+  gained(rate, sky, camp.now, to)
+}
+
+pub proof fn still_fits(camp: Camp, sky: Sky, until: Ticks) {
+  require camp.fits(sky)
+  decreases until
+
+  claim left_running(camp, sky, until).fits(sky)
+
+  if camp.now < until { still_fits(camp, sky, until - 1) }
 }
 
 // No fire has died by `to`, and no item has changed state.
@@ -27,6 +42,7 @@ proof fn quiet_earlier(camp: Camp, sky: Sky, to: Ticks) {
 
   prove every item in camp.items { keeps_state(item, camp, sky, to - 1) } by {
     never_negative(rate_of(item, camp.fires) else :all_year(Rate {}), sky, to - 1, to)
+    never_negative(freezing_rate_of(item, camp.fires) else :all_year(Rate {}), sky, to - 1, to)
   }
 }
 

@@ -54,6 +54,8 @@ spec fn is_same_item(saved: Item, from: Ratio, opened: Item, to: Ratio) -> Bool 
     and opened.near == saved.near
     and state_name(opened.state) == state_name(saved.state)
     and is_within_a_trillionth(opened.progress, to, saved.progress, from)
+    and is_within_a_trillionth(opened.freezing, to, saved.freezing, from)
+    and is_within_a_trillionth(opened.spoilage, to, saved.spoilage, from)
 }
 
 // The second amount is no less than the first, and less than a trillionth of a unit more.
@@ -71,6 +73,8 @@ proof fn stays_valid(file: CampFile, saved: Save, world: World, tuned: World) {
   keeps_its_millisecond(world.calendar, file.left.game, saved.camp.now, world.ratio, tuned.ratio)
   prove every i, item in file.items { item.is_valid(file.fires, tuned) } by {
     limits_hold_at_any_ratio(item.progress, saved.camp.items[i].progress, world.ratio)
+    limits_hold_at_any_ratio(or_zero(item.freezing), saved.camp.items[i].freezing, world.ratio)
+    limits_hold_at_any_ratio(or_zero(item.spoilage), saved.camp.items[i].spoilage, world.ratio)
   }
 }
 
@@ -98,6 +102,8 @@ proof fn is_read_alike(file: CampFile, saved: Save, world: World, opened: Save, 
   } by {
     spec loaded = opened.camp.items[i]
     changes_grains(file.items[i].progress, item.progress, from, loaded.progress, to, :down)
+    changes_grains(or_zero(file.items[i].freezing), item.freezing, from, loaded.freezing, to, :down)
+    changes_grains(or_zero(file.items[i].spoilage), item.spoilage, from, loaded.spoilage, to, :down)
     names_tell_fires_apart(file.fires, file.items[i].near, item.near, loaded.near)
   }
 }

@@ -194,8 +194,8 @@ pub proof fn night_is_spread_evenly(
   share_of_one_tick(rate, sky, to - 1)
 }
 
-proof fn share_of_one_tick(rate: Rate, sky: Sky, at: Ticks) {
-  require not sky.is_light(at)
+proof fn share_of_one_tick(rate: Rate, sky: Sky, at: Int) {
+  require at >= 0, not sky.is_light(at)
 
   spec gone = sky.night_gone(at)
   spec length = sky.night_length(at)
@@ -225,5 +225,21 @@ pub proof fn no_night_by_day(
     no_night_by_day(amount, ratio, sky, day, from, to - 1)
     during_the_day(sky, day, to - 1)  // The last tick is a light one, so it adds nothing.
     given_in_one_tick(rate, sky, to - 1)
+  }
+}
+
+pub proof fn same_every_year(rate: Rate, sky: Sky, years: Int, at: Int) {
+  require years >= 0, at >= 0
+
+  spec later = years * sky.year_length() + at
+  claim rate.given(sky, later, later + 1) == rate.given(sky, at, at + 1)
+
+  years_are_alike(sky, years, at)
+  if sky.is_light(at) {
+    given_in_one_tick(rate, sky, at)
+    given_in_one_tick(rate, sky, later)
+  } else {
+    share_of_one_tick(rate, sky, at)
+    share_of_one_tick(rate, sky, later)
   }
 }

@@ -37,6 +37,10 @@ spec fn item_fits(item: Item, fire_count: Int, world: World) -> Bool {
   has_its_kinds_rates
     and not item.name.is_blank()
     and item.progress < 100 * grains_per_unit(world.ratio)
+    and item.freezing < 100 * grains_per_unit(world.ratio)
+    and item.spoilage < 100 * grains_per_unit(world.ratio)
+    and (item.freezing == 0 or item.state is :fresh(_))
+    and (item.spoilage == 0 or item.state is :frozen(_))
     and every index in item.near { index < fire_count }
 }
 
@@ -53,6 +57,10 @@ spec fn SavedItem.is_valid(self, fires: [SavedFire], world: World) -> Bool {
   (if @state is :wet | :dry { world.hides.has(@kind) } else { world.food.has(@kind) })
     and @progress.is_below(100)
     and (@state is not :spoiled | :dry or @progress.is_zero())
+    and (@freezing is none or @state == :fresh)
+    and (@spoilage is none or @state == :frozen)
+    and or_zero(@freezing).is_below(100)
+    and or_zero(@spoilage).is_below(100)
     and every name in @near { fires.any(fire => fire.name == name) }
 }
 
@@ -69,6 +77,8 @@ spec fn SavedItem.is_read_as(self, item: Item, fires: [SavedFire], world: World)
     and @kind == item.kind
     and @state == state_name(item.state)
     and @progress.rounds_to(item.progress, world.ratio, :down)
+    and or_zero(@freezing).rounds_to(item.freezing, world.ratio, :down)
+    and or_zero(@spoilage).rounds_to(item.spoilage, world.ratio, :down)
     and @near.size == item.near.size
     and every i, index in item.near { @near[i] == fires[index].name }
 }
@@ -91,7 +101,12 @@ spec fn SavedFire.describes(self, fire: Fire, world: World) -> Bool {
 }
 
 spec fn SavedItem.describes(self, item: Item, fires: [SavedFire], world: World) -> Bool {
-  @is_read_as(item, fires, world) and @progress.is_exactly(item.progress, world.ratio)
+  @is_read_as(item, fires, world)
+    and @progress.is_exactly(item.progress, world.ratio)
+    and or_zero(@freezing).is_exactly(item.freezing, world.ratio)
+    and or_zero(@spoilage).is_exactly(item.spoilage, world.ratio)
+    and (@freezing is none) == (item.freezing == 0)
+    and (@spoilage is none) == (item.spoilage == 0)
 }
 
 spec fn CampFile.describes(self, save: Save, world: World) -> Bool {

@@ -145,6 +145,38 @@ pub proof fn during_the_night(sky: Sky, evening: Int, at: Int) {
   if at >= (evening + 1) * sky.day_length { on_the_day(sky.day_length, evening + 1, at) }
 }
 
+pub proof fn whole_periods(count: Int, period: Int, rest: Int) {
+  require period > 0
+
+  claim (count * period + rest).floor_div(period) == count + rest.floor_div(period)
+  claim (count * period + rest).floor_mod(period) == rest.floor_mod(period)
+}
+
+pub proof fn years_are_alike(sky: Sky, years: Int, at: Int) {
+  require years >= 0, at >= 0
+
+  spec later = years * sky.year_length() + at
+  claim later >= 0 and sky.is_light(later) == sky.is_light(at)
+  claim sky.night_gone(later) == sky.night_gone(at)
+  claim sky.night_length(later) == sky.night_length(at)
+
+  spec number = at / sky.day_length
+  spec later_number = years * sky.days.size + number
+  whole_periods(years * sky.days.size, sky.day_length, at)
+  prove later / sky.day_length == later_number and later % sky.day_length == at % sky.day_length
+  prove sky.sun_on(later_number - 1) == sky.sun_on(number - 1) by {
+    whole_periods(years, sky.days.size, number - 1)
+  }
+
+  prove sky.sun_on(later_number) == sky.sun_on(number) by {
+    whole_periods(years, sky.days.size, number)
+  }
+
+  prove sky.sun_on(later_number + 1) == sky.sun_on(number + 1) by {
+    whole_periods(years, sky.days.size, number + 1)
+  }
+}
+
 // In every year, the sun rises and sets on each day of each season when the designer said.
 pub proof fn sun_keeps_to_the_seasons(
   sky: Sky,
