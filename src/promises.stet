@@ -82,3 +82,49 @@ pub proof fn rate_changes_as_the_fire_dies(
     never_negative(freezes else pace.cold, sky, until - 1, until)
   }
 }
+
+// How spoiled an item is. A hide never is.
+pub spec fn spoilage_of(item: Item, full: Grains) -> Int {
+  match item.state {
+    :frozen(_) => item.spoilage
+    :fresh(_) => item.progress
+    :spoiled => full
+    :wet(_) | :dry => 0
+  }
+}
+
+// However often food freezes and thaws, its spoilage never goes down.
+pub proof fn food_never_gets_fresher(camp: Camp, sky: Sky, index: Size, from: Ticks, until: Ticks) {
+  require index < camp.items.size, camp.now <= from <= until
+  decreases until
+
+  claim spoilage_of(left_running(camp, sky, from).items[index], camp.full_progress)
+    <= spoilage_of(left_running(camp, sky, until).items[index], camp.full_progress)
+
+  if from < until { food_never_gets_fresher(camp, sky, index, from, until - 1) }
+}
+
+// Spoilage doesn't change while food is frozen, up to and including the moment at which it thaws.
+pub proof fn frozen_food_keeps(camp: Camp, sky: Sky, index: Size, from: Ticks, until: Ticks) {
+  require index < camp.items.size, camp.now <= from <= until
+  require every at in from..until { left_running(camp, sky, at).items[index].state is :frozen(_) }
+  decreases until
+
+  claim spoilage_of(left_running(camp, sky, from).items[index], camp.full_progress)
+    == spoilage_of(left_running(camp, sky, until).items[index], camp.full_progress)
+
+  if from < until { frozen_food_keeps(camp, sky, index, from, until - 1) }
+}
+
+// Nothing freezes beside a burning fire. Nor does a hide, spoiled food or a kind without `freezes`.
+pub proof fn only_cold_fresh_food_freezes(camp: Camp, sky: Sky, index: Size, at: Ticks) {
+  require index < camp.items.size, camp.now < at
+
+  spec before = left_running(camp, sky, at - 1)
+  spec was = before.items[index]
+  spec item = left_running(camp, sky, at).items[index]
+  claim if item.freezing > was.freezing
+      or (item.state is :frozen(_) and was.state is not :frozen(_)) {
+    was.state is :fresh(food) and food.freezes is not none and not is_warmed(was, before.fires)
+  }
+}
