@@ -65,3 +65,55 @@ done
 write_world 1 72 0.000001
 write_camp 1 150 1000
 expect_spoiled 1000
+
+# write_seasons REAL GAME AMOUNT SEASONS DAYS. The fire has another rate in each season. Meat thaws
+# by day and freezes by night at AMOUNT, and never spoils.
+write_seasons() {
+  seasons=$(seq "$4" | awk -v days="$5" '{
+    printf "%s{\"name\": \"%d\", \"days\": %d,", comma, $1, days
+    printf " \"sunrise\": \"06:00\", \"sunset\": \"18:00\"}\n"
+    comma = ","
+  }')
+  burns=$(seq 2 "$4" | awk '{ printf "%s\"%d\": \"0.%06d per night\"\n", comma, $1, $1; comma = "," }')
+  cat > world.json <<END
+{"ratio": {"real": $1, "game": $2},
+ "seasons": [{"name": "Light", "days": 100000, "sunrise": "06:00", "sunset": "18:00"}, $seasons],
+ "fires": {"fire": {"burns": {"usually": "$(rate "$3")", "in": {$burns}}}},
+ "food": {"meat": {
+   "thaws": {"warm": "0", "cold": {"usually": "$3% per real minute by day", "in": {"1": "0"}}},
+   "spoils": {"warm": "0", "cold": "0"},
+   "freezes": {"usually": "$3% per night + $3% per game hour by night", "in": {"1": "0"}}}}}
+END
+}
+
+# expect_refused ABSENCE...
+expect_refused() {
+  code=0
+  "$PROGRAM" world.json camp.json "$@" --save refused.json > out 2> err || code=$?
+  [ "$code" = 2 ]
+  grep -q '10,000' err
+  [ ! -s out ]
+  [ ! -e refused.json ]
+}
+
+# The longest year, at the largest rates. With no fire, the meat freezes every night.
+for ratio in '9999 10000' '10000 9999' '1 10000'; do
+  write_seasons $ratio 1000000 39 100000
+  write_camp 1 0 3
+  expect_refused --until 9999-12-31T23:59:59.999Z
+done
+
+# 2,000 seasons: 10,000 real years in which nothing happens, and then a large camp that's refused.
+write_seasons 1 10000 0.000001 2000 1
+write_camp 1 1000000000 3
+"$PROGRAM" world.json camp.json --until 9999-12-31T23:59:59.999Z > out
+grep -q '^hearth  *fire  *burning ' out
+write_seasons 1 24 100 2000 1
+write_camp 1 0 5000
+expect_refused --for 100000d
+
+# At the largest rates, a fire that burns by season keeps its totals in range for 10,000 years.
+write_seasons 9999 10000 1000000 2 1
+write_camp 1 1000000000 0
+"$PROGRAM" world.json camp.json --until 9999-12-31T23:59:59.999Z > out
+grep -q 'hearth burns out$' out
