@@ -1,8 +1,8 @@
 # While You Were Away
 
 `away` gives the reference answer for what happens at a survival game's camp while the game is
-closed. It jumps from event to event as fires die, food thaws and spoils, and hides dry. Then it
-prints a diary dated in both clocks, and the final camp.
+closed. It jumps from event to event as fires die, food thaws, freezes and spoils, and hides dry.
+Then it prints a diary dated in both clocks, and the final camp.
 
     stet build && cp tmp/main tmp/away
     tmp/away examples/norrland.json examples/camp.json --for 9h
@@ -43,9 +43,10 @@ camp that was read. These two ways of spending nine hours end in the same bytes:
     tmp/away examples/norrland.json tmp/split.json --for 8h43m --save tmp/split.json
     cmp tmp/whole.json tmp/split.json
 
-The exit code is 1 for a mistake in a file, 2 for a wrong command or a file that can't be read, and
-3 if saving the camp or printing the report failed. After a 3, or a run that was killed, the camp
-may have moved on all the same. So try again with `--until`, which can't advance it twice.
+The exit code is 1 for a mistake in a file, 2 for a wrong command, a refused absence or a file that
+can't be read, and 3 if saving the camp or printing the report failed. After a 3, or a run that was
+killed, the camp may have moved on all the same. So try again with `--until`, which can't advance it
+twice.
 
 ## The world
 
@@ -56,13 +57,70 @@ Designers write this file. [examples/norrland.json](examples/norrland.json) is o
 | `ratio` | While `real` minutes pass, `game` minutes pass in the game. For a day of 70 real minutes, write `{"real": 70, "game": 1440}`. |
 | `seasons` | Each has a `name`, its number of 24-hour `days`, and the `sunrise` and `sunset` of its first day. Those move evenly toward the next season's, unless it has `"steady": true`. The midnight sun is `00:00` to `24:00`, and in the polar night the two are equal. |
 | `fires` | For each kind, the rate at which it `burns` fuel. |
-| `food` | For each kind, how fast it `thaws` and then `spoils`, each when `warm` and when `cold`. |
+| `food` | For each kind, how fast it `thaws` and then `spoils`, each when `warm` and when `cold`. It may also have a single rate at which it `freezes`. |
 | `hides` | For each kind, how fast it `dries`, when `warm` and when `cold`. |
 
 A rate is `"0"`, or an amount `per real minute`, `per game hour` or `per night`. The first two may
 end in `by day` or `by night`, and `+` adds rates up, as in
 `"2% per game hour by day + 15% per night"`. A fire's amounts are in fuel, and the others are in
 percent. An amount per night is spread evenly from sunset to sunrise, however long that is.
+
+### Rates by season
+
+Any rate may instead be written like this, with both fields, and with plain rates inside:
+
+    {"usually": "0.25% per game hour", "in": {"Vinter": "0", "Sommar": "2% per game hour"}}
+
+A season that's named under `in` has that rate, from exactly 00:00 on its first day. A name that's
+no season is refused. In a night that spans two seasons, each part gives its share of its own
+season's amount per night. Where those amounts differ, that may round by less than a trillionth of a
+unit each time.
+
+### Freezing
+
+Fresh food freezes at its kind's `freezes` while it's cold, and meanwhile spoils at its cold rate.
+While it's warm, its freezing stays where it is. At 100% it's frozen, unless it spoils in the same
+tick. Frozen food keeps its spoilage and gains none. When it thaws it spoils on from there, and its
+freezing starts from 0. A kind without `freezes` never freezes.
+
+A world is refused if, in any season, a kind's `freezes` and its cold `thaws` are both above zero by
+day, or both by night, whatever the daylight. Thawing by day and freezing by night is fine. An
+absence in which food would freeze more than 10,000 times is refused, and nothing is saved.
+
+In [examples/seasons.json](examples/seasons.json), log fires burn faster in winter, and meat freezes
+in winter and thaws in the spring sun:
+
+    tmp/away examples/seasons.json examples/camp.json --for 30h
+
+```
+You were away for 1d 6h, which is 15d in the game.
+
+REAL TIME (+01:00)   GAME TIME                    SKY    EVENT
+2027-01-07 22:00:00  year 1, Höst 9, 17:00:00     night  you leave
+2027-01-07 22:10:00  year 1, Höst 9, 19:00:00     night  char thaws
+2027-01-07 22:25:00  year 1, Höst 9, 22:00:00     night  elk steak thaws
+2027-01-07 22:40:00  year 1, Höst 10, 01:00:00    night  cooking fire burns out
+2027-01-07 22:40:00  year 1, Höst 10, 01:00:00    night  elk steak goes cold
+2027-01-07 22:40:00  year 1, Höst 10, 01:00:00    night  hare pelt goes cold
+2027-01-07 23:33:20  year 1, Höst 10, 11:40:00    day    char spoils
+2027-01-08 00:42:17  year 1, Vinter 1, 01:27:25   night  nying burns out
+2027-01-08 00:42:17  year 1, Vinter 1, 01:27:25   night  elk hide goes cold
+2027-01-08 02:40:00  year 1, Vinter 2, 01:00:00   night  elk steak freezes
+2027-01-08 19:26:27  year 1, Vinter 10, 10:17:35  day    elk hide is dry
+2027-01-08 23:43:30  year 2, Vår 2, 13:42:00      day    hare pelt is dry
+2027-01-09 04:00:00  year 2, Vår 4, 17:00:00      day    you return
+
+FIRE          KIND      STATE  FUEL
+cooking fire  campfire  out    0
+nying         log fire  out    0
+
+ITEM          KIND   WARMTH  STATE
+elk steak     meat   cold    frozen, 51.5% thawed, 16.5% spoiled
+char          fish   cold    spoiled
+reindeer leg  meat   cold    frozen, 51.5% thawed
+hare pelt     thin   cold    dry
+elk hide      thick  cold    dry
+```
 
 ## The camp
 
@@ -72,9 +130,11 @@ See [examples/camp.json](examples/camp.json).
 |-|-|
 | `left` | When the player left, in `real` time and in `game` time. |
 | `fires` | Each has a `name`, a `kind` and its `fuel`. It burns for as long as it has any. |
-| `items` | Each has a `name`, a `kind` and a `state`: `frozen`, `fresh` or `spoiled` for food, and `wet` or `dry` for a hide. It may have `progress` toward its next state, in percent, and the fires that it's `near`. It's warm while any of those burns. |
+| `items` | Each has a `name`, a `kind` and a `state`: `frozen`, `fresh` or `spoiled` for food, and `wet` or `dry` for a hide. It may have `progress` toward its next state, in percent, and the fires that it's `near`. It's warm while any of those burns. Fresh food may also have `freezing`, and frozen food `spoilage`, both in percent and below 100. |
 
 Fuel and progress may be fractions, such as `"10/3"`, which is how a save avoids rounding them.
+`freezing` and `spoilage` are read and rounded as progress is, here and below. They're saved and
+reported only when they're above zero, as in "fresh, 12.5% spoiled, 40% frozen".
 
 ## Changing the ratio
 
@@ -96,7 +156,8 @@ In a world that hasn't changed, a save reads back exactly.
 Time moves in ticks. At a ratio of 7 to 144, in lowest terms, a tick is 1/7 of a game millisecond
 and 1/144 of a real one. An event happens at the end of the tick in which it falls due. A saved
 game time has the `ticks` that are left over from its last millisecond. The share of an unfinished
-night is counted to within a trillionth of a unit, and that error doesn't build up.
+night is counted to within a trillionth of a unit, and that error doesn't build up, except in a night
+that spans two seasons with different amounts.
 
 Numbers may have 6 decimals. A ratio's lowest terms go up to 10,000, a rate's amounts to a million,
 fuel to a billion, a season to 100,000 days, a game year to 4 million days and real time to the year
@@ -104,7 +165,8 @@ fuel to a billion, a season to 100,000 days, a game year to 4 million days and r
 
 An absence's length hardly affects the running time, but that grows with the square of the camp's
 size. A camp of 1,000 items that all change at different moments takes about 2 seconds, and one of
-5,000 about a minute.
+5,000 about a minute. Each freeze or thaw is one more such moment. Too many freezes are refused in
+well under a second, even for 5,000 items.
 
 ## What's proved
 
@@ -117,29 +179,38 @@ The camp:
 - One long absence gives exactly the same camp and diary as any number of short ones, even if each
   starts from the bytes that the last one saved. If the long one is accepted, so are short ones of
   whole milliseconds, and the last of them saves the same bytes.
-- A saved camp reads back in the same world just as it was: its fuel, progress, states, nearby
-  fires and both dates.
+- An absence that the clocks can count is refused just when its diary would have more than 10,000
+  freezes.
+- A saved camp reads back in the same world just as it was: its fuel, progress, freezing, spoilage,
+  states, nearby fires and both dates.
 - A saved camp opens at any other ratio, if the calendar and the kinds are the same and the game's
   clock can count to the end of the saved millisecond. It has the same real time and game
-  millisecond, the same things in the same states, and the same fires burning. Fuel can only go up
-  and progress only down, each by less than a trillionth of a unit.
+  millisecond, the same things in the same states, and the same fires burning. Fuel can only go up,
+  and progress, freezing and spoilage only down, each by less than a trillionth of a unit.
 - Fuel never goes below zero and never grows.
 - An item gets its warm rate up to the tick at which its last fire dies, and its cold rate from
   then on.
+- As time passes, food's spoilage never goes down, and it doesn't change while the food is frozen.
+- Only cold fresh food freezes, and only if its kind has `freezes`.
 
 Rates and seasons:
 
+- In every tick of every year, a rate by season gives what the rate for the season on the game's
+  clock would give. So the next three points hold for as long as that rate stays the same.
 - An amount per real minute or game hour is given exactly, over any stretch of time. `by day` counts
   only the light part of that, and `by night` only the dark.
 - An amount per night is spread evenly from a day's sunset to the next day's sunrise. A whole night
   gives all of it, and daylight gives none.
 - A rate with `+` gives the sum of what its parts would give alone.
+- If an amount per night changes during a night, the two parts together give their shares to within
+  a trillionth of a unit, and exactly if the amounts are equal.
 - On every day of every year, the sun rises and sets as the seasons say, rounded down to the minute.
 
 The clocks:
 
-- An absence is accepted if it's a whole number of milliseconds, isn't negative and ends within both
-  clocks' limits. It becomes ticks with no rounding, and reducing a ratio doesn't change its value.
+- The clocks can count an absence if it's a whole number of milliseconds, isn't negative and ends
+  within both their limits. It becomes ticks with no rounding, and reducing a ratio doesn't change
+  its value.
 - The two dates that are worked out for a line of the diary are the same moment, to the real
   millisecond. It counts as day just when the game's time is from that date's sunrise up to its
   sunset.
@@ -157,7 +228,8 @@ zeros, and indenting. If a check failed, the plainer form would be saved, which 
 These are only tested:
 
 - Reading what people write: the command line, the world's file, including which words mean which
-  rate, and a camp that this program didn't save. Refusing their mistakes is only tested too.
+  rate, and a camp that this program didn't save. Refusing their mistakes is only tested too, such
+  as an unknown season, or food that would freeze and thaw at once.
 - That changing the ratio in the world's file leaves its calendar and kinds as they were.
 - That ratios and saved fractions are in their lowest terms.
 - Printing the report: its words, its rounding, and putting each event beside its own dates.

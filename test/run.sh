@@ -5,6 +5,8 @@ examples=$(dirname "$0")/../examples
 
 "$PROGRAM" "$examples/norrland.json" "$examples/camp.json" --for 9h > out
 diff "$examples/nine-hours.txt" out
+"$PROGRAM" "$examples/seasons.json" "$examples/camp.json" --for 30h > out
+diff "$examples/thirty-hours.txt" out
 
 # One absence of 9 hours saves the same bytes as 100 that add up to it.
 "$PROGRAM" "$examples/norrland.json" "$examples/camp.json" --for 9h --save whole.json > out
