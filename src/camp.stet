@@ -195,7 +195,6 @@ fn Camp.step(edit self, sky: Sky, limit: Ticks) -> List<Entry> {
   next = @next_event(sky, limit)
   proof jump_skips_nothing(self, sky, next)
   proof jump_misses_no_news(self, sky, next)
-  proof still_fits(self, sky, next)
 
   before = copy self
   @jump(sky, next)

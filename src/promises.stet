@@ -21,7 +21,6 @@ pub fn splitting_changes_nothing(camp: Camp, sky: Sky, visits: [Ticks], until: T
   }
 
   proof running_in_two_parts(camp, sky, split.now, until)
-  proof still_fits(camp, sky, split.now)
   split_diary.append(split.advance(sky, until))
 
   var whole = copy camp

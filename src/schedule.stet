@@ -4,7 +4,7 @@ import ./calendar { Calendar, GameDate }
 import ./rates {
   Amount, Grains, Rate, Term, grains_per_unit, night_is_spread_evenly, same_every_year,
 }
-import ./sky { Sky, whole_periods }
+import ./sky { Sky }
 import ./ticks { Ratio, Ticks }
 
 part proofs/schedule
@@ -94,9 +94,6 @@ pub fn Schedule.by_season(
       and given_before.size == index + 1
       and given_before[0] == 0
     invariant every i, at in ticks_before { at == calendar.days_before(i) * sky.day_length }
-    invariant every i, at in ticks_before {
-      every earlier in 0..i { ticks_before[earlier] < at }
-    }
 
     invariant every i in 0..index {
       given_before[i + 1]

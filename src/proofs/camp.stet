@@ -40,6 +40,7 @@ proof fn quiet_earlier(camp: Camp, sky: Sky, to: Ticks) {
     never_negative(fire.burns, sky, to - 1, to)
   }
 
+  // Neither progress nor freezing was any further on a tick earlier.
   prove every item in camp.items { keeps_state(item, camp, sky, to - 1) } by {
     never_negative(rate_of(item, camp.fires) else :all_year(Rate {}), sky, to - 1, to)
     never_negative(freezing_rate_of(item, camp.fires) else :all_year(Rate {}), sky, to - 1, to)
@@ -64,7 +65,7 @@ proof fn jump_skips_nothing(camp: Camp, sky: Sky, to: Ticks) {
   claim at_present_rates(camp, sky, to) == left_running(camp, sky, to)
 
   if camp.now < to - 1 {
-    quiet_earlier(camp, sky, to - 1)
+    quiet_earlier(camp, sky, to - 1)  // So a jump that's a tick shorter skips nothing either.
     jump_skips_nothing(camp, sky, to - 1)
     jumps_join(camp, sky, to - 1, to)
   }

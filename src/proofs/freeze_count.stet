@@ -136,7 +136,6 @@ proof fn freezes_as_often_alone(alone: Camp, camp: Camp, index: Size, sky: Sky, 
     freezes_as_often_alone(alone, camp, index, sky, until - 1)
     stays_near(camp, sky, index, until - 1)
     stays_near(alone, sky, 0, until - 1)
-    prove is_as_warm(alone, camp, index, sky, until - 1)
     one_tick_alone(
       left_running(alone, sky, until - 1),
       left_running(camp, sky, until - 1),

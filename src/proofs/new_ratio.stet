@@ -93,10 +93,6 @@ proof fn is_read_alike(file: CampFile, saved: Save, world: World, opened: Save, 
     changes_grains(file.fires[i].fuel, fire.fuel, from, opened.camp.fires[i].fuel, to, :up)
   }
 
-  prove are_distinct(file.fires.map(fire => fire.name)) by {
-    prove every i, fire in file.fires { file.names()[i] == fire.name }
-  }
-
   prove every i, item in saved.camp.items {
     is_same_item(item, from, opened.camp.items[i], to)
   } by {

@@ -35,10 +35,6 @@ proof fn during_the_season(seasons: SeasonRates, years: Int, index: Size, time: 
 
   spec year_length = seasons.ticks_before[seasons.rates.size]
   claim seasons.rate_at(years * year_length + time) == seasons.rates[index]
-
-  whole_periods(years, year_length, time)
-  prove (years * year_length + time) % year_length == time
-  prove seasons.ticks_before[1..].find_where(end => time < end) == index
 }
 
 proof fn totals_count_every_tick(
@@ -141,7 +137,4 @@ proof fn two_shares(first: Int, second: Int, gone: Int, length: Int) {
   spec given = first * gone / length + second * length / length - second * gone / length
   spec error = given * length - (first * gone + second * (length - gone))
   claim -length < error < length and (first != second or error == 0)
-
-  prove second * length / length == second
-  prove error == second * gone % length - first * gone % length
 }

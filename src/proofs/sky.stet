@@ -145,7 +145,7 @@ pub proof fn during_the_night(sky: Sky, evening: Int, at: Int) {
   if at >= (evening + 1) * sky.day_length { on_the_day(sky.day_length, evening + 1, at) }
 }
 
-pub proof fn whole_periods(count: Int, period: Int, rest: Int) {
+proof fn whole_periods(count: Int, period: Int, rest: Int) {
   require period > 0
 
   claim (count * period + rest).floor_div(period) == count + rest.floor_div(period)
@@ -163,7 +163,8 @@ pub proof fn years_are_alike(sky: Sky, years: Int, at: Int) {
   spec number = at / sky.day_length
   spec later_number = years * sky.days.size + number
   whole_periods(years * sky.days.size, sky.day_length, at)
-  prove later / sky.day_length == later_number and later % sky.day_length == at % sky.day_length
+
+  // A night depends on the days on both sides of it.
   prove sky.sun_on(later_number - 1) == sky.sun_on(number - 1) by {
     whole_periods(years, sky.days.size, number - 1)
   }
