@@ -18,7 +18,8 @@ None.
 8. A camp saved at any ratio opens at any other, within the clocks' limits, with the same things in
    the same states, the same fires burning, and each amount within a trillionth of a unit.
 9. Freezing never makes food fresher. As time passes, through any number of freezes, thaws and
-   saves, its spoilage never goes down, and it doesn't change while the food is frozen.
+   saves, its spoilage never goes down, and it doesn't change while the food is frozen. Only
+   reading a camp at another ratio may round it down, as rule 8 allows.
 
 ## Other rules
 - Sunrise and sunset are rounded down to the game minute, and both fall within one calendar day. A
