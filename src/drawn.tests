@@ -127,6 +127,19 @@ pub data Game {
   items: Items,
 }
 
+// Few drawn items ever freeze. So this adds food that usually thaws in two hours of daylight
+// and freezes in a night, and has the drawn rates in any seasons that they name.
+pub fn Game.with_freezing_food(self, take food: Item, freezes: Schedule) -> Game {
+  if food.state is not :fresh { food.state = :frozen }
+  food.thaws_or_dries.cold.usually = Rate { drawn: [(:hour_by_day, :fifty)] }
+  food.spoils.cold.usually = Rate { drawn: [(:hour, :quarter)] }
+  usually = Rate { drawn: [(:hour_by_night, :uneven), (:night, :fifty)] }
+  food.drawn_freezes = Schedule { ..freezes, usually }
+  var items: List<Item> = [food]
+  items.extend(@items.last_items(3))
+  Game { ..self, items }
+}
+
 pub fn Game.ticks_per_game_ms(self) -> Int { @ratio.0 / @ratio.0.gcd(@ratio.1) }
 
 pub fn Game.ticks_per_real_ms(self) -> Int { @ratio.1 / @ratio.0.gcd(@ratio.1) }

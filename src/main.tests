@@ -404,10 +404,7 @@ type GameHours = Int where 0 <= it <= 200
 type Milliseconds = Int where 0 <= it <= 999
 type Absences = List<(GameHours, Milliseconds)> where 1 <= it.size <= 3
 
-test "in any world, long and split absences print the model's reports and save the same file" (
-  game: drawn.Game,
-  absences: Absences,
-) with scenarios {
+fn check_against_model(game: drawn.Game, absences: Absences) {
   with_tool(() => {
     write_file("world", game.world_file())
     write_file("whole", game.camp_file())
@@ -424,6 +421,22 @@ test "in any world, long and split absences print the model's reports and save t
       == CommandResult { stdout: model.report(game, 0, away) }
     expect read_file("split") == read_file("whole")
   })
+}
+
+test "in any world, long and split absences print the model's reports and save the same file" (
+  game: drawn.Game,
+  absences: Absences,
+) with scenarios {
+  check_against_model(game, absences)
+}
+
+test "long and split absences match the model where food keeps freezing and thawing" (
+  game: drawn.Game,
+  food: drawn.Item,
+  freezes: drawn.Schedule,
+  absences: Absences,
+) with scenarios {
+  check_against_model(game.with_freezing_food(food, freezes), absences)
 }
 
 test "a save keeps its layout, and an old one can be carried on from" with scenarios {
