@@ -1,6 +1,5 @@
 // Worlds and camps for tests to draw, and the two files that describe them. This uses none of the
 // program's code.
-import arrays
 import json
 import time
 
@@ -87,10 +86,10 @@ pub data Item {
 // Returns the drawn rate, less the terms that would have the world refused.
 pub fn Item.freezes(self) -> Schedule? {
   drawn = try @drawn_freezes
-  exceptions = arrays.map([0, 1, 2, 3], index => {
-    rate: Rate? = drawn.in_season(index).apart_from(@thaws_or_dries.cold.in_season(index))
-    rate
-  })
+  var exceptions: [Rate?; 4] = [none, none, none, none]
+  for index in 0..4 {
+    exceptions[index] = drawn.in_season(index).apart_from(@thaws_or_dries.cold.in_season(index))
+  }
 
   is_allowed = [0, 1, 2, 3].all(index => exceptions[index] == drawn.in_season(index))
   if is_allowed { drawn } else { Schedule { ..drawn, exceptions } }
