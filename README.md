@@ -165,8 +165,9 @@ fuel to a billion, a season to 100,000 days, a game year to 4 million days and r
 
 An absence's length hardly affects the running time, but that grows with the square of the camp's
 size. A camp of 1,000 items that all change at different moments takes about 2 seconds, and one of
-5,000 about a minute. Each freeze or thaw is one more such moment. Too many freezes are refused in
-well under a second, even for 5,000 items.
+5,000 about a minute. Each freeze or thaw is one more such moment, so 1,000 items that freeze 10,000
+times in all, never together, take about 20 seconds. An absence with too many freezes is refused in
+under a second, even for 5,000 items.
 
 ## What's proved
 
