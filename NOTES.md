@@ -16,10 +16,13 @@ None.
 6. The two dates on a line of the diary are the same moment.
 7. Saving rounds nothing: in a world that hasn't changed, a save reads back exactly.
 8. A camp saved at any ratio opens at any other, within the clocks' limits, with the same things in
-   the same states, the same fires burning, and each amount within a trillionth of a unit.
+   the same states, the same fires burning, and each amount within a trillionth of a unit. Embers
+   are still embers, and have the same game time left, up to the end of a tick.
 9. Freezing never makes food fresher. As time passes, through any number of freezes, thaws and
    saves, its spoilage never goes down, and it doesn't change while the food is frozen. Only
    reading a camp at another ratio may round it down, as rule 8 allows.
+10. Embers last just the game minutes that the designer wrote, by day or by night.
+11. Embers have no fuel, and never burst into flame again.
 
 ## Other rules
 - Sunrise and sunset are rounded down to the game minute, and both fall within one calendar day. A
@@ -28,12 +31,14 @@ None.
   of one minute gives all of it.
 - Under the midnight sun, a rate per night gives nothing. In the polar night, each night runs from
   one day's equal sunrise and sunset to the next day's.
-- "That exact moment" is exact to the tick. A fire dies at the end of the tick in which its fuel
-  runs out, and the next tick is cold.
+- "That exact moment" is exact to the tick. A fire's embers begin at the end of the tick in which
+  its fuel runs out. It dies when they end, or at once if it has none, and the next tick is cold.
+- If a kind's `embers` is changed or removed, embers that were already saved keep the time that they
+  had left. A fire that still burns gets the new length, and one that's out stays out.
 - Two fires are as warm as one.
 - An event at the very moment of return belongs to that absence, and not to the next.
-- Events of one tick are listed as: items that change state, fires that die, items that go cold.
-  Within each group they're in the camp's order.
+- Events of one tick are listed as: items that change state, fires that burn down to embers or die,
+  items that go cold. Within each group they're in the camp's order.
 - The diary doesn't say that a dry hide or spoiled food goes cold. Nor does it list sunrises,
   sunsets or new seasons.
 - Food starts to spoil and to freeze in the tick after it thaws, and to thaw in the tick after it
@@ -53,7 +58,8 @@ None.
   known is refused, and so is a rate that has the same phrase twice.
 - Fuel and progress are held to their limits as they're written, before any rounding. So a dry hide
   or spoiled food with any progress is refused, even if it's so little that it would be read as 0.
-- `freezing` or `spoilage` in a state that can't have it is refused even if it's 0.
+- `freezing` or `spoilage` in a state that can't have it is refused even if it's 0. So is
+  `embers_left` on a fire that has fuel.
 - A decimal with more than 6 places is refused, and not rounded as a fraction is.
 - `--save` never overwrites the world's file. It saves before the report is printed, so if the
   report is lost, the saved camp can't give that absence's diary again.
