@@ -6,10 +6,16 @@ import ./ticks { Ticks }
 
 part diary, freeze_count, tick_by_tick, promises, proofs/camp, proofs/freeze_count
 
-// A fire burns for as long as it has fuel.
-pub data Fire { name: Text, kind: Text, burns: Schedule, fuel: Grains }
+// A fire burns for as long as it has fuel. Then its embers stay warm for a while, and then it dies.
+pub data Fire {
+  name: Text,
+  kind: Text,
+  burns: Schedule,
+  fuel: Grains,
+  embers_left: Ticks = 0,  // This only counts down once the fuel is gone.
+}
 
-// How fast something happens beside a burning fire, and without one.
+// How fast something happens beside flames or embers, and without them.
 pub data Pace { warm: Schedule, cold: Schedule }
 
 // A kind without `freezes` never does.
@@ -86,10 +92,14 @@ fn Item.finish(edit self) {
 
 pub fn Fire.is_burning(self) -> Bool { @fuel > 0 }
 
+pub fn Fire.is_embers(self) -> Bool { @fuel == 0 and @embers_left > 0 }
+
+fn Fire.is_warm(self) -> Bool { @is_burning() or @is_embers() }
+
 pub fn Item.is_warm(self, fires: [Fire]) -> Bool {
   claim result == is_warmed(self, fires)
 
-  @near.any(index => fires[index].is_burning())
+  @near.any(index => fires[index].is_warm())
 }
 
 // Returns none if the item has stopped changing.
@@ -109,7 +119,7 @@ fn Item.freezing_rate(self, fires: [Fire]) -> Schedule? {
   if @is_warm(fires) { none } else { freezes }
 }
 
-// Returns when the next fire dies or item changes state, or `limit` if that comes sooner.
+// Returns when the next fire or item changes state, or `limit` if that comes sooner.
 fn Camp.next_event(self, sky: Sky, limit: Ticks) -> Ticks {
   require @now < limit
   proved require @fits(sky)
@@ -124,6 +134,7 @@ fn Camp.next_event(self, sky: Sky, limit: Ticks) -> Ticks {
     }
 
     if fire.is_burning() { next = fire.burns.reaches(fire.fuel, sky, @now, next) }
+    if fire.is_embers() { next = min(@now + fire.embers_left, next) }
   }
 
   for index, item in @items {
@@ -169,6 +180,20 @@ fn Item.jump(edit self, fires: [Fire], full: Grains, sky: Sky, from: Ticks, to: 
   }
 }
 
+// Burns fuel or else fades embers, from one moment to another. Either uses only what's left.
+fn Fire.jump(edit self, sky: Sky, from: Ticks, to: Ticks) {
+  require from < to
+  proved require @burns.fits(sky)
+
+  claim self == burned(old self, sky, from, to)
+
+  if @is_burning() {
+    @fuel -= min(@burns.gain(sky, from, to), @fuel)
+  } else {
+    @embers_left -= min(to - from, @embers_left)
+  }
+}
+
 // Moves to `to` at the present rates, so no event may come before it.
 fn Camp.jump(edit self, sky: Sky, to: Ticks) {
   require @now < to
@@ -179,8 +204,7 @@ fn Camp.jump(edit self, sky: Sky, to: Ticks) {
   // The items go first, since a fire that dies at `to` has warmed them all the way there.
   for edit item in @items { item.jump(@fires, @full_progress, sky, @now, to) }
 
-  // A fire's last tick burns only what's left.
-  for edit fire in @fires { fire.fuel -= min(fire.burns.gain(sky, @now, to), fire.fuel) }
+  for edit fire in @fires { fire.jump(sky, @now, to) }
   @now = to
 }
 

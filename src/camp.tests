@@ -13,8 +13,8 @@ fn food(thaws: Pace, spoils: Pace, freezes: Grains? = none) -> Frozen<FoodKind> 
   Frozen.of(FoodKind { thaws, spoils, freezes: freezes.map(grains => per_tick(grains)) })
 }
 
-fn fire(fuel: Grains, burns: Grains = 1) -> Fire {
-  Fire { name: "fire", kind: "fire", burns: per_tick(burns), fuel }
+fn fire(fuel: Grains, burns: Grains = 1, embers: Ticks = 0) -> Fire {
+  Fire { name: "fire", kind: "fire", burns: per_tick(burns), fuel, embers_left: embers }
 }
 
 // A camp with one item, which is near all of the fires.
@@ -110,13 +110,35 @@ test "freezes are counted from when an item's last fire dies" {
     and camp.freezes_more_than(0, even_days(), 10)
 }
 
+test "embers are as warm as flames, from the end of the tick in which the fuel runs out" {
+  camp = camp_of([fire(7, burns: 3, embers: 4)], :wet(pace(10, 1)))
+  expect diary(camp, 20) == "3 burned_down, 7 died, 7 went_cold"
+  expect after(camp, 5).fires[0] is Fire { fuel: 0, embers_left: 2, .. }
+  expect after(camp, 8).items[0].progress == 71
+}
+
+test "the last fire to die needn't be the last to have fuel" {
+  fires: List<Fire> = [fire(8), each(fire(2, embers: 10), fire(0, embers: 12))]
+  camp = camp_of(fires, :fresh(food(pace(0, 0), pace(0, 0), freezes: 50)))
+  expect diary(camp, 20).ends_with("8 died, 12 died, 12 went_cold, 14 froze")
+  expect not camp.freezes_more_than(0, even_days(), 13)
+    and camp.freezes_more_than(0, even_days(), 14)
+}
+
+test "embers may outlast the game's clock" {
+  last = 4_000_000_000_000_000_000
+  camp = Camp { ..camp_of([fire(2, embers: 10)], :dry), now: last - 5 }
+  expect not camp.freezes_more_than(0, even_days(), last)
+  expect after(camp, last).fires[0].embers_left == 7
+}
+
 // A small world, whose numbers are low enough for events to fall together.
 type Hour = Int where 0 <= it <= 24
 type Few = Int where 0 <= it <= 4
 type Many = Int where 0 <= it <= 99
 data SmallRate { light: Few, dark: Few, night: Many }
 data SmallPace { warm: SmallRate, cold: SmallRate }
-data SmallFire { burns: SmallRate, fuel: Many }
+data SmallFire { burns: SmallRate, fuel: Many, embers: Many }
 type Stage = frozen | fresh | spoiled | wet | dry
 
 data SmallItem {
@@ -147,6 +169,7 @@ fn SmallWorld.real(self) -> Camp {
       kind: "",
       burns: small.burns.real(),
       fuel: small.fuel,
+      embers_left: small.embers,
     })
   }
 
@@ -196,7 +219,7 @@ fn SmallWorld.gain(self, rate: SmallRate) -> Int {
 }
 
 fn has_fire(item: SmallItem, fires: [SmallFire]) -> Bool {
-  item.near.any(index => index < fires.size and fires[index].fuel > 0)
+  item.near.any(index => index < fires.size and fires[index].fuel + fires[index].embers > 0)
 }
 
 fn SmallWorld.tick(edit self, edit entries: List<Entry>) {
@@ -232,10 +255,15 @@ fn SmallWorld.tick(edit self, edit entries: List<Entry>) {
   }
 
   for index, edit small in @fires {
-    if small.fuel == 0 { continue }
-    small.fuel = max(small.fuel - was.gain(small.burns), 0)
-    if small.fuel == 0 {
-      entries.push(Entry { at: @now, name: "f{index}", event: :died })
+    if small.fuel > 0 {
+      small.fuel = max(small.fuel - was.gain(small.burns), 0)
+      event: Event = if small.embers > 0 { :burned_down } else { :died }
+      if small.fuel == 0 { entries.push(Entry { at: @now, name: "f{index}", event }) }
+    } else if small.embers > 0 {
+      small.embers -= 1
+      if small.embers == 0 {
+        entries.push(Entry { at: @now, name: "f{index}", event: :died })
+      }
     }
   }
 

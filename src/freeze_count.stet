@@ -14,7 +14,7 @@ pub fn Camp.freezes_more_than(self, limit: Size, sky: Sky, until: Ticks) -> Bool
   claim terminates
 
   if @now == until { return false }
-  deaths = @fires.map(fire => fire.burns_until(sky, @now, until))
+  deaths = @fires.map(fire => fire.warm_until(sky, @now, until))
   var count = 0
   proof freezes_of_all(self, sky, until)
   for index, item in @items {
@@ -42,19 +42,19 @@ pub fn Camp.freezes_more_than(self, limit: Size, sky: Sky, until: Ticks) -> Bool
 }
 
 // Returns when the fire dies, or `limit` if that comes sooner.
-fn Fire.burns_until(self, sky: Sky, now: Ticks, limit: Ticks) -> Ticks {
+fn Fire.warm_until(self, sky: Sky, now: Ticks, limit: Ticks) -> Ticks {
   require now < limit
   proved require @burns.fits(sky)
 
   claim dies_at(self, result, sky, now, limit)
 
-  if not @is_burning() { return now }
-  death = @burns.reaches(@fuel, sky, now, limit)
-  prove every at in death..limit { @burns.given(sky, now, at) >= @fuel } by {
-    never_negative(@burns, sky, death, at)
+  if not @is_burning() { return min(now + @embers_left, limit) }
+  out_of_fuel = @burns.reaches(@fuel, sky, now, limit)
+  prove every at in out_of_fuel..limit { @burns.given(sky, now, at) >= @fuel } by {
+    never_negative(@burns, sky, out_of_fuel, at)
   }
 
-  death
+  min(out_of_fuel + @embers_left, limit)
 }
 
 // Returns a camp of just this item and the last of its fires to die, which keeps it as warm as they

@@ -46,12 +46,13 @@ fn amount_text(grains: Grains, ratio: Ratio, rounding: Round) -> Text {
 }
 
 table event_text(event: Event) -> Str {
-  :thawed    => "thaws"
-  :froze     => "freezes"
-  :spoiled   => "spoils"
-  :dried     => "is dry"
-  :died      => "burns out"
-  :went_cold => "goes cold"
+  :thawed      => "thaws"
+  :froze       => "freezes"
+  :spoiled     => "spoils"
+  :dried       => "is dry"
+  :burned_down => "burns down to embers"
+  :died        => "burns out"
+  :went_cold   => "goes cold"
 }
 
 // What a line of the diary says of its moment. `date` and `time` are on the player's clock.
@@ -112,7 +113,8 @@ fn fire_table(fires: [Fire], ratio: Ratio) -> Text {
   for fire in fires {
     // Fuel is rounded up, so that a fire that still burns never shows 0.
     fuel = amount_text(fire.fuel, ratio, :ceiling)
-    rows.push([fire.name, fire.kind, if fire.is_burning() { "burning" } else { "out" }, fuel])
+    state = if fire.is_burning() { "burning" } else if fire.is_embers() { "embers" } else { "out" }
+    rows.push([fire.name, fire.kind, state, fuel])
   }
 
   unicode.format_table(rows, [])

@@ -23,6 +23,10 @@ spec fn at_present_rates(camp: Camp, sky: Sky, to: Ticks) -> Camp {
 }
 
 spec fn burned(fire: Fire, sky: Sky, from: Ticks, to: Ticks) -> Fire {
+  if fire.fuel == 0 {
+    return Fire { ..fire, embers_left: max(fire.embers_left - max(to - from, 0), 0) }
+  }
+
   Fire { ..fire, fuel: max(fire.fuel - gained(fire.burns, sky, from, to), 0) }
 }
 
@@ -66,8 +70,10 @@ spec fn rate_of(item: Item, fires: [Fire]) -> Schedule? {
 }
 
 pub spec fn is_warmed(item: Item, fires: [Fire]) -> Bool {
-  any index in item.near { index < fires.size and fires[index].fuel > 0 }
+  any index in item.near { index < fires.size and gives_warmth(fires[index]) }
 }
+
+pub spec fn gives_warmth(fire: Fire) -> Bool { fire.fuel > 0 or fire.embers_left > 0 }
 
 spec fn gained(rate: Schedule, sky: Sky, from: Ticks, to: Int) -> Int {
   claim result >= 0
@@ -88,7 +94,7 @@ pub spec fn running_diary(camp: Camp, sky: Sky, until: Ticks) -> [Entry] {
 
 spec fn news(before: Camp, after: Camp) -> [Entry] {
   changes(before, after, after.items.size)
-    + deaths(before, after, after.fires.size)
+    + fire_changes(before, after, after.fires.size)
     + chills(before, after, after.items.size)
 }
 
@@ -107,10 +113,14 @@ spec fn changes(before: Camp, after: Camp, count: Int) -> [Entry] {
   earlier + [Entry { at: after.now, name: was.name, event }]
 }
 
-spec fn deaths(before: Camp, after: Camp, count: Int) -> [Entry] {
+spec fn fire_changes(before: Camp, after: Camp, count: Int) -> [Entry] {
   (some(was), some(fire)) = (before.fires.get(count - 1), after.fires.get(count - 1)) else return []
-  earlier = deaths(before, after, count - 1)
-  if was.fuel == 0 or fire.fuel > 0 { return earlier }
+  earlier = fire_changes(before, after, count - 1)
+  if was.fuel > 0 and fire.fuel == 0 and fire.embers_left > 0 {
+    return earlier + [Entry { at: after.now, name: was.name, event: :burned_down }]
+  }
+
+  if not gives_warmth(was) or gives_warmth(fire) { return earlier }
   earlier + [Entry { at: after.now, name: was.name, event: :died }]
 }
 

@@ -98,9 +98,9 @@ spec fn look_alike(a: Camp, b: Camp) -> Bool {
 proof fn same_news(a: Camp, b: Camp, later: Camp, count: Int) {
   require look_alike(a, b)
 
-  claim changes(a, b, count) == [] and deaths(a, b, count) == [] and chills(a, b, count) == []
+  claim changes(a, b, count) == [] and fire_changes(a, b, count) == [] and chills(a, b, count) == []
   claim changes(a, later, count) == changes(b, later, count)
-  claim deaths(a, later, count) == deaths(b, later, count)
+  claim fire_changes(a, later, count) == fire_changes(b, later, count)
   claim chills(a, later, count) == chills(b, later, count)
 
   if count > 0 { same_news(a, b, later, count - 1) }

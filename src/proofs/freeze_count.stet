@@ -11,7 +11,7 @@ spec fn freezes_of_first(count: Int, camp: Camp, sky: Sky, until: Ticks) -> Int 
 }
 
 proof fn only_changes_freeze(before: Camp, after: Camp, count: Int) {
-  claim freezes_in(deaths(before, after, count)) == 0
+  claim freezes_in(fire_changes(before, after, count)) == 0
   claim freezes_in(chills(before, after, count)) == 0
 
   if count > 0 { only_changes_freeze(before, after, count - 1) }
