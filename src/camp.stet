@@ -6,6 +6,8 @@ import ./ticks { Ticks }
 
 part diary, freeze_count, tick_by_tick, promises, proofs/camp, proofs/freeze_count
 
+pub const max_ember_minutes = 10_000
+
 // A fire burns for as long as it has fuel. Then its embers stay warm for a while, and then it dies.
 pub data Fire {
   name: Text,

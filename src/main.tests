@@ -650,6 +650,28 @@ test "freezing is shown and saved just when it's above zero" with scenarios {
   })
 }
 
+test "saved embers keep their time, even if their kind no longer has any" with scenarios {
+  with_tool(() => {
+    write_camp(fires: `{"name": "nying", "kind": "log fire", "fuel": 0, "embers_left": 90}`)
+    expect report_of("world camp --for 5m1s --save camp").ends_with("log fire  embers  0\n")
+    expect read_file("camp") is some(warm) and warm.contains(`"embers_left": "29.8"`)
+
+    expect events_of("world camp --for 5m --save camp")
+      == ["2027-01-07 22:07:30 year 1, Höst 9, 18:30:00 night nying burns out"]
+    expect read_file("camp") is some(out) and not out.contains("embers")
+  })
+}
+
+test "reading never puts out embers, or makes any" with scenarios {
+  (minutes, row) = each((`"1/100000000000000000039"`, "embers  0\n"), ("0", "out    0\n"))
+  with_tool(() => {
+    write_camp(
+      fires: `{"name": "nying", "kind": "log fire", "fuel": 0, "embers_left": ` + "{minutes}}"
+    )
+    expect report_of("world camp --for 0s").ends_with(row)
+  })
+}
+
 test "ticks and progress that no ratio could have saved are refused" with scenarios {
   with_tool(() => {
     for ticks in [-1, 10_000] {

@@ -1,5 +1,5 @@
-// An amount of fuel or a percentage as a camp's file holds it. A third of a log is written as 1/3,
-// so that saving a camp rounds nothing.
+// Fuel, a percentage or game minutes as a camp's file holds them. A third of a log is written as
+// 1/3, so that saving a camp rounds nothing.
 import ./rates { Grains, Millionths, grains_per_unit }
 import ./ticks { Ratio }
 
@@ -83,8 +83,16 @@ pub fn Quantity.of_grains(grains: Grains, ratio: Ratio) -> Quantity {
   claim result.is_exactly(grains, ratio)
   claim result.rounds_to(grains, ratio, :up) and result.rounds_to(grains, ratio, :down)
 
-  common = gcd(grains, grains_per_unit(ratio))
-  fraction = Fraction { numerator: grains / common, denominator: grains_per_unit(ratio) / common }
+  Quantity.of_parts(grains, grains_per_unit(ratio))
+}
+
+pub fn Quantity.of_parts(parts: i128, parts_per_unit: i128) -> Quantity {
+  require parts_per_unit > 0, 0 <= parts <= max_units * parts_per_unit
+
+  claim parts * result.denominator() == result.numerator() * parts_per_unit
+
+  common = gcd(parts, parts_per_unit)
+  fraction = Fraction { numerator: parts / common, denominator: parts_per_unit / common }
   millionths = fraction.in_parts(1_000_000, :down)
   if fraction.in_parts(1_000_000, :up) != millionths { return :fraction(fraction) }
   prove millionths * fraction.denominator == fraction.numerator * 1_000_000
@@ -100,12 +108,18 @@ pub fn Quantity.grains(self, ratio: Ratio, rounding: Rounding) -> Grains {
     if @is_exactly(grains, ratio) { result == grains }
   }
 
+  @in_parts(grains_per_unit(ratio), rounding)
+}
+
+pub fn Quantity.in_parts(self, parts_per_unit: i128, rounding: Rounding) -> i128 {
+  require parts_per_unit > 0
+
   fraction = match self {
     :decimal(number) => Fraction { numerator: number.units, denominator: 1_000_000 }
     :fraction(given) => given
   }
 
-  fraction.in_parts(grains_per_unit(ratio), rounding)
+  fraction.in_parts(parts_per_unit, rounding)
 }
 
 // std claims nothing about dropping zeros, so the short text is used only if it reads back.

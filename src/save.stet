@@ -2,7 +2,7 @@
 // it reads, so one absence can start where another ended.
 import json { Json }
 import ./calendar { GameDate, keeps_its_millisecond }
-import ./camp { Camp, Fire, Item, State, left_running }
+import ./camp { Camp, Fire, Item, State, left_running, max_ember_minutes }
 import ./clocks { RealTime }
 import ./quantity { Quantity, changes_grains, limits_hold_at_any_ratio, max_units }
 import ./rates { Grains, grains_per_unit }
@@ -20,7 +20,11 @@ data CampFile { left: BothClocks, fires: List<SavedFire> = [], items: List<Saved
 CampFile is Json { is_saved = true }
 
 data BothClocks { real: RealTime, game: GameDate }
-data SavedFire { name: Name, kind: Text, fuel: Quantity }
+
+// `embers_left` is in game minutes. Only a fire that has burned down to embers has it.
+data SavedFire { name: Name, kind: Text, fuel: Quantity, embers_left: Quantity? = none }
+
+SavedFire is Json { null_is_none = false }
 
 data SavedItem {
   name: Name,
@@ -127,7 +131,28 @@ fn SavedFire.load(self, world: World, place: Str) -> Fire {
   }
 
   // Fuel is rounded up, so that reading never puts out a fire.
-  Fire { name: @name, kind: @kind, burns, fuel: @fuel.grains(world.ratio, :up) }
+  fuel = @fuel.grains(world.ratio, :up)
+  if @embers_left is not none and fuel > 0 {
+    fail Mistake { place: "{place}.embers_left", reason: "is only for a fire with no fuel" }
+  }
+
+  embers_left = load_embers(or_zero(@embers_left), world.ratio, "{place}.embers_left")
+  Fire { name: @name, kind: @kind, burns, fuel, embers_left }
+}
+
+// The time is rounded up to a tick, so that reading never puts out embers.
+fn load_embers(minutes: Quantity, ratio: Ratio, place: Str) -> Ticks {
+  left = minutes.in_parts(ratio.ticks_per_game_minute(), :up)
+  if left > max_ember_minutes * ratio.ticks_per_game_minute() {
+    fail Mistake { place, reason: "must be at most {max_ember_minutes.with_commas()}" }
+  }
+
+  Ticks(left)
+}
+
+fn saved_embers(fire: Fire, ratio: Ratio) -> Quantity? {
+  if not fire.is_embers() { return none }
+  Quantity.of_parts(fire.embers_left, ratio.ticks_per_game_minute())
 }
 
 fn SavedItem.load(self, fires: [SavedFire], world: World, place: Str) -> Item {
@@ -186,7 +211,7 @@ fn load_percent(percent: Quantity, world: World, place: Str) -> Grains {
   grains
 }
 
-fn or_zero(percent: Quantity?) -> Quantity { percent else :decimal(0) }
+fn or_zero(quantity: Quantity?) -> Quantity { quantity else :decimal(0) }
 
 fn unless_zero(grains: Grains, ratio: Ratio) -> Quantity? {
   claim (result is none) == (grains == 0)
@@ -227,7 +252,8 @@ fn Save.to_file(self, world: World) -> CampFile {
     }
 
     fuel = Quantity.of_grains(fire.fuel, world.ratio)
-    fires.push(SavedFire { name: fire.name, kind: fire.kind, fuel })
+    embers_left = saved_embers(fire, world.ratio)
+    fires.push(SavedFire { name: fire.name, kind: fire.kind, fuel, embers_left })
   }
 
   for index, item in @camp.items {

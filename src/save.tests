@@ -128,6 +128,24 @@ test "an amount that falls between two grains is accepted, unless it's too much"
     == "items[3].progress: must be less than 100"
 }
 
+test "only a fire with no fuel may have embers left, even of 0" {
+  (fuel, minutes) = (each("10", `"1/100000000000000000039"`), each(0, 30))
+  expect complaint(`"fuel": 10`, "\"fuel\": {fuel}, \"embers_left\": {minutes}")
+    == "fires[0].embers_left: is only for a fire with no fuel"
+}
+
+// Returns what's said of the example once its cooking fire is embers, with this much time left.
+fn embers_complaint(minutes: Str) -> Text {
+  complaint(`"fuel": 10`, `"fuel": 0, "embers_left": ` + minutes)
+}
+
+test "embers may have from 0 to 10,000 game minutes left" {
+  expect embers_complaint(each("0", "1.5", `"10/7"`, "10000")) == ""
+  expect embers_complaint(each("10000.000001", "1000000000"))
+    == "fires[0].embers_left: must be at most 10,000"
+  expect embers_complaint(each("-1", "null")).starts_with("fires[0].embers_left: ")
+}
+
 test "progress has to fit the state" {
   expect complaint(`"progress": 10`, `"progress": 100`)
     == "items[3].progress: must be less than 100"

@@ -29,6 +29,8 @@ pub fn Ratio.ticks_per_real_ms(self) -> RatioTerm { @game }
 
 pub fn Ratio.ticks_per_game_ms(self) -> RatioTerm { @real }
 
+pub fn Ratio.ticks_per_game_minute(self) -> Ticks { ms_per_minute * @ticks_per_game_ms() }
+
 expect Ratio.reduced(70, 1440) == Ratio { real: 7, game: 144 }
 expect Ratio.reduced(1200, 86_400) == Ratio { real: 1, game: 72 }
 expect Ratio.reduced(0, 12) is none
