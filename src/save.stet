@@ -125,7 +125,7 @@ fn SavedFire.load(self, world: World, place: Str) -> Fire {
     if @describes(fire, world) { succeeds and result == fire }
   }
 
-  burns = world.fires.get(@kind) else fail Mistake {
+  kind = world.fires.get(@kind) else fail Mistake {
     place: "{place}.kind",
     reason: "the world has no kind of fire called \"{@kind}\"",
   }
@@ -136,8 +136,13 @@ fn SavedFire.load(self, world: World, place: Str) -> Fire {
     fail Mistake { place: "{place}.embers_left", reason: "is only for a fire with no fuel" }
   }
 
-  embers_left = load_embers(or_zero(@embers_left), world.ratio, "{place}.embers_left")
-  Fire { name: @name, kind: @kind, burns, fuel, embers_left }
+  embers_left: Ticks = if fuel > 0 {
+    kind.embers * world.ratio.ticks_per_game_minute()
+  } else {
+    load_embers(or_zero(@embers_left), world.ratio, "{place}.embers_left")
+  }
+
+  Fire { name: @name, kind: @kind, burns: kind.burns, fuel, embers_left }
 }
 
 // The time is rounded up to a tick, so that reading never puts out embers.

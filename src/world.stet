@@ -4,22 +4,25 @@ import time { TimeOfDay }
 import ./calendar {
   Calendar, Minute, Season, SeasonLength, SunTimes, fit_in_a_year, max_year_days, minutes_per_day,
 }
-import ./camp { FoodKind, Pace }
+import ./camp { FoodKind, Pace, max_ember_minutes }
 import ./rates { Amount, Hours, Millionths, Period, Rate, Term }
 import ./schedule { Schedule }
 import ./sky { Sky }
 import ./ticks { Ratio, max_ratio_term, ms_per_minute }
 
+pub type EmberMinutes = Int where 0 <= it <= max_ember_minutes
+pub data FireKind { burns: Schedule, embers: EmberMinutes }
+
 pub type World {
   pub readonly ratio: Ratio,
   pub readonly calendar: Calendar,
   pub readonly sky: Sky,
-  pub readonly fires: Map<Text, Schedule> = Map(),
+  pub readonly fires: Map<Text, FireKind> = Map(),
   pub readonly food: Map<Text, Frozen<FoodKind>> = Map(),
   pub readonly hides: Map<Text, Pace> = Map(),
 }
   claim @sky.follows(@calendar, @ratio)
-  claim every _, burns in @fires { burns.fits(@sky) }
+  claim every _, kind in @fires { kind.burns.fits(@sky) }
   claim every _, kind in @food { kind.fits(@sky) }
   claim every _, dries in @hides { dries.fits(@sky) }
 
@@ -48,7 +51,7 @@ data WrittenSeason {
   steady: Bool = false,
 }
 
-data WrittenFire { burns: WrittenRate }
+data WrittenFire { burns: WrittenRate, embers: EmberMinutes = 0 }
 data WrittenFood { thaws: WrittenPace, spoils: WrittenPace, freezes: WrittenRate? }
 
 WrittenFood is Json { null_is_none = false }
@@ -74,7 +77,8 @@ pub fn World.parse(source: [u8]) -> World {
   calendar = parse_calendar(file.seasons)
   var world = World { ratio, calendar, sky: Sky(calendar, ratio) }
   for kind, fire in file.fires {
-    world.fires[kind] = parse_schedule(fire.burns, :fuel, world, "fires.{kind}.burns")
+    burns = parse_schedule(fire.burns, :fuel, world, "fires.{kind}.burns")
+    world.fires[kind] = FireKind { burns, embers: fire.embers }
   }
 
   for kind, food in file.food {

@@ -95,6 +95,14 @@ test "a rate may name no season, but not one that the calendar lacks" {
     == `fires.campfire.burns.in: the calendar has no season called "vinter"`
 }
 
+test "`embers` is a whole number from 0 to 10,000, and the same in every season" {
+  burns = `"0", "embers": `
+  expect rate_complaint(burns + each("0", "1", "10000")) == ""
+
+  wrong = each("-1", "10001", "1.5", "1e30", `"90"`, "null", "true", `{"usually": 9, "in": {}}`)
+  expect rate_complaint(burns + wrong).starts_with("fires.campfire.embers: ")
+}
+
 test "`freezes` is a single rate in percent" {
   rate = each(`"4 per game hour"`, `{"warm": "0", "cold": "4% per game hour"}`, "null")
   expect complaint(`"meat": {`, `"meat": {"freezes": ` + "{rate},").starts_with("food.meat.freezes")

@@ -21,7 +21,7 @@ pub spec fn can_be_saved(camp: Camp, world: World) -> Bool {
 
 spec fn fire_fits(fire: Fire, world: World) -> Bool {
   not fire.name.is_blank()
-    and world.fires.get(fire.kind) == fire.burns
+    and world.fires.get(fire.kind)?.burns == fire.burns
     and fire.fuel <= max_units * grains_per_unit(world.ratio)
 }
 
