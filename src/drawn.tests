@@ -70,7 +70,8 @@ type PartCount = Int where 0 <= it < 1200
 // An amount of fuel or progress.
 pub data Share { count: PartCount, parts: Parts }
 
-pub data Fire { burns: Schedule, fuel: Share }
+pub type EmberMinutes = Int where 0 <= it <= 10_000
+pub data Fire { burns: Schedule, fuel: Share, embers: EmberMinutes? }
 pub type State = frozen | wet | fresh | spoiled | dry
 
 pub data Item {
@@ -137,6 +138,15 @@ pub fn Game.with_freezing_food(self, take food: Item, freezes: Schedule) -> Game
   var items: List<Item> = [food]
   items.extend(@items.last_items(3))
   Game { ..self, items }
+}
+
+// Few drawn fires are embers when an absence ends. So this puts a fire first that runs out of fuel
+// within two game hours.
+pub fn Game.with_embers(self, fuel: Share, embers: EmberMinutes) -> Game {
+  burns = Schedule { usually: Rate { drawn: [(:hour, :fifty)] }, exceptions: none }
+  var fires: List<Fire> = [Fire { burns, fuel, embers }]
+  fires.extend(@fires.last_items(2))
+  Game { ..self, fires }
 }
 
 pub fn Game.ticks_per_game_ms(self) -> Int { @ratio.0 / @ratio.0.gcd(@ratio.1) }
@@ -215,7 +225,9 @@ pub fn Game.world_file(self) -> Text {
   }
 
   for index, fire in @fires {
-    fires.push("\"wood {index}\": \{\"burns\": {fire.burns.written("", @seasons.size)}}")
+    var members: List<Text> = ["\"burns\": {fire.burns.written("", @seasons.size)}"]
+    if fire.embers is some(minutes) { members.push("\"embers\": {minutes}") }
+    fires.push("\"wood {index}\": {object(members)}")
   }
 
   for index, item in @items {

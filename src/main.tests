@@ -653,6 +653,15 @@ test "long and split absences match the model where food keeps freezing and thaw
   check_against_model(game.with_freezing_food(food, freezes), absences)
 }
 
+test "long and split absences match the model where a fire is saved as embers" (
+  game: drawn.Game,
+  fuel: drawn.Share,
+  embers: drawn.EmberMinutes,
+  absences: Absences,
+) with scenarios {
+  check_against_model(game.with_embers(fuel, embers), absences)
+}
+
 test "a save keeps its layout, and an old one can be carried on from" with scenarios {
   with_tool(() => {
     expect run_command("world camp --for 17m1ms --save next").exit_code == 0

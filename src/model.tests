@@ -84,7 +84,7 @@ fn paced_gain(game: Game, pace: Pace, cold_from: Int, from: Int, to: Int) -> i12
 }
 
 // The events of one tick are listed in this order.
-type Group = change | death | chill
+type Group = change | fire | chill
 data Event { at: Int, group: Group, text: Text }
 
 // An item's state at the end of an absence, and when it changed on the way there. `extra` is fresh
@@ -236,13 +236,20 @@ fn Story.state_text(self, game: Game) -> Text {
 pub fn report(game: Game, left_ms: Int, back_ms: Int) -> Text {
   left = game.start() + left_ms * game.ticks_per_real_ms()
   end = game.start() + back_ms * game.ticks_per_real_ms()
-  deaths = game.fires.map(fire => first_tick(game.start(), end, at => fuel_at(game, fire, at) == 0))
 
+  var deaths = List<Int>()
   var events = List<Event>(), fires: List<List<Text>> = [["FIRE", "KIND", "STATE", "FUEL"]]
   for index, fire in game.fires {
-    events.push(Event { at: deaths[index], group: :death, text: "fire {index} burns out" })
+    spent = first_tick(game.start(), end, at => fuel_at(game, fire, at) == 0)
+    embers = if fire.fuel.count == 0 { 0 } else { fire.embers else 0 }
+    if embers > 0 {
+      events.push(Event { at: spent, group: :fire, text: "fire {index} burns down to embers" })
+    }
+
+    deaths.push(spent + game.tick_of(0, embers))
+    events.push(Event { at: deaths[index], group: :fire, text: "fire {index} burns out" })
     fuel = -floor_of(-fuel_at(game, fire, end), 1000, grains_per_unit(game))
-    state = if deaths[index] > end { "burning" } else { "out" }
+    state = if spent > end { "burning" } else if deaths[index] > end { "embers" } else { "out" }
     fires.push(["fire {index}", "wood {index}", state, thousandths_text(fuel)])
   }
 

@@ -115,6 +115,24 @@ test "any saved camp opens at any other ratio, with each amount within a trillio
   }
 }
 
+test "saved embers have the same time left at any other ratio, up to the end of a tick" (
+  drawn_game: drawn.Game,
+  fuel: drawn.Share,
+  embers: drawn.EmberMinutes,
+  ratio: Ratio,
+  extra: u16,
+) {
+  game = drawn_game.with_embers(fuel, embers)
+  world = World.parse(game.world_file())
+  var saved = Save.parse(game.camp_file(), world)
+  _ = saved.camp.advance(world.sky, game.start() + game.tick_of(0, 120) + extra)
+
+  tuned = World.parse(drawn.Game { ..game, ratio: (ratio.real, ratio.game) }.world_file())
+  opened = Save.parse(saved.to_json(world), tuned)
+  expect opened.camp.fires[0].embers_left
+    == (saved.camp.fires[0].embers_left * tuned.ratio.real).ceil_div(world.ratio.real)
+}
+
 test "fuel can't start below zero" {
   expect complaint(`"fuel": 10`, each(`"fuel": -1`, `"fuel": "-1/3"`))
     .starts_with("fires[0].fuel: must be from 0")
