@@ -132,7 +132,7 @@ fn Camp.next_event(self, sky: Sky, limit: Ticks) -> Ticks {
   var next = limit
   for index, fire in @fires {
     invariant every i in 0..index {
-      every at in @now..next { keeps_burning(@fires[i], sky, @now, at) }
+      every at in @now..next { fire_keeps_state(@fires[i], sky, @now, at) }
     }
 
     if fire.is_burning() { next = fire.burns.reaches(fire.fuel, sky, @now, next) }
@@ -141,7 +141,7 @@ fn Camp.next_event(self, sky: Sky, limit: Ticks) -> Ticks {
 
   for index, item in @items {
     invariant every fire in @fires {
-      every at in @now..next { keeps_burning(fire, sky, @now, at) }
+      every at in @now..next { fire_keeps_state(fire, sky, @now, at) }
     }
 
     invariant every i in 0..index {

@@ -114,6 +114,9 @@ pub fn Quantity.grains(self, ratio: Ratio, rounding: Rounding) -> Grains {
 pub fn Quantity.in_parts(self, parts_per_unit: i128, rounding: Rounding) -> i128 {
   require parts_per_unit > 0
 
+  claim is_rounded(result, @numerator() * parts_per_unit, @denominator(), rounding)
+  claim 0 <= result <= max_units * parts_per_unit
+
   fraction = match self {
     :decimal(number) => Fraction { numerator: number.units, denominator: 1_000_000 }
     :fraction(given) => given
@@ -197,7 +200,7 @@ pub proof fn changes_grains(
   )
 }
 
-proof fn same_quotient(whole: Int, a: Int, b: Int, c: Int, d: Int, rounding: Rounding) {
+pub proof fn same_quotient(whole: Int, a: Int, b: Int, c: Int, d: Int, rounding: Rounding) {
   require b > 0, d > 0, a * d == c * b, is_rounded(whole, a, b, rounding)
 
   claim is_rounded(whole, c, d, rounding)

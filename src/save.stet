@@ -4,7 +4,9 @@ import json { Json }
 import ./calendar { GameDate, keeps_its_millisecond }
 import ./camp { Camp, Fire, Item, State, left_running, max_ember_minutes }
 import ./clocks { RealTime }
-import ./quantity { Quantity, changes_grains, limits_hold_at_any_ratio, max_units }
+import ./quantity {
+  Quantity, changes_grains, is_rounded, limits_hold_at_any_ratio, max_units, same_quotient,
+}
 import ./rates { Grains, grains_per_unit }
 import ./sky { Sky }
 import ./ticks { Ratio, Ticks }
@@ -119,7 +121,7 @@ fn check_names(file: CampFile) {
 }
 
 fn SavedFire.load(self, world: World, place: Str) -> Fire {
-  claim succeeds == world.fires.has(@kind)
+  claim succeeds == @is_valid(world)
   claim if succeeds { @is_read_as(result, world) }
   claim every fire: Fire {
     if @describes(fire, world) { succeeds and result == fire }
@@ -147,6 +149,17 @@ fn SavedFire.load(self, world: World, place: Str) -> Fire {
 
 // The time is rounded up to a tick, so that reading never puts out embers.
 fn load_embers(minutes: Quantity, ratio: Ratio, place: Str) -> Ticks {
+  claim succeeds == embers_can_last(minutes)
+  claim if succeeds {
+    rounds_up_to_ticks(minutes, result, ratio) and result <= 10_000 * 60_000 * ratio.real
+  }
+
+  claim every exact: Ticks {
+    if is_exactly_ticks(minutes, exact, ratio) and exact <= 10_000 * 60_000 * ratio.real {
+      succeeds and result == exact
+    }
+  }
+
   left = minutes.in_parts(ratio.ticks_per_game_minute(), :up)
   if left > max_ember_minutes * ratio.ticks_per_game_minute() {
     fail Mistake { place, reason: "must be at most {max_ember_minutes.with_commas()}" }
@@ -156,6 +169,12 @@ fn load_embers(minutes: Quantity, ratio: Ratio, place: Str) -> Ticks {
 }
 
 fn saved_embers(fire: Fire, ratio: Ratio) -> Quantity? {
+  claim (result is not none) == fire.is_embers()
+  claim if fire.fuel == 0 {
+    is_exactly_ticks(or_zero(result), fire.embers_left, ratio)
+      and rounds_up_to_ticks(or_zero(result), fire.embers_left, ratio)
+  }
+
   if not fire.is_embers() { return none }
   Quantity.of_parts(fire.embers_left, ratio.ticks_per_game_minute())
 }

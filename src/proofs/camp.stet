@@ -1,8 +1,9 @@
 // Why jumping from event to event gives the same camp as going tick by tick.
 part of camp
 
-spec fn keeps_burning(fire: Fire, sky: Sky, from: Ticks, to: Int) -> Bool {
-  if fire.fuel > 0 { gained(fire.burns, sky, from, to) < fire.fuel } else { true }
+spec fn fire_keeps_state(fire: Fire, sky: Sky, from: Ticks, to: Int) -> Bool {
+  if fire.fuel > 0 { return gained(fire.burns, sky, from, to) < fire.fuel }
+  fire.embers_left == 0 or to - from < fire.embers_left
 }
 
 spec fn keeps_state(item: Item, camp: Camp, sky: Sky, to: Int) -> Bool {
@@ -25,9 +26,9 @@ pub proof fn still_fits(camp: Camp, sky: Sky, until: Ticks) {
   if camp.now < until { still_fits(camp, sky, until - 1) }
 }
 
-// No fire has died by `to`, and no item has changed state.
+// No fire or item has changed state by `to`.
 spec fn is_quiet(camp: Camp, sky: Sky, to: Int) -> Bool {
-  (every fire in camp.fires { keeps_burning(fire, sky, camp.now, to) })
+  (every fire in camp.fires { fire_keeps_state(fire, sky, camp.now, to) })
     and every item in camp.items { keeps_state(item, camp, sky, to) }
 }
 
@@ -36,7 +37,7 @@ proof fn quiet_earlier(camp: Camp, sky: Sky, to: Ticks) {
 
   claim is_quiet(camp, sky, to - 1)
 
-  prove every fire in camp.fires { keeps_burning(fire, sky, camp.now, to - 1) } by {
+  prove every fire in camp.fires { fire_keeps_state(fire, sky, camp.now, to - 1) } by {
     never_negative(fire.burns, sky, to - 1, to)
   }
 
@@ -88,7 +89,9 @@ spec fn look_alike(a: Camp, b: Camp) -> Bool {
   a.fires.size == b.fires.size
     and a.items.size == b.items.size
     and (every i, fire in a.fires {
-      fire.name == b.fires[i].name and (fire.fuel > 0) == (b.fires[i].fuel > 0)
+      fire.name == b.fires[i].name
+        and (fire.fuel > 0) == (b.fires[i].fuel > 0)
+        and gives_warmth(fire) == gives_warmth(b.fires[i])
     })
     and every i, item in a.items {
       item.name == b.items[i].name and item.state == b.items[i].state
@@ -127,10 +130,48 @@ proof fn fire_burns_alone(camp: Camp, sky: Sky, index: Size, until: Ticks) {
   require index < camp.fires.size, camp.now <= until
   decreases until
 
-  claim left_running(camp, sky, until).fires[index]
-    == burned(camp.fires[index], sky, camp.now, until)
+  spec fire = camp.fires[index]
+  spec later = left_running(camp, sky, until).fires[index]
+  spec at_once = burned(fire, sky, camp.now, until)
+  claim later == Fire { ..at_once, embers_left: later.embers_left }
+  claim later.embers_left <= fire.embers_left
+  claim if later.fuel > 0 or fire.fuel == 0 { later == at_once }
 
   if camp.now < until { fire_burns_alone(camp, sky, index, until - 1) }
+}
+
+// A fire's embers have faded by less than `age` just if it still had fuel that long ago.
+proof fn embers_tell_the_time(camp: Camp, sky: Sky, index: Size, age: Ticks, at: Ticks) {
+  require index < camp.fires.size, camp.now <= at
+  require camp.fires[index].fuel > 0, 0 < age <= camp.fires[index].embers_left
+  decreases at
+
+  spec fire = camp.fires[index]
+  spec faded = fire.embers_left - left_running(camp, sky, at).fires[index].embers_left
+  claim (faded < age) == (gained(fire.burns, sky, camp.now, at - age) < fire.fuel)
+
+  if camp.now < at {
+    fire_burns_alone(camp, sky, index, at - 1)
+    if age > 1 { embers_tell_the_time(camp, sky, index, age - 1, at - 1) }
+  }
+}
+
+spec fn is_still_warm(fire: Fire, sky: Sky, from: Ticks, at: Int) -> Bool {
+  if fire.fuel == 0 { return at - from < fire.embers_left }
+  gained(fire.burns, sky, from, at - fire.embers_left) < fire.fuel
+}
+
+proof fn fire_cools_alone(camp: Camp, sky: Sky, index: Size, at: Ticks) {
+  require index < camp.fires.size, camp.now <= at
+
+  spec fire = camp.fires[index]
+  claim gives_warmth(left_running(camp, sky, at).fires[index])
+    == is_still_warm(fire, sky, camp.now, at)
+
+  fire_burns_alone(camp, sky, index, at)
+  if fire.fuel > 0 and fire.embers_left > 0 {
+    embers_tell_the_time(camp, sky, index, fire.embers_left, at)
+  }
 }
 
 proof fn stays_cold(camp: Camp, sky: Sky, item: Item, from: Ticks, until: Ticks) {

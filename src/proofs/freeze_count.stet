@@ -60,11 +60,9 @@ proof fn more_items_freeze_more(count: Int, camp: Camp, sky: Sky, until: Ticks) 
   }
 }
 
-// Up to `until`, the fire burns just before `death`.
+// Up to `until`, the fire is warm just before `death`.
 spec fn dies_at(fire: Fire, death: Ticks, sky: Sky, from: Ticks, until: Ticks) -> Bool {
-  every at in from..until {
-    (gained(fire.burns, sky, from, at) < fire.fuel) == (at < death)
-  }
+  every at in from..until { is_still_warm(fire, sky, from, at) == (at < death) }
 }
 
 // `alone` has only the item at `index`.
@@ -97,9 +95,9 @@ proof fn warm_until_the_last_death(
     == any i in item.near { i < deaths.size and at < deaths[i] }
 
   prove every i in 0..camp.fires.size {
-    (left_running(camp, sky, at).fires[i].fuel > 0) == (at < deaths[i])
+    gives_warmth(left_running(camp, sky, at).fires[i]) == (at < deaths[i])
   } by {
-    fire_burns_alone(camp, sky, i, at)
+    fire_cools_alone(camp, sky, i, at)
   }
 }
 
@@ -177,7 +175,7 @@ proof fn adds_its_freezes(
 
   prove every at in camp.now..until { is_as_warm(alone, camp, index, sky, at) } by {
     warm_until_the_last_death(camp, camp.items[index], deaths, sky, at, until)
-    if alone.fires.size > 0 { fire_burns_alone(alone, sky, 0, at) }
+    if alone.fires.size > 0 { fire_cools_alone(alone, sky, 0, at) }
   }
 
   freezes_as_often_alone(alone, camp, index, sky, until)

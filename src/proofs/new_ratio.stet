@@ -46,6 +46,9 @@ spec fn is_same_fire(saved: Fire, from: Ratio, opened: Fire, to: Ratio) -> Bool 
     and opened.kind == saved.kind
     and opened.is_burning() == saved.is_burning()
     and is_within_a_trillionth(saved.fuel, from, opened.fuel, to)
+    and opened.is_embers() == saved.is_embers()
+    and (saved.is_burning()
+      or is_rounded(opened.embers_left, saved.embers_left * to.real, from.real, :up))
 }
 
 spec fn is_same_item(saved: Item, from: Ratio, opened: Item, to: Ratio) -> Bool {
@@ -71,6 +74,13 @@ proof fn stays_valid(file: CampFile, saved: Save, world: World, tuned: World) {
   claim file.is_valid(tuned)
 
   keeps_its_millisecond(world.calendar, file.left.game, saved.camp.now, world.ratio, tuned.ratio)
+  prove every i, fire in file.fires { fire.is_valid(tuned) } by {
+    limits_hold_at_any_ratio(fire.fuel, saved.camp.fires[i].fuel, world.ratio)
+    if fire.embers_left is some(minutes) {
+      saved_embers_can_last(minutes, saved.camp.fires[i].embers_left, world.ratio)
+    }
+  }
+
   prove every i, item in file.items { item.is_valid(file.fires, tuned) } by {
     limits_hold_at_any_ratio(item.progress, saved.camp.items[i].progress, world.ratio)
     limits_hold_at_any_ratio(or_zero(item.freezing), saved.camp.items[i].freezing, world.ratio)
@@ -90,7 +100,17 @@ proof fn is_read_alike(file: CampFile, saved: Save, world: World, opened: Save, 
   prove every i, fire in saved.camp.fires {
     is_same_fire(fire, from, opened.camp.fires[i], to)
   } by {
-    changes_grains(file.fires[i].fuel, fire.fuel, from, opened.camp.fires[i].fuel, to, :up)
+    spec loaded = opened.camp.fires[i]
+    changes_grains(file.fires[i].fuel, fire.fuel, from, loaded.fuel, to, :up)
+    if fire.fuel == 0 {
+      changes_ticks(
+        or_zero(file.fires[i].embers_left),
+        fire.embers_left,
+        from,
+        loaded.embers_left,
+        to,
+      )
+    }
   }
 
   prove every i, item in saved.camp.items {
@@ -102,6 +122,22 @@ proof fn is_read_alike(file: CampFile, saved: Save, world: World, opened: Save, 
     changes_grains(or_zero(file.items[i].spoilage), item.spoilage, from, loaded.spoilage, to, :down)
     names_tell_fires_apart(file.fires, file.items[i].near, item.near, loaded.near)
   }
+}
+
+proof fn saved_embers_can_last(minutes: Quantity, saved: Ticks, ratio: Ratio) {
+  require is_exactly_ticks(minutes, saved, ratio), saved <= 10_000 * 60_000 * ratio.real
+
+  claim embers_can_last(minutes)
+}
+
+// Reading game minutes that were saved at one ratio only rounds them up to the other's ticks.
+proof fn changes_ticks(minutes: Quantity, saved: Ticks, from: Ratio, opened: Ticks, to: Ratio) {
+  require is_exactly_ticks(minutes, saved, from), rounds_up_to_ticks(minutes, opened, to)
+
+  claim is_rounded(opened, saved * to.real, from.real, :up) and (opened == 0) == (saved == 0)
+
+  spec above = minutes.numerator() * 60_000 * to.real
+  same_quotient(opened, above, minutes.denominator(), saved * to.real, from.real, :up)
 }
 
 proof fn names_tell_fires_apart(fires: [SavedFire], names: [Text], a: [Size], b: [Size]) {

@@ -21,8 +21,11 @@ pub spec fn can_be_saved(camp: Camp, world: World) -> Bool {
 
 spec fn fire_fits(fire: Fire, world: World) -> Bool {
   not fire.name.is_blank()
-    and world.fires.get(fire.kind)?.burns == fire.burns
+    and world.fires.get(fire.kind) is some(kind)
+    and kind.burns == fire.burns
     and fire.fuel <= max_units * grains_per_unit(world.ratio)
+    and fire.embers_left <= 10_000 * 60_000 * world.ratio.real
+    and (fire.fuel == 0 or fire.embers_left == kind.embers * 60_000 * world.ratio.real)
 }
 
 spec fn item_fits(item: Item, fire_count: Int, world: World) -> Bool {
@@ -49,8 +52,18 @@ spec fn CampFile.is_valid(self, world: World) -> Bool {
   are_distinct(@names())
     and world.calendar.reading(@left.game, world.ratio) is some(now)
     and now <= 4_000_000_000_000_000_000
-    and (every fire in @fires { world.fires.has(fire.kind) })
+    and (every fire in @fires { fire.is_valid(world) })
     and every item in @items { item.is_valid(@fires, world) }
+}
+
+spec fn SavedFire.is_valid(self, world: World) -> Bool {
+  world.fires.has(@kind)
+    and (@embers_left is none or @fuel.is_zero())
+    and embers_can_last(or_zero(@embers_left))
+}
+
+spec fn embers_can_last(minutes: Quantity) -> Bool {
+  minutes.numerator() <= 10_000 * minutes.denominator()
 }
 
 spec fn SavedItem.is_valid(self, fires: [SavedFire], world: World) -> Bool {
@@ -69,6 +82,21 @@ spec fn SavedFire.is_read_as(self, fire: Fire, world: World) -> Bool {
     and @name == fire.name
     and @kind == fire.kind
     and @fuel.rounds_to(fire.fuel, world.ratio, :up)
+    and if fire.fuel > 0 {
+      @embers_left is none
+    } else {
+      rounds_up_to_ticks(or_zero(@embers_left), fire.embers_left, world.ratio)
+    }
+}
+
+spec fn rounds_up_to_ticks(minutes: Quantity, count: Int, ratio: Ratio) -> Bool {
+  opaque
+  is_rounded(count, minutes.numerator() * 60_000 * ratio.real, minutes.denominator(), :up)
+}
+
+spec fn is_exactly_ticks(minutes: Quantity, count: Int, ratio: Ratio) -> Bool {
+  opaque
+  count * minutes.denominator() == minutes.numerator() * 60_000 * ratio.real
 }
 
 spec fn SavedItem.is_read_as(self, item: Item, fires: [SavedFire], world: World) -> Bool {
@@ -97,7 +125,10 @@ spec fn CampFile.is_read_as(self, save: Save, world: World) -> Bool {
 
 // A file describes what it's read as, if reading rounds nothing.
 spec fn SavedFire.describes(self, fire: Fire, world: World) -> Bool {
-  @is_read_as(fire, world) and @fuel.is_exactly(fire.fuel, world.ratio)
+  @is_read_as(fire, world)
+    and @fuel.is_exactly(fire.fuel, world.ratio)
+    and (@embers_left is not none) == fire.is_embers()
+    and (fire.fuel > 0 or is_exactly_ticks(or_zero(@embers_left), fire.embers_left, world.ratio))
 }
 
 spec fn SavedItem.describes(self, item: Item, fires: [SavedFire], world: World) -> Bool {
