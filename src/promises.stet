@@ -1,5 +1,5 @@
-// The promises of SPEC.md, and those about freezing. `Camp.advance` equals `left_running`, so they
-// hold of both.
+// The promises of SPEC.md, and those about embers and freezing. `Camp.advance` equals
+// `left_running`, so they hold of both.
 part of camp
 
 // One long absence gives exactly the same camp and diary as any number of short ones.
@@ -28,8 +28,8 @@ pub fn splitting_changes_nothing(camp: Camp, sky: Sky, visits: [Ticks], until: T
   whole == split and whole_diary == split_diary
 }
 
-// Fuel never goes below zero and never grows, so a dead fire stays dead. A fire that still burns
-// has lost just what its rate gives.
+// Fuel never goes below zero and never grows. A fire that still burns has lost just what its rate
+// gives.
 pub proof fn fuel_only_burns_down(camp: Camp, sky: Sky, index: Size, until: Ticks) {
   require index < camp.fires.size, camp.now <= until
 
@@ -40,6 +40,34 @@ pub proof fn fuel_only_burns_down(camp: Camp, sky: Sky, index: Size, until: Tick
   claim if used < fire.fuel { fuel == fire.fuel - used } else { fuel == 0 }
 
   fire_burns_alone(camp, sky, index, until)
+}
+
+// Embers never burst into flame again, and a dead fire stays dead.
+pub proof fn no_fire_comes_back(camp: Camp, sky: Sky, index: Size, from: Ticks, until: Ticks) {
+  require index < camp.fires.size, camp.now <= from <= until
+  decreases until
+
+  spec was = left_running(camp, sky, from).fires[index]
+  spec fire = left_running(camp, sky, until).fires[index]
+  claim if was.is_embers() { fire.fuel == 0 and not fire.is_burning() }
+  claim if not gives_warmth(was) { not gives_warmth(fire) }
+
+  if from < until { no_fire_comes_back(camp, sky, index, from, until - 1) }
+}
+
+// A fire whose fuel runs out at `spent` is embers, and warm, for just their time, under any sky.
+pub proof fn embers_last_their_time(camp: Camp, sky: Sky, index: Size, spent: Ticks, at: Ticks) {
+  require index < camp.fires.size, camp.now < spent <= at
+  require left_running(camp, sky, spent - 1).fires[index].fuel > 0
+  require left_running(camp, sky, spent).fires[index].fuel == 0
+
+  spec fire = left_running(camp, sky, at).fires[index]
+  claim fire.is_embers() == (at - spent < camp.fires[index].embers_left)
+  claim gives_warmth(fire) == fire.is_embers()
+
+  fire_burns_alone(camp, sky, index, spent - 1)
+  running_in_two_parts(camp, sky, spent, at)
+  fire_burns_alone(left_running(camp, sky, spent), sky, index, at)
 }
 
 // If an item's last fire dies at `death`, the item gets the warm rate up to that exact moment, and
@@ -115,7 +143,7 @@ pub proof fn frozen_food_keeps(camp: Camp, sky: Sky, index: Size, from: Ticks, u
   if from < until { frozen_food_keeps(camp, sky, index, from, until - 1) }
 }
 
-// Nothing freezes beside a burning fire. Nor does a hide, spoiled food or a kind without `freezes`.
+// Nothing freezes while it's warm. Nor does a hide, spoiled food or a kind without `freezes`.
 pub proof fn only_cold_fresh_food_freezes(camp: Camp, sky: Sky, index: Size, at: Ticks) {
   require index < camp.items.size, camp.now < at
 

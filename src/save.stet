@@ -2,7 +2,10 @@
 // it reads, so one absence can start where another ended.
 import json { Json }
 import ./calendar { GameDate, keeps_its_millisecond }
-import ./camp { Camp, Fire, Item, State, left_running, max_ember_minutes }
+import ./camp {
+  Camp, Fire, Item, State, embers_last_their_time, fuel_only_burns_down, gives_warmth, left_running,
+  max_ember_minutes,
+}
 import ./clocks { RealTime }
 import ./quantity {
   Quantity, changes_grains, is_rounded, limits_hold_at_any_ratio, max_units, same_quotient,
@@ -123,6 +126,7 @@ fn check_names(file: CampFile) {
 fn SavedFire.load(self, world: World, place: Str) -> Fire {
   claim succeeds == @is_valid(world)
   claim if succeeds { @is_read_as(result, world) }
+  claim if succeeds and @fuel.is_zero() and @embers_left is none { not gives_warmth(result) }
   claim every fire: Fire {
     if @describes(fire, world) { succeeds and result == fire }
   }
