@@ -117,3 +117,22 @@ write_seasons 9999 10000 1000000 2 1
 write_camp 1 1000000000 0
 "$PROGRAM" world.json camp.json --until 9999-12-31T23:59:59.999Z > out
 grep -q 'hearth burns out$' out
+
+# write_embers REAL GAME. The fire has the longest embers, and burns 1 of fuel within a millisecond.
+write_embers() {
+  write_world "$1" "$2" 0.000001
+  sed "s/\"burns\": \"[^\"]*\"/\"burns\": \"$(rate 1000000)\", \"embers\": 10000/" world.json > out
+  mv out world.json
+}
+
+# The longest embers keep 1,000 items warm through each extreme ratio in turn, and then die.
+write_camp 4 1 1000
+for ratio in '10000 1' '9999 10000' '10000 9997' '1 10000' '1 1'; do
+  write_embers $ratio
+  "$PROGRAM" world.json camp.json --for 7ms --save camp.json > out
+  grep -q '^hearth  *fire  *embers  *0$' out
+  [ "$(grep -c ' warm  *frozen, ' out)" = 1000 ]
+done
+"$PROGRAM" world.json camp.json --for 7d > out
+grep -q 'hearth burns out$' out
+[ "$(grep -c ' goes cold$' out)" = 1000 ]
