@@ -200,7 +200,7 @@ pub proof fn changes_grains(
   )
 }
 
-pub proof fn same_quotient(whole: Int, a: Int, b: Int, c: Int, d: Int, rounding: Rounding) {
+proof fn same_quotient(whole: Int, a: Int, b: Int, c: Int, d: Int, rounding: Rounding) {
   require b > 0, d > 0, a * d == c * b, is_rounded(whole, a, b, rounding)
 
   claim is_rounded(whole, c, d, rounding)

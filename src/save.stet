@@ -7,9 +7,7 @@ import ./camp {
   max_ember_minutes,
 }
 import ./clocks { RealTime }
-import ./quantity {
-  Quantity, changes_grains, is_rounded, limits_hold_at_any_ratio, max_units, same_quotient,
-}
+import ./quantity { Quantity, changes_grains, is_rounded, limits_hold_at_any_ratio, max_units }
 import ./rates { Grains, grains_per_unit }
 import ./sky { Sky }
 import ./ticks { Ratio, Ticks }
@@ -80,9 +78,7 @@ fn CampFile.load(self, world: World) -> Save {
     fires.push(fire.load(world, "fires[{index}]"))
   }
 
-  prove are_distinct(@fires.map(fire => fire.name)) by {
-    prove every i, fire in @fires { @names()[i] == fire.name }
-  }
+  prove are_distinct(@fires.map(fire => fire.name))
 
   for index, item in @items {
     invariant items.size == index

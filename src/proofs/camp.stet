@@ -37,6 +37,7 @@ proof fn quiet_earlier(camp: Camp, sky: Sky, to: Ticks) {
 
   claim is_quiet(camp, sky, to - 1)
 
+  // No fire had burned any more a tick earlier.
   prove every fire in camp.fires { fire_keeps_state(fire, sky, camp.now, to - 1) } by {
     never_negative(fire.burns, sky, to - 1, to)
   }

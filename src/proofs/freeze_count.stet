@@ -174,6 +174,7 @@ proof fn adds_its_freezes(
   claim total <= freezes_in(running_diary(camp, sky, until))
 
   prove every at in camp.now..until { is_as_warm(alone, camp, index, sky, at) } by {
+    // In both camps, the item is warm until the same fire dies.
     warm_until_the_last_death(camp, camp.items[index], deaths, sky, at, until)
     if alone.fires.size > 0 { fire_cools_alone(alone, sky, 0, at) }
   }

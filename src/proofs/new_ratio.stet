@@ -96,7 +96,6 @@ proof fn is_read_alike(file: CampFile, saved: Save, world: World, opened: Save, 
 
   spec from = world.ratio
   spec to = tuned.ratio
-  keeps_its_millisecond(world.calendar, file.left.game, saved.camp.now, from, to)
   prove every i, fire in saved.camp.fires {
     is_same_fire(fire, from, opened.camp.fires[i], to)
   } by {
@@ -135,9 +134,6 @@ proof fn changes_ticks(minutes: Quantity, saved: Ticks, from: Ratio, opened: Tic
   require is_exactly_ticks(minutes, saved, from), rounds_up_to_ticks(minutes, opened, to)
 
   claim is_rounded(opened, saved * to.real, from.real, :up) and (opened == 0) == (saved == 0)
-
-  spec above = minutes.numerator() * 60_000 * to.real
-  same_quotient(opened, above, minutes.denominator(), saved * to.real, from.real, :up)
 }
 
 proof fn names_tell_fires_apart(fires: [SavedFire], names: [Text], a: [Size], b: [Size]) {
