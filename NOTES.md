@@ -60,6 +60,7 @@ None.
   or spoiled food with any progress is refused, even if it's so little that it would be read as 0.
 - `freezing` or `spoilage` in a state that can't have it is refused even if it's 0. So is
   `embers_left` on a fire that has fuel.
+- `embers` is written in plain digits, as a season's `days` are. `90.0` and `9e1` are refused.
 - A decimal with more than 6 places is refused, and not rounded as a fraction is.
 - `--save` never overwrites the world's file. It saves before the report is printed, so if the
   report is lost, the saved camp can't give that absence's diary again.

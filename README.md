@@ -56,7 +56,7 @@ Designers write this file. [examples/norrland.json](examples/norrland.json) is o
 |-|-|
 | `ratio` | While `real` minutes pass, `game` minutes pass in the game. For a day of 70 real minutes, write `{"real": 70, "game": 1440}`. |
 | `seasons` | Each has a `name`, its number of 24-hour `days`, and the `sunrise` and `sunset` of its first day. Those move evenly toward the next season's, unless it has `"steady": true`. The midnight sun is `00:00` to `24:00`, and in the polar night the two are equal. |
-| `fires` | For each kind, the rate at which it `burns` fuel. |
+| `fires` | For each kind, the rate at which it `burns` fuel. It may also have `embers`, in game minutes. |
 | `food` | For each kind, how fast it `thaws` and then `spoils`, each when `warm` and when `cold`. It may also have a single rate at which it `freezes`. |
 | `hides` | For each kind, how fast it `dries`, when `warm` and when `cold`. |
 
@@ -64,6 +64,25 @@ A rate is `"0"`, or an amount `per real minute`, `per game hour` or `per night`.
 end in `by day` or `by night`, and `+` adds rates up, as in
 `"2% per game hour by day + 15% per night"`. A fire's amounts are in fuel, and the others are in
 percent. An amount per night is spread evenly from sunset to sunrise, however long that is.
+
+### Embers
+
+A kind of fire may have `embers`, a whole number of game minutes from 0 to 10,000. It's 0 if it's
+left out, and is the same in every season.
+
+    "log fire": {"burns": "1 per game hour + 4 per night", "embers": 90}
+
+When its fuel runs out, such a fire is as warm as before for that long, and then it dies. Meanwhile
+the table of fires gives it the state `embers` and fuel 0. With that line in its world, the first
+example's diary would say:
+
+```
+2027-01-08 00:49:34  year 1, Vinter 1, 02:54:51  night  nying burns down to embers
+2027-01-08 00:57:04  year 1, Vinter 1, 04:24:51  night  nying burns out
+2027-01-08 00:57:04  year 1, Vinter 1, 04:24:51  night  elk hide goes cold
+```
+
+With `embers` of 0, the diary says only "burns out".
 
 ### Rates by season
 
@@ -129,18 +148,18 @@ See [examples/camp.json](examples/camp.json).
 | Field | What it says |
 |-|-|
 | `left` | When the player left, in `real` time and in `game` time. |
-| `fires` | Each has a `name`, a `kind` and its `fuel`. It burns for as long as it has any. |
-| `items` | Each has a `name`, a `kind` and a `state`: `frozen`, `fresh` or `spoiled` for food, and `wet` or `dry` for a hide. It may have `progress` toward its next state, in percent, and the fires that it's `near`. It's warm while any of those burns. Fresh food may also have `freezing`, and frozen food `spoilage`, both in percent and below 100. |
+| `fires` | Each has a `name`, a `kind` and its `fuel`. It burns for as long as it has any. With none it's out, unless it has `embers_left`: the game minutes until its embers die, at most 10,000. That's saved only while a fire is embers. |
+| `items` | Each has a `name`, a `kind` and a `state`: `frozen`, `fresh` or `spoiled` for food, and `wet` or `dry` for a hide. It may have `progress` toward its next state, in percent, and the fires that it's `near`. It's warm while any of those burns or is embers. Fresh food may also have `freezing`, and frozen food `spoilage`, both in percent and below 100. |
 
-Fuel and progress may be fractions, such as `"10/3"`, which is how a save avoids rounding them.
-`freezing` and `spoilage` are read and rounded as progress is, here and below. They're saved and
-reported only when they're above zero, as in "fresh, 12.5% spoiled, 40% frozen".
+Fuel, progress and `embers_left` may be fractions, such as `"10/3"`, which is how a save avoids
+rounding them. `freezing` and `spoilage` are read and rounded as progress is, here and below.
+They're saved and reported only when they're above zero, as in "fresh, 12.5% spoiled, 40% frozen".
 
 ## Changing the ratio
 
 A save survives a change of ratio, so long as both clocks stay within their limits. It opens with
-the same things in the same states, and the same fires burning. Two things can move a little as it's
-read, and nothing is printed about either:
+the same things in the same states, and the same fires burning. Three things can move a little as
+it's read, and nothing is printed about them:
 
 - **Amounts move by less than a trillionth of a unit.** Fuel or progress that can't be held exactly
   at the world's ratio is rounded, fuel up and progress down. So reading never puts out a fire,
@@ -148,6 +167,8 @@ read, and nothing is printed about either:
 - **The game time moves by less than a game millisecond,** forward or back. A save doesn't say which
   ratio made it, so its `ticks` are taken as this ratio's if they make less than a game millisecond,
   and otherwise count as 0. They have to be from 0 to 9,999. The real time doesn't move.
+- **The time that embers have left is rounded up to a tick,** which adds less than a game
+  millisecond. So reading never puts them out.
 
 In a world that hasn't changed, a save reads back exactly.
 
@@ -182,13 +203,17 @@ The camp:
   whole milliseconds, and the last of them saves the same bytes.
 - An absence that the clocks can count is refused just when its diary would have more than 10,000
   freezes.
-- A saved camp reads back in the same world just as it was: its fuel, progress, freezing, spoilage,
-  states, nearby fires and both dates.
+- A saved camp reads back in the same world just as it was: its fuel, embers, progress, freezing,
+  spoilage, states, nearby fires and both dates.
 - A saved camp opens at any other ratio, if the calendar and the kinds are the same and the game's
   clock can count to the end of the saved millisecond. It has the same real time and game
   millisecond, the same things in the same states, and the same fires burning. Fuel can only go up,
-  and progress, freezing and spoilage only down, each by less than a trillionth of a unit.
+  and progress, freezing and spoilage only down, each by less than a trillionth of a unit. The same
+  fires are embers, with the same game time left, rounded up to a tick.
 - Fuel never goes below zero and never grows.
+- A fire whose fuel runs out stays warm for just its kind's `embers` in game minutes, at any time of
+  day or year. A fire that's written with no fuel and no `embers_left` is out.
+- Embers have no fuel and never burn again, and a dead fire stays dead.
 - An item gets its warm rate up to the tick at which its last fire dies, and its cold rate from
   then on.
 - As time passes, food's spoilage never goes down, and it doesn't change while the food is frozen.
@@ -230,7 +255,7 @@ These are only tested:
 
 - Reading what people write: the command line, the world's file, including which words mean which
   rate, and a camp that this program didn't save. Refusing their mistakes is only tested too, such
-  as an unknown season, or food that would freeze and thaw at once.
+  as an unknown season, a wrong `embers`, or food that would freeze and thaw at once.
 - That changing the ratio in the world's file leaves its calendar and kinds as they were.
 - That ratios and saved fractions are in their lowest terms.
 - Printing the report: its words, its rounding, and putting each event beside its own dates.
