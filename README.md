@@ -192,7 +192,8 @@ under a second, even for 5,000 items.
 
 ## What's proved
 
-These hold for every camp, calendar and rate, once the two files have been read.
+These hold for every camp, calendar and rate, once the two files have been read. They're about a
+world that doesn't change, except for the one on opening a save at another ratio.
 
 The camp:
 
@@ -201,18 +202,18 @@ The camp:
 - One long absence gives exactly the same camp and diary as any number of short ones, even if each
   starts from the bytes that the last one saved. If the long one is accepted, so are short ones of
   whole milliseconds, and the last of them saves the same bytes.
-- An absence that the clocks can count is refused just when its diary would have more than 10,000
-  freezes.
+- An absence is refused if its diary would have more than 10,000 freezes. Any other is accepted, if
+  the clocks can count it (see below).
 - A saved camp reads back in the same world just as it was: its fuel, embers, progress, freezing,
   spoilage, states, nearby fires and both dates.
 - A saved camp opens at any other ratio, if the calendar and the kinds are the same and the game's
-  clock can count to the end of the saved millisecond. It has the same real time and game
-  millisecond, the same things in the same states, and the same fires burning. Fuel can only go up,
-  and progress, freezing and spoilage only down, each by less than a trillionth of a unit. The same
-  fires are embers, with the same game time left, rounded up to a tick.
-- Fuel never goes below zero and never grows.
-- A fire whose fuel runs out stays warm for just its kind's `embers` in game minutes, at any time of
-  day or year. A fire that's written with no fuel and no `embers_left` is out.
+  clock stays within its limit. It has the same real time and game millisecond, the same things in
+  the same states, and the same fires burning. Opening it may round fuel up, and progress, freezing
+  and spoilage down, each by less than a trillionth of a unit. Embers are still embers, with the same
+  game time left, rounded up to a tick.
+- As time passes, fuel never goes below zero and never grows.
+- When a fire's fuel runs out, it stays warm for exactly the game minutes in its kind's `embers`, at
+  any time of day or year. A fire that's written with fuel 0 and no `embers_left` is out.
 - Embers have no fuel and never burn again, and a dead fire stays dead.
 - An item gets its warm rate up to the tick at which its last fire dies, and its cold rate from
   then on.
@@ -221,15 +222,15 @@ The camp:
 
 Rates and seasons:
 
-- In every tick of every year, a rate by season gives what the rate for the season on the game's
-  clock would give. So the next three points hold for as long as that rate stays the same.
+- At every moment, a rate by season uses the rate of the season on the game's clock. The next three
+  points hold for as long as no new season changes the rate.
 - An amount per real minute or game hour is given exactly, over any stretch of time. `by day` counts
   only the light part of that, and `by night` only the dark.
 - An amount per night is spread evenly from a day's sunset to the next day's sunrise. A whole night
   gives all of it, and daylight gives none.
 - A rate with `+` gives the sum of what its parts would give alone.
-- If an amount per night changes during a night, the two parts together give their shares to within
-  a trillionth of a unit, and exactly if the amounts are equal.
+- In a night that spans two seasons, each part gives its share of its own season's amount per night.
+  The total is right to within a trillionth of a unit, and exact if the two amounts are equal.
 - On every day of every year, the sun rises and sets as the seasons say, rounded down to the minute.
 
 The clocks:
@@ -243,10 +244,15 @@ The clocks:
 
 ### Where the proofs stop
 
-They say nothing of a run that panics. Counting the calendar's days, daylight and nights is proved
-not to overflow. Elsewhere, that numbers stay in range is partly checked at run time, and is tested
-at the limits above. The proofs also rely on what Stet's library claims of JSON, decimals and real
-dates.
+The bounds of a trillionth are on amounts, and not on when things happen. If a rate drops to 0 just
+as an event falls due, the tiniest remainder puts the event off until the rate starts again. So after
+a change of ratio, or a night that spans two seasons, a fire can burn hours or even seasons too long.
+[REVIEWS.md](REVIEWS.md) has an example of each.
+
+The proofs say nothing of a run that panics. Counting the calendar's days, daylight and nights is
+proved not to overflow. Elsewhere, that numbers stay in range is partly checked at run time, and is
+tested at the limits above. The proofs also rely on what Stet's library claims of JSON, decimals and
+real dates.
 
 Two steps that only make a save easier to read are checked on every call: dropping a decimal's last
 zeros, and indenting. If a check failed, the plainer form would be saved, which the proof covers.
