@@ -75,3 +75,74 @@ midnight, saving before printing, and the time for very large camps (57 s for 5,
 - 40 runs at once on one file, and 400 runs killed at drawn moments and repeated with `--until`.
 - 1,000 items for 2.9 million days took 2.3 s. 1,000 fires and 1,000 items took 1.2 s, or 12 s with
   every item near every fire. Too many freezes among 5,000 items were refused in 0.04 s.
+
+## 2027-01-08, second review, at 0c203b3
+
+### Bug: food that freezes each night loses spoilage to rounding, and freezes when it should spoil
+
+This takes one run, one season and no change of ratio.
+
+world.json:
+
+    {"ratio": {"real": 1, "game": 12},
+     "seasons": [{"name": "Vår", "days": 10, "sunrise": "07:00", "sunset": "17:00"}],
+     "food": {"fish": {"thaws": {"warm": "0", "cold": "50% per game hour by day"},
+                       "spoils": {"warm": "0", "cold": "100% per night"},
+                       "freezes": "50% per game hour by night"}}}
+
+camp.json:
+
+    {"left": {"real": "2027-01-07T22:00:00Z",
+              "game": {"year": 1, "season": "Vår", "day": 1, "time": "17:00"}},
+     "items": [{"name": "char", "kind": "fish", "state": "fresh"}]}
+
+Run `away world.json camp.json --for 1d`.
+
+**The right answer:** "char spoils" on Vår 7 at 19:00:00. The char is fresh for the first 2 hours of
+each night of 14, so it gains 100/7% a night. On the seventh it reaches 100% in the tick in which it
+would freeze, and README.md says that such food spoils. No rate here depends on real time, and the
+program gives this answer at 1:7 and 1:14.
+
+**What it did,** with exit code 0 and no warning:
+
+    2027-01-08 10:10:00  year 1, Vår 7, 19:00:00  night  char freezes
+    2027-01-08 11:20:00  year 1, Vår 8, 09:00:00  day    char thaws
+    2027-01-08 12:00:00  year 1, Vår 8, 17:00:00  night  char spoils
+
+So the diary has a freeze and a thaw too many, and the char spoils 22 game hours late. After
+`--for 13h`, the player finds it "frozen, 0% thawed, 99.999% spoiled", and not spoiled. The game's
+dates are as wrong at 1:1, 1:6, 1:20, 1:24 and 1:72. If a winter with no thaw follows Vår 7, the
+char lasts until the next spring.
+
+The error also builds up. With `0.01% per night` and `--for 19999h --save saved.json`, the char
+freezes 10,000 times, and its saved spoilage is 66 trillionths short of 100/7. README.md says that a
+night's share is right to within a trillionth, and that the error "doesn't build up". Rule 5 of
+NOTES.md lets only a night across two seasons round. No food in the example worlds spoils per night.
+
+### The first review's bug is still open, and doesn't need a fire
+
+Give the world above `"hides": {"thin": {"dries": {"warm": "0", "cold": "100% per night"}}}`, and
+leave a wet hide of that kind in place of the char. Save after `--for 1m`, and carry on at 1:24 for
+`3h`. The hide should be dry at sunrise, Vår 2, 07:00:00, but it's dry at 17:00:00. It was late in 30
+of the 69 saves that I made, one for each real minute of that night.
+
+### For the owner to decide
+
+- **Removing or renaming a kind locks a player out,** even if all that's left of it in the save is a
+  dead fire, spoiled food or a dry hide. The camp is refused with exit code 1.
+- **A repeated option silently replaces the earlier one.** `--for 1h --for 2h` plays 2 hours, and
+  `--save a --save b` writes only b.
+
+### What I tried, and found right
+
+- 8,000 drawn worlds and camps against a new model in exact fractions, comparing the diary's dates
+  and both tables. Half had extreme ratios and rates, and game times up to the clock's last tick, and
+  all of those agreed. Half had round numbers, to make ties, and 6 of those showed the bug above. Both
+  halves had real years from 2 to 9000, offsets up to ±23:59, and `--until` at another offset.
+- About 100 odd files: names with control characters, quotes or JSON in them, a byte-order mark,
+  Latin-1, UTF-16, repeated keys, decimal commas, misshapen rates by season, a leap second, and a kind
+  that's both food and a hide. None panicked, and every save read back. Also 30 spellings of `--for`.
+- Opening a save after seasons were added, reordered or lengthened, or `freezes` was removed.
+- Piping the report back in, saving to /dev/stdout, and that a save keeps its file's permissions.
+- 20,000 seasons, a year of 4 million days and 5,000 kinds each took about a second or less. 5,000
+  hides took from 4 to 34 s, depending on their order, which is within what README.md says.
