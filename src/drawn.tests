@@ -59,16 +59,20 @@ pub fn Schedule.in_season(self, index: Int) -> Rate {
 
 pub data Pace { warm: Schedule, cold: Schedule }
 
-// Some twelfths are decimals and some only fractions. Few ratios can hold thirteenths exactly.
-pub table Parts | per_unit: Int {
-  twelfths      | 12
-  thirteenths   | 13
-}
-
 type PartCount = Int where 0 <= it < 1200
+pub type Trillionths = Int where 0 <= it < 100_000_000_000_000
 
-// An amount of fuel or progress.
-pub data Share { count: PartCount, parts: Parts }
+// An amount of fuel or progress. Some twelfths are decimals and some only fractions. Few ratios can
+// hold thirteenths exactly.
+pub type Share = twelfths(PartCount) | thirteenths(PartCount) | trillionths(Trillionths)
+
+pub fn Share.fraction(self) -> (Int, Int) {
+  match self {
+    :twelfths(count) => (count, 12)
+    :thirteenths(count) => (count, 13)
+    :trillionths(count) => (count, 1_000_000_000_000)
+  }
+}
 
 pub type EmberMinutes = Int where 0 <= it <= 10_000
 pub data Fire { burns: Schedule, fuel: Share, embers: EmberMinutes? }
@@ -97,7 +101,7 @@ pub fn Item.freezes(self) -> Schedule? {
 }
 
 pub fn Item.progress(self) -> Share {
-  if @state is :spoiled | :dry { Share { ..@share, count: 0 } } else { @share }
+  if @state is :spoiled | :dry { :twelfths(0) } else { @share }
 }
 
 type Seasons = List<Season> where 1 <= it.size <= 4
@@ -249,10 +253,11 @@ pub fn Game.world_file(self) -> Text {
 }
 
 fn Share.written(self) -> Text {
-  if @parts == :twelfths and @count % 3 == 0 {
-    "{@count / 12}.{@count % 12 / 3 * 25}"
+  (count, per_unit) = @fraction()
+  if per_unit == 12 and count % 3 == 0 {
+    "{count / 12}.{count % 12 / 3 * 25}"
   } else {
-    "\"{@count}/{@parts.per_unit}\""
+    "\"{count}/{per_unit}\""
   }
 }
 

@@ -833,6 +833,20 @@ test "long and split absences match the model where a fire is saved as embers" (
   check_against_model(game.with_embers(fuel, embers), absences)
 }
 
+test "long and split absences match the model where rates stop with next to nothing left" (
+  game: drawn.Game,
+  food: drawn.Item,
+  freezes: drawn.Schedule,
+  misses: [[model.NearMiss; 3]; 4],
+  absences: Absences,
+) with scenarios {
+  end = game.start() + game.tick_of(0, absences.sum(((hours, _)) => hours) * 60)
+  check_against_model(
+    model.with_near_misses(game.with_freezing_food(food, freezes), misses, end),
+    absences,
+  )
+}
+
 test "a save keeps its layout, and an old one can be carried on from" with scenarios {
   with_tool(() => {
     expect run_command("world camp --for 17m1ms --save next").exit_code == 0

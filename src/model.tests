@@ -2,7 +2,7 @@
 // program moves the whole camp from event to event, by a year's running totals. This follows each
 // fire and item alone, and adds up its days and nights one at a time.
 import time
-import ./drawn { Fire, Game, Item, Pace, Rate, Schedule, Share, State }
+import ./drawn { Fire, Game, Item, Pace, Rate, Schedule, Share, State, Trillionths }
 
 fn floor_of(a: i128, b: i128, divisor: i128) -> i128 { a.mul_div(b, divisor, :floor) else never }
 
@@ -73,14 +73,83 @@ fn first_tick(from: Int, to: Int, is_done: fn(Int) -> Bool) -> Int {
   low
 }
 
-fn fuel_at(game: Game, fire: Fire, at: Int) -> i128 {
-  rounded_up = -floor_of(-grains_per_unit(game), fire.fuel.count, fire.fuel.parts.per_unit)
-  max(rounded_up - gain(game, fire.burns, game.start(), at), 0)
+// One amount that's being used up from the tick `from`, at a rate that may turn cold.
+data Run { pace: Pace, cold_from: Int, from: Int }
+
+fn Run.gain_by(self, game: Game, to: Int) -> i128 {
+  turn = @cold_from.clamp(@from, to)
+  gain(game, @pace.warm, @from, turn) + gain(game, @pace.cold, turn, to)
 }
 
-fn paced_gain(game: Game, pace: Pace, cold_from: Int, from: Int, to: Int) -> i128 {
-  turn = cold_from.clamp(from, to)
-  gain(game, pace.warm, from, turn) + gain(game, pace.cold, turn, to)
+// Says whether the rate that's written for the tick that begins at `at` is above zero.
+fn Run.is_on(self, game: Game, at: Int) -> Bool {
+  (year, day) = (game.year(), at / game.tick_of(1, 0))
+  (sunrise, sunset) = sun_on(game, day)
+  schedule = if at < @cold_from { @pace.warm } else { @pace.cold }
+  schedule.in_season(year[day % year.size].0)
+    .terms()
+    .any((phrase, _) => if sunrise <= at < sunset { phrase.by_day } else { phrase.by_night })
+}
+
+// Lists the moments up to `end` at which the rate stops.
+fn Run.stops(self, game: Game, end: Int) -> List<Int> {
+  var turns: List<Int> = [@cold_from]
+  for day in @from / game.tick_of(1, 0)..=end / game.tick_of(1, 0) {
+    (sunrise, sunset) = sun_on(game, day)
+    turns.extend([game.tick_of(day, 0), sunrise, sunset])
+  }
+
+  turns.sorted().filter(at => @from < at <= end and @is_on(game, at - 1) and not @is_on(game, at))
+}
+
+fn Run.leaves_under_a_ten_millionth(self, game: Game, amount: i128, at: Int) -> Bool {
+  amount - @gain_by(game, at) < grains_per_unit(game) / 10_000_000
+}
+
+// Returns the tick at which the amount's event happens, or `end + 1`.
+fn Run.due(self, game: Game, amount: i128, end: Int) -> Int {
+  in_full = first_tick(@from, end, at => @gain_by(game, at) >= amount)
+  for at in @stops(game, min(in_full, end)) {
+    if @leaves_under_a_ten_millionth(game, amount, at) { return at }
+  }
+
+  in_full
+}
+
+fn burning(game: Game, fire: Fire) -> Run {
+  Run { pace: Pace { warm: fire.burns, cold: fire.burns }, cold_from: 0, from: game.start() }
+}
+
+fn rounded_up(game: Game, share: Share) -> i128 {
+  (count, per_unit) = share.fraction()
+  -floor_of(-grains_per_unit(game), count, per_unit)
+}
+
+// Returns when a fire's fuel runs out, and when it dies. Either may just be some time after `end`.
+fn life_of(game: Game, fire: Fire, end: Int) -> (Int, Int) {
+  fuel = rounded_up(game, fire.fuel)
+  spent = burning(game, fire).due(game, fuel, end)
+  (spent, spent + game.tick_of(0, if fuel == 0 { 0 } else { fire.embers else 0 }))
+}
+
+fn goes_cold(game: Game, item: Item, deaths: [Int]) -> Int {
+  var at = game.start()
+  for position, death in deaths {
+    if item.is_near[position] { at = max(at, death) }
+  }
+
+  at
+}
+
+// Returns how an item in this state makes progress, and how it freezes.
+fn runs_of(item: Item, state: State, cold_from: Int, from: Int) -> (Run, Run) {
+  nothing = Schedule { usually: Rate { drawn: [] }, exceptions: none }
+  pace = if state == :fresh { item.spoils } else { item.thaws_or_dries }
+  freezes = if state == :fresh { item.freezes() else nothing } else { nothing }
+  (
+    Run { pace, cold_from, from },
+    Run { pace: Pace { warm: nothing, cold: freezes }, cold_from, from },
+  )
 }
 
 // The events of one tick are listed in this order.
@@ -92,7 +161,8 @@ data Event { at: Int, group: Group, text: Text }
 data Story { state: State, progress: i128, extra: i128, changes: List<(Int, Text)> = [] }
 
 fn rounded_down(game: Game, share: Share) -> i128 {
-  floor_of(grains_per_unit(game), share.count, share.parts.per_unit)
+  (count, per_unit) = share.fraction()
+  floor_of(grains_per_unit(game), count, per_unit)
 }
 
 fn follow(game: Game, item: Item, cold_from: Int, end: Int) -> Story {
@@ -103,35 +173,25 @@ fn follow(game: Game, item: Item, cold_from: Int, end: Int) -> Story {
     extra: item.extra.map(share => rounded_down(game, share)) else 0,
   }
 
-  nothing = Schedule { usually: Rate { drawn: [] }, exceptions: none }
   var from = game.start()
   loop {
-    (pace, next, words): (Pace, State, Text) = match story.state {
-      :frozen => (item.thaws_or_dries, :fresh, "thaws")
-      :fresh => (item.spoils, :spoiled, "spoils")
-      :wet => (item.thaws_or_dries, :dry, "is dry")
+    (next, words): (State, Text) = match story.state {
+      :frozen => (:fresh, "thaws")
+      :fresh => (:spoiled, "spoils")
+      :wet => (:dry, "is dry")
       :spoiled | :dry => return story
     }
 
-    freezes = Pace {
-      warm: nothing,
-      cold: if story.state == :fresh { item.freezes() else nothing } else { nothing },
-    }
-
-    done = first_tick(
-      from,
-      end,
-      at => story.progress + paced_gain(game, pace, cold_from, from, at) >= full,
-    )
-    frozen = first_tick(
-      from,
-      end,
-      at => story.extra + paced_gain(game, freezes, cold_from, from, at) >= full,
-    )
+    (changing, freezing) = runs_of(item, story.state, cold_from, from)
+    done = changing.due(game, full - story.progress, end)
+    frozen = freezing.due(game, full - story.extra, end)
     to = min(min(done, frozen), end)
-    progress = story.progress + paced_gain(game, pace, cold_from, from, to)
-    extra = story.extra + paced_gain(game, freezes, cold_from, from, to)
-    if done == to {
+    progress = story.progress + changing.gain_by(game, to)
+    extra = story.extra + freezing.gain_by(game, to)
+    spoils_as_it_freezes = frozen == to
+      and changing.is_on(game, to - 1)
+      and changing.leaves_under_a_ten_millionth(game, full - story.progress, to)
+    if done == to or spoils_as_it_freezes {
       spoilage = if next == :fresh { extra } else { 0 }
       story = Story {
         state: next,
@@ -240,26 +300,22 @@ pub fn report(game: Game, left_ms: Int, back_ms: Int) -> Text {
   var deaths = List<Int>()
   var events = List<Event>(), fires: List<List<Text>> = [["FIRE", "KIND", "STATE", "FUEL"]]
   for index, fire in game.fires {
-    spent = first_tick(game.start(), end, at => fuel_at(game, fire, at) == 0)
-    embers = if fire.fuel.count == 0 { 0 } else { fire.embers else 0 }
-    if embers > 0 {
+    (spent, death) = life_of(game, fire, end)
+    if death > spent {
       events.push(Event { at: spent, group: :fire, text: "fire {index} burns down to embers" })
     }
 
-    deaths.push(spent + game.tick_of(0, embers))
-    events.push(Event { at: deaths[index], group: :fire, text: "fire {index} burns out" })
-    fuel = -floor_of(-fuel_at(game, fire, end), 1000, grains_per_unit(game))
-    state = if spent > end { "burning" } else if deaths[index] > end { "embers" } else { "out" }
+    deaths.push(death)
+    events.push(Event { at: death, group: :fire, text: "fire {index} burns out" })
+    unburned = rounded_up(game, fire.fuel) - burning(game, fire).gain_by(game, end)
+    fuel = if spent > end { -floor_of(-unburned, 1000, grains_per_unit(game)) } else { 0 }
+    state = if spent > end { "burning" } else if death > end { "embers" } else { "out" }
     fires.push(["fire {index}", "wood {index}", state, thousandths_text(fuel)])
   }
 
   var items: List<List<Text>> = [["ITEM", "KIND", "WARMTH", "STATE"]]
   for index, item in game.items {
-    var cold_from = game.start()
-    for position, death in deaths {
-      if item.is_near[position] { cold_from = max(cold_from, death) }
-    }
-
+    cold_from = goes_cold(game, item, deaths)
     story = follow(game, item, cold_from, end)
     for (at, words) in story.changes {
       events.push(Event { at, group: :change, text: "item {index} {words}" })
@@ -281,4 +337,58 @@ pub fn report(game: Game, left_ms: Int, back_ms: Int) -> Text {
   }
 
   text
+}
+
+pub table Shortfall | trillionths: Int {
+  least             | 1
+  just_under        | 99_998
+  at_the_limit      | 100_000
+  just_over         | 100_002
+  nothing           | 0
+}
+
+// An amount that's short of its event by `shortfall` at one of its rate's stops.
+pub data NearMiss { stop: u8, shortfall: Shortfall }
+
+// Returns how much has to be left at the start, or none if no stop comes within 100 units.
+fn NearMiss.amount(self, game: Game, run: Run, stops: [Int]) -> Trillionths? {
+  amounts = stops
+    .filter_map(
+      at => Trillionths.of(
+        floor_of(run.gain_by(game, at), 1_000_000_000_000, grains_per_unit(game))
+          + @shortfall.trillionths
+      )
+    )
+    .filter(amount => amount > 0)
+  if amounts.is_empty() { none } else { amounts[Int(@stop) % amounts.size] }
+}
+
+fn all_but(left: Trillionths) -> Share { :trillionths(100_000_000_000_000 - left) }
+
+// A drawn amount is hardly ever all but used up as its rate stops. So this changes each fuel,
+// freezing and progress to one that is, by `end`.
+pub fn with_near_misses(take game: Game, misses: [[NearMiss; 3]; 4], end: Int) -> Game {
+  for index in 0..game.fires.size {
+    run = burning(game, game.fires[index])
+    if misses[index][0].amount(game, run, run.stops(game, end)) is some(fuel) {
+      game.fires[index].fuel = :trillionths(fuel)
+    }
+  }
+
+  deaths = game.fires.map(fire => life_of(game, fire, end).1)
+  for index, item in copy game.items {
+    (changing, freezing) = runs_of(item, item.state, goes_cold(game, item, deaths), game.start())
+    var stops = changing.stops(game, end)
+    if misses[index][1].amount(game, freezing, freezing.stops(game, end)) is some(left) {
+      game.items[index].extra = all_but(left)
+      frozen = freezing.due(game, rounded_up(game, :trillionths(left)), end)
+      stops = [frozen] + stops.filter(at => at < frozen)
+    }
+
+    if misses[index][2].amount(game, changing, stops) is some(left) {
+      game.items[index].share = all_but(left)
+    }
+  }
+
+  game
 }
