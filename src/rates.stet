@@ -73,6 +73,19 @@ pub fn Rate.overlaps(self, other: Rate) -> Bool {
 
 fn Rate.runs_by_night(self) -> Bool { @per_dark_tick > 0 or @per_night > 0 }
 
+// The least amounts per night give no grain in some dark ticks, but they still run in those.
+pub fn Rate.runs(self, is_light: Bool) -> Bool {
+  if is_light { @per_light_tick > 0 } else { @runs_by_night() }
+}
+
+// Returns a rate that gives 1 in each tick in which this one runs.
+pub fn Rate.stopwatch(self) -> Rate {
+  Rate {
+    per_light_tick: if @runs(is_light: true) { 1 } else { 0 },
+    per_dark_tick: if @runs(is_light: false) { 1 } else { 0 },
+  }
+}
+
 // Returns all that the rate has given since the start of year 1. Only the share of an unfinished
 // night is rounded. Gains are differences of these totals, so that rounding never builds up, and
 // doesn't depend on where an absence is split.

@@ -2,14 +2,20 @@
 // it keeps a year's running totals, so it never walks through the seasons.
 import ./calendar { Calendar, GameDate }
 import ./rates {
-  Amount, Grains, Rate, Term, grains_per_unit, night_is_spread_evenly, same_every_year,
+  Amount, Grains, Rate, Term, given_in_one_tick, grains_per_unit, night_is_spread_evenly,
+  same_every_year,
 }
 import ./sky { Sky }
 import ./ticks { Ratio, Ticks }
 
 part proofs/schedule
 
-pub type Schedule = all_year(Rate) | seasonal(Frozen<SeasonRates>)
+// Less than this is taken for a rounding error, if it's left when its rate stops.
+pub type Sliver = Grains where it > 0
+
+pub type Schedule =
+  | all_year(Rate)
+  | seasonal(rates: Frozen<SeasonRates>, stopwatches: Frozen<SeasonRates>)
 
 pub type SeasonRates {
   rates: List<Rate>,  // These are in the calendar's order.
@@ -28,7 +34,11 @@ pub type SeasonRates {
 // The running totals were worked out under this sky.
 pub spec fn Schedule.fits(self, sky: Sky) -> Bool {
   opaque
-  if self is :seasonal(seasons) { seasons.fits(sky) } else { true }
+  :seasonal(seasons, stopwatches) = self else return true
+  seasons.fits(sky)
+    and stopwatches.fits(sky)
+    and stopwatches.ticks_before == seasons.ticks_before
+    and stopwatches.rates == seasons.rates.map(rate => rate.stopwatch())
 }
 
 spec fn SeasonRates.fits(self, sky: Sky) -> Bool {
@@ -43,7 +53,7 @@ pub spec fn Schedule.rate_at(self, at: Int) -> Rate {
   opaque
   match self {
     :all_year(rate) => rate
-    :seasonal(seasons) => seasons.rate_at(at)
+    :seasonal(seasons, _) => seasons.rate_at(at)
   }
 }
 
@@ -63,6 +73,19 @@ pub spec fn Schedule.given(self, sky: Sky, from: Int, to: Int) -> Int {
   @total_at(sky, to) - @total_at(sky, from)
 }
 
+// The rate is above zero in the tick that begins at `at`.
+pub spec fn Schedule.is_above_zero(self, sky: Sky, at: Int) -> Bool {
+  opaque
+  at >= 0 and @rate_at(at).runs(sky.is_light(at))
+}
+
+// Of an amount that it began on at `from`, the schedule has left nothing at `at`, or else less than
+// a sliver just as it stops.
+pub spec fn Schedule.uses_up(self, amount: Int, sliver: Int, sky: Sky, from: Int, at: Int) -> Bool {
+  left = amount - @given(sky, from, at)
+  left <= 0 or (left < sliver and @is_above_zero(sky, at - 1) and not @is_above_zero(sky, at))
+}
+
 // In each season of the calendar, it has the rate that's named for it, or else the usual one.
 pub spec fn Schedule.follows(
   self,
@@ -71,7 +94,7 @@ pub spec fn Schedule.follows(
   calendar: Calendar,
   sky: Sky,
 ) -> Bool {
-  :seasonal(seasons) = self else return false
+  :seasonal(seasons, _) = self else return false
   seasons.rates == calendar.seasons.map(season => exceptions.get(season.name) else usually)
     and every i, start in seasons.ticks_before { start == calendar.days_before(i) * sky.day_length }
 }
@@ -88,6 +111,19 @@ pub fn Schedule.by_season(
   claim result.fits(sky) and result.follows(usually, exceptions, calendar, sky)
 
   rates = calendar.seasons.map(season => exceptions.get(season.name) else usually)
+  :seasonal(
+    Frozen.of(SeasonRates(rates, calendar, sky)),
+    Frozen.of(SeasonRates(rates.map(rate => rate.stopwatch()), calendar, sky)),
+  )
+}
+
+fn SeasonRates.new(rates: [Rate], calendar: Calendar, sky: Sky) -> SeasonRates {
+  proved require rates.size == calendar.seasons.size
+  proved require sky.year_length() == calendar.days_before(calendar.seasons.size) * sky.day_length
+
+  claim result.fits(sky) and result.rates == rates
+  claim every i, start in result.ticks_before { start == calendar.days_before(i) * sky.day_length }
+
   var ticks_before: List<Ticks> = [0], given_before: List<Grains> = [0]
   for index, season in calendar.seasons {
     invariant ticks_before.size == index + 1
@@ -106,27 +142,55 @@ pub fn Schedule.by_season(
     given_before.push(given_before[index] + rates[index].gain(sky, start, end))
   }
 
-  :seasonal(Frozen.of(SeasonRates { rates, ticks_before, given_before }))
+  SeasonRates { rates, ticks_before, given_before }
 }
 
 // `index` is the season's position in the calendar.
 pub fn Schedule.in_season(self, index: Size) -> Rate {
   match self {
     :all_year(rate) => rate
-    :seasonal(seasons) => seasons.rates[index]
+    :seasonal(seasons, _) => seasons.rates[index]
   }
+}
+
+// Returns the position of the season at a time of year.
+fn SeasonRates.season_at(self, time: Ticks) -> Size {
+  @ticks_before.partition_point(start => start <= time) - 1
+}
+
+// Says whether the rate is above zero in the tick that begins at `at`.
+pub fn Schedule.runs(self, sky: Sky, at: Ticks) -> Bool {
+  claim result == @is_above_zero(sky, at)
+
+  rate = match self {
+    :all_year(only) => only
+    :seasonal(seasons, _) =>
+      seasons.rates[seasons.season_at(at % seasons.ticks_before[seasons.rates.size])]
+  }
+
+  rate.runs(is_light: sky.elapsed(at).night is none)
 }
 
 // Returns all that the rates have given since the start of year 1.
 fn SeasonRates.total(self, sky: Sky, at: Ticks) -> Grains {
   proved require @fits(sky)
 
-  claim result == Schedule.seasonal(Frozen.of(self)).total_at(sky, at)
+  claim every schedule: Schedule {
+    if schedule.has_rates(self) { result == schedule.total_at(sky, at) }
+  }
 
   year_length = @ticks_before[@rates.size]
   (years, time) = (at / year_length, at % year_length)
-  season = @ticks_before.partition_point(start => start <= time) - 1
-  proof totals_count_every_tick(self, sky, years, season, time)
+  season = @season_at(time)
+  spec total = @given_before[@rates.size] * years
+    + @given_before[season]
+    + @rates[season].given(sky, @ticks_before[season], time)
+  prove every schedule: Schedule {
+    if schedule.has_rates(self) { total == schedule.total_at(sky, at) }
+  } by {
+    totals_count_every_tick(schedule, self, sky, years, season, time)
+  }
+
   @given_before[@rates.size] * years
     + @given_before[season]
     + @rates[season].gain(sky, @ticks_before[season], time)
@@ -144,7 +208,7 @@ pub fn Schedule.gain(self, sky: Sky, from: Ticks, to: Ticks) -> Grains {
       proof gives_what_its_rate_does(self, rate, sky, from, to)
       rate.gain(sky, from, to)
     }
-    :seasonal(seasons) => seasons.total(sky, to) - seasons.total(sky, from)
+    :seasonal(seasons, _) => seasons.total(sky, to) - seasons.total(sky, from)
   }
 }
 
@@ -173,4 +237,65 @@ pub fn Schedule.reaches(self, goal: Grains, sky: Sky, from: Ticks, limit: Ticks)
   }
 
   enough
+}
+
+// Returns a schedule that gives 1 in each tick in which this one runs.
+fn Schedule.stopwatch(self) -> Schedule {
+  match self {
+    :all_year(rate) => :all_year(rate.stopwatch())
+    :seasonal(_, stopwatches) => :seasonal(stopwatches, stopwatches)
+  }
+}
+
+// Returns the first moment after `from` at which the rate stops, or `limit` if that comes sooner.
+fn Schedule.next_stop(self, sky: Sky, from: Ticks, limit: Ticks) -> Ticks {
+  require from < limit
+  proved require @fits(sky)
+
+  claim from < result <= limit
+  claim every at in from + 1..result { @is_above_zero(sky, at) or not @is_above_zero(sky, at - 1) }
+  claim result == limit or (@is_above_zero(sky, result - 1) and not @is_above_zero(sky, result))
+
+  stopwatch = @stopwatch()
+  started = stopwatch.reaches(1, sky, from, limit)
+  var unbroken = started, latest = limit
+  while unbroken < latest {
+    middle = latest - (latest - unbroken) / 2
+    if stopwatch.gain(sky, started, middle) == middle - started {
+      unbroken = middle
+    } else {
+      latest = middle - 1
+    }
+  }
+
+  unbroken
+}
+
+// Returns the first moment after `from` at which nothing is left of `amount`, or less than `sliver`
+// is left as the rate stops. Returns `limit` if that comes sooner.
+pub fn Schedule.finishes(
+  self,
+  amount: Grains,
+  sliver: Sliver,
+  sky: Sky,
+  from: Ticks,
+  limit: Ticks,
+) -> Ticks {
+  require from < limit, amount > 0
+  proved require @fits(sky)
+
+  claim from < result <= limit
+  claim every at in from + 1..result { not @uses_up(amount, sliver, sky, from, at) }
+  claim result == limit or @uses_up(amount, sliver, sky, from, result)
+
+  nearly: Ticks = if amount < sliver {
+    from + 1
+  } else {
+    @reaches(amount - sliver + 1, sky, from, limit)
+  }
+
+  if nearly == limit { return limit }
+  left = amount - @gain(sky, from, nearly)
+  if left <= 0 { return nearly }
+  @next_stop(sky, nearly - 1, @reaches(left, sky, nearly, limit))
 }

@@ -62,11 +62,8 @@ type Length = Int where 1 <= it <= 3
 data SmallSeason { days: Length, sun: (Hour, Hour), rate: (u8, u8, u8) }
 type SmallYear = List<SmallSeason> where 1 <= it.size <= 5
 
-test "a gain is the sum of what each tick's own season gives" (
-  year: SmallYear,
-  from: u32,
-  ticks: u8,
-) {
+// Returns the year's schedule, its sky, and the rate on each of its days.
+fn small_year(year: SmallYear) -> (Schedule, Sky, List<Rate>) {
   var days = List<Day>(), daily = List<Rate>(), exceptions = Map<Text, Rate>()
   for index, season in year {
     ((a, b), (light, dark, night)) = (season.sun, season.rate)
@@ -78,11 +75,65 @@ test "a gain is the sum of what each tick's own season gives" (
 
   sky = Sky.of_days(days, 24)
   calendar = calendar_of(year.map(season => SeasonLength(season.days)))
+  (Schedule.by_season(daily[0], exceptions, calendar, sky), sky, daily)
+}
+
+test "a gain is the sum of what each tick's own season gives" (
+  year: SmallYear,
+  from: u32,
+  ticks: u8,
+) {
+  (schedule, sky, daily) = small_year(year)
   var expected: i128 = 0
   end = Int(from) + Int(ticks) * 4
   for at in Int(from)..end {
     expected += daily[at / 24 % daily.size].gain(sky, at, at + 1)
   }
 
-  expect Schedule.by_season(daily[0], exceptions, calendar, sky).gain(sky, from, end) == expected
+  expect schedule.gain(sky, from, end) == expected
+}
+
+test "the next stop is the first tick at zero that follows one above zero" (
+  year: SmallYear,
+  from: u32,
+  ticks: u8,
+) {
+  (schedule, sky, daily) = small_year(year)
+  limit = Int(from) + Int(ticks) * 4 + 1
+  var expected = limit, was_running = false
+  for at in Int(from)..limit {
+    rate = daily[at / 24 % daily.size]
+    is_running = if sky.elapsed(at).night is none {
+      rate.per_light_tick > 0
+    } else {
+      rate.per_dark_tick + rate.per_night > 0
+    }
+
+    expect schedule.runs(sky, at) == is_running
+    if was_running and not is_running { expected = min(expected, at) }
+    was_running = is_running
+  }
+
+  expect schedule.next_stop(sky, from, limit) == expected
+}
+
+test "less than a sliver is finished at a sunrise, a sunset or a new season, and a sliver waits" {
+  (schedule, given, stop, later) = each(
+    (Schedule.all_year(Rate { per_dark_tick: 1 }), 6, 6, 18),
+    (Schedule.all_year(Rate { per_light_tick: 1 }), 9, 15, 33),
+    (two_seasons(Rate { per_light_tick: 1, per_dark_tick: 1 }, Rate {}), 48, 48, 75),
+  )
+  expect schedule.finishes(given + each(0..3), 3, three_days(), 0, 1000) == stop
+  expect schedule.finishes(given + 3, 3, three_days(), 0, 1000) == later
+  expect schedule.finishes(given - 1, 3, three_days(), 0, 1000) == stop - 1
+}
+
+test "a rate that's zero at first has to run before it can stop" {
+  schedule = two_seasons(Rate {}, Rate { per_light_tick: 1 })
+  expect schedule.finishes(10, 50, three_days(), 0, 1000) == 63
+  expect schedule.finishes(10, 50, three_days(), 63, 1000) == 135
+}
+
+test "a rate per night doesn't stop in a tick for which its share rounds to nothing" {
+  expect Schedule.all_year(Rate { per_night: 3 }).finishes(5, 50, three_days(), 15, 1000) == 30
 }

@@ -37,32 +37,37 @@ proof fn during_the_season(seasons: SeasonRates, years: Int, index: Size, time: 
   claim seasons.rate_at(years * year_length + time) == seasons.rates[index]
 }
 
+spec fn Schedule.has_rates(self, seasons: SeasonRates) -> Bool {
+  self is :seasonal(own, _) and own == Frozen.of(seasons)
+}
+
 proof fn totals_count_every_tick(
+  schedule: Schedule,
   seasons: SeasonRates,
   sky: Sky,
   years: Int,
   index: Size,
   time: Int,
 ) {
-  require seasons.fits(sky), years >= 0, index < seasons.rates.size
+  require schedule.has_rates(seasons), seasons.fits(sky), years >= 0, index < seasons.rates.size
   require seasons.ticks_before[index] <= time <= seasons.ticks_before[index + 1]
   decreases (years, index, time)
 
   spec count = seasons.rates.size
   spec start = seasons.ticks_before[index]
-  claim Schedule.seasonal(Frozen.of(seasons)).total_at(sky, years * sky.year_length() + time)
+  claim schedule.total_at(sky, years * sky.year_length() + time)
     == years * seasons.given_before[count]
       + seasons.given_before[index]
       + seasons.rates[index].given(sky, start, time)
 
   if time > start {
-    totals_count_every_tick(seasons, sky, years, index, time - 1)
+    totals_count_every_tick(schedule, seasons, sky, years, index, time - 1)
     during_the_season(seasons, years, index, time - 1)
     same_every_year(seasons.rates[index], sky, years, time - 1)
   } else if index > 0 {
-    totals_count_every_tick(seasons, sky, years, index - 1, time)
+    totals_count_every_tick(schedule, seasons, sky, years, index - 1, time)
   } else if years > 0 {
-    totals_count_every_tick(seasons, sky, years - 1, count - 1, sky.year_length())
+    totals_count_every_tick(schedule, seasons, sky, years - 1, count - 1, sky.year_length())
   }
 }
 
@@ -87,7 +92,7 @@ pub proof fn rate_keeps_to_the_seasons(
   spec index = calendar.seasons.find_where(season => season.name == date.season) else 0
   spec days = calendar.days_before(index) + date.day - 1
   spec time = days * sky.day_length + date.time.ms_since_midnight() * ratio.real + date.ticks
-  if schedule is :seasonal(seasons) {
+  if schedule is :seasonal(seasons, _) {
     prove calendar.days_before(index + 1)
       == calendar.days_before(index) + calendar.seasons[index].days
     prove at == (date.year - 1) * seasons.ticks_before[seasons.rates.size] + time
