@@ -1,6 +1,6 @@
 // The camp, and how it moves through time by jumping from one event to the next.
 import ./rates { Grains, Rate }
-import ./schedule { Schedule, never_negative }
+import ./schedule { Schedule, Sliver, never_negative }
 import ./sky { Sky }
 import ./ticks { Ticks }
 
@@ -47,6 +47,7 @@ pub data Camp {
   fires: List<Fire>,
   items: List<Item>,
   full_progress: Grains,  // This is 100%, at which an item changes state.
+  sliver: Sliver,         // Less than this is used up at once when its rate stops.
 }
   where every item in items {
     item.progress < full_progress
@@ -135,7 +136,10 @@ fn Camp.next_event(self, sky: Sky, limit: Ticks) -> Ticks {
       every at in @now..next { fire_keeps_state(@fires[i], sky, @now, at) }
     }
 
-    if fire.is_burning() { next = fire.burns.reaches(fire.fuel, sky, @now, next) }
+    if fire.is_burning() {
+      next = fire.burns.finishes(fire.fuel, @sliver, sky, @now, next)
+    }
+
     if fire.is_embers() { next = min(@now + fire.embers_left, next) }
   }
 
@@ -149,33 +153,47 @@ fn Camp.next_event(self, sky: Sky, limit: Ticks) -> Ticks {
     }
 
     if item.rate(@fires) is some(rate) {
-      next = rate.reaches(@full_progress - item.progress, sky, @now, next)
+      next = rate.finishes(@full_progress - item.progress, @sliver, sky, @now, next)
     }
 
     if item.freezing_rate(@fires) is some(rate) {
-      next = rate.reaches(@full_progress - item.freezing, sky, @now, next)
+      next = rate.finishes(@full_progress - item.freezing, @sliver, sky, @now, next)
     }
   }
 
   next
 }
 
-// Moves the item from one moment to another, and changes its state if it has got to `full`.
-fn Item.jump(edit self, fires: [Fire], full: Grains, sky: Sky, from: Ticks, to: Ticks) {
-  require from < to
-  proved require @state.fits(sky), @freezing < full
+// Says whether the rate that applies until `at` is above zero, and the one from then on isn't.
+fn stops(rate: Schedule?, next: Schedule?, sky: Sky, at: Ticks) -> Bool {
+  require at > 0
 
-  spec camp = Camp { now: from, fires, items: [], full_progress: full }
-  claim self == progressed(old self, camp, sky, to)
+  claim result == drops_to_zero(rate, next, sky, at)
 
-  rate = @rate(fires) else return
-  progress = @progress + rate.gain(sky, from, to)
-  freezing = @freezing + (@freezing_rate(fires)?.gain(sky, from, to) else 0)
+  rate?.runs(sky, at - 1) == true and next?.runs(sky, at) != true
+}
+
+// Moves an item of `camp` on to `to`, and changes its state if that's due.
+fn Item.jump(edit self, camp: Camp, fires_then: [Fire], sky: Sky, to: Ticks) {
+  require camp.now < to
+  proved require @state.fits(sky), @freezing < camp.full_progress
+
+  claim self == progressed(old self, camp, fires_then, sky, to)
+
+  rate = @rate(camp.fires) else return
+  freezing_rate = @freezing_rate(camp.fires)
+  progress = @progress + rate.gain(sky, camp.now, to)
+  freezing = @freezing + (freezing_rate?.gain(sky, camp.now, to) else 0)
+
+  (full, nearly) = (camp.full_progress, camp.full_progress - camp.sliver)
+  freezes = freezing >= full or (freezing > nearly and stops(freezing_rate, freezing_rate, sky, to))
+  finishes = progress >= full
+    or (progress > nearly and stops(rate, if freezes { none } else { @rate(fires_then) }, sky, to))
 
   // Food that would spoil and freeze in the same tick spoils.
-  if progress >= full {
+  if finishes {
     @finish()
-  } else if freezing >= full and @state is :fresh(food) {
+  } else if freezes and @state is :fresh(food) {
     (@state, @progress, @freezing, @spoilage) = (:frozen(food), 0, 0, progress)
   } else {
     (@progress, @freezing) = (progress, freezing)
@@ -183,31 +201,34 @@ fn Item.jump(edit self, fires: [Fire], full: Grains, sky: Sky, from: Ticks, to: 
 }
 
 // Burns fuel or else fades embers, from one moment to another. Either uses only what's left.
-fn Fire.jump(edit self, sky: Sky, from: Ticks, to: Ticks) {
+fn Fire.jump(edit self, sliver: Sliver, sky: Sky, from: Ticks, to: Ticks) {
   require from < to
   proved require @burns.fits(sky)
 
-  claim self == burned(old self, sky, from, to)
+  claim self == burned(old self, sliver, sky, from, to)
 
   if @is_burning() {
     @fuel -= min(@burns.gain(sky, from, to), @fuel)
+    if @fuel < sliver and stops(@burns, @burns, sky, to) { @fuel = 0 }
   } else {
     @embers_left -= min(to - from, @embers_left)
   }
 }
 
-// Moves to `to` at the present rates, so no event may come before it.
-fn Camp.jump(edit self, sky: Sky, to: Ticks) {
+// Moves to `to` at the present rates, so no event may come before it. Returns what happened then.
+fn Camp.jump(edit self, sky: Sky, to: Ticks) -> List<Entry> {
   require @now < to
   proved require @fits(sky)
 
-  claim self == at_present_rates(old self, sky, to)
+  claim self == at_present_rates(old self, sky, to) and result == news(old self, self)
 
-  // The items go first, since a fire that dies at `to` has warmed them all the way there.
-  for edit item in @items { item.jump(@fires, @full_progress, sky, @now, to) }
+  before = copy self
+  for edit fire in @fires { fire.jump(@sliver, sky, @now, to) }
 
-  for edit fire in @fires { fire.jump(sky, @now, to) }
+  // A fire that dies at `to` has warmed the items all the way there.
+  for edit item in @items { item.jump(before, @fires, sky, to) }
   @now = to
+  entries_between(before, self)
 }
 
 // Moves to the next event, or to `limit` if that comes sooner, and returns what happened then.
@@ -222,9 +243,7 @@ fn Camp.step(edit self, sky: Sky, limit: Ticks) -> List<Entry> {
   proof jump_skips_nothing(self, sky, next)
   proof jump_misses_no_news(self, sky, next)
 
-  before = copy self
   @jump(sky, next)
-  entries_between(before, self)
 }
 
 // Moves the camp to `until`, and returns the diary of what happened.

@@ -18,15 +18,16 @@ fn fire(fuel: Grains, burns: Grains = 1, embers: Ticks = 0) -> Fire {
 }
 
 // A camp with one item, which is near all of the fires.
-fn camp_of(fires: [Fire], state: State) -> Camp {
+fn camp_of(fires: [Fire], state: State, progress: Grains = 0, sliver: Sliver = 1) -> Camp {
   item = Item {
     name: "item",
     kind: "item",
     near: List.filled_by(fires.size, index => index),
     state,
+    progress,
   }
 
-  Camp { now: 0, fires, items: [item], full_progress: 100 }
+  Camp { now: 0, fires, items: [item], full_progress: 100, sliver }
 }
 
 fn after(take camp: Camp, until: Ticks) -> Camp {
@@ -132,6 +133,35 @@ test "embers may outlast the game's clock" {
   expect after(camp, last).fires[0].embers_left == 7
 }
 
+test "going cold finishes what's all but done, unless the cold rate carries on" {
+  (progress, cold, events) = each(
+    (48, 0, "5 dried, 5 died"),
+    (47, 0, "5 died, 5 went_cold"),
+    (48, 1, "5 died, 5 went_cold, 7 dried"),
+  )
+  expect diary(camp_of([fire(5)], :wet(pace(10, cold)), progress, sliver: 3), 50) == events
+}
+
+test "a rate doesn't stop at sunrise if the item goes cold just then, and dries on by day" {
+  dries = Pace { warm: :all_year(Rate { per_dark_tick: 10 }), cold: per_tick(1) }
+  expect diary(camp_of([fire(6)], :wet(dries), progress: 38, sliver: 3), 50)
+    == "6 died, 6 went_cold, 8 dried"
+  expect diary(camp_of([fire(7)], :wet(dries), progress: 38, sliver: 3), 50) == "6 dried, 7 died"
+}
+
+test "food that's all but spoiled spoils as it freezes, but only if it was spoiling" {
+  (spoils, progress, events) = each((1, 92, "6 spoiled"), (1, 89, "6 froze"), (0, 98, "6 froze"))
+  freezes = Schedule.all_year(Rate { per_dark_tick: each(16, 17) })
+  kind = Frozen.of(FoodKind { thaws: pace(0, 0), spoils: pace(0, spoils), freezes })
+  expect diary(camp_of([], :fresh(kind), progress, sliver: 5), 50) == events
+}
+
+test "food that thaws as it goes cold hasn't begun to spoil, so that doesn't stop" {
+  var camp = camp_of([fire(4)], :frozen(food(pace(24, 0), pace(5, 0))), sliver: 5)
+  camp.items[0].spoilage = 99
+  expect diary(camp, 4_000_000_000_000_000_000) == "4 thawed, 4 died, 4 went_cold"
+}
+
 // A small world, whose numbers are low enough for events to fall together.
 type Hour = Int where 0 <= it <= 24
 type Few = Int where 0 <= it <= 4
@@ -153,7 +183,14 @@ data SmallItem {
 }
 
 type Suns = List<(Hour, Hour)> where 1 <= it.size <= 4
-data SmallWorld { suns: Suns, now: Size, fires: List<SmallFire>, items: List<SmallItem> }
+
+data SmallWorld {
+  suns: Suns,
+  sliver: Sliver,
+  now: Size,
+  fires: List<SmallFire>,
+  items: List<SmallItem>,
+}
 
 fn SmallRate.real(self) -> Schedule {
   :all_year(Rate { per_light_tick: @light, per_dark_tick: @dark, per_night: @night })
@@ -162,7 +199,7 @@ fn SmallRate.real(self) -> Schedule {
 fn SmallPace.real(self) -> Pace { Pace { warm: @warm.real(), cold: @cold.real() } }
 
 fn SmallWorld.real(self) -> Camp {
-  var camp = Camp { now: @now, fires: [], items: [], full_progress: 100 }
+  var camp = Camp { now: @now, fires: [], items: [], full_progress: 100, sliver: @sliver }
   for index, small in @fires {
     camp.fires.push(Fire {
       name: "f{index}",
@@ -203,19 +240,30 @@ fn SmallWorld.real(self) -> Camp {
   camp
 }
 
-// The model keeps no totals. It looks up the sun afresh for every tick.
-fn SmallWorld.gain(self, rate: SmallRate) -> Int {
+// Returns how much of the night is gone and its length, or none by day. The model keeps no totals.
+// It looks up the sun afresh for every tick.
+fn SmallWorld.night(self) -> (Int, Int)? {
   for day in @now / 24 - 1..=@now / 24 {
     (evening, morning) = (@suns[day.floor_mod(@suns.size)], @suns[(day + 1) % @suns.size])
     sunset = day * 24 + max(evening.0, evening.1)
     sunrise = (day + 1) * 24 + min(morning.0, morning.1)
-    if sunset <= @now < sunrise {
-      (gone, length) = (@now - sunset, sunrise - sunset)
-      return rate.dark + rate.night * (gone + 1) / length - rate.night * gone / length
-    }
+    if sunset <= @now < sunrise { return (@now - sunset, sunrise - sunset) }
   }
 
-  rate.light
+  none
+}
+
+fn SmallWorld.gain(self, rate: SmallRate) -> Int {
+  (gone, length) = @night() else return rate.light
+  rate.dark + rate.night * (gone + 1) / length - rate.night * gone / length
+}
+
+fn SmallWorld.is_on(self, rate: SmallRate) -> Bool {
+  if @night() is none { rate.light > 0 } else { rate.dark + rate.night > 0 }
+}
+
+fn SmallWorld.is_done(self, left: Int, has_stopped: Bool) -> Bool {
+  left < if has_stopped { @sliver } else { 1 }
 }
 
 fn has_fire(item: SmallItem, fires: [SmallFire]) -> Bool {
@@ -225,6 +273,25 @@ fn has_fire(item: SmallItem, fires: [SmallFire]) -> Bool {
 fn SmallWorld.tick(edit self, edit entries: List<Entry>) {
   was = copy self
   @now += 1
+  next_tick = copy self
+  var fire_entries = List<Entry>()
+  for index, edit small in @fires {
+    if small.fuel > 0 {
+      left = small.fuel - was.gain(small.burns)
+      has_stopped = was.is_on(small.burns) and not next_tick.is_on(small.burns)
+      small.fuel = if was.is_done(left, has_stopped) { 0 } else { left }
+      event: Event = if small.embers > 0 { :burned_down } else { :died }
+      if small.fuel == 0 {
+        fire_entries.push(Entry { at: @now, name: "f{index}", event })
+      }
+    } else if small.embers > 0 {
+      small.embers -= 1
+      if small.embers == 0 {
+        fire_entries.push(Entry { at: @now, name: "f{index}", event: :died })
+      }
+    }
+  }
+
   for index, edit item in @items {
     (next, event): (Stage, Event) = match item.stage {
       :frozen => (:fresh, :thawed)
@@ -234,39 +301,33 @@ fn SmallWorld.tick(edit self, edit entries: List<Entry>) {
     }
 
     rates = if item.stage == :fresh { item.spoils } else { item.thaws_or_dries }
-    progress =
-      item.progress + was.gain(if has_fire(item, was.fires) { rates.warm } else { rates.cold })
-    item.progress = if progress < 100 { progress } else { 0 }
-    if progress >= 100 {
+    rate = if has_fire(item, was.fires) { rates.warm } else { rates.cold }
+    next_rate = if has_fire(item, @fires) { rates.warm } else { rates.cold }
+    var freezes = false
+    if item.stage == :fresh and not has_fire(item, was.fires) and item.freezes is some(frost) {
+      freezing = item.freezing + was.gain(frost)
+      freezes = was.is_done(100 - freezing, was.is_on(frost) and not next_tick.is_on(frost))
+      if not freezes { item.freezing = freezing }
+    }
+
+    progress = item.progress + was.gain(rate)
+    if was.is_done(
+      100 - progress,
+      was.is_on(rate) and (freezes or not next_tick.is_on(next_rate)),
+    ) {
+      item.progress = 0
       if item.stage == :frozen { (item.progress, item.freezing) = (item.spoilage, 0) }
       item.stage = next
       entries.push(Entry { at: @now, name: "i{index}", event })
-    } else if item.stage == :fresh
-        and not has_fire(item, was.fires)
-        and item.freezes is some(rate) {
-      freezing = item.freezing + was.gain(rate)
-      if freezing < 100 {
-        item.freezing = freezing
-      } else {
-        (item.stage, item.progress, item.spoilage) = (:frozen, 0, progress)
-        entries.push(Entry { at: @now, name: "i{index}", event: :froze })
-      }
+    } else if freezes {
+      (item.stage, item.progress, item.spoilage) = (:frozen, 0, progress)
+      entries.push(Entry { at: @now, name: "i{index}", event: :froze })
+    } else {
+      item.progress = progress
     }
   }
 
-  for index, edit small in @fires {
-    if small.fuel > 0 {
-      small.fuel = max(small.fuel - was.gain(small.burns), 0)
-      event: Event = if small.embers > 0 { :burned_down } else { :died }
-      if small.fuel == 0 { entries.push(Entry { at: @now, name: "f{index}", event }) }
-    } else if small.embers > 0 {
-      small.embers -= 1
-      if small.embers == 0 {
-        entries.push(Entry { at: @now, name: "f{index}", event: :died })
-      }
-    }
-  }
-
+  entries.append(fire_entries)
   for index, item in @items {
     if item.stage is :spoiled | :dry { continue }
     if has_fire(item, was.fires) and not has_fire(item, @fires) {
@@ -278,12 +339,14 @@ fn SmallWorld.tick(edit self, edit entries: List<Entry>) {
 test "long and split absences both match a model that goes tick by tick" (
   suns: Suns,
   start: Many,
+  leeway: Many,
   fires: List<SmallFire>,
   items: List<SmallItem>,
   absences: List<Many>,
 ) {
   sky = Sky.of_days(suns.map(((a, b)) => Day { sunrise: min(a, b), sunset: max(a, b) }), 24)
-  var model = SmallWorld { suns, now: start, fires, items }, model_diary = List<Entry>()
+  var model = SmallWorld { suns, sliver: leeway + 1, now: start, fires, items }
+  var model_diary = List<Entry>()
   var whole = model.real(), split = model.real(), split_diary = List<Entry>()
   for absence in absences {
     for _ in 0..absence { model.tick(edit model_diary) }

@@ -14,7 +14,7 @@ pub fn Camp.freezes_more_than(self, limit: Size, sky: Sky, until: Ticks) -> Bool
   claim terminates
 
   if @now == until { return false }
-  deaths = @fires.map(fire => fire.warm_until(sky, @now, until))
+  deaths = @fires.map(fire => fire.warm_until(@sliver, sky, @now, until))
   var count = 0
   proof freezes_of_all(self, sky, until)
   for index, item in @items {
@@ -42,14 +42,14 @@ pub fn Camp.freezes_more_than(self, limit: Size, sky: Sky, until: Ticks) -> Bool
 }
 
 // Returns when the fire dies, or `limit` if that comes sooner.
-fn Fire.warm_until(self, sky: Sky, now: Ticks, limit: Ticks) -> Ticks {
+fn Fire.warm_until(self, sliver: Sliver, sky: Sky, now: Ticks, limit: Ticks) -> Ticks {
   require now < limit
   proved require @burns.fits(sky)
 
   claim dies_at(self, result, sky, now, limit)
 
   if not @is_burning() { return min(now + @embers_left, limit) }
-  out_of_fuel = @burns.reaches(@fuel, sky, now, limit)
+  out_of_fuel = @burns.finishes(@fuel, sliver, sky, now, limit)
   prove every at in out_of_fuel..limit { @burns.given(sky, now, at) >= @fuel } by {
     never_negative(@burns, sky, out_of_fuel, at)
   }
@@ -67,5 +67,11 @@ fn Camp.with_only(self, item: Item, deaths: [Ticks]) -> Camp {
     (fires, near) = ([@fires[last]], [0])
   }
 
-  Camp { now: @now, fires, items: [Item { ..item, near }], full_progress: @full_progress }
+  Camp {
+    now: @now,
+    fires,
+    items: [Item { ..item, near }],
+    full_progress: @full_progress,
+    sliver: @sliver,
+  }
 }

@@ -747,6 +747,33 @@ test "less than a ten-millionth is used up as its rate stops, and any more waits
   })
 }
 
+test "an absence may end just before, at or after the sunrise that uses up a fire" with scenarios {
+  first = each("69m59.999s", "70m", "70m1ms")
+  with_tool(() => {
+    write_file("world", spring_world(`"fires": {"log": {"burns": "4 per night", "embers": 90}}`))
+    write_camp(
+      fires: `{"name": "nying", "kind": "log", "fuel": "400000009/100000000"}`,
+      date: spring_dusk,
+    )
+    whole = events_of("world camp --for 75m --save whole")
+    expect whole == ["2027-01-07 23:10:00 year 1, Vår 2, 07:00:00 day nying burns down to embers"]
+
+    early = events_of("world camp --for {first} --save camp")
+    expect early.is_empty() == (first == "69m59.999s")
+    expect early + events_of("world camp --until 2027-01-07T23:15:00+01:00 --save camp") == whole
+    expect read_file("camp") == read_file("whole")
+  })
+}
+
+test "while even the least rate runs on, nothing happens early" with scenarios {
+  with_tool(() => {
+    write_file("world", spring_world(`"fires": {"log": {"burns": "0.000001 per night"}}`, game: 1))
+    write_camp(fires: `{"name": "nying", "kind": "log", "fuel": "1/20000000"}`, date: spring_dusk)
+    expect events_of("world camp --for 1d")
+      == ["2027-01-07 22:42:00 year 1, Vår 1, 17:42:00 night nying burns out"]
+  })
+}
+
 test "a reader that goes away ends the tool with 141" with scenarios {
   with_tool(() => {
     process = start_command("world camp --for 9h")

@@ -9,6 +9,7 @@ import ./camp {
 import ./clocks { RealTime }
 import ./quantity { Quantity, changes_grains, is_rounded, limits_hold_at_any_ratio, max_units }
 import ./rates { Grains, grains_per_unit }
+import ./schedule { Sliver }
 import ./sky { Sky }
 import ./ticks { Ratio, Ticks }
 import ./world { Mistake, Name, World }
@@ -94,11 +95,14 @@ fn CampFile.load(self, world: World) -> Save {
 
   Save {
     real_time: @left.real,
-    camp: Camp { now, fires, items, full_progress: full_progress(world) },
+    camp: Camp { now, fires, items, full_progress: full_progress(world), sliver: sliver(world) },
   }
 }
 
 fn full_progress(world: World) -> Grains { 100 * grains_per_unit(world.ratio) }
+
+// This is a ten-millionth of a unit, which is a whole number of grains at any ratio.
+fn sliver(world: World) -> Sliver { grains_per_unit(world.ratio) / 10_000_000 }
 
 // The diary has only names to tell things apart.
 fn check_names(file: CampFile) {

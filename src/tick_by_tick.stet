@@ -14,26 +14,40 @@ pub spec fn left_running(camp: Camp, sky: Sky, until: Ticks) -> Camp {
 }
 
 spec fn at_present_rates(camp: Camp, sky: Sky, to: Ticks) -> Camp {
-  Camp {
-    now: to,
-    fires: camp.fires.map(fire => burned(fire, sky, camp.now, to)),
-    items: camp.items.map(item => progressed(item, camp, sky, to)),
-    full_progress: camp.full_progress,
-  }
+  fires = camp.fires.map(fire => burned(fire, camp.sliver, sky, camp.now, to))
+  items = camp.items.map(item => progressed(item, camp, fires, sky, to))
+  Camp { ..camp, now: to, fires, items }
 }
 
-spec fn burned(fire: Fire, sky: Sky, from: Ticks, to: Ticks) -> Fire {
+// `rate` is above zero in the tick that ends at `at`, and `next` isn't in the tick after it.
+spec fn drops_to_zero(rate: Schedule?, next: Schedule?, sky: Sky, at: Int) -> Bool {
+  (rate?.is_above_zero(sky, at - 1) else false) and not (next?.is_above_zero(sky, at) else false)
+}
+
+// An event happens once nothing is left, or when its rate stops with less than a sliver left.
+spec fn is_due(left: Int, sliver: Sliver, rate_stops: Bool) -> Bool {
+  left <= 0 or (rate_stops and left < sliver)
+}
+
+spec fn burned(fire: Fire, sliver: Sliver, sky: Sky, from: Ticks, to: Ticks) -> Fire {
   if fire.fuel == 0 {
     return Fire { ..fire, embers_left: max(fire.embers_left - max(to - from, 0), 0) }
   }
 
-  Fire { ..fire, fuel: max(fire.fuel - gained(fire.burns, sky, from, to), 0) }
+  left = fire.fuel - gained(fire.burns, sky, from, to)
+  is_spent = is_due(left, sliver, drops_to_zero(fire.burns, fire.burns, sky, to))
+  Fire { ..fire, fuel: if is_spent { 0 } else { left } }
 }
 
-spec fn progressed(item: Item, camp: Camp, sky: Sky, to: Ticks) -> Item {
+// `fires_then` are the camp's fires as they are at `to`.
+spec fn progressed(item: Item, camp: Camp, fires_then: [Fire], sky: Sky, to: Ticks) -> Item {
   rate = rate_of(item, camp.fires) else return item
+  next = if is_due_to_freeze(item, camp, sky, to) { none } else { rate_of(item, fires_then) }
   progress = item.progress + gained(rate, sky, camp.now, to)
-  if progress < camp.full_progress { return chilled(Item { ..item, progress }, camp, sky, to) }
+  if not is_due(camp.full_progress - progress, camp.sliver, drops_to_zero(rate, next, sky, to)) {
+    return chilled(Item { ..item, progress }, camp, sky, to)
+  }
+
   match item.state {
     :frozen(food) => Item {
       ..item,
@@ -51,9 +65,17 @@ spec fn progressed(item: Item, camp: Camp, sky: Sky, to: Ticks) -> Item {
 // Only food that hasn't spoiled by `to` can freeze then.
 spec fn chilled(item: Item, camp: Camp, sky: Sky, to: Ticks) -> Item {
   (:fresh(food), some(rate)) = (item.state, freezing_rate_of(item, camp.fires)) else return item
-  freezing = item.freezing + gained(rate, sky, camp.now, to)
-  if freezing < camp.full_progress { return Item { ..item, freezing } }
-  Item { ..item, state: :frozen(food), progress: 0, freezing: 0, spoilage: item.progress }
+  if is_due_to_freeze(item, camp, sky, to) {
+    Item { ..item, state: :frozen(food), progress: 0, freezing: 0, spoilage: item.progress }
+  } else {
+    Item { ..item, freezing: item.freezing + gained(rate, sky, camp.now, to) }
+  }
+}
+
+spec fn is_due_to_freeze(item: Item, camp: Camp, sky: Sky, to: Ticks) -> Bool {
+  rate = freezing_rate_of(item, camp.fires) else return false
+  left = camp.full_progress - item.freezing - gained(rate, sky, camp.now, to)
+  is_due(left, camp.sliver, drops_to_zero(rate, rate, sky, to))
 }
 
 spec fn freezing_rate_of(item: Item, fires: [Fire]) -> Schedule? {

@@ -55,8 +55,9 @@ proof fn jumps_join(camp: Camp, sky: Sky, middle: Ticks, to: Ticks) {
   spec halfway = at_present_rates(camp, sky, middle)
   claim at_present_rates(halfway, sky, to) == at_present_rates(camp, sky, to)
 
+  spec fires = at_present_rates(camp, sky, to).fires
   prove every i, item in camp.items {
-    progressed(halfway.items[i], halfway, sky, to) == progressed(item, camp, sky, to)
+    progressed(halfway.items[i], halfway, fires, sky, to) == progressed(item, camp, fires, sky, to)
   }
 }
 
@@ -133,7 +134,7 @@ proof fn fire_burns_alone(camp: Camp, sky: Sky, index: Size, until: Ticks) {
 
   spec fire = camp.fires[index]
   spec later = left_running(camp, sky, until).fires[index]
-  spec at_once = burned(fire, sky, camp.now, until)
+  spec at_once = burned(fire, camp.sliver, sky, camp.now, until)
   claim later == Fire { ..at_once, embers_left: later.embers_left }
   claim later.embers_left <= fire.embers_left
   claim if later.fuel > 0 or fire.fuel == 0 { later == at_once }
