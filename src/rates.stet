@@ -1,6 +1,6 @@
 // Rates per real minute, game hour or night, and how much they give between two moments.
 import ./sky {
-  Elapsed, Sky, daylight_is_counted, during_the_day, during_the_night, one_tick, years_are_alike,
+  Sky, daylight_is_counted, during_the_day, during_the_night, one_tick, years_are_alike,
 }
 import ./ticks { Ratio, Ticks, ms_per_hour, ms_per_minute }
 
@@ -89,7 +89,11 @@ pub fn Rate.stopwatch(self) -> Rate {
 // Returns all that the rate has given since the start of year 1. Only the share of an unfinished
 // night is rounded. Gains are differences of these totals, so that rounding never builds up, and
 // doesn't depend on where an absence is split.
-fn Rate.total(self, elapsed: Elapsed) -> Grains {
+pub fn Rate.total(self, sky: Sky, at: Ticks) -> Grains {
+  claim result == @total_at(sky, at)
+
+  proof one_tick(sky, at)
+  elapsed = sky.elapsed(at)
   tonight = if elapsed.night is some(night) {
     @per_night.mul_div(night.gone, night.length, :floor) else never
   } else {
@@ -108,7 +112,5 @@ pub fn Rate.gain(self, sky: Sky, from: Ticks, to: Ticks) -> Grains {
 
   claim result == @given(sky, from, to)
 
-  proof one_tick(sky, from)
-  proof one_tick(sky, to)
-  @total(sky.elapsed(to)) - @total(sky.elapsed(from))
+  @total(sky, to) - @total(sky, from)
 }

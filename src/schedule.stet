@@ -171,29 +171,29 @@ pub fn Schedule.runs(self, sky: Sky, at: Ticks) -> Bool {
   rate.runs(is_light: sky.elapsed(at).night is none)
 }
 
-// Returns all that the rates have given since the start of year 1.
-fn SeasonRates.total(self, sky: Sky, at: Ticks) -> Grains {
+// Returns a running total of what the schedule has given.
+fn Schedule.total(self, sky: Sky, at: Ticks) -> Grains {
   proved require @fits(sky)
 
-  claim every schedule: Schedule {
-    if schedule.has_rates(self) { result == schedule.total_at(sky, at) }
-  }
+  // A plain rate's total includes the part of the first night that came before year 1.
+  spec head_start = if self is :all_year(rate) { rate.total_at(sky, 0) } else { 0 }
+  claim result == head_start + @total_at(sky, at)
 
-  year_length = @ticks_before[@rates.size]
-  (years, time) = (at / year_length, at % year_length)
-  season = @season_at(time)
-  spec total = @given_before[@rates.size] * years
-    + @given_before[season]
-    + @rates[season].given(sky, @ticks_before[season], time)
-  prove every schedule: Schedule {
-    if schedule.has_rates(self) { total == schedule.total_at(sky, at) }
-  } by {
-    totals_count_every_tick(schedule, self, sky, years, season, time)
+  match self {
+    :all_year(rate) => {
+      proof gives_what_its_rate_does(self, rate, sky, 0, at)
+      rate.total(sky, at)
+    }
+    :seasonal(seasons, _) => {
+      year_length = seasons.ticks_before[seasons.rates.size]
+      (years, time) = (at / year_length, at % year_length)
+      season = seasons.season_at(time)
+      proof totals_count_every_tick(self, seasons, sky, years, season, time)
+      seasons.given_before[seasons.rates.size] * years
+        + seasons.given_before[season]
+        + seasons.rates[season].gain(sky, seasons.ticks_before[season], time)
+    }
   }
-
-  @given_before[@rates.size] * years
-    + @given_before[season]
-    + @rates[season].gain(sky, @ticks_before[season], time)
 }
 
 // Returns what the schedule gives from one moment to another.
@@ -203,13 +203,7 @@ pub fn Schedule.gain(self, sky: Sky, from: Ticks, to: Ticks) -> Grains {
 
   claim result == @given(sky, from, to)
 
-  match self {
-    :all_year(rate) => {
-      proof gives_what_its_rate_does(self, rate, sky, from, to)
-      rate.gain(sky, from, to)
-    }
-    :seasonal(seasons, _) => seasons.total(sky, to) - seasons.total(sky, from)
-  }
+  @total(sky, to) - @total(sky, from)
 }
 
 // Returns the first moment after `from` by which the schedule has given `goal`, or `limit` if that
@@ -222,14 +216,16 @@ pub fn Schedule.reaches(self, goal: Grains, sky: Sky, from: Ticks, limit: Ticks)
   claim every at in from..result { @given(sky, from, at) < goal }
   claim result == limit or @given(sky, from, result) >= goal
 
+  target = @total(sky, from) + goal
+
   // Most goals are beyond the limit, and those need no search.
-  var short: Ticks = if @gain(sky, from, limit - 1) < goal { limit - 1 } else { from }
+  var short: Ticks = if @total(sky, limit - 1) < target { limit - 1 } else { from }
   var enough = limit
   while enough - short > 1 {
     invariant @given(sky, from, short) < goal
 
     middle = short + (enough - short) / 2
-    if @gain(sky, from, middle) < goal { short = middle } else { enough = middle }
+    if @total(sky, middle) < target { short = middle } else { enough = middle }
   }
 
   prove every at in from..enough { @given(sky, from, at) < goal } by {
@@ -257,6 +253,11 @@ fn Schedule.next_stop(self, sky: Sky, from: Ticks, limit: Ticks) -> Ticks {
   claim result == limit or (@is_above_zero(sky, result - 1) and not @is_above_zero(sky, result))
 
   stopwatch = @stopwatch()
+
+  // There's no stop to search for if the rate runs in just the last ticks, or in all or none.
+  running = Ticks(stopwatch.gain(sky, from, limit))
+  if stopwatch.gain(sky, limit - running, limit) == running { return limit }
+
   started = stopwatch.reaches(1, sky, from, limit)
   var unbroken = started, latest = limit
   while unbroken < latest {
