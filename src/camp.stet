@@ -133,7 +133,7 @@ fn Camp.next_event(self, sky: Sky, limit: Ticks) -> Ticks {
   var next = limit
   for index, fire in @fires {
     invariant every i in 0..index {
-      every at in @now..next { fire_keeps_state(@fires[i], sky, @now, at) }
+      every at in @now..next { fire_keeps_state(@fires[i], self, sky, at) }
     }
 
     if fire.is_burning() {
@@ -145,7 +145,7 @@ fn Camp.next_event(self, sky: Sky, limit: Ticks) -> Ticks {
 
   for index, item in @items {
     invariant every fire in @fires {
-      every at in @now..next { fire_keeps_state(fire, sky, @now, at) }
+      every at in @now..next { fire_keeps_state(fire, self, sky, at) }
     }
 
     invariant every i in 0..index {

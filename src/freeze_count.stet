@@ -46,14 +46,10 @@ fn Fire.warm_until(self, sliver: Sliver, sky: Sky, now: Ticks, limit: Ticks) -> 
   require now < limit
   proved require @burns.fits(sky)
 
-  claim dies_at(self, result, sky, now, limit)
+  claim dies_at(self, result, sliver, sky, now, limit)
 
   if not @is_burning() { return min(now + @embers_left, limit) }
   out_of_fuel = @burns.finishes(@fuel, sliver, sky, now, limit)
-  prove every at in out_of_fuel..limit { @burns.given(sky, now, at) >= @fuel } by {
-    never_negative(@burns, sky, out_of_fuel, at)
-  }
-
   min(out_of_fuel + @embers_left, limit)
 }
 

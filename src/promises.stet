@@ -1,4 +1,4 @@
-// The promises of SPEC.md, and those about embers and freezing. `Camp.advance` equals
+// The promises of SPEC.md, and those about embers, freezing and slivers. `Camp.advance` equals
 // `left_running`, so they hold of both.
 part of camp
 
@@ -29,7 +29,7 @@ pub fn splitting_changes_nothing(camp: Camp, sky: Sky, visits: [Ticks], until: T
 }
 
 // Fuel never goes below zero and never grows. A fire that still burns has lost just what its rate
-// gives.
+// gives, and it only runs out sooner if its rate has stopped with less than a sliver left.
 pub proof fn fuel_only_burns_down(camp: Camp, sky: Sky, index: Size, until: Ticks) {
   require index < camp.fires.size, camp.now <= until
 
@@ -37,7 +37,9 @@ pub proof fn fuel_only_burns_down(camp: Camp, sky: Sky, index: Size, until: Tick
   spec used = fire.burns.given(sky, camp.now, until)
   spec fuel = left_running(camp, sky, until).fires[index].fuel
   claim 0 <= fuel <= fire.fuel
-  claim if used < fire.fuel { fuel == fire.fuel - used } else { fuel == 0 }
+  claim fuel == 0 or fuel == fire.fuel - used
+  claim (fuel > 0)
+    == (fire.fuel > 0 and fire.burns.leaves_some(fire.fuel, camp.sliver, sky, camp.now, until))
 
   fire_burns_alone(camp, sky, index, until)
 }
@@ -72,7 +74,7 @@ pub proof fn embers_last_their_time(camp: Camp, sky: Sky, index: Size, spent: Ti
 
 // If an item's last fire dies at `death`, the item gets the warm rate up to that exact moment, and
 // the cold rate from then on, which is also when it starts to freeze. This follows it for as long
-// as it stays in one state.
+// as it's at least a sliver from its next state.
 pub proof fn rate_changes_as_the_fire_dies(
   camp: Camp,
   sky: Sky,
@@ -96,7 +98,7 @@ pub proof fn rate_changes_as_the_fire_dies(
   spec freezes = freezing_rate_of(item, [])
   spec freezing = item.freezing
     + if freezes is some(rate) { gained(rate, sky, death, until) } else { 0 }
-  claim if progress < camp.full_progress and freezing < camp.full_progress {
+  claim if max(progress, freezing) + camp.sliver <= camp.full_progress {
     left_running(camp, sky, until).items[index] == Item { ..item, progress, freezing }
   }
 
@@ -153,5 +155,42 @@ pub proof fn only_cold_fresh_food_freezes(camp: Camp, sky: Sky, index: Size, at:
   claim if item.freezing > was.freezing
       or (item.state is :frozen(_) and was.state is not :frozen(_)) {
     was.state is :fresh(food) and food.freezes is not none and not is_warmed(was, before.fires)
+  }
+}
+
+// When a fire's rate stops, it's never left to burn on with less than a sliver.
+pub proof fn no_fire_waits_on_a_sliver(camp: Camp, sky: Sky, index: Size, at: Ticks) {
+  require index < camp.fires.size, camp.now < at, camp.fires[index].burns.stops_at(sky, at)
+
+  spec fuel = left_running(camp, sky, at).fires[index].fuel
+  claim fuel == 0 or fuel >= camp.sliver
+
+  fire_burns_alone(camp, sky, index, at)
+}
+
+// Nor is an item left less than a sliver from thawing, spoiling, drying or freezing when that
+// stops.
+pub proof fn no_item_waits_on_a_sliver(camp: Camp, sky: Sky, index: Size, at: Ticks) {
+  require index < camp.items.size, camp.now < at
+
+  spec before = left_running(camp, sky, at - 1)
+  spec after = left_running(camp, sky, at)
+  spec was = before.items[index]
+  spec item = after.items[index]
+  spec most = camp.full_progress - camp.sliver
+  spec rate = rate_of(was, before.fires)
+  claim if item.state == was.state and drops_to_zero(rate, rate_of(item, after.fires), sky, at) {
+    item.progress <= most
+  }
+
+  claim if was.state is :fresh(_)
+      and item.state is :frozen(_)
+      and drops_to_zero(rate, none, sky, at) {
+    item.spoilage <= most
+  }
+
+  claim if item.state == was.state
+      and freezing_rate_of(was, before.fires)?.stops_at(sky, at) == true {
+    item.freezing <= most
   }
 }

@@ -76,14 +76,30 @@ pub spec fn Schedule.given(self, sky: Sky, from: Int, to: Int) -> Int {
 // The rate is above zero in the tick that begins at `at`.
 pub spec fn Schedule.is_above_zero(self, sky: Sky, at: Int) -> Bool {
   opaque
-  at >= 0 and @rate_at(at).runs(sky.is_light(at))
+  if at < 0 { return false }
+  rate = @rate_at(at)
+  if sky.is_light(at) { rate.per_light_tick > 0 } else { rate.per_dark_tick + rate.per_night > 0 }
 }
 
-// Of an amount that it began on at `from`, the schedule has left nothing at `at`, or else less than
-// a sliver just as it stops.
-pub spec fn Schedule.uses_up(self, amount: Int, sliver: Int, sky: Sky, from: Int, at: Int) -> Bool {
-  left = amount - @given(sky, from, at)
-  left <= 0 or (left < sliver and @is_above_zero(sky, at - 1) and not @is_above_zero(sky, at))
+pub spec fn Schedule.stops_at(self, sky: Sky, at: Int) -> Bool {
+  @is_above_zero(sky, at - 1) and not @is_above_zero(sky, at)
+}
+
+// From `from` to `to`, there's always some of the amount left, and a sliver whenever the rate
+// stops.
+pub spec fn Schedule.leaves_some(
+  self,
+  amount: Int,
+  sliver: Int,
+  sky: Sky,
+  from: Int,
+  to: Int,
+) -> Bool {
+  decreases to - from
+
+  if to <= from { return true }
+  amount - @given(sky, from, to) >= (if @stops_at(sky, to) { sliver } else { 1 })
+    and @leaves_some(amount, sliver, sky, from, to - 1)
 }
 
 // In each season of the calendar, it has the rate that's named for it, or else the usual one.
@@ -249,18 +265,25 @@ fn Schedule.next_stop(self, sky: Sky, from: Ticks, limit: Ticks) -> Ticks {
   proved require @fits(sky)
 
   claim from < result <= limit
-  claim every at in from + 1..result { @is_above_zero(sky, at) or not @is_above_zero(sky, at - 1) }
-  claim result == limit or (@is_above_zero(sky, result - 1) and not @is_above_zero(sky, result))
+  claim every at in from + 1..result { not @stops_at(sky, at) }
+  claim result == limit or @stops_at(sky, result)
 
   stopwatch = @stopwatch()
 
   // There's no stop to search for if the rate runs in just the last ticks, or in all or none.
+  proof stopwatch_counts(self, sky, from, limit)
   running = Ticks(stopwatch.gain(sky, from, limit))
+  proof stopwatch_counts(self, sky, from, limit - running)
+  proof stopwatch_counts(self, sky, limit - running, limit)
   if stopwatch.gain(sky, limit - running, limit) == running { return limit }
 
   started = stopwatch.reaches(1, sky, from, limit)
   var unbroken = started, latest = limit
   while unbroken < latest {
+    invariant started <= unbroken <= latest <= limit
+    invariant stopwatch.given(sky, started, unbroken) == unbroken - started
+    invariant latest == limit or stopwatch.given(sky, started, latest + 1) != latest + 1 - started
+
     middle = latest - (latest - unbroken) / 2
     if stopwatch.gain(sky, started, middle) == middle - started {
       unbroken = middle
@@ -269,6 +292,7 @@ fn Schedule.next_stop(self, sky: Sky, from: Ticks, limit: Ticks) -> Ticks {
     }
   }
 
+  proof idle_and_then_running(self, sky, from, started, unbroken)
   unbroken
 }
 
@@ -286,17 +310,25 @@ pub fn Schedule.finishes(
   proved require @fits(sky)
 
   claim from < result <= limit
-  claim every at in from + 1..result { not @uses_up(amount, sliver, sky, from, at) }
-  claim result == limit or @uses_up(amount, sliver, sky, from, result)
+  claim every at in from..limit { @leaves_some(amount, sliver, sky, from, at) == (at < result) }
 
+  // No stop matters until less than a sliver is left.
   nearly: Ticks = if amount < sliver {
     from + 1
   } else {
     @reaches(amount - sliver + 1, sky, from, limit)
   }
 
-  if nearly == limit { return limit }
-  left = amount - @gain(sky, from, nearly)
-  if left <= 0 { return nearly }
-  @next_stop(sky, nearly - 1, @reaches(left, sky, nearly, limit))
+  var end = nearly
+  if nearly < limit {
+    left = amount - @gain(sky, from, nearly)
+    if left > 0 {
+      end = @next_stop(sky, nearly - 1, @reaches(left, sky, nearly, limit))
+    }
+  }
+
+  proof never_negative(self, sky, nearly, end)
+  proof some_is_left(self, amount, sliver, sky, from, end - 1)
+  proof if end < limit { none_is_left(self, amount, sliver, sky, from, end, limit) }
+  end
 }

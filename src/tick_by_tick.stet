@@ -6,7 +6,7 @@ pub spec fn left_running(camp: Camp, sky: Sky, until: Ticks) -> Camp {
   decreases until
 
   claim result.now == max(camp.now, until)
-  claim result.full_progress == camp.full_progress
+  claim result.full_progress == camp.full_progress and result.sliver == camp.sliver
   claim result.fires.size == camp.fires.size and result.items.size == camp.items.size
 
   if until <= camp.now { return camp }

@@ -1,20 +1,22 @@
 // Why jumping from event to event gives the same camp as going tick by tick.
 part of camp
 
-spec fn fire_keeps_state(fire: Fire, sky: Sky, from: Ticks, to: Int) -> Bool {
-  if fire.fuel > 0 { return gained(fire.burns, sky, from, to) < fire.fuel }
-  fire.embers_left == 0 or to - from < fire.embers_left
+spec fn has_fuel(fire: Fire, sliver: Sliver, sky: Sky, from: Ticks, to: Int) -> Bool {
+  fire.fuel > 0 and fire.burns.leaves_some(fire.fuel, sliver, sky, from, to)
+}
+
+spec fn fire_keeps_state(fire: Fire, camp: Camp, sky: Sky, to: Int) -> Bool {
+  if fire.fuel > 0 { return has_fuel(fire, camp.sliver, sky, camp.now, to) }
+  fire.embers_left == 0 or to - camp.now < fire.embers_left
 }
 
 spec fn keeps_state(item: Item, camp: Camp, sky: Sky, to: Int) -> Bool {
-  rate = rate_of(item, camp.fires) else return true
-  item.progress + gained(rate, sky, camp.now, to) < camp.full_progress
-    and item.freezing + freezing_gained(item, camp, sky, to) < camp.full_progress
+  is_unfinished(item.progress, rate_of(item, camp.fires), camp, sky, to)
+    and is_unfinished(item.freezing, freezing_rate_of(item, camp.fires), camp, sky, to)
 }
 
-spec fn freezing_gained(item: Item, camp: Camp, sky: Sky, to: Int) -> Int {
-  rate = freezing_rate_of(item, camp.fires) else return 0
-  gained(rate, sky, camp.now, to)
+spec fn is_unfinished(done: Grains, rate: Schedule?, camp: Camp, sky: Sky, to: Int) -> Bool {
+  rate?.leaves_some(camp.full_progress - done, camp.sliver, sky, camp.now, to) else true
 }
 
 pub proof fn still_fits(camp: Camp, sky: Sky, until: Ticks) {
@@ -28,7 +30,7 @@ pub proof fn still_fits(camp: Camp, sky: Sky, until: Ticks) {
 
 // No fire or item has changed state by `to`.
 spec fn is_quiet(camp: Camp, sky: Sky, to: Int) -> Bool {
-  (every fire in camp.fires { fire_keeps_state(fire, sky, camp.now, to) })
+  (every fire in camp.fires { fire_keeps_state(fire, camp, sky, to) })
     and every item in camp.items { keeps_state(item, camp, sky, to) }
 }
 
@@ -36,21 +38,10 @@ proof fn quiet_earlier(camp: Camp, sky: Sky, to: Ticks) {
   require camp.now < to, is_quiet(camp, sky, to)
 
   claim is_quiet(camp, sky, to - 1)
-
-  // No fire had burned any more a tick earlier.
-  prove every fire in camp.fires { fire_keeps_state(fire, sky, camp.now, to - 1) } by {
-    never_negative(fire.burns, sky, to - 1, to)
-  }
-
-  // Neither progress nor freezing was any further on a tick earlier.
-  prove every item in camp.items { keeps_state(item, camp, sky, to - 1) } by {
-    never_negative(rate_of(item, camp.fires) else :all_year(Rate {}), sky, to - 1, to)
-    never_negative(freezing_rate_of(item, camp.fires) else :all_year(Rate {}), sky, to - 1, to)
-  }
 }
 
 proof fn jumps_join(camp: Camp, sky: Sky, middle: Ticks, to: Ticks) {
-  require camp.now <= middle <= to, is_quiet(camp, sky, middle)
+  require camp.now < middle <= to, is_quiet(camp, sky, middle)
 
   spec halfway = at_present_rates(camp, sky, middle)
   claim at_present_rates(halfway, sky, to) == at_present_rates(camp, sky, to)
@@ -128,18 +119,33 @@ proof fn jump_misses_no_news(camp: Camp, sky: Sky, to: Ticks) {
   }
 }
 
+proof fn last_tick_of_fire(camp: Camp, sky: Sky, index: Size, at: Ticks) {
+  require index < camp.fires.size, camp.now < at
+
+  spec was = left_running(camp, sky, at - 1).fires[index]
+  claim left_running(camp, sky, at).fires[index] == burned(was, camp.sliver, sky, at - 1, at)
+}
+
 proof fn fire_burns_alone(camp: Camp, sky: Sky, index: Size, until: Ticks) {
   require index < camp.fires.size, camp.now <= until
   decreases until
 
   spec fire = camp.fires[index]
   spec later = left_running(camp, sky, until).fires[index]
-  spec at_once = burned(fire, camp.sliver, sky, camp.now, until)
-  claim later == Fire { ..at_once, embers_left: later.embers_left }
+  claim later == Fire { ..fire, fuel: later.fuel, embers_left: later.embers_left }
+  claim (later.fuel > 0) == has_fuel(fire, camp.sliver, sky, camp.now, until)
   claim later.embers_left <= fire.embers_left
-  claim if later.fuel > 0 or fire.fuel == 0 { later == at_once }
+  claim if later.fuel > 0 {
+    later.fuel == fire.fuel - gained(fire.burns, sky, camp.now, until)
+      and later.embers_left == fire.embers_left
+  }
 
-  if camp.now < until { fire_burns_alone(camp, sky, index, until - 1) }
+  claim if fire.fuel == 0 { later == burned(fire, camp.sliver, sky, camp.now, until) }
+
+  if camp.now < until {
+    fire_burns_alone(camp, sky, index, until - 1)
+    last_tick_of_fire(camp, sky, index, until)
+  }
 }
 
 // A fire's embers have faded by less than `age` just if it still had fuel that long ago.
@@ -150,7 +156,7 @@ proof fn embers_tell_the_time(camp: Camp, sky: Sky, index: Size, age: Ticks, at:
 
   spec fire = camp.fires[index]
   spec faded = fire.embers_left - left_running(camp, sky, at).fires[index].embers_left
-  claim (faded < age) == (gained(fire.burns, sky, camp.now, at - age) < fire.fuel)
+  claim (faded < age) == has_fuel(fire, camp.sliver, sky, camp.now, at - age)
 
   if camp.now < at {
     fire_burns_alone(camp, sky, index, at - 1)
@@ -158,9 +164,9 @@ proof fn embers_tell_the_time(camp: Camp, sky: Sky, index: Size, age: Ticks, at:
   }
 }
 
-spec fn is_still_warm(fire: Fire, sky: Sky, from: Ticks, at: Int) -> Bool {
+spec fn is_still_warm(fire: Fire, sliver: Sliver, sky: Sky, from: Ticks, at: Int) -> Bool {
   if fire.fuel == 0 { return at - from < fire.embers_left }
-  gained(fire.burns, sky, from, at - fire.embers_left) < fire.fuel
+  has_fuel(fire, sliver, sky, from, at - fire.embers_left)
 }
 
 proof fn fire_cools_alone(camp: Camp, sky: Sky, index: Size, at: Ticks) {
@@ -168,7 +174,7 @@ proof fn fire_cools_alone(camp: Camp, sky: Sky, index: Size, at: Ticks) {
 
   spec fire = camp.fires[index]
   claim gives_warmth(left_running(camp, sky, at).fires[index])
-    == is_still_warm(fire, sky, camp.now, at)
+    == is_still_warm(fire, camp.sliver, sky, camp.now, at)
 
   fire_burns_alone(camp, sky, index, at)
   if fire.fuel > 0 and fire.embers_left > 0 {
@@ -195,7 +201,7 @@ proof fn progress_while_warm(camp: Camp, sky: Sky, index: Size, pace: Pace, unti
 
   spec item = camp.items[index]
   spec progress = item.progress + gained(pace.warm, sky, camp.now, until)
-  claim if progress < camp.full_progress {
+  claim if progress + camp.sliver <= camp.full_progress {
     left_running(camp, sky, until).items[index] == Item { ..item, progress }
   }
 

@@ -61,14 +61,22 @@ proof fn more_items_freeze_more(count: Int, camp: Camp, sky: Sky, until: Ticks) 
 }
 
 // Up to `until`, the fire is warm just before `death`.
-spec fn dies_at(fire: Fire, death: Ticks, sky: Sky, from: Ticks, until: Ticks) -> Bool {
-  every at in from..until { is_still_warm(fire, sky, from, at) == (at < death) }
+spec fn dies_at(
+  fire: Fire,
+  death: Ticks,
+  sliver: Sliver,
+  sky: Sky,
+  from: Ticks,
+  until: Ticks,
+) -> Bool {
+  every at in from..until { is_still_warm(fire, sliver, sky, from, at) == (at < death) }
 }
 
 // `alone` has only the item at `index`.
 spec fn has_only(alone: Camp, camp: Camp, index: Size) -> Bool {
   alone.now == camp.now
     and alone.full_progress == camp.full_progress
+    and alone.sliver == camp.sliver
     and alone.items.size == 1
     and index < camp.items.size
     and alone.items[0] == Item { ..camp.items[index], near: alone.items[0].near }
@@ -89,7 +97,9 @@ proof fn warm_until_the_last_death(
   until: Ticks,
 ) {
   require camp.now <= at < until, deaths.size == camp.fires.size
-  require every i, fire in camp.fires { dies_at(fire, deaths[i], sky, camp.now, until) }
+  require every i, fire in camp.fires {
+    dies_at(fire, deaths[i], camp.sliver, sky, camp.now, until)
+  }
 
   claim is_warmed(item, left_running(camp, sky, at).fires)
     == any i in item.near { i < deaths.size and at < deaths[i] }
@@ -116,7 +126,12 @@ proof fn one_tick_alone(alone: Camp, camp: Camp, index: Size, sky: Sky, to: Tick
 
   spec after = at_present_rates(camp, sky, to)
   spec alone_after = at_present_rates(alone, sky, to)
-  claim has_only(alone_after, after, index)
+  claim if is_warmed(alone.items[0], alone_after.fires)
+      == is_warmed(camp.items[index], after.fires) {
+    has_only(alone_after, after, index)
+  }
+
+  // Whether a warm item goes cold at `to` may decide its state, but it can't freeze then.
   claim freezes_in(changes(camp, after, index + 1))
     == freezes_in(changes(camp, after, index)) + freezes_in(changes(alone, alone_after, 1))
 }
@@ -126,7 +141,10 @@ proof fn freezes_as_often_alone(alone: Camp, camp: Camp, index: Size, sky: Sky, 
   require every at in camp.now..until { is_as_warm(alone, camp, index, sky, at) }
   decreases until
 
-  claim has_only(left_running(alone, sky, until), left_running(camp, sky, until), index)
+  claim if is_as_warm(alone, camp, index, sky, until) {
+    has_only(left_running(alone, sky, until), left_running(camp, sky, until), index)
+  }
+
   claim freezes_of_first(index + 1, camp, sky, until)
     == freezes_of_first(index, camp, sky, until) + freezes_of_first(1, alone, sky, until)
 
@@ -166,7 +184,9 @@ proof fn adds_its_freezes(
 ) {
   require has_only(alone, camp, index), has_last_fire(alone, camp, camp.items[index], deaths)
   require deaths.size == camp.fires.size
-  require every i, fire in camp.fires { dies_at(fire, deaths[i], sky, camp.now, until) }
+  require every i, fire in camp.fires {
+    dies_at(fire, deaths[i], camp.sliver, sky, camp.now, until)
+  }
 
   spec total =
     freezes_of_first(index, camp, sky, until) + freezes_in(running_diary(alone, sky, until))

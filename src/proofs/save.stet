@@ -14,6 +14,7 @@ spec fn CampFile.names(self) -> [Text] {
 // A file has kinds in place of rates, so a camp's rates have to be the world's.
 pub spec fn can_be_saved(camp: Camp, world: World) -> Bool {
   camp.full_progress == 100 * grains_per_unit(world.ratio)
+    and camp.sliver * 10_000_000 == grains_per_unit(world.ratio)
     and are_distinct(camp.fires.map(fire => fire.name) + camp.items.map(item => item.name))
     and (every fire in camp.fires { fire_fits(fire, world) })
     and every item in camp.items { item_fits(item, camp.fires.size, world) }
@@ -117,6 +118,7 @@ spec fn CampFile.is_read_as(self, save: Save, world: World) -> Bool {
     and @left.real == save.real_time
     and world.calendar.reading(@left.game, world.ratio) == camp.now
     and camp.full_progress == 100 * grains_per_unit(world.ratio)
+    and camp.sliver * 10_000_000 == grains_per_unit(world.ratio)
     and @fires.size == camp.fires.size
     and @items.size == camp.items.size
     and (every i, fire in @fires { fire.is_read_as(camp.fires[i], world) })

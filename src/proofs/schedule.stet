@@ -37,10 +37,6 @@ proof fn during_the_season(seasons: SeasonRates, years: Int, index: Size, time: 
   claim seasons.rate_at(years * year_length + time) == seasons.rates[index]
 }
 
-spec fn Schedule.has_rates(self, seasons: SeasonRates) -> Bool {
-  self is :seasonal(own, _) and own == Frozen.of(seasons)
-}
-
 proof fn totals_count_every_tick(
   schedule: Schedule,
   seasons: SeasonRates,
@@ -49,7 +45,8 @@ proof fn totals_count_every_tick(
   index: Size,
   time: Int,
 ) {
-  require schedule.has_rates(seasons), seasons.fits(sky), years >= 0, index < seasons.rates.size
+  require schedule is :seasonal(own, _) and own == Frozen.of(seasons)
+  require seasons.fits(sky), years >= 0, index < seasons.rates.size
   require seasons.ticks_before[index] <= time <= seasons.ticks_before[index + 1]
   decreases (years, index, time)
 
@@ -142,4 +139,92 @@ proof fn two_shares(first: Int, second: Int, gone: Int, length: Int) {
   spec given = first * gone / length + second * length / length - second * gone / length
   spec error = given * length - (first * gone + second * (length - gone))
   claim -length < error < length and (first != second or error == 0)
+}
+
+proof fn stopwatch_in_one_tick(schedule: Schedule, sky: Sky, at: Int) {
+  require schedule.fits(sky), at >= 0
+
+  claim schedule.stopwatch().given(sky, at, at + 1)
+    == if schedule.is_above_zero(sky, at) { 1 } else { 0 }
+
+  prove schedule.stopwatch().rate_at(at) == schedule.rate_at(at).stopwatch()
+
+  given_in_one_tick(schedule.rate_at(at).stopwatch(), sky, at)
+}
+
+proof fn stopwatch_counts(schedule: Schedule, sky: Sky, from: Int, to: Int) {
+  require schedule.fits(sky), 0 <= from <= to
+  decreases to - from
+
+  spec count = schedule.stopwatch().given(sky, from, to)
+  claim 0 <= count <= to - from
+  claim if count == 0 {
+    every at in from..to { not schedule.is_above_zero(sky, at) }
+  }
+
+  claim if count == to - from {
+    every at in from..to { schedule.is_above_zero(sky, at) }
+  }
+
+  if from < to {
+    stopwatch_counts(schedule, sky, from, to - 1)
+    stopwatch_in_one_tick(schedule, sky, to - 1)
+  }
+}
+
+// A rate that's idle before the tick that ends at `started`, and runs from then to `to`, doesn't
+// stop on the way.
+proof fn idle_and_then_running(
+  schedule: Schedule,
+  sky: Sky,
+  from: Ticks,
+  started: Ticks,
+  to: Ticks,
+) {
+  spec stopwatch = schedule.stopwatch()
+
+  require schedule.fits(sky), from < started <= to
+  require stopwatch.given(sky, from, started - 1) < 1,
+    stopwatch.given(sky, started, to) == to - started
+
+  claim every at in from + 1..to { not schedule.stops_at(sky, at) }
+  claim if stopwatch.given(sky, from, started) >= 1 and stopwatch.given(sky, to, to + 1) != 1 {
+    schedule.stops_at(sky, to)
+  }
+
+  stopwatch_counts(schedule, sky, from, started - 1)
+  stopwatch_in_one_tick(schedule, sky, started - 1)
+  stopwatch_counts(schedule, sky, started, to)
+  stopwatch_in_one_tick(schedule, sky, to)
+}
+
+proof fn some_is_left(schedule: Schedule, amount: Int, sliver: Int, sky: Sky, from: Int, to: Int) {
+  require every at in from + 1..=to {
+    amount - schedule.given(sky, from, at) >= if schedule.stops_at(sky, at) { sliver } else { 1 }
+  }
+
+  decreases to - from
+
+  claim every at in from..=to { schedule.leaves_some(amount, sliver, sky, from, at) }
+
+  if from < to { some_is_left(schedule, amount, sliver, sky, from, to - 1) }
+}
+
+proof fn none_is_left(
+  schedule: Schedule,
+  amount: Int,
+  sliver: Int,
+  sky: Sky,
+  from: Int,
+  end: Int,
+  to: Int,
+) {
+  require not schedule.leaves_some(amount, sliver, sky, from, end)
+  decreases to - end
+
+  claim every at in end..=to { not schedule.leaves_some(amount, sliver, sky, from, at) }
+
+  if end < to {
+    none_is_left(schedule, amount, sliver, sky, from, end, to - 1)
+  }
 }
