@@ -1142,6 +1142,15 @@ test "saving prints the same report, and leaves the inputs alone" with scenarios
   })
 }
 
+test "saving doesn't replace a world that isn't in use" with scenarios {
+  with_tool(() => {
+    write_file("other", seasonal)
+    expect run_command("world camp --for 1h --save other")
+      == refusal(2, "--save would overwrite a world")
+    expect read_file("other") == seasonal
+  })
+}
+
 test "a camp that can't be saved exits with 3" with scenarios {
   with_tool(() => {
     expect run_command("world camp --for 9h --save nowhere/next")
