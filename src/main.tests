@@ -1,7 +1,8 @@
 // These tests run the real main on a simulated machine.
+import json
 import server/scenarios {
-  CommandResult, check_all_or_nothing, check_concurrent, read_file, run_command, start_command,
-  write_file,
+  CommandResult, check_all_or_nothing, check_concurrent, read_file, read_file_bytes, run_command,
+  start_command, write_file,
 }
 import ./drawn
 import ./model
@@ -1148,6 +1149,57 @@ test "saving doesn't replace a world that isn't in use" with scenarios {
     expect run_command("world camp --for 1h --save other")
       == refusal(2, "--save would overwrite a world")
     expect read_file("other") == seasonal
+  })
+}
+
+// Each of these is put before a file's last brace.
+table Blemish      | text: Str {
+  nothing          | ""
+  repeated_name    | `, "ratio": 1, "ratio": 2`
+  half_a_character | `, "name": "\ud83d"`
+  last_comma       | ","
+  comment          | " /* Vår */ "
+}
+
+type Encoding = utf8 | utf8_with_mark | latin1
+
+fn Encoding.bytes_of(self, text: Str) -> List<u8> {
+  match self {
+    :utf8 => text.bytes
+    :utf8_with_mark => concat(["\u{feff}", text])
+    :latin1 => text.char_list().map(letter => u8.of(Int(letter)) else '?')
+  }
+}
+
+test "an object is replaced just if it has no `seasons`, whatever else is right or wrong in it" (
+  has_seasons: Bool,
+  value: json.Sample,
+  depth: u8,
+  blemish: Blemish,
+  encoding: Encoding,
+) with scenarios {
+  name = if has_seasons { "seasons" } else { "season" }
+  nested = "[".repeat(depth) + `{"seasons": []}` + "]".repeat(depth)
+  file =
+    encoding.bytes_of("\{\"år\": {nested}, \"{name}\": {json.encode(value.tree())}{blemish.text}}")
+  with_tool(() => {
+    write_file("target", file)
+    outcome = run_command("world camp --for 17m1ms --save target")
+    if has_seasons {
+      expect outcome == refusal(2, "--save would overwrite a world")
+      expect read_file_bytes("target") == file
+    } else {
+      expect outcome.exit_code == 0 and read_file("target") == first_save
+    }
+  })
+}
+
+test "a file that's no JSON object is replaced" with scenarios {
+  file = each("", "seasons", `"seasons"`, `["seasons"]`, `[{"seasons": []}]`, `{"seasons": [`)
+  with_tool(() => {
+    write_file("target", file)
+    _ = report_of("world camp --for 17m1ms --save target")
+    expect read_file("target") == first_save
   })
 }
 
