@@ -7,7 +7,7 @@ import ./absence { TooManyFreezes, max_freezes, play, saved_after }
 import ./clocks { BadAbsence, RealTime }
 import ./report { Report }
 import ./save { Save }
-import ./world { Mistake, World }
+import ./world { Mistake, World, is_a_world }
 
 // Advances a camp through an absence, and prints its diary and what the player comes back to.
 data Options {
@@ -78,7 +78,11 @@ fn play_and_save(options: Options, world: World, target: Path) -> Report {
   }
 
   var played: Report? = none
-  io.update(target, _ => {
+  io.update(target, had => {
+    if had is some(contents) and is_a_world(contents) {
+      fail Failure { exit_code: bad_request, message: "--save would overwrite a world" }
+    }
+
     report = play_absence(options, world)
     saved = saved_after(report, world)
     played = report

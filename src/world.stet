@@ -67,6 +67,14 @@ data WrittenBySeason { usually: Text, exceptions: Map<Text, Text> }
 
 WrittenBySeason is Json { exceptions as "in" }
 
+// Says whether a file is a JSON object with `seasons`. It's read as leniently as it can be, since a
+// world with mistakes is still a designer's work.
+pub fn is_a_world(source: [u8]) -> Bool {
+  lenient = json.Options { allow_duplicates: true, allow_comments: true, keep_deeper_raw: true }
+  file = json.parse_with(source.utf8_lossy(), lenient) catch _ { return false }
+  file.root().get("seasons") is not none
+}
+
 pub fn World.parse(source: [u8]) -> World {
   file = json.decode_strict<WorldFile>(source)
   ratio = Ratio.reduced(file.ratio.real, file.ratio.game) else fail Mistake {
