@@ -1122,6 +1122,17 @@ test "ticks and progress that no ratio could have saved are refused" with scenar
   })
 }
 
+test "progress below zero is refused with its own limits" with scenarios {
+  with_tool(() => {
+    write_camp(items: `{"name": "char", "kind": "fish", "state": "fresh", "progress": -1}`)
+    expect run_command("world camp --for 1h") == refusal(
+      1,
+      "camp: items[0].progress: must be at least 0 and less than 100, "
+        + "with at most 6 decimals or as a fraction such as 10/3",
+    )
+  })
+}
+
 test "a camp that's past the game clock's end at the new ratio is refused" with scenarios {
   with_tool(() => {
     write_file("camp", example.replace(`"year": 1`, `"year": 200000`))
