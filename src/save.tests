@@ -196,6 +196,50 @@ test "freezing and spoilage have the limits of progress" {
   expect refused == member_complaint(state, "progress", value).replace("progress", name)
 }
 
+table Field   | limit: Int    | is_included: Bool | words: Str {
+  fuel        | 1_000_000_000 | true              | "a billion"
+  embers_left | 10_000        | true              | "10,000"
+  progress    | 100           | false             | "less than 100"
+  freezing    | 100           | false             | "less than 100"
+  spoilage    | 100           | false             | "less than 100"
+}
+
+fn Field.complaint_of(self, value: Str) -> Text {
+  match self {
+    :fuel => complaint(`"fuel": 10`, "\"fuel\": {value}")
+    :embers_left => embers_complaint(value)
+    :progress | :freezing => member_complaint(:fresh, @name, value)
+    :spoilage => member_complaint(:frozen, @name, value)
+  }
+}
+
+type Form = whole | sevenths | too_fine | no_number
+
+test "an amount is held to its field's limit, and a refusal gives that one and no other" (
+  field: Field,
+  near: Field?,
+  offset: i8,
+  form: Form,
+) {
+  number = (near?.limit else 0) + offset
+  said = field.complaint_of(match form {
+    :whole => "{number}"
+    :sevenths => "\"{number * 7}/7\""
+    :too_fine => "{number}.0000001"
+    :no_number => "\"{number}%\""
+  })
+
+  is_in_range = 0 <= number < field.limit or (field.is_included and number == field.limit)
+  if is_in_range and form is :whole | :sevenths {
+    expect said == ""
+  } else {
+    expect said.contains("].{field.name}: ")
+    for other in Field.all {
+      expect said.contains(other.words) == (other.words == field.words)
+    }
+  }
+}
+
 test "each name has to refer to one thing" {
   expect complaint("campfire", "stove")
     == `fires[0].kind: the world has no kind of fire called "stove"`
