@@ -133,9 +133,11 @@ fn decimal_text(number: Units) -> Text {
   if not short.has('/') and Millionths.read(short) == number { short } else { number.text() }
 }
 
+const forms = "with at most 6 decimals or as a fraction such as 10/3"
+
 pub Quantity is Shown, FromText {
   is_number = true
-  misfit = "must be from 0 to a billion, with at most 6 decimals or as a fraction such as 10/3"
+  misfit = "must be from 0 to a billion, {forms}"
 
   fn text(self) -> Text {
     match self {
@@ -155,6 +157,19 @@ pub Quantity is Shown, FromText {
       none
     }
   }
+}
+
+// This is written as any quantity is, but text that isn't one is refused with its own limits. It's
+// held to those limits as the camp is loaded.
+pub type Percent = distinct Quantity
+
+pub Percent is Shown, FromText {
+  is_number = true
+  misfit = "must be at least 0 and less than 100, {forms}"
+
+  fn text(self) -> Text { @value.text() }
+
+  fn read(text: Str) -> Percent? { Percent(try Quantity.read(text)) }
 }
 
 pub proof fn text_reads_back(quantity: Quantity) {

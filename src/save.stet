@@ -7,7 +7,9 @@ import ./camp {
   max_ember_minutes,
 }
 import ./clocks { RealTime }
-import ./quantity { Quantity, changes_grains, is_rounded, limits_hold_at_any_ratio, max_units }
+import ./quantity {
+  Percent, Quantity, changes_grains, is_rounded, limits_hold_at_any_ratio, max_units,
+}
 import ./rates { Grains, grains_per_unit }
 import ./schedule { Sliver }
 import ./sky { Sky }
@@ -34,9 +36,9 @@ data SavedItem {
   name: Name,
   kind: Text,
   state: StateName,
-  progress: Quantity = :decimal(0),
-  freezing: Quantity? = none,
-  spoilage: Quantity? = none,
+  progress: Percent = Percent(:decimal(0)),
+  freezing: Percent? = none,
+  spoilage: Percent? = none,
   near: List<Text> = [],
 }
 
@@ -197,10 +199,10 @@ fn SavedItem.load(self, fires: [SavedFire], world: World, place: Str) -> Item {
     reason: "the world has no kind called \"{@kind}\" that can be {@state.name}",
   }
 
-  progress = load_percent(@progress, world, "{place}.progress")
+  progress = load_percent(@progress.value, world, "{place}.progress")
 
   // Even what would be rounded away is a mistake, or the ratio would decide which files are valid.
-  if @state is :spoiled | :dry and @progress.grains(world.ratio, :up) > 0 {
+  if @state is :spoiled | :dry and @progress.value.grains(world.ratio, :up) > 0 {
     fail Mistake { place: "{place}.progress", reason: "must be 0 for what's already {@state.name}" }
   }
 
@@ -212,8 +214,8 @@ fn SavedItem.load(self, fires: [SavedFire], world: World, place: Str) -> Item {
     fail Mistake { place: "{place}.spoilage", reason: "is only for frozen food" }
   }
 
-  freezing = load_percent(or_zero(@freezing), world, "{place}.freezing")
-  spoilage = load_percent(or_zero(@spoilage), world, "{place}.spoilage")
+  freezing = load_percent(or_zero(@freezing?.value), world, "{place}.freezing")
+  spoilage = load_percent(or_zero(@spoilage?.value), world, "{place}.spoilage")
   near: List<Size> = @near.map(
     name => fires.find_where(fire => fire.name == name)
       else fail Mistake { place: "{place}.near", reason: "the camp has no fire called \"{name}\"" }
@@ -294,9 +296,9 @@ fn Save.to_file(self, world: World) -> CampFile {
       name: item.name,
       kind: item.kind,
       state: state_name(item.state),
-      progress: Quantity.of_grains(item.progress, world.ratio),
-      freezing: unless_zero(item.freezing, world.ratio),
-      spoilage: unless_zero(item.spoilage, world.ratio),
+      progress: Percent(Quantity.of_grains(item.progress, world.ratio)),
+      freezing: unless_zero(item.freezing, world.ratio).map(amount => Percent(amount)),
+      spoilage: unless_zero(item.spoilage, world.ratio).map(amount => Percent(amount)),
       near: item.near.map(position => @camp.fires[position].name),
     })
   }

@@ -82,9 +82,17 @@ proof fn stays_valid(file: CampFile, saved: Save, world: World, tuned: World) {
   }
 
   prove every i, item in file.items { item.is_valid(file.fires, tuned) } by {
-    limits_hold_at_any_ratio(item.progress, saved.camp.items[i].progress, world.ratio)
-    limits_hold_at_any_ratio(or_zero(item.freezing), saved.camp.items[i].freezing, world.ratio)
-    limits_hold_at_any_ratio(or_zero(item.spoilage), saved.camp.items[i].spoilage, world.ratio)
+    limits_hold_at_any_ratio(item.progress.value, saved.camp.items[i].progress, world.ratio)
+    limits_hold_at_any_ratio(
+      or_zero(item.freezing?.value),
+      saved.camp.items[i].freezing,
+      world.ratio,
+    )
+    limits_hold_at_any_ratio(
+      or_zero(item.spoilage?.value),
+      saved.camp.items[i].spoilage,
+      world.ratio,
+    )
   }
 }
 
@@ -116,9 +124,23 @@ proof fn is_read_alike(file: CampFile, saved: Save, world: World, opened: Save, 
     is_same_item(item, from, opened.camp.items[i], to)
   } by {
     spec loaded = opened.camp.items[i]
-    changes_grains(file.items[i].progress, item.progress, from, loaded.progress, to, :down)
-    changes_grains(or_zero(file.items[i].freezing), item.freezing, from, loaded.freezing, to, :down)
-    changes_grains(or_zero(file.items[i].spoilage), item.spoilage, from, loaded.spoilage, to, :down)
+    changes_grains(file.items[i].progress.value, item.progress, from, loaded.progress, to, :down)
+    changes_grains(
+      or_zero(file.items[i].freezing?.value),
+      item.freezing,
+      from,
+      loaded.freezing,
+      to,
+      :down,
+    )
+    changes_grains(
+      or_zero(file.items[i].spoilage?.value),
+      item.spoilage,
+      from,
+      loaded.spoilage,
+      to,
+      :down,
+    )
     names_tell_fires_apart(file.fires, file.items[i].near, item.near, loaded.near)
   }
 }

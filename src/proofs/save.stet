@@ -69,12 +69,12 @@ spec fn embers_can_last(minutes: Quantity) -> Bool {
 
 spec fn SavedItem.is_valid(self, fires: [SavedFire], world: World) -> Bool {
   (if @state is :wet | :dry { world.hides.has(@kind) } else { world.food.has(@kind) })
-    and @progress.is_below(100)
-    and (@state is not :spoiled | :dry or @progress.is_zero())
+    and @progress.value.is_below(100)
+    and (@state is not :spoiled | :dry or @progress.value.is_zero())
     and (@freezing is none or @state == :fresh)
     and (@spoilage is none or @state == :frozen)
-    and or_zero(@freezing).is_below(100)
-    and or_zero(@spoilage).is_below(100)
+    and or_zero(@freezing?.value).is_below(100)
+    and or_zero(@spoilage?.value).is_below(100)
     and every name in @near { fires.any(fire => fire.name == name) }
 }
 
@@ -105,9 +105,9 @@ spec fn SavedItem.is_read_as(self, item: Item, fires: [SavedFire], world: World)
     and @name == item.name
     and @kind == item.kind
     and @state == state_name(item.state)
-    and @progress.rounds_to(item.progress, world.ratio, :down)
-    and or_zero(@freezing).rounds_to(item.freezing, world.ratio, :down)
-    and or_zero(@spoilage).rounds_to(item.spoilage, world.ratio, :down)
+    and @progress.value.rounds_to(item.progress, world.ratio, :down)
+    and or_zero(@freezing?.value).rounds_to(item.freezing, world.ratio, :down)
+    and or_zero(@spoilage?.value).rounds_to(item.spoilage, world.ratio, :down)
     and @near.size == item.near.size
     and every i, index in item.near { @near[i] == fires[index].name }
 }
@@ -135,9 +135,9 @@ spec fn SavedFire.describes(self, fire: Fire, world: World) -> Bool {
 
 spec fn SavedItem.describes(self, item: Item, fires: [SavedFire], world: World) -> Bool {
   @is_read_as(item, fires, world)
-    and @progress.is_exactly(item.progress, world.ratio)
-    and or_zero(@freezing).is_exactly(item.freezing, world.ratio)
-    and or_zero(@spoilage).is_exactly(item.spoilage, world.ratio)
+    and @progress.value.is_exactly(item.progress, world.ratio)
+    and or_zero(@freezing?.value).is_exactly(item.freezing, world.ratio)
+    and or_zero(@spoilage?.value).is_exactly(item.spoilage, world.ratio)
     and (@freezing is none) == (item.freezing == 0)
     and (@spoilage is none) == (item.spoilage == 0)
 }
