@@ -159,9 +159,10 @@ pub Quantity is Shown, FromText {
   }
 }
 
-// This is written as any quantity is, but text that isn't one is refused with its own limits. It's
-// held to those limits as the camp is loaded.
+// These two are written as any quantity is, but text that isn't one is refused with their own
+// limits. They're held to those limits as the camp is loaded.
 pub type Percent = distinct Quantity
+pub type MinutesLeft = distinct Quantity
 
 pub Percent is Shown, FromText {
   is_number = true
@@ -170,6 +171,15 @@ pub Percent is Shown, FromText {
   fn text(self) -> Text { @value.text() }
 
   fn read(text: Str) -> Percent? { Percent(try Quantity.read(text)) }
+}
+
+pub MinutesLeft is Shown, FromText {
+  is_number = true
+  misfit = "must be from 0 to 10,000, {forms}"
+
+  fn text(self) -> Text { @value.text() }
+
+  fn read(text: Str) -> MinutesLeft? { MinutesLeft(try Quantity.read(text)) }
 }
 
 pub proof fn text_reads_back(quantity: Quantity) {

@@ -8,7 +8,7 @@ import ./camp {
 }
 import ./clocks { RealTime }
 import ./quantity {
-  Percent, Quantity, changes_grains, is_rounded, limits_hold_at_any_ratio, max_units,
+  MinutesLeft, Percent, Quantity, changes_grains, is_rounded, limits_hold_at_any_ratio, max_units,
 }
 import ./rates { Grains, grains_per_unit }
 import ./schedule { Sliver }
@@ -28,7 +28,7 @@ CampFile is Json { is_saved = true }
 data BothClocks { real: RealTime, game: GameDate }
 
 // `embers_left` is in game minutes. Only a fire that has burned down to embers has it.
-data SavedFire { name: Name, kind: Text, fuel: Quantity, embers_left: Quantity? = none }
+data SavedFire { name: Name, kind: Text, fuel: Quantity, embers_left: MinutesLeft? = none }
 
 SavedFire is Json { null_is_none = false }
 
@@ -147,7 +147,7 @@ fn SavedFire.load(self, world: World, place: Str) -> Fire {
   embers_left: Ticks = if fuel > 0 {
     kind.embers * world.ratio.ticks_per_game_minute()
   } else {
-    load_embers(or_zero(@embers_left), world.ratio, "{place}.embers_left")
+    load_embers(or_zero(@embers_left?.value), world.ratio, "{place}.embers_left")
   }
 
   Fire { name: @name, kind: @kind, burns: kind.burns, fuel, embers_left }
@@ -282,7 +282,7 @@ fn Save.to_file(self, world: World) -> CampFile {
     }
 
     fuel = Quantity.of_grains(fire.fuel, world.ratio)
-    embers_left = saved_embers(fire, world.ratio)
+    embers_left = saved_embers(fire, world.ratio).map(minutes => MinutesLeft(minutes))
     fires.push(SavedFire { name: fire.name, kind: fire.kind, fuel, embers_left })
   }
 

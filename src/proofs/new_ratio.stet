@@ -77,7 +77,7 @@ proof fn stays_valid(file: CampFile, saved: Save, world: World, tuned: World) {
   prove every i, fire in file.fires { fire.is_valid(tuned) } by {
     limits_hold_at_any_ratio(fire.fuel, saved.camp.fires[i].fuel, world.ratio)
     if fire.embers_left is some(minutes) {
-      saved_embers_can_last(minutes, saved.camp.fires[i].embers_left, world.ratio)
+      saved_embers_can_last(minutes.value, saved.camp.fires[i].embers_left, world.ratio)
     }
   }
 
@@ -111,7 +111,7 @@ proof fn is_read_alike(file: CampFile, saved: Save, world: World, opened: Save, 
     changes_grains(file.fires[i].fuel, fire.fuel, from, loaded.fuel, to, :up)
     if fire.fuel == 0 {
       changes_ticks(
-        or_zero(file.fires[i].embers_left),
+        or_zero(file.fires[i].embers_left?.value),
         fire.embers_left,
         from,
         loaded.embers_left,

@@ -60,7 +60,7 @@ spec fn CampFile.is_valid(self, world: World) -> Bool {
 spec fn SavedFire.is_valid(self, world: World) -> Bool {
   world.fires.has(@kind)
     and (@embers_left is none or @fuel.is_zero())
-    and embers_can_last(or_zero(@embers_left))
+    and embers_can_last(or_zero(@embers_left?.value))
 }
 
 spec fn embers_can_last(minutes: Quantity) -> Bool {
@@ -86,7 +86,7 @@ spec fn SavedFire.is_read_as(self, fire: Fire, world: World) -> Bool {
     and if fire.fuel > 0 {
       @embers_left is none
     } else {
-      rounds_up_to_ticks(or_zero(@embers_left), fire.embers_left, world.ratio)
+      rounds_up_to_ticks(or_zero(@embers_left?.value), fire.embers_left, world.ratio)
     }
 }
 
@@ -130,7 +130,8 @@ spec fn SavedFire.describes(self, fire: Fire, world: World) -> Bool {
   @is_read_as(fire, world)
     and @fuel.is_exactly(fire.fuel, world.ratio)
     and (@embers_left is not none) == fire.is_embers()
-    and (fire.fuel > 0 or is_exactly_ticks(or_zero(@embers_left), fire.embers_left, world.ratio))
+    and (fire.fuel > 0
+      or is_exactly_ticks(or_zero(@embers_left?.value), fire.embers_left, world.ratio))
 }
 
 spec fn SavedItem.describes(self, item: Item, fires: [SavedFire], world: World) -> Bool {
