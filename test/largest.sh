@@ -136,3 +136,17 @@ done
 "$PROGRAM" world.json camp.json --for 7d > out
 grep -q 'hearth burns out$' out
 [ "$(grep -c ' goes cold$' out)" = 1000 ]
+
+# A fire with less than a ten-millionth left waits through nearly the longest year for the season in
+# which it burns, and dies at that season's first sunrise. 1,000 items thaw beside it meanwhile.
+for ratio in '1 10000' '4999 10000'; do
+  write_seasons $ratio 0 39 100000
+  sed 's/0\.0000[0-9]* per night/0/; s/"39": "0"/"39": "0.000001 per night"/
+       s/"thaws": {"warm": "0"/"thaws": {"warm": "0.0001% per night"/
+       s/"06:00"/"00:10"/g' world.json > out
+  mv out world.json
+  write_camp 1 '"9/100000000"' 1000
+  "$PROGRAM" world.json camp.json --until 9999-12-31T23:59:59.999Z > out
+  grep -q 'year 1, 39 1, 00:10:00  *day  *hearth burns out$' out
+  [ "$(grep -c ' thaws$' out)" = 1000 ]
+done
