@@ -1,7 +1,10 @@
 # Notes
 
 ## Open questions
-None.
+- How broken may a world be, and still be safe from `--save`? It's defined as a JSON object with
+  `seasons`, and other files are replaced. For now, one that only has comments, a last comma or
+  Latin-1 letters counts as a world too. One with any other fault of syntax, such as a missing comma
+  or brace, or that's in UTF-16, is replaced.
 
 ## Rules that must always hold
 1. One long absence that's accepted gives exactly the same camp and diary as the same time split
@@ -11,8 +14,9 @@ None.
 3. When a fire dies, everything that depends on its warmth changes rate at that exact moment.
 4. Jumping from event to event skips nothing: the camp is what a game left running would have.
 5. At every moment, each rate is the one that the designer wrote for that moment's season. It gives
-   just that in each real minute, game hour or night, whatever the ratio. Only a night that spans
-   two seasons with different amounts may round, by less than a trillionth of a unit.
+   just that in each real minute, game hour or night, whatever the ratio. Only a part of a night may
+   round, by less than a trillionth of a unit. So may a night that spans two seasons with different
+   amounts.
 6. The two dates on a line of the diary are the same moment.
 7. Saving rounds nothing: in a world that hasn't changed, a save reads back exactly.
 8. A camp saved at any ratio opens at any other, within the clocks' limits, with the same things in
@@ -23,6 +27,9 @@ None.
    reading a camp at another ratio may round it down, as rule 8 allows.
 10. Embers last just the game minutes that the designer wrote, by day or by night.
 11. Embers have no fuel, and never burst into flame again.
+12. An event that's less than a ten-millionth of a unit away when its rate stops happens then. Rule 1
+    holds even if an absence ends at that moment.
+13. Saving never replaces a world.
 
 ## Other rules
 - Sunrise and sunset are rounded down to the game minute, and both fall within one calendar day. A
@@ -35,6 +42,9 @@ None.
   its fuel runs out. It dies when they end, or at once if it has none, and the next tick is cold.
 - If a kind's `embers` is changed or removed, embers that were already saved keep the time that they
   had left. A fire that still burns gets the new length, and one that's out stays out.
+- A rate per night is above zero all night, even in a tick whose share rounds to nothing.
+- Going cold doesn't stop a rate if the cold one is above zero in the next tick, even if the warm one
+  would have stopped just then.
 - Two fires are as warm as one.
 - An event at the very moment of return belongs to that absence, and not to the next.
 - Events of one tick are listed as: items that change state, fires that burn down to embers or die,
@@ -45,8 +55,7 @@ None.
   freezes. Nothing carries over from what went past 100%.
 - Food keeps the spoilage that it gains in the tick in which it freezes.
 - Partly thawed food stays as thawed as it is, however cold it gets. Only fresh food freezes.
-- The limit of 10,000 freezes counts all of a camp's items together, in one absence. So an absence
-  that's refused for it can still be played in shorter ones.
+- The limit of 10,000 freezes counts all of a camp's items together, in one absence.
 - A game time that's finer than a millisecond is cut to the millisecond, with no warning. Such a
   real time is refused.
 - The report rounds times down to the second. It rounds fuel up and progress down, to 3 decimals, so
@@ -62,5 +71,6 @@ None.
   `embers_left` on a fire that has fuel.
 - `embers` is written in plain digits, as a season's `days` are. `90.0` and `9e1` are refused.
 - A decimal with more than 6 places is refused, and not rounded as a fraction is.
-- `--save` never overwrites the world's file. It saves before the report is printed, so if the
-  report is lost, the saved camp can't give that absence's diary again.
+- A refused amount's message names its field, and any limit that it gives is that field's own.
+- `--save` saves before the report is printed, so if the report is lost, the saved camp can't give
+  that absence's diary again.

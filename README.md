@@ -43,10 +43,13 @@ camp that was read. These two ways of spending nine hours end in the same bytes:
     tmp/away examples/norrland.json tmp/split.json --for 8h43m --save tmp/split.json
     cmp tmp/whole.json tmp/split.json
 
-The exit code is 1 for a mistake in a file, 2 for a wrong command, a refused absence or a file that
-can't be read, and 3 if saving the camp or printing the report failed. After a 3, or a run that was
-killed, the camp may have moved on all the same. So try again with `--until`, which can't advance it
-twice.
+`--save` refuses to replace a world, which is any JSON object with a `seasons` field, even one with
+mistakes in it. It replaces any other file. If an option is repeated, the last one counts.
+
+The exit code is 1 for a mistake in a file, 2 for a wrong command, a refused absence or save, or a
+file that can't be read, and 3 if saving the camp or printing the report failed. After a 3, or a run
+that was killed, the camp may have moved on all the same. So try again with `--until`, which can't
+advance it twice.
 
 ## The world
 
@@ -104,7 +107,8 @@ freezing starts from 0. A kind without `freezes` never freezes.
 
 A world is refused if, in any season, a kind's `freezes` and its cold `thaws` are both above zero by
 day, or both by night, whatever the daylight. Thawing by day and freezing by night is fine. An
-absence in which food would freeze more than 10,000 times is refused, and nothing is saved.
+absence in which food would freeze more than 10,000 times is refused, and nothing is saved. It can
+still be played in shorter ones.
 
 In [examples/seasons.json](examples/seasons.json), log fires burn faster in winter, and meat freezes
 in winter and thaws in the spring sun:
@@ -155,6 +159,9 @@ Fuel, progress and `embers_left` may be fractions, such as `"10/3"`, which is ho
 rounding them. `freezing` and `spoilage` are read and rounded as progress is, here and below.
 They're saved and reported only when they're above zero, as in "fresh, 12.5% spoiled, 40% frozen".
 
+A camp is refused if the world no longer has its day or one of its kinds, even the kind of a dead
+fire, spoiled food or a dry hide.
+
 ## Changing the ratio
 
 A save survives a change of ratio, so long as both clocks stay within their limits. It opens with
@@ -177,8 +184,9 @@ In a world that hasn't changed, a save reads back exactly.
 Time moves in ticks. At a ratio of 7 to 144, in lowest terms, a tick is 1/7 of a game millisecond
 and 1/144 of a real one. An event happens at the end of the tick in which it falls due. A saved
 game time has the `ticks` that are left over from its last millisecond. The share of an unfinished
-night is counted to within a trillionth of a unit, and that error doesn't build up, except in a night
-that spans two seasons with different amounts.
+night is counted to within a trillionth of a unit. That error can build up, by less than a trillionth
+each time that a rate per night starts or ends partway through a night, as when food freezes or a new
+season has another amount.
 
 Numbers may have 6 decimals. A ratio's lowest terms go up to 10,000, a rate's amounts to a million,
 fuel to a billion, a season to 100,000 days, a game year to 4 million days and real time to the year
@@ -189,6 +197,22 @@ size. A camp of 1,000 items that all change at different moments takes about 2 s
 5,000 about a minute. Each freeze or thaw is one more such moment, so 1,000 items that freeze 10,000
 times in all, never together, take about 20 seconds. An absence with too many freezes is refused in
 under a second, even for 5,000 items.
+
+### When a rate stops
+
+A saved amount can't say how it was rounded. So if less than a ten-millionth of a unit is left at
+the moment when the rate that was using it up stops, the event happens at that moment. This goes for
+burning, thawing, spoiling, freezing and drying.
+
+- A rate stops when it's above zero in one tick and zero in the next: at a sunrise, a sunset or a new
+  season, or because the item goes cold. Spoiling also stops when the food freezes, so such food
+  spoils.
+- Such an event is like any other of its tick, with the same order in the diary and the same embers.
+- A ten-millionth or more waits until the rate starts again, even if rounding left it. One tick of a
+  rate can be more than that, so the rule doesn't make up for an earlier event's wait for the end of
+  its tick.
+- Any amount waits if its rate is already zero when the camp is read. While a rate runs on, an event
+  happens only once nothing is left.
 
 ## What's proved
 
@@ -212,6 +236,8 @@ The camp:
   and spoilage down, each by less than a trillionth of a unit. Embers are still embers, with the same
   game time left, rounded up to a tick.
 - As time passes, fuel never goes below zero and never grows.
+- An event that's less than a ten-millionth of a unit away when its rate stops happens then, even at
+  the very end of an absence. No other event comes before its amount is used up.
 - When a fire's fuel runs out, it stays warm for exactly the game minutes in its kind's `embers`, at
   any time of day or year. A fire that's written with fuel 0 and no `embers_left` is out.
 - Embers have no fuel and never burn again, and a dead fire stays dead.
@@ -244,10 +270,8 @@ The clocks:
 
 ### Where the proofs stop
 
-The bounds of a trillionth are on amounts, and not on when things happen. If a rate drops to 0 just
-as an event falls due, the tiniest remainder puts the event off until the rate starts again. So after
-a change of ratio, or a night that spans two seasons, a fire can burn hours or even seasons too long.
-[REVIEWS.md](REVIEWS.md) has an example of each.
+The bounds of a trillionth are on each rounding of an amount. Nothing bounds what the roundings add
+up to, so it isn't proved that they stay under the ten-millionth that keeps an event on time.
 
 The proofs say nothing of a run that panics. Counting the calendar's days, daylight and nights is
 proved not to overflow. Elsewhere, that numbers stay in range is partly checked at run time, and is
@@ -266,6 +290,7 @@ These are only tested:
 - That ratios and saved fractions are in their lowest terms.
 - Printing the report: its words, its rounding, and putting each event beside its own dates.
 - That the command hands the right values from one proved part to the next.
+- That saving never replaces a world.
 - That a save reaches the disk, survives a crash or another run at the same time, and says truly
   what happened if it fails.
 

@@ -1,5 +1,7 @@
 # Reviews
 
+The bugs in both reviews of 2027-01-08 have since been fixed, and their questions settled.
+
 ## 2027-01-08, at 172b955
 
 ### Bug: after a change of ratio, a fire that's due to die at sunrise burns all day

@@ -163,6 +163,26 @@ test "a command that can't be carried out exits with 2" with scenarios {
   })
 }
 
+test "if an option is repeated, the last one counts" with scenarios {
+  with_tool(() => {
+    expect report_of("world camp --for 1h --for 9h --save first --save last") == nine_hours
+    expect read_file("first") is none and read_file("last") is not none
+  })
+}
+
+test "a camp is refused if the world no longer has its day, or even a dead fire's kind"
+    with scenarios {
+  (was, now, message) = each(
+    (`"days": 10`, `"days": 8`, "left.game: the season has no such day"),
+    ("campfire", "stove", `fires[0].kind: the world has no kind of fire called "campfire"`),
+  )
+  with_tool(() => {
+    write_file("world", norrland.replace(was, now))
+    write_camp(fires: `{"name": "ashes", "kind": "campfire", "fuel": 0}`)
+    expect run_command("world camp --for 1h") == refusal(1, "camp: {message}")
+  })
+}
+
 // Its meat thaws by day and freezes by night, and spoils at this rate while it's cold.
 fn two_season_world(spoils: Str) -> Text {
   `{"ratio": {"real": 1, "game": 12}, "seasons": [`
@@ -360,6 +380,9 @@ test "an absence may have 10,000 freezes in all, and one with more saves nothing
     }
 
     expect read_file("camp") == left and read_file("next") is none
+    for _ in 0..2 {
+      expect report_of("world camp --for 5002h --save camp").count(" freezes\n") == 5002
+    }
   })
 }
 
