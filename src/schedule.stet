@@ -13,6 +13,7 @@ part proofs/schedule
 // Less than this is taken for a rounding error, if it's left when its rate stops.
 pub type Sliver = Grains where it > 0
 
+// `stopwatches` count the ticks in which the rates are above zero, to find where they stop.
 pub type Schedule =
   | all_year(Rate)
   | seasonal(rates: Frozen<SeasonRates>, stopwatches: Frozen<SeasonRates>)
@@ -147,6 +148,7 @@ fn SeasonRates.new(rates: [Rate], calendar: Calendar, sky: Sky) -> SeasonRates {
       and given_before[0] == 0
     invariant every i, at in ticks_before { at == calendar.days_before(i) * sky.day_length }
 
+    // Each season so far adds what its own rate gives.
     invariant every i in 0..index {
       given_before[i + 1]
         == given_before[i] + rates[i].given(sky, ticks_before[i], ticks_before[i + 1])
@@ -224,7 +226,7 @@ pub fn Schedule.gain(self, sky: Sky, from: Ticks, to: Ticks) -> Grains {
 
 // Returns the first moment after `from` by which the schedule has given `goal`, or `limit` if that
 // comes sooner.
-pub fn Schedule.reaches(self, goal: Grains, sky: Sky, from: Ticks, limit: Ticks) -> Ticks {
+fn Schedule.reaches(self, goal: Grains, sky: Sky, from: Ticks, limit: Ticks) -> Ticks {
   require from < limit, goal > 0
   proved require @fits(sky)
 
@@ -328,7 +330,5 @@ pub fn Schedule.finishes(
   }
 
   proof never_negative(self, sky, nearly, end)
-  proof some_is_left(self, amount, sliver, sky, from, end - 1)
-  proof if end < limit { none_is_left(self, amount, sliver, sky, from, end, limit) }
   end
 }

@@ -147,8 +147,6 @@ proof fn stopwatch_in_one_tick(schedule: Schedule, sky: Sky, at: Int) {
   claim schedule.stopwatch().given(sky, at, at + 1)
     == if schedule.is_above_zero(sky, at) { 1 } else { 0 }
 
-  prove schedule.stopwatch().rate_at(at) == schedule.rate_at(at).stopwatch()
-
   given_in_one_tick(schedule.rate_at(at).stopwatch(), sky, at)
 }
 
@@ -195,36 +193,4 @@ proof fn idle_and_then_running(
   stopwatch_counts(schedule, sky, from, started - 1)
   stopwatch_in_one_tick(schedule, sky, started - 1)
   stopwatch_counts(schedule, sky, started, to)
-  stopwatch_in_one_tick(schedule, sky, to)
-}
-
-proof fn some_is_left(schedule: Schedule, amount: Int, sliver: Int, sky: Sky, from: Int, to: Int) {
-  require every at in from + 1..=to {
-    amount - schedule.given(sky, from, at) >= if schedule.stops_at(sky, at) { sliver } else { 1 }
-  }
-
-  decreases to - from
-
-  claim every at in from..=to { schedule.leaves_some(amount, sliver, sky, from, at) }
-
-  if from < to { some_is_left(schedule, amount, sliver, sky, from, to - 1) }
-}
-
-proof fn none_is_left(
-  schedule: Schedule,
-  amount: Int,
-  sliver: Int,
-  sky: Sky,
-  from: Int,
-  end: Int,
-  to: Int,
-) {
-  require not schedule.leaves_some(amount, sliver, sky, from, end)
-  decreases to - end
-
-  claim every at in end..=to { not schedule.leaves_some(amount, sliver, sky, from, at) }
-
-  if end < to {
-    none_is_left(schedule, amount, sliver, sky, from, end, to - 1)
-  }
 }
