@@ -27,8 +27,8 @@
    reading a camp at another ratio may round it down, as rule 8 allows.
 10. Embers last just the game minutes that the designer wrote, by day or by night.
 11. Embers have no fuel, and never burst into flame again.
-12. An event that's less than a ten-millionth of a unit away when its rate stops happens then. Rule 1
-    holds even if an absence ends at that moment.
+12. An event that's less than a ten-millionth of a unit away when its rate stops happens then. Rule
+1 holds even if an absence ends at that moment.
 13. Saving never replaces a world.
 
 ## Other rules
@@ -43,8 +43,8 @@
 - If a kind's `embers` is changed or removed, embers that were already saved keep the time that they
   had left. A fire that still burns gets the new length, and one that's out stays out.
 - A rate per night is above zero all night, even in a tick whose share rounds to nothing.
-- Going cold doesn't stop a rate if the cold one is above zero in the next tick, even if the warm one
-  would have stopped just then.
+- Going cold doesn't stop a rate if the cold one is above zero in the next tick, even if the warm
+  one would have stopped just then.
 - Two fires are as warm as one.
 - An event at the very moment of return belongs to that absence, and not to the next.
 - Events of one tick are listed as: items that change state, fires that burn down to embers or die,

@@ -184,9 +184,9 @@ In a world that hasn't changed, a save reads back exactly.
 Time moves in ticks. At a ratio of 7 to 144, in lowest terms, a tick is 1/7 of a game millisecond
 and 1/144 of a real one. An event happens at the end of the tick in which it falls due. A saved
 game time has the `ticks` that are left over from its last millisecond. The share of an unfinished
-night is counted to within a trillionth of a unit. That error can build up, by less than a trillionth
-each time that a rate per night starts or ends partway through a night, as when food freezes or a new
-season has another amount.
+night is counted to within a trillionth of a unit. That error can build up, by less than a
+trillionth each time that a rate per night starts or ends partway through a night, as when food
+freezes or a new season has another amount.
 
 Numbers may have 6 decimals. A ratio's lowest terms go up to 10,000, a rate's amounts to a million,
 fuel to a billion, a season to 100,000 days, a game year to 4 million days and real time to the year
@@ -204,8 +204,8 @@ A saved amount can't say how it was rounded. So if less than a ten-millionth of 
 the moment when the rate that was using it up stops, the event happens at that moment. This goes for
 burning, thawing, spoiling, freezing and drying.
 
-- A rate stops when it's above zero in one tick and zero in the next: at a sunrise, a sunset or a new
-  season, or because the item goes cold. Spoiling also stops when the food freezes, so such food
+- A rate stops when it's above zero in one tick and zero in the next: at a sunrise, a sunset or a
+  new season, or because the item goes cold. Spoiling also stops when the food freezes, so such food
   spoils.
 - Such an event is like any other of its tick, with the same order in the diary and the same embers.
 - A ten-millionth or more waits until the rate starts again, even if rounding left it. One tick of a
