@@ -43,8 +43,11 @@ camp that was read. These two ways of spending nine hours end in the same bytes:
     tmp/away examples/norrland.json tmp/split.json --for 8h43m --save tmp/split.json
     cmp tmp/whole.json tmp/split.json
 
-`--save` refuses to replace a world, which is any JSON object with a `seasons` field, even one with
-mistakes in it. It replaces any other file. If an option is repeated, the last one counts.
+`--save` refuses to replace a world, which is any JSON object with a `seasons` field. It also spares
+one that has comments, a last comma or Latin-1 letters. It replaces any other file, including a
+world with another fault of syntax, such as a missing comma, or one that's in UTF-16.
+
+If an option is repeated, the last one counts.
 
 The exit code is 1 for a mistake in a file, 2 for a wrong command, a refused absence or save, or a
 file that can't be read, and 3 if saving the camp or printing the report failed. After a 3, or a run
@@ -191,6 +194,14 @@ freezes or a new season has another amount.
 Numbers may have 6 decimals. A ratio's lowest terms go up to 10,000, a rate's amounts to a million,
 fuel to a billion, a season to 100,000 days, a game year to 4 million days and real time to the year
 9999. The game's clock holds at least one such year. Anything beyond these is refused.
+
+Each of a fraction's two numbers has to be below 2^127, so a denominator of 38 nines is read, and
+one of 39 is refused. A `--for` of more than about 36,500 years, such as `99999999d`, is refused as
+not being a length of time.
+
+A game time that's finer than a millisecond is cut to the millisecond, with no warning. A real time
+is first cut to nine decimals, and is refused if it's then finer than a millisecond. So one that
+ends in `.000000001Z` is refused, but one in `.0000000001Z` is accepted.
 
 An absence's length hardly affects the running time, but that grows with the square of the camp's
 size. A camp of 1,000 items that all change at different moments takes about 2 seconds, and one of
