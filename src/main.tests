@@ -7,10 +7,7 @@ import server/scenarios {
 import ./drawn
 import ./model
 import ./ticks { Ratio }
-
-const norrland: Str = embed "../examples/norrland.json"
-const seasonal: Str = embed "../examples/seasons.json"
-const example: Str = embed "../examples/camp.json"
+import ./tests/inputs { camp_of, example_camp, norrland, seasonal }
 
 // Its times and amounts were checked by hand.
 const nine_hours: Str = embed "../examples/nine-hours.txt"
@@ -19,7 +16,7 @@ const nine_hours: Str = embed "../examples/nine-hours.txt"
 const first_save: Str = embed "../examples/after-17-minutes.json"
 
 fn with_tool(scene: fn()) {
-  scenarios.run(main, autostart: false, files: [("world", norrland), ("camp", example)], scene)
+  scenarios.run(main, autostart: false, files: [("world", norrland), ("camp", example_camp)], scene)
 }
 
 fn set_ratio(real: Int, game: Int) {
@@ -31,6 +28,20 @@ fn set_ratio(real: Int, game: Int) {
 
 fn refusal(exit_code: u8, message: Str) -> CommandResult {
   CommandResult { exit_code, stderr: "away: {message}\n" }
+}
+
+// Runs a command that has to succeed with no complaint, and returns its report.
+fn report_of(command: Str) -> Text {
+  outcome = run_command(command)
+  expect outcome.stderr == "" and outcome.exit_code == 0
+  outcome.stdout
+}
+
+// Returns the lines of a report's diary, without their padding or the player's comings and goings.
+fn events_in(printed: Str) -> List<Text> {
+  printed.lines()
+    .filter(line => line.starts_with("20") and not line.contains("  you "))
+    .map(line => line.words().list().join(" "))
 }
 
 test "the example, by its length or by the time of return in any zone" with scenarios {
@@ -75,7 +86,7 @@ test "both clocks and the sky turn over in the very tick of sunset" with scenari
   )
   with_tool(() => {
     write_file("world", norrland.replace(`"game": 12`, `"game": 1`))
-    write_file("camp", example.replace(`"day": 9`, `"day": 1`))
+    write_file("camp", example_camp.replace(`"day": 9`, `"day": 1`))
     expect run_command("world camp --for {absence}").stdout.contains(line)
   })
 }
@@ -107,12 +118,12 @@ test "an empty camp, and no time away" with scenarios {
 
 test "a mistake in a file exits with 1, and says where it is" with scenarios {
   with_tool(() => {
-    write_file("typo", example.replace("progress", "progres"))
+    write_file("typo", example_camp.replace("progress", "progres"))
     expect run_command("world typo --for 1h") == refusal(
       1,
       "typo: items[3].progres: line 14: progres isn't allowed here. Did you mean progress?",
     )
-    write_file("stray", example.replace(`["nying"]`, `["sauna"]`))
+    write_file("stray", example_camp.replace(`["nying"]`, `["sauna"]`))
     expect run_command("world stray --for 1h")
       == refusal(1, `stray: items[4].near: the camp has no fire called "sauna"`)
   })
@@ -178,7 +189,7 @@ test "a camp is refused if the world no longer has its day, or even a dead fire'
   )
   with_tool(() => {
     write_file("world", norrland.replace(was, now))
-    write_camp(fires: `{"name": "ashes", "kind": "campfire", "fuel": 0}`)
+    write_file("camp", camp_of(fires: `{"name": "ashes", "kind": "campfire", "fuel": 0}`))
     expect run_command("world camp --for 1h") == refusal(1, "camp: {message}")
   })
 }
@@ -285,15 +296,18 @@ test "food spoils, freezes and thaws in one tick, on a night that spans New Year
       .replace("25% per game hour by day", "0")
       .replace("200% per night", "10% per game hour")
     write_file("world", world)
-    write_camp(
-      fires: `{"name": "nying", "kind": "log fire", "fuel": 20}, `
-        + `{"name": "stump", "kind": "log fire", "fuel": 11}`,
-      items: `{"name": "ribs", "kind": "meat", "state": "fresh", "progress": 90, "freezing": 80}, `
-        + `{"name": "liver", "kind": "meat", "state": "fresh", "progress": 10, "freezing": 80}, `
-        + `{"name": "heart", "kind": "meat", "state": "fresh", "freezing": 40, "near": ["nying"]}, `
-        + `{"name": "loin", "kind": "meat", "state": "frozen", "progress": 60, "spoilage": 25, `
-        + `"near": ["stump"]}`,
-      date: `"season": "Sen vinter", "day": 2, "time": "14:00"`,
+    write_file(
+      "camp",
+      camp_of(
+        fires: `{"name": "nying", "kind": "log fire", "fuel": 20}, `
+          + `{"name": "stump", "kind": "log fire", "fuel": 11}`,
+        items: `{"name": "ribs", "kind": "meat", "state": "fresh", "progress": 90, "freezing": 80}, `
+          + `{"name": "liver", "kind": "meat", "state": "fresh", "progress": 10, "freezing": 80}, `
+          + `{"name": "heart", "kind": "meat", "state": "fresh", "freezing": 40, "near": ["nying"]}, `
+          + `{"name": "loin", "kind": "meat", "state": "frozen", "progress": 60, "spoilage": 25, `
+          + `"near": ["stump"]}`,
+        date: `"season": "Sen vinter", "day": 2, "time": "14:00"`,
+      ),
     )
     expect report_of("world camp --for 80m") == """
       You were away for 1h 20m, which is 16h in the game.
@@ -324,7 +338,7 @@ test "food spoils, freezes and thaws in one tick, on a night that spans New Year
 test "food may thaw every day and freeze every night" with scenarios {
   with_tool(() => {
     write_file("world", two_season_world(spoils: "1% per game hour"))
-    write_camp(items: frozen_loin, date: spring_dawn)
+    write_file("camp", camp_of(items: frozen_loin, date: spring_dawn))
     expect report_of("world camp --for 6h") == """
       You were away for 6h, which is 3d in the game.
 
@@ -369,7 +383,10 @@ test "a mistake in a rate by season exits with 1, and names the season" with sce
 test "an absence may have 10,000 freezes in all, and one with more saves nothing" with scenarios {
   with_tool(() => {
     write_file("world", two_season_world(spoils: "0"))
-    write_camp(items: "{frozen_loin}, {frozen_loin.replace("loin", "ribs")}", date: spring_dawn)
+    write_file(
+      "camp",
+      camp_of(items: "{frozen_loin}, {frozen_loin.replace("loin", "ribs")}", date: spring_dawn),
+    )
     left = read_file("camp")
 
     // Each freezes once in a game day, which is 2 real hours.
@@ -440,11 +457,14 @@ test "things go cold only when the embers die" with scenarios {
 test "embers warm what's near them, but a fire that's written with no fuel is out" with scenarios {
   with_tool(() => {
     write_file("world", hourly_with_embers(90))
-    write_camp(
-      fires: `{"name": "nying", "kind": "log fire", "fuel": 2}, `
-        + `{"name": "old pit", "kind": "log fire", "fuel": 0}`,
-      items: `{"name": "hare pelt", "kind": "thin", "state": "wet", "near": ["nying"]}, `
-        + `{"name": "elk steak", "kind": "meat", "state": "frozen", "near": ["old pit"]}`,
+    write_file(
+      "camp",
+      camp_of(
+        fires: `{"name": "nying", "kind": "log fire", "fuel": 2}, `
+          + `{"name": "old pit", "kind": "log fire", "fuel": 0}`,
+        items: `{"name": "hare pelt", "kind": "thin", "state": "wet", "near": ["nying"]}, `
+          + `{"name": "elk steak", "kind": "meat", "state": "frozen", "near": ["old pit"]}`,
+      ),
     )
     expect report_of("world camp --for 15m") == """
       You were away for 15m, which is 3h in the game.
@@ -469,13 +489,16 @@ test "embers warm what's near them, but a fire that's written with no fuel is ou
 test "fires that burn down or out in one tick are listed in the camp's order" with scenarios {
   with_tool(() => {
     write_file("world", hourly_with_embers(60))
-    write_camp(
-      fires: `{"name": "north fire", "kind": "log fire", "fuel": 4}, `
-        + `{"name": "south fire", "kind": "log fire", "fuel": 5}, `
-        + `{"name": "cooking fire", "kind": "campfire", "fuel": 6.25}`,
-      items: `{"name": "elk steak", "kind": "meat", "state": "frozen", "near": ["north fire"]}, `
-        + `{"name": "hare pelt", "kind": "thin", "state": "wet", `
-        + `"near": ["cooking fire", "south fire"]}`,
+    write_file(
+      "camp",
+      camp_of(
+        fires: `{"name": "north fire", "kind": "log fire", "fuel": 4}, `
+          + `{"name": "south fire", "kind": "log fire", "fuel": 5}, `
+          + `{"name": "cooking fire", "kind": "campfire", "fuel": 6.25}`,
+        items: `{"name": "elk steak", "kind": "meat", "state": "frozen", "near": ["north fire"]}, `
+          + `{"name": "hare pelt", "kind": "thin", "state": "wet", `
+          + `"near": ["cooking fire", "south fire"]}`,
+      ),
     )
     expect report_of("world camp --for 25m") == """
       You were away for 25m, which is 5h in the game.
@@ -506,9 +529,12 @@ test "fires that burn down or out in one tick are listed in the camp's order" wi
 test "embers are timed by the game's clock, whatever the ratio" with scenarios {
   with_tool(() => {
     write_file("world", hourly_with_embers(90, real: 70, game: 1440))
-    write_camp(
-      fires: `{"name": "nying", "kind": "log fire", "fuel": 2}`,
-      items: `{"name": "elk steak", "kind": "meat", "state": "frozen", "near": ["nying"]}`,
+    write_file(
+      "camp",
+      camp_of(
+        fires: `{"name": "nying", "kind": "log fire", "fuel": 2}`,
+        items: `{"name": "elk steak", "kind": "meat", "state": "frozen", "near": ["nying"]}`,
+      ),
     )
     expect report_of("world camp --for 20m") == """
       You were away for 20m, which is 6h 51m 25.714s in the game.
@@ -533,9 +559,12 @@ test "embers are timed by the game's clock, whatever the ratio" with scenarios {
 test "the longest embers last through days, nights and a new season" with scenarios {
   with_tool(() => {
     write_file("world", hourly_with_embers(10_000))
-    write_camp(
-      fires: `{"name": "nying", "kind": "log fire", "fuel": 1}`,
-      items: `{"name": "elk hide", "kind": "thick", "state": "wet", "near": ["nying"]}`,
+    write_file(
+      "camp",
+      camp_of(
+        fires: `{"name": "nying", "kind": "log fire", "fuel": 1}`,
+        items: `{"name": "elk hide", "kind": "thick", "state": "wet", "near": ["nying"]}`,
+      ),
     )
     expect report_of("world camp --for 17h") == """
       You were away for 17h, which is 8d 12h in the game.
@@ -570,13 +599,13 @@ test "a mistake in `embers` exits with 1, and names the field" with scenarios {
 test "embers that were saved at 70:1440 die on time at 1:12" with scenarios {
   with_tool(() => {
     write_file("world", hourly_with_embers(90, real: 70, game: 1440))
-    write_camp(fires: `{"name": "nying", "kind": "log fire", "fuel": 2}`)
-    expect events_of("world camp --for 6m --save camp")
+    write_file("camp", camp_of(fires: `{"name": "nying", "kind": "log fire", "fuel": 2}`))
+    expect events_in(report_of("world camp --for 6m --save camp"))
       == ["2027-01-07 22:05:50 year 1, Höst 9, 19:00:00 night nying burns down to embers"]
     expect read_file("camp") is some(saved) and saved.contains(`"embers_left": "606/7"`)
 
     write_file("world", hourly_with_embers(90))
-    expect events_of("world camp --for 1h")
+    expect events_in(report_of("world camp --for 1h"))
       == ["2027-01-07 22:13:12 year 1, Höst 9, 20:30:00 night nying burns out"]
   })
 }
@@ -584,15 +613,18 @@ test "embers that were saved at 70:1440 die on time at 1:12" with scenarios {
 test "a new length of embers is only for the fires that still burn" with scenarios {
   with_tool(() => {
     write_file("world", hourly_with_embers(90))
-    write_camp(
-      fires: `{"name": "ashes", "kind": "log fire", "fuel": 1}, `
-        + `{"name": "coals", "kind": "log fire", "fuel": 2}, `
-        + `{"name": "blaze", "kind": "log fire", "fuel": 4}`
+    write_file(
+      "camp",
+      camp_of(
+        fires: `{"name": "ashes", "kind": "log fire", "fuel": 1}, `
+          + `{"name": "coals", "kind": "log fire", "fuel": 2}, `
+          + `{"name": "blaze", "kind": "log fire", "fuel": 4}`
+      ),
     )
     _ = report_of("world camp --for 15m --save camp")
 
     write_file("world", hourly_with_embers(150))
-    expect events_of("world camp --for 1h") == [
+    expect events_in(report_of("world camp --for 1h")) == [
       "2027-01-07 22:17:30 year 1, Höst 9, 20:30:00 night coals burns out",
       "2027-01-07 22:20:00 year 1, Höst 9, 21:00:00 night blaze burns down to embers",
       "2027-01-07 22:32:30 year 1, Höst 9, 23:30:00 night blaze burns out",
@@ -621,7 +653,10 @@ test "food that spoils by a seventh each night spoils on the seventh, and doesn'
           + `"freezes": "50% per game hour by night"}}`
       ),
     )
-    write_camp(items: `{"name": "char", "kind": "fish", "state": "fresh"}`, date: spring_dusk)
+    write_file(
+      "camp",
+      camp_of(items: `{"name": "char", "kind": "fish", "state": "fresh"}`, date: spring_dusk),
+    )
     expect report_of("world camp --for 13h") == """
       You were away for 13h, which is 6d 12h in the game.
 
@@ -657,11 +692,14 @@ test "what's due at sunrise happens then, even after a change of ratio" with sce
       + `"hides": {"thin": {"dries": {"warm": "0", "cold": "100% per night"}}}`
     write_file("world", spring_world(kinds))
     write_file("faster", spring_world(kinds, game: 24))
-    write_camp(
-      fires: `{"name": "nying", "kind": "log", "fuel": 4}`,
-      items: `{"name": "char", "kind": "fish", "state": "fresh", "near": ["nying"]}, `
-        + `{"name": "hare pelt", "kind": "thin", "state": "wet"}`,
-      date: spring_dusk,
+    write_file(
+      "camp",
+      camp_of(
+        fires: `{"name": "nying", "kind": "log", "fuel": 4}`,
+        items: `{"name": "char", "kind": "fish", "state": "fresh", "near": ["nying"]}, `
+          + `{"name": "hare pelt", "kind": "thin", "state": "wet"}`,
+        date: spring_dusk,
+      ),
     )
     expect report_of("world camp --for 25m --save saved") == """
       You were away for 25m, which is 5h in the game.
@@ -708,9 +746,12 @@ test "a fire that burns 217/22 a year has used up 217 as year 23 begins" with sc
         + `{"name": "B", "days": 10, "sunrise": "07:00", "sunset": "20:00", "steady": true}], `
         + `"fires": {"log": {"burns": {"usually": "0", "in": {"B": "1 per night"}}}}}`,
     )
-    write_camp(
-      fires: `{"name": "nying", "kind": "log", "fuel": 217}`,
-      date: `"season": "A", "day": 1, "time": "12:00"`,
+    write_file(
+      "camp",
+      camp_of(
+        fires: `{"name": "nying", "kind": "log", "fuel": 217}`,
+        date: `"season": "A", "day": 1, "time": "12:00"`,
+      ),
     )
     expect report_of("world camp --for 40d") == """
       You were away for 40d, which is 480d in the game.
@@ -736,16 +777,19 @@ test "less than a ten-millionth is used up as its rate stops, and any more waits
           + `"hides": {"thin": {"dries": {"warm": "5% per game hour", "cold": "0"}}}`
       ),
     )
-    write_camp(
-      fires: `{"name": "nying", "kind": "log", "fuel": "400000009/100000000"}, `
-        + `{"name": "beacon", "kind": "log", "fuel": "40000001/10000000"}`,
-      items: `{"name": "hare pelt", "kind": "thin", "state": "wet", `
-        + `"progress": "2499999999/100000000", "near": ["nying"]}, `
-        + `{"name": "fox pelt", "kind": "thin", "state": "wet", `
-        + `"progress": 24.999999, "near": ["nying"]}, `
-        + `{"name": "otter pelt", "kind": "thin", "state": "wet", `
-        + `"progress": "9999999999/100000000"}`,
-      date: spring_dusk,
+    write_file(
+      "camp",
+      camp_of(
+        fires: `{"name": "nying", "kind": "log", "fuel": "400000009/100000000"}, `
+          + `{"name": "beacon", "kind": "log", "fuel": "40000001/10000000"}`,
+        items: `{"name": "hare pelt", "kind": "thin", "state": "wet", `
+          + `"progress": "2499999999/100000000", "near": ["nying"]}, `
+          + `{"name": "fox pelt", "kind": "thin", "state": "wet", `
+          + `"progress": 24.999999, "near": ["nying"]}, `
+          + `{"name": "otter pelt", "kind": "thin", "state": "wet", `
+          + `"progress": "9999999999/100000000"}`,
+        date: spring_dusk,
+      ),
     )
     expect report_of("world camp --for 75m") == """
       You were away for 1h 15m, which is 15h in the game.
@@ -775,16 +819,20 @@ test "an absence may end just before, at or after the sunrise that uses up a fir
   first = each("69m59.999s", "70m", "70m1ms")
   with_tool(() => {
     write_file("world", spring_world(`"fires": {"log": {"burns": "4 per night", "embers": 90}}`))
-    write_camp(
-      fires: `{"name": "nying", "kind": "log", "fuel": "400000009/100000000"}`,
-      date: spring_dusk,
+    write_file(
+      "camp",
+      camp_of(
+        fires: `{"name": "nying", "kind": "log", "fuel": "400000009/100000000"}`,
+        date: spring_dusk,
+      ),
     )
-    whole = events_of("world camp --for 75m --save whole")
+    whole = events_in(report_of("world camp --for 75m --save whole"))
     expect whole == ["2027-01-07 23:10:00 year 1, Vår 2, 07:00:00 day nying burns down to embers"]
 
-    early = events_of("world camp --for {first} --save camp")
+    early = events_in(report_of("world camp --for {first} --save camp"))
     expect early.is_empty() == (first == "69m59.999s")
-    expect early + events_of("world camp --until 2027-01-07T23:15:00+01:00 --save camp") == whole
+    expect early + events_in(report_of("world camp --until 2027-01-07T23:15:00+01:00 --save camp"))
+      == whole
     expect read_file("camp") == read_file("whole")
   })
 }
@@ -792,8 +840,11 @@ test "an absence may end just before, at or after the sunrise that uses up a fir
 test "while even the least rate runs on, nothing happens early" with scenarios {
   with_tool(() => {
     write_file("world", spring_world(`"fires": {"log": {"burns": "0.000001 per night"}}`, game: 1))
-    write_camp(fires: `{"name": "nying", "kind": "log", "fuel": "1/20000000"}`, date: spring_dusk)
-    expect events_of("world camp --for 1d")
+    write_file(
+      "camp",
+      camp_of(fires: `{"name": "nying", "kind": "log", "fuel": "1/20000000"}`, date: spring_dusk),
+    )
+    expect events_in(report_of("world camp --for 1d"))
       == ["2027-01-07 22:42:00 year 1, Vår 1, 17:42:00 night nying burns out"]
   })
 }
@@ -806,16 +857,6 @@ test "a reader that goes away ends the tool with 141" with scenarios {
   })
 }
 
-// Runs a command that has to succeed, and returns its diary without the player's comings and
-// goings.
-fn events_of(command: Str) -> List<Text> {
-  outcome = run_command(command)
-  expect outcome.exit_code == 0
-  outcome.stdout.lines()
-    .filter(line => line.starts_with("20") and not line.contains("  you "))
-    .map(line => line.words().list().join(" "))
-}
-
 type ShortAbsence = Int where 0 <= it <= 7_200_000
 type ShortAbsences = List<ShortAbsence> where 2 <= it.size <= 6
 
@@ -825,10 +866,10 @@ test "absences that are saved one by one end in the same file and diary as one l
 ) with scenarios {
   with_tool(() => {
     set_ratio(ratio.real, ratio.game)
-    whole = events_of("world camp --for {absences.sum()}ms --save whole")
+    whole = events_in(report_of("world camp --for {absences.sum()}ms --save whole"))
     var split = List<Text>()
     for ms in absences {
-      split.append(events_of("world camp --for {ms}ms --save camp"))
+      split.append(events_in(report_of("world camp --for {ms}ms --save camp")))
     }
 
     expect split == whole
@@ -909,13 +950,6 @@ test "a save keeps its layout, and an old one can be carried on from" with scena
   })
 }
 
-// Runs a command that has to succeed with no complaint, and returns its report.
-fn report_of(command: Str) -> Text {
-  outcome = run_command(command)
-  expect outcome.stderr == "" and outcome.exit_code == 0
-  outcome.stdout
-}
-
 test "a camp that was saved at 1:12 carries on at 1:20" with scenarios {
   with_tool(() => {
     _ = report_of("world camp --for 1h7s --save camp")
@@ -975,26 +1009,16 @@ test "a camp that was saved within a game millisecond at 70:1440 carries on at 1
   })
 }
 
-// Writes a camp that's left when the example is, unless it has another `date` in year 1. `fires`
-// and `items` are what's in those lists.
-fn write_camp(
-  fires: Str = "",
-  items: Str = "",
-  ticks: Int = 0,
-  date: Str = `"season": "Höst", "day": 9, "time": "17:00"`,
-) {
-  game = "\{\"year\": 1, {date}, \"ticks\": {ticks}}"
-  left = `{"real": "2027-01-07T22:00:00+01:00", "game": ` + game + "}"
-  write_file("camp", "\{\"left\": {left}, \"fires\": [{fires}], \"items\": [{items}]}")
-}
-
 test "fractions that a person wrote are rounded, and then splitting changes nothing"
     with scenarios {
   with_tool(() => {
-    write_camp(
-      fires: `{"name": "cooking fire", "kind": "campfire", "fuel": "10/7"}`,
-      items: `{"name": "hare pelt", "kind": "thin", "state": "wet", "progress": "100/7", `
-        + `"near": ["cooking fire"]}`,
+    write_file(
+      "camp",
+      camp_of(
+        fires: `{"name": "cooking fire", "kind": "campfire", "fuel": "10/7"}`,
+        items: `{"name": "hare pelt", "kind": "thin", "state": "wet", "progress": "100/7", `
+          + `"near": ["cooking fire"]}`,
+      ),
     )
     expect report_of("world camp --for 3m --save next") == """
       You were away for 3m, which is 36m in the game.
@@ -1034,12 +1058,15 @@ test "fractions that a person wrote are rounded, and then splitting changes noth
 
 test "reading never puts out a fire, lights one or finishes an item" with scenarios {
   with_tool(() => {
-    write_camp(
-      fires: `{"name": "ember", "kind": "campfire", "fuel": "1/100000000000000000039"}, `
-        + `{"name": "ashes", "kind": "campfire", "fuel": "0/7"}`,
-      items: `{"name": "char", "kind": "fish", "state": "fresh", "near": ["ember"], `
-        + `"progress": "10000000000000000003899/100000000000000000039"}`,
-      ticks: 9999,
+    write_file(
+      "camp",
+      camp_of(
+        fires: `{"name": "ember", "kind": "campfire", "fuel": "1/100000000000000000039"}, `
+          + `{"name": "ashes", "kind": "campfire", "fuel": "0/7"}`,
+        items: `{"name": "char", "kind": "fish", "state": "fresh", "near": ["ember"], `
+          + `"progress": "10000000000000000003899/100000000000000000039"}`,
+        ticks: 9999,
+      ),
     )
     expect report_of("world camp --for 0s") == """
       You were away for 0s, which is 0s in the game.
@@ -1078,10 +1105,13 @@ test "reading never puts out a fire, lights one or finishes an item" with scenar
 
 test "frozen food spoils on from where it was, even if its kind never freezes" with scenarios {
   with_tool(() => {
-    write_camp(
-      fires: `{"name": "hearth", "kind": "campfire", "fuel": 10}`,
-      items: `{"name": "loin", "kind": "meat", "state": "frozen", "spoilage": 29.5, `
-        + `"near": ["hearth"]}`,
+    write_file(
+      "camp",
+      camp_of(
+        fires: `{"name": "hearth", "kind": "campfire", "fuel": 10}`,
+        items: `{"name": "loin", "kind": "meat", "state": "frozen", "spoilage": 29.5, `
+          + `"near": ["hearth"]}`,
+      ),
     )
     expect report_of("world camp --for 5m --save camp")
       .ends_with("  frozen, 20% thawed, 29.5% spoiled\n")
@@ -1101,8 +1131,11 @@ test "freezing is shown and saved just when it's above zero" with scenarios {
     ("0", "", ""),
   )
   with_tool(() => {
-    write_camp(
-      items: `{"name": "char", "kind": "fish", "state": "fresh", "freezing": ` + "{written}}"
+    write_file(
+      "camp",
+      camp_of(
+        items: `{"name": "char", "kind": "fish", "state": "fresh", "freezing": ` + "{written}}"
+      ),
     )
     expect report_of("world camp --for 5m --save camp").ends_with("  fresh, 1% spoiled{shown}\n")
     expect (read_file("camp")?.cut_text(`"freezing": `).1?.cut(',').0 else "") == saved
@@ -1111,11 +1144,14 @@ test "freezing is shown and saved just when it's above zero" with scenarios {
 
 test "saved embers keep their time, even if their kind no longer has any" with scenarios {
   with_tool(() => {
-    write_camp(fires: `{"name": "nying", "kind": "log fire", "fuel": 0, "embers_left": 90}`)
+    write_file(
+      "camp",
+      camp_of(fires: `{"name": "nying", "kind": "log fire", "fuel": 0, "embers_left": 90}`),
+    )
     expect report_of("world camp --for 5m1s --save camp").ends_with("log fire  embers  0\n")
     expect read_file("camp") is some(warm) and warm.contains(`"embers_left": "29.8"`)
 
-    expect events_of("world camp --for 5m --save camp")
+    expect events_in(report_of("world camp --for 5m --save camp"))
       == ["2027-01-07 22:07:30 year 1, Höst 9, 18:30:00 night nying burns out"]
     expect read_file("camp") is some(out) and not out.contains("embers")
   })
@@ -1124,8 +1160,11 @@ test "saved embers keep their time, even if their kind no longer has any" with s
 test "reading never puts out embers, or makes any" with scenarios {
   (minutes, row) = each((`"1/100000000000000000039"`, "embers  0\n"), ("0", "out    0\n"))
   with_tool(() => {
-    write_camp(
-      fires: `{"name": "nying", "kind": "log fire", "fuel": 0, "embers_left": ` + "{minutes}}"
+    write_file(
+      "camp",
+      camp_of(
+        fires: `{"name": "nying", "kind": "log fire", "fuel": 0, "embers_left": ` + "{minutes}}"
+      ),
     )
     expect report_of("world camp --for 0s").ends_with(row)
   })
@@ -1134,12 +1173,15 @@ test "reading never puts out embers, or makes any" with scenarios {
 test "ticks and progress that no ratio could have saved are refused" with scenarios {
   with_tool(() => {
     for ticks in [-1, 10_000] {
-      write_camp(ticks: ticks)
+      write_file("camp", camp_of(ticks: ticks))
       expect run_command("world camp --for 1h")
         == refusal(1, "camp: left.game: `ticks` must be from 0 to 9,999")
     }
 
-    write_camp(items: `{"name": "char", "kind": "fish", "state": "fresh", "progress": "701/7"}`)
+    write_file(
+      "camp",
+      camp_of(items: `{"name": "char", "kind": "fish", "state": "fresh", "progress": "701/7"}`),
+    )
     expect run_command("world camp --for 1h")
       == refusal(1, "camp: items[0].progress: must be less than 100")
   })
@@ -1147,7 +1189,10 @@ test "ticks and progress that no ratio could have saved are refused" with scenar
 
 test "progress below zero is refused with its own limits" with scenarios {
   with_tool(() => {
-    write_camp(items: `{"name": "char", "kind": "fish", "state": "fresh", "progress": -1}`)
+    write_file(
+      "camp",
+      camp_of(items: `{"name": "char", "kind": "fish", "state": "fresh", "progress": -1}`),
+    )
     expect run_command("world camp --for 1h") == refusal(
       1,
       "camp: items[0].progress: must be at least 0 and less than 100, "
@@ -1158,7 +1203,7 @@ test "progress below zero is refused with its own limits" with scenarios {
 
 test "a camp that's past the game clock's end at the new ratio is refused" with scenarios {
   with_tool(() => {
-    write_file("camp", example.replace(`"year": 1`, `"year": 200000`))
+    write_file("camp", example_camp.replace(`"year": 1`, `"year": 200000`))
     _ = report_of("world camp --for 1h7s --save camp")
 
     set_ratio(10_000, 1)
@@ -1173,7 +1218,7 @@ test "saving prints the same report, and leaves the inputs alone" with scenarios
     expect run_command("world camp --for 9h --save ./world")
       == refusal(2, "--save would overwrite the world")
     expect run_command("world camp --for 8000y --save camp").exit_code == 2
-    expect read_file("world") == norrland and read_file("camp") == example
+    expect read_file("world") == norrland and read_file("camp") == example_camp
   })
 }
 
@@ -1287,14 +1332,14 @@ test "whatever fails, someone who acts on the message advances the camp just onc
       outcome = run_command("world camp --for 9h --save camp")
       if outcome.exit_code == 137 {
         // A run that's killed leaves no message to act on.
-        expect read_file("camp") == example or read_file("camp") == read_file("expected")
+        expect read_file("camp") == example_camp or read_file("camp") == read_file("expected")
       } else if outcome.exit_code == 0 or outcome.stderr.contains("the camp was saved") {
         expect read_file("camp") == read_file("expected")
       } else if outcome.stderr.trim().cut_text(", give ").1 is some(advice) {
         retry = run_command("world camp {advice} --save camp")
         if retry.exit_code == 0 { expect read_file("camp") == read_file("expected") }
       } else {
-        expect read_file("camp") == example
+        expect read_file("camp") == example_camp
       }
     })
   })

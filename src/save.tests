@@ -1,24 +1,15 @@
 import ./drawn
+import ./tests/inputs { complaint_from, example_camp, norrland }
 import ./ticks
-
-const norrland: Str = embed "../examples/norrland.json"
-const example: Str = embed "../examples/camp.json"
 
 // Returns what's said of the example once `was` is replaced in it.
 fn complaint(was: Str, replacement: Str) -> Text {
-  _ = Save.parse(example.replace(was, replacement), World.parse(norrland)) catch e {
-    return match e {
-      Mistake(mistake) => "{mistake.place}: {mistake.reason}"
-      json.Error(error) => "{error.path}: {error.reason}"
-    }
-  }
-
-  ""
+  complaint_from(() => Save.parse(example_camp.replace(was, replacement), World.parse(norrland)))
 }
 
 test "the example's moment, fuel and items are read" {
   world = World.parse(norrland)
-  camp = Save.parse(example, world).camp
+  camp = Save.parse(example_camp, world).camp
   expect camp.now == (28 * 24 + 17) * 3_600_000
   expect camp.fires[1].fuel == 40 * grains_per_unit(world.ratio)
   expect camp.items[1].near == [0, 1] and camp.items[2].near == [] and camp.items[4].near == [1]
@@ -27,8 +18,8 @@ test "the example's moment, fuel and items are read" {
 
 test "a game time is cut to the millisecond" {
   world = World.parse(norrland)
-  expect Save.parse(example.replace(`"17:00"`, `"17:00:00.0009"`), world)
-    == Save.parse(example, world)
+  expect Save.parse(example_camp.replace(`"17:00"`, `"17:00:00.0009"`), world)
+    == Save.parse(example_camp, world)
 }
 
 test "a camp that's saved at any tick reads back the same" (
@@ -39,7 +30,7 @@ test "a camp that's saved at any tick reads back the same" (
   world = World.parse(
     norrland.replace(`"real": 1, "game": 12`, "\"real\": {ratio.real}, \"game\": {ratio.game}")
   )
-  var saved = Save.parse(example, world)
+  var saved = Save.parse(example_camp, world)
   until = saved.camp.now + Int(hours) * ticks.ms_per_hour * world.ratio.ticks_per_game_ms() + extra
   _ = saved.camp.advance(world.sky, until)
   expect Save.parse(saved.to_json(world), world) == saved

@@ -1,15 +1,8 @@
-const norrland: Str = embed "../examples/norrland.json"
+import ./tests/inputs { complaint_from, norrland }
 
 // Returns what's said of the example once `was` is replaced in it.
 fn complaint(was: Str, replacement: Str) -> Text {
-  _ = World.parse(norrland.replace(was, replacement)) catch e {
-    return match e {
-      Mistake(mistake) => "{mistake.place}: {mistake.reason}"
-      json.Error(error) => "{error.path}: {error.reason}"
-    }
-  }
-
-  ""
+  complaint_from(() => World.parse(norrland.replace(was, replacement)))
 }
 
 test "the example's ratio, seasons and kinds are read" {
