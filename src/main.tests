@@ -7,7 +7,9 @@ import server/scenarios {
 import ./drawn
 import ./model
 import ./ticks { Ratio }
-import ./tests/inputs { camp_of, example_camp, norrland, seasonal }
+import ./tests/inputs {
+  at_ratio, camp_of, changed, endless_spring, example_camp, norrland, seasonal,
+}
 
 // Its times and amounts were checked by hand.
 const nine_hours: Str = embed "../examples/nine-hours.txt"
@@ -15,15 +17,9 @@ const nine_hours: Str = embed "../examples/nine-hours.txt"
 // The first version of the program saved this, and players may still have files like it.
 const first_save: Str = embed "../examples/after-17-minutes.json"
 
-fn with_tool(scene: fn()) {
-  scenarios.run(main, autostart: false, files: [("world", norrland), ("camp", example_camp)], scene)
-}
-
-fn set_ratio(real: Int, game: Int) {
-  write_file(
-    "world",
-    norrland.replace(`"real": 1, "game": 12`, "\"real\": {real}, \"game\": {game}"),
-  )
+// Runs the scene on a machine whose only files are "world" and "camp".
+fn with_files(world_file: Str, camp_file: Str, scene: fn()) {
+  scenarios.run(main, autostart: false, files: [("world", world_file), ("camp", camp_file)], scene)
 }
 
 fn refusal(exit_code: u8, message: Str) -> CommandResult {
@@ -46,13 +42,13 @@ fn events_in(printed: Str) -> List<Text> {
 
 test "the example, by its length or by the time of return in any zone" with scenarios {
   absence = each("--for 9h", "--until 2027-01-08T07:00:00+01:00", "--until 2027-01-08T06:00:00Z")
-  with_tool(() => {
+  with_files(norrland, example_camp, () => {
     expect run_command("world camp {absence}") == CommandResult { stdout: nine_hours }
   })
 }
 
 test "a fire shows some fuel until the very millisecond at which it dies" with scenarios {
-  with_tool(() => {
+  with_files(norrland, example_camp, () => {
     just_before = run_command("world camp --for 39m59.999s").stdout
     expect just_before.starts_with("You were away for 39m 59.999s, which is 7h 59m 59.988s in")
     expect just_before.contains("campfire  burning  0.001\n")
@@ -64,15 +60,14 @@ test "a fire shows some fuel until the very millisecond at which it dies" with s
 }
 
 test "what's unfinished never shows 100%" with scenarios {
-  with_tool(() => {
+  with_files(norrland, example_camp, () => {
     expect run_command("world camp --for 9m59.999s").stdout.contains("frozen, 99.999% thawed")
   })
 }
 
 test "doubling the ratio moves a per-minute event on the game's clock, and a per-hour one on the real"
     with scenarios {
-  with_tool(() => {
-    write_file("world", norrland.replace(`"game": 12`, `"game": 24`))
+  with_files(at_ratio(norrland, 1, 24), example_camp, () => {
     diary = run_command("world camp --for 1h").stdout
     expect diary.contains("22:10:00  year 1, Höst 9, 21:00:00   night  char thaws")
     expect diary.contains("22:12:30  year 1, Höst 9, 22:00:00   night  elk steak thaws")
@@ -84,27 +79,29 @@ test "both clocks and the sky turn over in the very tick of sunset" with scenari
     ("59m59.999s", "22:59:59  year 1, Höst 1, 17:59:59  day  you return"),
     ("1h", "23:00:00  year 1, Höst 1, 18:00:00  night  you return"),
   )
-  with_tool(() => {
-    write_file("world", norrland.replace(`"game": 12`, `"game": 1`))
-    write_file("camp", example_camp.replace(`"day": 9`, `"day": 1`))
+  camp = example_camp.replace(`"day": 9`, `"day": 1`)
+  with_files(at_ratio(norrland, 1, 1), camp, () => {
     expect run_command("world camp --for {absence}").stdout.contains(line)
   })
 }
 
 test "a fire that burns faster in winter dies sooner" with scenarios {
-  with_tool(() => {
-    usual = `"1 per game hour + 4 per night"`
-    winter = `"in": {"Vinter": "2 per game hour + 8 per night"}`
-    write_file("world", norrland.replace(usual, "\{\"usually\": {usual}, {winter}}"))
+  world = changed(norrland, `
+    {"fires": {"log fire": {"burns": {
+      "usually": "1 per game hour + 4 per night",
+      "in": {"Vinter": "2 per game hour + 8 per night"}
+    }}}}
+    `)
+  with_files(world, example_camp, () => {
     expect run_command("world camp --for 4h").stdout
       .contains("00:42:17  year 1, Vinter 1, 01:27:25  night  nying burns out")
   })
 }
 
 test "an empty camp, and no time away" with scenarios {
-  with_tool(() => {
-    game = `{"year": 2, "season": "Vår", "day": 1, "time": "06:00"}`
-    write_file("camp", `{"left": {"real": "2027-01-07T22:00:00-03:30", "game": ` + game + "}}")
+  game = `{"year": 2, "season": "Vår", "day": 1, "time": "06:00"}`
+  camp = `{"left": {"real": "2027-01-07T22:00:00-03:30", "game": ` + game + "}}"
+  with_files(norrland, camp, () => {
     expect run_command("world camp --for 0s").stdout == """
       You were away for 0s, which is 0s in the game.
 
@@ -117,7 +114,7 @@ test "an empty camp, and no time away" with scenarios {
 }
 
 test "a mistake in a file exits with 1, and says where it is" with scenarios {
-  with_tool(() => {
+  with_files(norrland, example_camp, () => {
     write_file("typo", example_camp.replace("progress", "progres"))
     expect run_command("world typo --for 1h") == refusal(
       1,
@@ -129,38 +126,41 @@ test "a mistake in a file exits with 1, and says where it is" with scenarios {
   })
 }
 
-// A world whose seasons have these lengths, at the ratio that gives a day the most ticks.
-fn long_world(lengths: [Int]) -> Text {
+// Returns the change that gives a world seasons of these lengths, called "0", "1" and so on.
+fn seasons_of(lengths: [Int]) -> Text {
   seasons = List.filled_by(
     lengths.size,
     index => "\{\"name\": \"{index}\", \"days\": {lengths[index]}, "
       + `"sunrise": "00:00", "sunset": "24:00"}`,
   )
-  `{"ratio": {"real": 10000, "game": 1}, "seasons": [` + seasons.join(", ") + "]}"
+  `{"seasons": [` + seasons.join(", ") + "]}"
 }
 
+// This ratio gives a day the most ticks.
+const slowest_clock: Text = at_ratio(endless_spring, 10_000, 1)
+
 test "a year that the game's clock can't hold is a mistake in the world" with scenarios {
-  with_tool(() => {
-    write_file("world", long_world(List.filled(107, 100_000)))
+  world = changed(slowest_clock, seasons_of(List.filled(107, 100_000)))
+  with_files(world, example_camp, () => {
     expect run_command("world camp --for 1h")
       == refusal(1, "world: seasons: a year can have at most 4,000,000 days")
   })
 }
 
 test "the longest year can be played through, and one more day is refused" with scenarios {
-  with_tool(() => {
-    game = `{"year": 1, "season": "39", "day": 100000, "time": "23:59:59.999"}`
-    write_file("camp", `{"left": {"real": "2027-01-07T22:00:00Z", "game": ` + game + "}}")
-    write_file("world", long_world(List.filled(40, 100_000)))
+  game = `{"year": 1, "season": "39", "day": 100000, "time": "23:59:59.999"}`
+  camp = `{"left": {"real": "2027-01-07T22:00:00Z", "game": ` + game + "}}"
+  world = changed(slowest_clock, seasons_of(List.filled(40, 100_000)))
+  with_files(world, camp, () => {
     expect run_command("world camp --for 10s").stdout.contains("year 2, 0 1, 00:00:00")
 
-    write_file("world", long_world(List.filled(40, 100_000) + [1]))
+    write_file("world", changed(slowest_clock, seasons_of(List.filled(40, 100_000) + [1])))
     expect run_command("world camp --for 10s").exit_code == 1
   })
 }
 
 test "a command that can't be carried out exits with 2" with scenarios {
-  with_tool(() => {
+  with_files(norrland, example_camp, () => {
     expect run_command("world x --for 1h") == refusal(2, `"x": no such file or folder`)
     for absence in ["", "--for 1h --until 2027-01-08T07:00:00Z"] {
       expect run_command("world camp {absence}")
@@ -175,7 +175,7 @@ test "a command that can't be carried out exits with 2" with scenarios {
 }
 
 test "if an option is repeated, the last one counts" with scenarios {
-  with_tool(() => {
+  with_files(norrland, example_camp, () => {
     expect report_of("world camp --for 1h --for 9h --save first --save last") == nine_hours
     expect read_file("first") is none and read_file("last") is not none
   })
@@ -187,34 +187,40 @@ test "a camp is refused if the world no longer has its day, or even a dead fire'
     (`"days": 10`, `"days": 8`, "left.game: the season has no such day"),
     ("campfire", "stove", `fires[0].kind: the world has no kind of fire called "campfire"`),
   )
-  with_tool(() => {
-    write_file("world", norrland.replace(was, now))
-    write_file("camp", camp_of(fires: `{"name": "ashes", "kind": "campfire", "fuel": 0}`))
+  world = norrland.replace(was, now)
+  camp = camp_of(fires: `{"name": "ashes", "kind": "campfire", "fuel": 0}`)
+  with_files(world, camp, () => {
     expect run_command("world camp --for 1h") == refusal(1, "camp: {message}")
   })
 }
 
-// Its meat thaws by day and freezes by night, and spoils at this rate while it's cold.
-fn two_season_world(spoils: Str) -> Text {
-  `{"ratio": {"real": 1, "game": 12}, "seasons": [`
-    + `{"name": "Vår", "days": 2, "sunrise": "06:00", "sunset": "18:00", "steady": true}, `
-    + `{"name": "Sen vinter", "days": 2, "sunrise": "08:00", "sunset": "14:00", "steady": true}], `
-    + `"fires": {"log fire": `
-    + `{"burns": {"usually": "8 per night", "in": {"Sen vinter": "16 per night"}}}}, `
-    + `"food": {"meat": {"freezes": "200% per night", `
-    + `"thaws": {"warm": "20% per game hour", "cold": "25% per game hour by day"}, `
-    + `"spoils": {"warm": "1% per game hour", "cold": "`
-    + spoils
-    + `"}}}}`
-}
+// Its meat thaws by day and freezes by night, and doesn't spoil while it's cold.
+const frosty_nights: Str = `
+  {
+    "ratio": {"real": 1, "game": 12},
+    "seasons": [
+      {"name": "Vår", "days": 2, "sunrise": "06:00", "sunset": "18:00", "steady": true},
+      {"name": "Sen vinter", "days": 2, "sunrise": "08:00", "sunset": "14:00", "steady": true}
+    ],
+    "fires": {
+      "log fire": {"burns": {"usually": "8 per night", "in": {"Sen vinter": "16 per night"}}}
+    },
+    "food": {
+      "meat": {
+        "thaws": {"warm": "20% per game hour", "cold": "25% per game hour by day"},
+        "spoils": {"warm": "1% per game hour", "cold": "0"},
+        "freezes": "200% per night"
+      }
+    }
+  }
+  `
 
 const frozen_loin: Str = `{"name": "loin", "kind": "meat", "state": "frozen"}`
 const spring_dawn: Str = `"season": "Vår", "day": 1, "time": "06:00"`
 
 test "a steak freezes in winter, thaws in spring and spoils in summer, across two saves"
     with scenarios {
-  with_tool(() => {
-    write_file("world", seasonal)
+  with_files(seasonal, example_camp, () => {
     expect report_of("world camp --for 4h --save next") == """
       You were away for 4h, which is 2d in the game.
 
@@ -291,24 +297,24 @@ test "a steak freezes in winter, thaws in spring and spoils in summer, across tw
 }
 
 test "food spoils, freezes and thaws in one tick, on a night that spans New Year" with scenarios {
-  with_tool(() => {
-    world = two_season_world(spoils: "5% per game hour")
-      .replace("25% per game hour by day", "0")
-      .replace("200% per night", "10% per game hour")
-    write_file("world", world)
-    write_file(
-      "camp",
-      camp_of(
-        fires: `{"name": "nying", "kind": "log fire", "fuel": 20}, `
-          + `{"name": "stump", "kind": "log fire", "fuel": 11}`,
-        items: `{"name": "ribs", "kind": "meat", "state": "fresh", "progress": 90, "freezing": 80}, `
-          + `{"name": "liver", "kind": "meat", "state": "fresh", "progress": 10, "freezing": 80}, `
-          + `{"name": "heart", "kind": "meat", "state": "fresh", "freezing": 40, "near": ["nying"]}, `
-          + `{"name": "loin", "kind": "meat", "state": "frozen", "progress": 60, "spoilage": 25, `
-          + `"near": ["stump"]}`,
-        date: `"season": "Sen vinter", "day": 2, "time": "14:00"`,
-      ),
-    )
+  world = changed(frosty_nights, `
+    {"food": {"meat": {
+      "thaws": {"cold": "0"},
+      "spoils": {"cold": "5% per game hour"},
+      "freezes": "10% per game hour"
+    }}}
+    `)
+  camp = camp_of(
+    fires: `{"name": "nying", "kind": "log fire", "fuel": 20}, `
+      + `{"name": "stump", "kind": "log fire", "fuel": 11}`,
+    items: `{"name": "ribs", "kind": "meat", "state": "fresh", "progress": 90, "freezing": 80}, `
+      + `{"name": "liver", "kind": "meat", "state": "fresh", "progress": 10, "freezing": 80}, `
+      + `{"name": "heart", "kind": "meat", "state": "fresh", "freezing": 40, "near": ["nying"]}, `
+      + `{"name": "loin", "kind": "meat", "state": "frozen", "progress": 60, "spoilage": 25, `
+      + `"near": ["stump"]}`,
+    date: `"season": "Sen vinter", "day": 2, "time": "14:00"`,
+  )
+  with_files(world, camp, () => {
     expect report_of("world camp --for 80m") == """
       You were away for 1h 20m, which is 16h in the game.
 
@@ -336,9 +342,9 @@ test "food spoils, freezes and thaws in one tick, on a night that spans New Year
 }
 
 test "food may thaw every day and freeze every night" with scenarios {
-  with_tool(() => {
-    write_file("world", two_season_world(spoils: "1% per game hour"))
-    write_file("camp", camp_of(items: frozen_loin, date: spring_dawn))
+  world = changed(frosty_nights, `{"food": {"meat": {"spoils": {"cold": "1% per game hour"}}}}`)
+  camp = camp_of(items: frozen_loin, date: spring_dawn)
+  with_files(world, camp, () => {
     expect report_of("world camp --for 6h") == """
       You were away for 6h, which is 3d in the game.
 
@@ -357,36 +363,32 @@ test "food may thaw every day and freeze every night" with scenarios {
 
       """
 
-    write_file("world", two_season_world(spoils: "0"))
+    write_file("world", frosty_nights)
     expect run_command("world camp --for 100000d")
       == refusal(2, "food would freeze more than 10,000 times in this absence")
   })
 }
 
 test "a mistake in a rate by season exits with 1, and names the season" with scenarios {
-  (rates, message) = each(
+  (mistake, message) = each(
     (
-      `"Vinter": "4% per game hour", "Sommar": "10% per night"`,
+      `{"food": {"meat": {"freezes": {"in": {"Sommar": "10% per night"}}}}}`,
       "food.meat: in Sommar, `freezes` and `thaws.cold` can't both be above zero by day, or both by night",
     ),
     (
-      `"Winter": "4% per game hour"`,
+      `{"food": {"meat": {"freezes": {"in": {"Winter": "4% per game hour"}}}}}`,
       `food.meat.freezes.in: the calendar has no season called "Winter"`,
     ),
   )
-  with_tool(() => {
-    write_file("world", seasonal.replace(`"Vinter": "4% per game hour"`, rates))
+  world = changed(seasonal, mistake)
+  with_files(world, example_camp, () => {
     expect run_command("world camp --for 1h") == refusal(1, "world: {message}")
   })
 }
 
 test "an absence may have 10,000 freezes in all, and one with more saves nothing" with scenarios {
-  with_tool(() => {
-    write_file("world", two_season_world(spoils: "0"))
-    write_file(
-      "camp",
-      camp_of(items: "{frozen_loin}, {frozen_loin.replace("loin", "ribs")}", date: spring_dawn),
-    )
+  camp = camp_of(items: "{frozen_loin}, {frozen_loin.replace("loin", "ribs")}", date: spring_dawn)
+  with_files(frosty_nights, camp, () => {
     left = read_file("camp")
 
     // Each freezes once in a game day, which is 2 real hours.
@@ -403,24 +405,20 @@ test "an absence may have 10,000 freezes in all, and one with more saves nothing
   })
 }
 
-// The example with seasons, whose two kinds of fire have these `embers`.
-fn seasonal_with_embers(campfire: Str, log_fire: Str) -> Text {
-  seasonal
-    .replace(`"campfire": {`, `"campfire": {"embers": ` + "{campfire},")
-    .replace(`"log fire": {`, `"log fire": {"embers": ` + "{log_fire},")
-}
-
 // Its log fires burn 1 per game hour all year, and only they have embers.
-fn hourly_with_embers(minutes: Int, real: Int = 1, game: Int = 12) -> Text {
-  seasonal_with_embers(campfire: "0", log_fire: "{minutes}")
-    .replace("1 per game hour + 4 per night", "1 per game hour")
-    .replace("2 per game hour + 8 per night", "1 per game hour")
-    .replace(`"real": 1, "game": 12`, "\"real\": {real}, \"game\": {game}")
-}
+const hourly_logs: Text = changed(seasonal, `
+  {"fires": {
+    "campfire": {"embers": 0},
+    "log fire": {
+      "burns": {"usually": "1 per game hour", "in": {"Vinter": "1 per game hour"}},
+      "embers": 90
+    }
+  }}
+  `)
 
 test "things go cold only when the embers die" with scenarios {
-  with_tool(() => {
-    write_file("world", seasonal_with_embers(campfire: "30", log_fire: "90"))
+  world = changed(seasonal, `{"fires": {"campfire": {"embers": 30}, "log fire": {"embers": 90}}}`)
+  with_files(world, example_camp, () => {
     expect report_of("world camp --for 9h") == """
       You were away for 9h, which is 4d 12h in the game.
 
@@ -455,17 +453,13 @@ test "things go cold only when the embers die" with scenarios {
 }
 
 test "embers warm what's near them, but a fire that's written with no fuel is out" with scenarios {
-  with_tool(() => {
-    write_file("world", hourly_with_embers(90))
-    write_file(
-      "camp",
-      camp_of(
-        fires: `{"name": "nying", "kind": "log fire", "fuel": 2}, `
-          + `{"name": "old pit", "kind": "log fire", "fuel": 0}`,
-        items: `{"name": "hare pelt", "kind": "thin", "state": "wet", "near": ["nying"]}, `
-          + `{"name": "elk steak", "kind": "meat", "state": "frozen", "near": ["old pit"]}`,
-      ),
-    )
+  camp = camp_of(
+    fires: `{"name": "nying", "kind": "log fire", "fuel": 2}, `
+      + `{"name": "old pit", "kind": "log fire", "fuel": 0}`,
+    items: `{"name": "hare pelt", "kind": "thin", "state": "wet", "near": ["nying"]}, `
+      + `{"name": "elk steak", "kind": "meat", "state": "frozen", "near": ["old pit"]}`,
+  )
+  with_files(hourly_logs, camp, () => {
     expect report_of("world camp --for 15m") == """
       You were away for 15m, which is 3h in the game.
 
@@ -487,19 +481,16 @@ test "embers warm what's near them, but a fire that's written with no fuel is ou
 }
 
 test "fires that burn down or out in one tick are listed in the camp's order" with scenarios {
-  with_tool(() => {
-    write_file("world", hourly_with_embers(60))
-    write_file(
-      "camp",
-      camp_of(
-        fires: `{"name": "north fire", "kind": "log fire", "fuel": 4}, `
-          + `{"name": "south fire", "kind": "log fire", "fuel": 5}, `
-          + `{"name": "cooking fire", "kind": "campfire", "fuel": 6.25}`,
-        items: `{"name": "elk steak", "kind": "meat", "state": "frozen", "near": ["north fire"]}, `
-          + `{"name": "hare pelt", "kind": "thin", "state": "wet", `
-          + `"near": ["cooking fire", "south fire"]}`,
-      ),
-    )
+  world = changed(hourly_logs, `{"fires": {"log fire": {"embers": 60}}}`)
+  camp = camp_of(
+    fires: `{"name": "north fire", "kind": "log fire", "fuel": 4}, `
+      + `{"name": "south fire", "kind": "log fire", "fuel": 5}, `
+      + `{"name": "cooking fire", "kind": "campfire", "fuel": 6.25}`,
+    items: `{"name": "elk steak", "kind": "meat", "state": "frozen", "near": ["north fire"]}, `
+      + `{"name": "hare pelt", "kind": "thin", "state": "wet", `
+      + `"near": ["cooking fire", "south fire"]}`,
+  )
+  with_files(world, camp, () => {
     expect report_of("world camp --for 25m") == """
       You were away for 25m, which is 5h in the game.
 
@@ -527,15 +518,11 @@ test "fires that burn down or out in one tick are listed in the camp's order" wi
 }
 
 test "embers are timed by the game's clock, whatever the ratio" with scenarios {
-  with_tool(() => {
-    write_file("world", hourly_with_embers(90, real: 70, game: 1440))
-    write_file(
-      "camp",
-      camp_of(
-        fires: `{"name": "nying", "kind": "log fire", "fuel": 2}`,
-        items: `{"name": "elk steak", "kind": "meat", "state": "frozen", "near": ["nying"]}`,
-      ),
-    )
+  camp = camp_of(
+    fires: `{"name": "nying", "kind": "log fire", "fuel": 2}`,
+    items: `{"name": "elk steak", "kind": "meat", "state": "frozen", "near": ["nying"]}`,
+  )
+  with_files(at_ratio(hourly_logs, 70, 1440), camp, () => {
     expect report_of("world camp --for 20m") == """
       You were away for 20m, which is 6h 51m 25.714s in the game.
 
@@ -557,15 +544,12 @@ test "embers are timed by the game's clock, whatever the ratio" with scenarios {
 }
 
 test "the longest embers last through days, nights and a new season" with scenarios {
-  with_tool(() => {
-    write_file("world", hourly_with_embers(10_000))
-    write_file(
-      "camp",
-      camp_of(
-        fires: `{"name": "nying", "kind": "log fire", "fuel": 1}`,
-        items: `{"name": "elk hide", "kind": "thick", "state": "wet", "near": ["nying"]}`,
-      ),
-    )
+  world = changed(hourly_logs, `{"fires": {"log fire": {"embers": 10000}}}`)
+  camp = camp_of(
+    fires: `{"name": "nying", "kind": "log fire", "fuel": 1}`,
+    items: `{"name": "elk hide", "kind": "thick", "state": "wet", "near": ["nying"]}`,
+  )
+  with_files(world, camp, () => {
     expect report_of("world camp --for 17h") == """
       You were away for 17h, which is 8d 12h in the game.
 
@@ -587,9 +571,12 @@ test "the longest embers last through days, nights and a new season" with scenar
 }
 
 test "a mistake in `embers` exits with 1, and names the field" with scenarios {
-  (campfire, log_fire, kind) = each(("0", "10001", "log fire"), ("1.5", "0", "campfire"))
-  with_tool(() => {
-    write_file("world", seasonal_with_embers(campfire, log_fire))
+  (mistake, kind) = each(
+    (`{"fires": {"log fire": {"embers": 10001}}}`, "log fire"),
+    (`{"fires": {"campfire": {"embers": 1.5}}}`, "campfire"),
+  )
+  world = changed(seasonal, mistake)
+  with_files(world, example_camp, () => {
     outcome = run_command("world camp --for 1h")
     expect outcome.exit_code == 1 and outcome.stdout == ""
     expect outcome.stderr.contains(kind) and outcome.stderr.contains(".embers: ")
@@ -597,33 +584,28 @@ test "a mistake in `embers` exits with 1, and names the field" with scenarios {
 }
 
 test "embers that were saved at 70:1440 die on time at 1:12" with scenarios {
-  with_tool(() => {
-    write_file("world", hourly_with_embers(90, real: 70, game: 1440))
-    write_file("camp", camp_of(fires: `{"name": "nying", "kind": "log fire", "fuel": 2}`))
+  camp = camp_of(fires: `{"name": "nying", "kind": "log fire", "fuel": 2}`)
+  with_files(at_ratio(hourly_logs, 70, 1440), camp, () => {
     expect events_in(report_of("world camp --for 6m --save camp"))
       == ["2027-01-07 22:05:50 year 1, Höst 9, 19:00:00 night nying burns down to embers"]
     expect read_file("camp") is some(saved) and saved.contains(`"embers_left": "606/7"`)
 
-    write_file("world", hourly_with_embers(90))
+    write_file("world", hourly_logs)
     expect events_in(report_of("world camp --for 1h"))
       == ["2027-01-07 22:13:12 year 1, Höst 9, 20:30:00 night nying burns out"]
   })
 }
 
 test "a new length of embers is only for the fires that still burn" with scenarios {
-  with_tool(() => {
-    write_file("world", hourly_with_embers(90))
-    write_file(
-      "camp",
-      camp_of(
-        fires: `{"name": "ashes", "kind": "log fire", "fuel": 1}, `
-          + `{"name": "coals", "kind": "log fire", "fuel": 2}, `
-          + `{"name": "blaze", "kind": "log fire", "fuel": 4}`
-      ),
-    )
+  camp = camp_of(
+    fires: `{"name": "ashes", "kind": "log fire", "fuel": 1}, `
+      + `{"name": "coals", "kind": "log fire", "fuel": 2}, `
+      + `{"name": "blaze", "kind": "log fire", "fuel": 4}`
+  )
+  with_files(hourly_logs, camp, () => {
     _ = report_of("world camp --for 15m --save camp")
 
-    write_file("world", hourly_with_embers(150))
+    write_file("world", changed(hourly_logs, `{"fires": {"log fire": {"embers": 150}}}`))
     expect events_in(report_of("world camp --for 1h")) == [
       "2027-01-07 22:17:30 year 1, Höst 9, 20:30:00 night coals burns out",
       "2027-01-07 22:20:00 year 1, Höst 9, 21:00:00 night blaze burns down to embers",
@@ -632,31 +614,19 @@ test "a new length of embers is only for the fires that still burn" with scenari
   })
 }
 
-// A world whose nights all last from 17:00 to 07:00, and which has these kinds.
-fn spring_world(kinds: Str, game: Int = 12) -> Text {
-  `{"ratio": {"real": 1, "game": `
-    + "{game}}, "
-    + `"seasons": [{"name": "Vår", "days": 10, "sunrise": "07:00", "sunset": "17:00"}], `
-    + "{kinds}}"
-}
-
 const spring_dusk: Str = `"season": "Vår", "day": 1, "time": "17:00"`
 
 test "food that spoils by a seventh each night spoils on the seventh, and doesn't freeze"
     with scenarios {
-  with_tool(() => {
-    write_file(
-      "world",
-      spring_world(
-        `"food": {"fish": {"thaws": {"warm": "0", "cold": "50% per game hour by day"}, `
-          + `"spoils": {"warm": "0", "cold": "100% per night"}, `
-          + `"freezes": "50% per game hour by night"}}`
-      ),
-    )
-    write_file(
-      "camp",
-      camp_of(items: `{"name": "char", "kind": "fish", "state": "fresh"}`, date: spring_dusk),
-    )
+  world = changed(endless_spring, `
+    {"food": {"fish": {
+      "thaws": {"warm": "0", "cold": "50% per game hour by day"},
+      "spoils": {"warm": "0", "cold": "100% per night"},
+      "freezes": "50% per game hour by night"
+    }}}
+    `)
+  camp = camp_of(items: `{"name": "char", "kind": "fish", "state": "fresh"}`, date: spring_dusk)
+  with_files(world, camp, () => {
     expect report_of("world camp --for 13h") == """
       You were away for 13h, which is 6d 12h in the game.
 
@@ -685,22 +655,24 @@ test "food that spoils by a seventh each night spoils on the seventh, and doesn'
 }
 
 test "what's due at sunrise happens then, even after a change of ratio" with scenarios {
-  with_tool(() => {
-    kinds = `"fires": {"log": {"burns": "4 per night"}}, `
-      + `"food": {"fish": {"thaws": {"warm": "0", "cold": "0"}, `
-      + `"spoils": {"warm": "5% per game hour", "cold": "0"}}}, `
-      + `"hides": {"thin": {"dries": {"warm": "0", "cold": "100% per night"}}}`
-    write_file("world", spring_world(kinds))
-    write_file("faster", spring_world(kinds, game: 24))
-    write_file(
-      "camp",
-      camp_of(
-        fires: `{"name": "nying", "kind": "log", "fuel": 4}`,
-        items: `{"name": "char", "kind": "fish", "state": "fresh", "near": ["nying"]}, `
-          + `{"name": "hare pelt", "kind": "thin", "state": "wet"}`,
-        date: spring_dusk,
-      ),
-    )
+  world = changed(endless_spring, `
+    {
+      "fires": {"log": {"burns": "4 per night"}},
+      "food": {"fish": {
+        "thaws": {"warm": "0", "cold": "0"},
+        "spoils": {"warm": "5% per game hour", "cold": "0"}
+      }},
+      "hides": {"thin": {"dries": {"warm": "0", "cold": "100% per night"}}}
+    }
+    `)
+  camp = camp_of(
+    fires: `{"name": "nying", "kind": "log", "fuel": 4}`,
+    items: `{"name": "char", "kind": "fish", "state": "fresh", "near": ["nying"]}, `
+      + `{"name": "hare pelt", "kind": "thin", "state": "wet"}`,
+    date: spring_dusk,
+  )
+  with_files(world, camp, () => {
+    write_file("faster", at_ratio(world, 1, 24))
     expect report_of("world camp --for 25m --save saved") == """
       You were away for 25m, which is 5h in the game.
 
@@ -738,21 +710,21 @@ test "what's due at sunrise happens then, even after a change of ratio" with sce
 }
 
 test "a fire that burns 217/22 a year has used up 217 as year 23 begins" with scenarios {
-  with_tool(() => {
-    write_file(
-      "world",
-      `{"ratio": {"real": 1, "game": 12}, "seasons": [`
-        + `{"name": "A", "days": 10, "sunrise": "07:00", "sunset": "17:00", "steady": true}, `
-        + `{"name": "B", "days": 10, "sunrise": "07:00", "sunset": "20:00", "steady": true}], `
-        + `"fires": {"log": {"burns": {"usually": "0", "in": {"B": "1 per night"}}}}}`,
-    )
-    write_file(
-      "camp",
-      camp_of(
-        fires: `{"name": "nying", "kind": "log", "fuel": 217}`,
-        date: `"season": "A", "day": 1, "time": "12:00"`,
-      ),
-    )
+  world = `
+    {
+      "ratio": {"real": 1, "game": 12},
+      "seasons": [
+        {"name": "A", "days": 10, "sunrise": "07:00", "sunset": "17:00", "steady": true},
+        {"name": "B", "days": 10, "sunrise": "07:00", "sunset": "20:00", "steady": true}
+      ],
+      "fires": {"log": {"burns": {"usually": "0", "in": {"B": "1 per night"}}}}
+    }
+    `
+  camp = camp_of(
+    fires: `{"name": "nying", "kind": "log", "fuel": 217}`,
+    date: `"season": "A", "day": 1, "time": "12:00"`,
+  )
+  with_files(world, camp, () => {
     expect report_of("world camp --for 40d") == """
       You were away for 40d, which is 480d in the game.
 
@@ -769,28 +741,24 @@ test "a fire that burns 217/22 a year has used up 217 as year 23 begins" with sc
 }
 
 test "less than a ten-millionth is used up as its rate stops, and any more waits" with scenarios {
-  with_tool(() => {
-    write_file(
-      "world",
-      spring_world(
-        `"fires": {"log": {"burns": "4 per night", "embers": 60}}, `
-          + `"hides": {"thin": {"dries": {"warm": "5% per game hour", "cold": "0"}}}`
-      ),
-    )
-    write_file(
-      "camp",
-      camp_of(
-        fires: `{"name": "nying", "kind": "log", "fuel": "400000009/100000000"}, `
-          + `{"name": "beacon", "kind": "log", "fuel": "40000001/10000000"}`,
-        items: `{"name": "hare pelt", "kind": "thin", "state": "wet", `
-          + `"progress": "2499999999/100000000", "near": ["nying"]}, `
-          + `{"name": "fox pelt", "kind": "thin", "state": "wet", `
-          + `"progress": 24.999999, "near": ["nying"]}, `
-          + `{"name": "otter pelt", "kind": "thin", "state": "wet", `
-          + `"progress": "9999999999/100000000"}`,
-        date: spring_dusk,
-      ),
-    )
+  world = changed(endless_spring, `
+    {
+      "fires": {"log": {"burns": "4 per night", "embers": 60}},
+      "hides": {"thin": {"dries": {"warm": "5% per game hour", "cold": "0"}}}
+    }
+    `)
+  camp = camp_of(
+    fires: `{"name": "nying", "kind": "log", "fuel": "400000009/100000000"}, `
+      + `{"name": "beacon", "kind": "log", "fuel": "40000001/10000000"}`,
+    items: `{"name": "hare pelt", "kind": "thin", "state": "wet", `
+      + `"progress": "2499999999/100000000", "near": ["nying"]}, `
+      + `{"name": "fox pelt", "kind": "thin", "state": "wet", `
+      + `"progress": 24.999999, "near": ["nying"]}, `
+      + `{"name": "otter pelt", "kind": "thin", "state": "wet", `
+      + `"progress": "9999999999/100000000"}`,
+    date: spring_dusk,
+  )
+  with_files(world, camp, () => {
     expect report_of("world camp --for 75m") == """
       You were away for 1h 15m, which is 15h in the game.
 
@@ -817,15 +785,12 @@ test "less than a ten-millionth is used up as its rate stops, and any more waits
 
 test "an absence may end just before, at or after the sunrise that uses up a fire" with scenarios {
   first = each("69m59.999s", "70m", "70m1ms")
-  with_tool(() => {
-    write_file("world", spring_world(`"fires": {"log": {"burns": "4 per night", "embers": 90}}`))
-    write_file(
-      "camp",
-      camp_of(
-        fires: `{"name": "nying", "kind": "log", "fuel": "400000009/100000000"}`,
-        date: spring_dusk,
-      ),
-    )
+  world = changed(endless_spring, `{"fires": {"log": {"burns": "4 per night", "embers": 90}}}`)
+  camp = camp_of(
+    fires: `{"name": "nying", "kind": "log", "fuel": "400000009/100000000"}`,
+    date: spring_dusk,
+  )
+  with_files(world, camp, () => {
     whole = events_in(report_of("world camp --for 75m --save whole"))
     expect whole == ["2027-01-07 23:10:00 year 1, Vår 2, 07:00:00 day nying burns down to embers"]
 
@@ -838,19 +803,18 @@ test "an absence may end just before, at or after the sunrise that uses up a fir
 }
 
 test "while even the least rate runs on, nothing happens early" with scenarios {
-  with_tool(() => {
-    write_file("world", spring_world(`"fires": {"log": {"burns": "0.000001 per night"}}`, game: 1))
-    write_file(
-      "camp",
-      camp_of(fires: `{"name": "nying", "kind": "log", "fuel": "1/20000000"}`, date: spring_dusk),
-    )
+  world = changed(endless_spring, `
+    {"ratio": {"real": 1, "game": 1}, "fires": {"log": {"burns": "0.000001 per night"}}}
+    `)
+  camp = camp_of(fires: `{"name": "nying", "kind": "log", "fuel": "1/20000000"}`, date: spring_dusk)
+  with_files(world, camp, () => {
     expect events_in(report_of("world camp --for 1d"))
       == ["2027-01-07 22:42:00 year 1, Vår 1, 17:42:00 night nying burns out"]
   })
 }
 
 test "a reader that goes away ends the tool with 141" with scenarios {
-  with_tool(() => {
+  with_files(norrland, example_camp, () => {
     process = start_command("world camp --for 9h")
     process.close_output()
     expect process.wait_for_exit(1m) == 141
@@ -864,8 +828,7 @@ test "absences that are saved one by one end in the same file and diary as one l
   ratio: Ratio,
   absences: ShortAbsences,
 ) with scenarios {
-  with_tool(() => {
-    set_ratio(ratio.real, ratio.game)
+  with_files(at_ratio(norrland, ratio.real, ratio.game), example_camp, () => {
     whole = events_in(report_of("world camp --for {absences.sum()}ms --save whole"))
     var split = List<Text>()
     for ms in absences {
@@ -882,9 +845,7 @@ type Milliseconds = Int where 0 <= it <= 999
 type Absences = List<(GameHours, Milliseconds)> where 1 <= it.size <= 3
 
 fn check_against_model(game: drawn.Game, absences: Absences) {
-  with_tool(() => {
-    write_file("world", game.world_file())
-    write_file("whole", game.camp_file())
+  with_files(game.world_file(), game.camp_file(), () => {
     write_file("split", game.camp_file())
     var away = 0
     for (hours, extra) in absences {
@@ -894,7 +855,7 @@ fn check_against_model(game: drawn.Game, absences: Absences) {
       away += ms
     }
 
-    expect run_command("world whole --for {away}ms --save whole")
+    expect run_command("world camp --for {away}ms --save whole")
       == CommandResult { stdout: model.report(game, 0, away) }
     expect read_file("split") == read_file("whole")
   })
@@ -940,7 +901,7 @@ test "long and split absences match the model where rates stop with next to noth
 }
 
 test "a save keeps its layout, and an old one can be carried on from" with scenarios {
-  with_tool(() => {
+  with_files(norrland, example_camp, () => {
     expect run_command("world camp --for 17m1ms --save next").exit_code == 0
     expect read_file("next") == first_save
 
@@ -951,11 +912,11 @@ test "a save keeps its layout, and an old one can be carried on from" with scena
 }
 
 test "a camp that was saved at 1:12 carries on at 1:20" with scenarios {
-  with_tool(() => {
+  with_files(norrland, example_camp, () => {
     _ = report_of("world camp --for 1h7s --save camp")
     expect read_file("camp") is some(saved) and saved.contains("274519914893617/10800000000000")
 
-    set_ratio(1, 20)
+    write_file("world", at_ratio(norrland, 1, 20))
     expect report_of("world camp --for 1h") == """
       You were away for 1h, which is 20h in the game.
 
@@ -981,12 +942,11 @@ test "a camp that was saved at 1:12 carries on at 1:20" with scenarios {
 
 test "a camp that was saved within a game millisecond at 70:1440 carries on at 1:24"
     with scenarios {
-  with_tool(() => {
-    set_ratio(70, 1440)
+  with_files(at_ratio(norrland, 70, 1440), example_camp, () => {
     _ = report_of("world camp --for 17m --save camp")
     expect read_file("camp") is some(saved) and saved.contains(`"ticks": 1`)
 
-    set_ratio(1, 24)
+    write_file("world", at_ratio(norrland, 1, 24))
     expect report_of("world camp --for 20m") == """
       You were away for 20m, which is 8h in the game.
 
@@ -1011,15 +971,12 @@ test "a camp that was saved within a game millisecond at 70:1440 carries on at 1
 
 test "fractions that a person wrote are rounded, and then splitting changes nothing"
     with scenarios {
-  with_tool(() => {
-    write_file(
-      "camp",
-      camp_of(
-        fires: `{"name": "cooking fire", "kind": "campfire", "fuel": "10/7"}`,
-        items: `{"name": "hare pelt", "kind": "thin", "state": "wet", "progress": "100/7", `
-          + `"near": ["cooking fire"]}`,
-      ),
-    )
+  camp = camp_of(
+    fires: `{"name": "cooking fire", "kind": "campfire", "fuel": "10/7"}`,
+    items: `{"name": "hare pelt", "kind": "thin", "state": "wet", "progress": "100/7", `
+      + `"near": ["cooking fire"]}`,
+  )
+  with_files(norrland, camp, () => {
     expect report_of("world camp --for 3m --save next") == """
       You were away for 3m, which is 36m in the game.
 
@@ -1057,17 +1014,14 @@ test "fractions that a person wrote are rounded, and then splitting changes noth
 }
 
 test "reading never puts out a fire, lights one or finishes an item" with scenarios {
-  with_tool(() => {
-    write_file(
-      "camp",
-      camp_of(
-        fires: `{"name": "ember", "kind": "campfire", "fuel": "1/100000000000000000039"}, `
-          + `{"name": "ashes", "kind": "campfire", "fuel": "0/7"}`,
-        items: `{"name": "char", "kind": "fish", "state": "fresh", "near": ["ember"], `
-          + `"progress": "10000000000000000003899/100000000000000000039"}`,
-        ticks: 9999,
-      ),
-    )
+  camp = camp_of(
+    fires: `{"name": "ember", "kind": "campfire", "fuel": "1/100000000000000000039"}, `
+      + `{"name": "ashes", "kind": "campfire", "fuel": "0/7"}`,
+    items: `{"name": "char", "kind": "fish", "state": "fresh", "near": ["ember"], `
+      + `"progress": "10000000000000000003899/100000000000000000039"}`,
+    ticks: 9999,
+  )
+  with_files(norrland, camp, () => {
     expect report_of("world camp --for 0s") == """
       You were away for 0s, which is 0s in the game.
 
@@ -1104,15 +1058,12 @@ test "reading never puts out a fire, lights one or finishes an item" with scenar
 }
 
 test "frozen food spoils on from where it was, even if its kind never freezes" with scenarios {
-  with_tool(() => {
-    write_file(
-      "camp",
-      camp_of(
-        fires: `{"name": "hearth", "kind": "campfire", "fuel": 10}`,
-        items: `{"name": "loin", "kind": "meat", "state": "frozen", "spoilage": 29.5, `
-          + `"near": ["hearth"]}`,
-      ),
-    )
+  camp = camp_of(
+    fires: `{"name": "hearth", "kind": "campfire", "fuel": 10}`,
+    items: `{"name": "loin", "kind": "meat", "state": "frozen", "spoilage": 29.5, `
+      + `"near": ["hearth"]}`,
+  )
+  with_files(norrland, camp, () => {
     expect report_of("world camp --for 5m --save camp")
       .ends_with("  frozen, 20% thawed, 29.5% spoiled\n")
     expect read_file("camp") is some(frozen) and frozen.contains(`"spoilage": "29.5"`)
@@ -1130,24 +1081,17 @@ test "freezing is shown and saved just when it's above zero" with scenarios {
     (`"1/100000000000000000039"`, "", ""),
     ("0", "", ""),
   )
-  with_tool(() => {
-    write_file(
-      "camp",
-      camp_of(
-        items: `{"name": "char", "kind": "fish", "state": "fresh", "freezing": ` + "{written}}"
-      ),
-    )
+  camp =
+    camp_of(items: `{"name": "char", "kind": "fish", "state": "fresh", "freezing": ` + "{written}}")
+  with_files(norrland, camp, () => {
     expect report_of("world camp --for 5m --save camp").ends_with("  fresh, 1% spoiled{shown}\n")
     expect (read_file("camp")?.cut_text(`"freezing": `).1?.cut(',').0 else "") == saved
   })
 }
 
 test "saved embers keep their time, even if their kind no longer has any" with scenarios {
-  with_tool(() => {
-    write_file(
-      "camp",
-      camp_of(fires: `{"name": "nying", "kind": "log fire", "fuel": 0, "embers_left": 90}`),
-    )
+  camp = camp_of(fires: `{"name": "nying", "kind": "log fire", "fuel": 0, "embers_left": 90}`)
+  with_files(norrland, camp, () => {
     expect report_of("world camp --for 5m1s --save camp").ends_with("log fire  embers  0\n")
     expect read_file("camp") is some(warm) and warm.contains(`"embers_left": "29.8"`)
 
@@ -1159,19 +1103,14 @@ test "saved embers keep their time, even if their kind no longer has any" with s
 
 test "reading never puts out embers, or makes any" with scenarios {
   (minutes, row) = each((`"1/100000000000000000039"`, "embers  0\n"), ("0", "out    0\n"))
-  with_tool(() => {
-    write_file(
-      "camp",
-      camp_of(
-        fires: `{"name": "nying", "kind": "log fire", "fuel": 0, "embers_left": ` + "{minutes}}"
-      ),
-    )
-    expect report_of("world camp --for 0s").ends_with(row)
-  })
+  camp = camp_of(
+    fires: `{"name": "nying", "kind": "log fire", "fuel": 0, "embers_left": ` + "{minutes}}"
+  )
+  with_files(norrland, camp, () => { expect report_of("world camp --for 0s").ends_with(row) })
 }
 
 test "ticks and progress that no ratio could have saved are refused" with scenarios {
-  with_tool(() => {
+  with_files(norrland, example_camp, () => {
     for ticks in [-1, 10_000] {
       write_file("camp", camp_of(ticks: ticks))
       expect run_command("world camp --for 1h")
@@ -1188,11 +1127,8 @@ test "ticks and progress that no ratio could have saved are refused" with scenar
 }
 
 test "progress below zero is refused with its own limits" with scenarios {
-  with_tool(() => {
-    write_file(
-      "camp",
-      camp_of(items: `{"name": "char", "kind": "fish", "state": "fresh", "progress": -1}`),
-    )
+  camp = camp_of(items: `{"name": "char", "kind": "fish", "state": "fresh", "progress": -1}`)
+  with_files(norrland, camp, () => {
     expect run_command("world camp --for 1h") == refusal(
       1,
       "camp: items[0].progress: must be at least 0 and less than 100, "
@@ -1202,18 +1138,18 @@ test "progress below zero is refused with its own limits" with scenarios {
 }
 
 test "a camp that's past the game clock's end at the new ratio is refused" with scenarios {
-  with_tool(() => {
-    write_file("camp", example_camp.replace(`"year": 1`, `"year": 200000`))
+  camp = example_camp.replace(`"year": 1`, `"year": 200000`)
+  with_files(norrland, camp, () => {
     _ = report_of("world camp --for 1h7s --save camp")
 
-    set_ratio(10_000, 1)
+    write_file("world", at_ratio(norrland, 10_000, 1))
     expect run_command("world camp --for 0s")
       == refusal(1, "camp: left.game: the year is out of range")
   })
 }
 
 test "saving prints the same report, and leaves the inputs alone" with scenarios {
-  with_tool(() => {
+  with_files(norrland, example_camp, () => {
     expect run_command("world camp --for 9h --save next") == CommandResult { stdout: nine_hours }
     expect run_command("world camp --for 9h --save ./world")
       == refusal(2, "--save would overwrite the world")
@@ -1223,7 +1159,7 @@ test "saving prints the same report, and leaves the inputs alone" with scenarios
 }
 
 test "saving doesn't replace a world that isn't in use" with scenarios {
-  with_tool(() => {
+  with_files(norrland, example_camp, () => {
     write_file("other", seasonal)
     expect run_command("world camp --for 1h --save other")
       == refusal(2, "--save would overwrite a world")
@@ -1261,7 +1197,7 @@ test "an object is replaced just if it has no `seasons`, whatever else is right 
   nested = "[".repeat(depth) + `{"seasons": []}` + "]".repeat(depth)
   file =
     encoding.bytes_of("\{\"år\": {nested}, \"{name}\": {json.encode(value.tree())}{blemish.text}}")
-  with_tool(() => {
+  with_files(norrland, example_camp, () => {
     write_file("target", file)
     outcome = run_command("world camp --for 17m1ms --save target")
     if has_seasons {
@@ -1275,7 +1211,7 @@ test "an object is replaced just if it has no `seasons`, whatever else is right 
 
 test "a file that's no JSON object is replaced" with scenarios {
   file = each("", "seasons", `"seasons"`, `["seasons"]`, `[{"seasons": []}]`, `{"seasons": [`)
-  with_tool(() => {
+  with_files(norrland, example_camp, () => {
     write_file("target", file)
     _ = report_of("world camp --for 17m1ms --save target")
     expect read_file("target") == first_save
@@ -1283,14 +1219,14 @@ test "a file that's no JSON object is replaced" with scenarios {
 }
 
 test "a camp that can't be saved exits with 3" with scenarios {
-  with_tool(() => {
+  with_files(norrland, example_camp, () => {
     expect run_command("world camp --for 9h --save nowhere/next")
       == refusal(3, `couldn't save the camp: "nowhere/next": no such file or folder`)
   })
 }
 
 test "a save whose last sync fails isn't said to have been left undone" with scenarios {
-  with_tool(() => {
+  with_files(norrland, example_camp, () => {
     (outcome, left_behind) = simulate(
       replay: "error(Disk.sync_yielding, 2, failed(other))",
       () => (run_command("world camp --for 9h --save camp"), read_file("camp")),
@@ -1314,19 +1250,21 @@ test "two commands at once act as if one ran after the other" (
   first: Concurrent,
   second: Concurrent,
 ) with scenarios {
-  with_tool(() => check_concurrent(first.arguments, second.arguments))
+  with_files(norrland, example_camp, () => check_concurrent(first.arguments, second.arguments))
 }
 
 test "whatever fails, the saved camp is the old one or the new one" with scenarios {
-  with_tool(
+  with_files(
+    norrland,
+    example_camp,
     () => check_all_or_nothing("world camp --until 2027-01-08T07:00:00Z --save camp", reads: [
       "world camp --for 0s",
-    ])
+    ]),
   )
 }
 
 test "whatever fails, someone who acts on the message advances the camp just once" with scenarios {
-  with_tool(() => {
+  with_files(norrland, example_camp, () => {
     expect run_command("world camp --for 9h --save expected").exit_code == 0
     simulate(() => {
       outcome = run_command("world camp --for 9h --save camp")

@@ -1,5 +1,5 @@
 import ./drawn
-import ./tests/inputs { complaint_from, example_camp, norrland }
+import ./tests/inputs { at_ratio, complaint_from, example_camp, norrland }
 import ./ticks
 
 // Returns what's said of the example once `was` is replaced in it.
@@ -27,9 +27,7 @@ test "a camp that's saved at any tick reads back the same" (
   hours: u8,
   extra: u16,
 ) {
-  world = World.parse(
-    norrland.replace(`"real": 1, "game": 12`, "\"real\": {ratio.real}, \"game\": {ratio.game}")
-  )
+  world = World.parse(at_ratio(norrland, ratio.real, ratio.game))
   var saved = Save.parse(example_camp, world)
   until = saved.camp.now + Int(hours) * ticks.ms_per_hour * world.ratio.ticks_per_game_ms() + extra
   _ = saved.camp.advance(world.sky, until)

@@ -4,6 +4,37 @@ import ../world { Mistake }
 
 pub const norrland: Str = embed "../../examples/norrland.json"
 pub const seasonal: Str = embed "../../examples/seasons.json"
+
+// Every night lasts from 17:00 to 07:00. A test adds the kinds that it needs.
+pub const endless_spring: Str = `
+  {
+    "ratio": {"real": 1, "game": 12},
+    "seasons": [{"name": "Vår", "days": 10, "sunrise": "07:00", "sunset": "17:00"}]
+  }
+  `
+
+// Returns the world with the members of `changes` merged into it, at any depth. Anything but an
+// object, such as the list of seasons, is replaced whole.
+pub fn changed(base: Str, changes: Str) -> Text { merged(tree_of(base), tree_of(changes)).json() }
+
+pub fn at_ratio(base: Str, real: Int, game: Int) -> Text {
+  changed(base, "\{\"ratio\": \{\"real\": {real}, \"game\": {game}}}")
+}
+
+fn tree_of(text: Str) -> json.Tree {
+  json.Tree.read_json(text) else panic("a test's world is JSON")
+}
+
+fn merged(take base: json.Tree, changes: json.Tree) -> json.Tree {
+  :object(members) = changes else return changes
+  if base is not :object(_) { return changes }
+  for index, name in members.names {
+    _ = base.put(name, merged(base.get(name) else :null, members.values[index]))
+  }
+
+  base
+}
+
 pub const example_camp: Str = embed "../../examples/camp.json"
 
 // Returns a camp that's left when the example is, unless it has another `date` in year 1. `fires`
