@@ -37,6 +37,9 @@ fn merged(take base: json.Tree, changes: json.Tree) -> json.Tree {
 
 pub const example_camp: Str = embed "../../examples/camp.json"
 
+// The report on that camp in norrland, whose times and amounts were checked by hand.
+pub const nine_hours: Str = embed "../../examples/nine-hours.txt"
+
 // Returns a camp that's left when the example is, unless it has another `date` in year 1. `fires`
 // and `items` are what's in those lists.
 pub fn camp_of(
