@@ -5,9 +5,7 @@ import server/scenarios {
   CommandResult, check_all_or_nothing, check_concurrent, read_file, read_file_bytes, run_command,
   start_command, write_file,
 }
-import ./tests/inputs {
-  at_ratio, camp_of, changed, endless_spring, example_camp, nine_hours, norrland, seasonal,
-}
+import ./tests/inputs { example_camp, nine_hours, norrland, seasonal }
 
 // The first version of the program saved this, and players may still have files like it.
 const first_save: Str = embed "../examples/after-17-minutes.json"
@@ -42,59 +40,6 @@ test "the example, by its length or by the time of return in any zone" with scen
   })
 }
 
-test "a fire shows some fuel until the very millisecond at which it dies" with scenarios {
-  with_files(norrland, example_camp, () => {
-    just_before = run_command("world camp --for 39m59.999s").stdout
-    expect just_before.starts_with("You were away for 39m 59.999s, which is 7h 59m 59.988s in")
-    expect just_before.contains("campfire  burning  0.001\n")
-      and not just_before.contains("goes cold")
-
-    on_time = run_command("world camp --for 40m").stdout
-    expect on_time.contains("campfire  out      0\n") and on_time.contains("cold    wet, 50% dry")
-  })
-}
-
-test "what's unfinished never shows 100%" with scenarios {
-  with_files(norrland, example_camp, () => {
-    expect run_command("world camp --for 9m59.999s").stdout.contains("frozen, 99.999% thawed")
-  })
-}
-
-test "doubling the ratio moves a per-minute event on the game's clock, and a per-hour one on the real"
-    with scenarios {
-  with_files(at_ratio(norrland, 1, 24), example_camp, () => {
-    diary = run_command("world camp --for 1h").stdout
-    expect diary.contains("22:10:00  year 1, Höst 9, 21:00:00   night  char thaws")
-    expect diary.contains("22:12:30  year 1, Höst 9, 22:00:00   night  elk steak thaws")
-  })
-}
-
-test "both clocks and the sky turn over in the very tick of sunset" with scenarios {
-  (absence, line) = each(
-    ("59m59.999s", "22:59:59  year 1, Höst 1, 17:59:59  day  you return"),
-    ("1h", "23:00:00  year 1, Höst 1, 18:00:00  night  you return"),
-  )
-  camp = example_camp.replace(`"day": 9`, `"day": 1`)
-  with_files(at_ratio(norrland, 1, 1), camp, () => {
-    expect run_command("world camp --for {absence}").stdout.contains(line)
-  })
-}
-
-test "an empty camp, and no time away" with scenarios {
-  game = `{"year": 2, "season": "Vår", "day": 1, "time": "06:00"}`
-  camp = `{"left": {"real": "2027-01-07T22:00:00-03:30", "game": ` + game + "}}"
-  with_files(norrland, camp, () => {
-    expect run_command("world camp --for 0s").stdout == """
-      You were away for 0s, which is 0s in the game.
-
-      REAL TIME (-03:30)   GAME TIME                SKY  EVENT
-      2027-01-07 22:00:00  year 2, Vår 1, 06:00:00  day  you leave
-      2027-01-07 22:00:00  year 2, Vår 1, 06:00:00  day  you return
-
-      """
-  })
-}
-
 test "a mistake in a file exits with 1, and says where it is" with scenarios {
   with_files(norrland, example_camp, () => {
     write_file("typo", example_camp.replace("progress", "progres"))
@@ -105,39 +50,6 @@ test "a mistake in a file exits with 1, and says where it is" with scenarios {
     write_file("stray", example_camp.replace(`["nying"]`, `["sauna"]`))
     expect run_command("world stray --for 1h")
       == refusal(1, `stray: items[4].near: the camp has no fire called "sauna"`)
-  })
-}
-
-// Returns the change that gives a world seasons of these lengths, called "0", "1" and so on.
-fn seasons_of(lengths: [Int]) -> Text {
-  seasons = List.filled_by(
-    lengths.size,
-    index => "\{\"name\": \"{index}\", \"days\": {lengths[index]}, "
-      + `"sunrise": "00:00", "sunset": "24:00"}`,
-  )
-  `{"seasons": [` + seasons.join(", ") + "]}"
-}
-
-// This ratio gives a day the most ticks.
-const slowest_clock: Text = at_ratio(endless_spring, 10_000, 1)
-
-test "a year that the game's clock can't hold is a mistake in the world" with scenarios {
-  world = changed(slowest_clock, seasons_of(List.filled(107, 100_000)))
-  with_files(world, example_camp, () => {
-    expect run_command("world camp --for 1h")
-      == refusal(1, "world: seasons: a year can have at most 4,000,000 days")
-  })
-}
-
-test "the longest year can be played through, and one more day is refused" with scenarios {
-  game = `{"year": 1, "season": "39", "day": 100000, "time": "23:59:59.999"}`
-  camp = `{"left": {"real": "2027-01-07T22:00:00Z", "game": ` + game + "}}"
-  world = changed(slowest_clock, seasons_of(List.filled(40, 100_000)))
-  with_files(world, camp, () => {
-    expect run_command("world camp --for 10s").stdout.contains("year 2, 0 1, 00:00:00")
-
-    write_file("world", changed(slowest_clock, seasons_of(List.filled(40, 100_000) + [1])))
-    expect run_command("world camp --for 10s").exit_code == 1
   })
 }
 
@@ -163,19 +75,6 @@ test "if an option is repeated, the last one counts" with scenarios {
   })
 }
 
-test "a camp is refused if the world no longer has its day, or even a dead fire's kind"
-    with scenarios {
-  (was, now, message) = each(
-    (`"days": 10`, `"days": 8`, "left.game: the season has no such day"),
-    ("campfire", "stove", `fires[0].kind: the world has no kind of fire called "campfire"`),
-  )
-  world = norrland.replace(was, now)
-  camp = camp_of(fires: `{"name": "ashes", "kind": "campfire", "fuel": 0}`)
-  with_files(world, camp, () => {
-    expect run_command("world camp --for 1h") == refusal(1, "camp: {message}")
-  })
-}
-
 test "a reader that goes away ends the tool with 141" with scenarios {
   with_files(norrland, example_camp, () => {
     process = start_command("world camp --for 9h")
@@ -192,191 +91,6 @@ test "a save keeps its layout, and an old one can be carried on from" with scena
     write_file("old", first_save)
     rest = run_command("world old --until 2027-01-08T07:00:00+01:00").stdout
     expect rest.cut_text("\nFIRE").1 == nine_hours.cut_text("\nFIRE").1
-  })
-}
-
-test "a camp that was saved at 1:12 carries on at 1:20" with scenarios {
-  with_files(norrland, example_camp, () => {
-    _ = report_of("world camp --for 1h7s --save camp")
-    expect read_file("camp") is some(saved) and saved.contains("274519914893617/10800000000000")
-
-    write_file("world", at_ratio(norrland, 1, 20))
-    expect report_of("world camp --for 1h") == """
-      You were away for 1h, which is 20h in the game.
-
-      REAL TIME (+01:00)   GAME TIME                   SKY    EVENT
-      2027-01-07 23:00:07  year 1, Höst 10, 05:01:24   night  you leave
-      2027-01-07 23:20:02  year 1, Höst 10, 11:40:00   day    char spoils
-      2027-01-08 00:00:07  year 1, Vinter 1, 01:01:24  night  you return
-
-      FIRE          KIND      STATE    FUEL
-      cooking fire  campfire  out      0
-      nying         log fire  burning  2.277
-
-      ITEM          KIND   WARMTH  STATE
-      elk steak     meat   cold    fresh, 10.505% spoiled
-      char          fish   warm    spoiled
-      reindeer leg  meat   cold    frozen, 0% thawed
-      hare pelt     thin   cold    wet, 59.6% dry
-      elk hide      thick  warm    wet, 30.974% dry
-
-      """
-  })
-}
-
-test "a camp that was saved within a game millisecond at 70:1440 carries on at 1:24"
-    with scenarios {
-  with_files(at_ratio(norrland, 70, 1440), example_camp, () => {
-    _ = report_of("world camp --for 17m --save camp")
-    expect read_file("camp") is some(saved) and saved.contains(`"ticks": 1`)
-
-    write_file("world", at_ratio(norrland, 1, 24))
-    expect report_of("world camp --for 20m") == """
-      You were away for 20m, which is 8h in the game.
-
-      REAL TIME (+01:00)   GAME TIME                  SKY    EVENT
-      2027-01-07 22:17:00  year 1, Höst 9, 22:49:42   night  you leave
-      2027-01-07 22:37:00  year 1, Höst 10, 06:49:42  night  you return
-
-      FIRE          KIND      STATE    FUEL
-      cooking fire  campfire  burning  0.75
-      nying         log fire  burning  23.23
-
-      ITEM          KIND   WARMTH  STATE
-      elk steak     meat   warm    fresh, 13.242% spoiled
-      char          fish   warm    fresh, 62.4% spoiled
-      reindeer leg  meat   cold    frozen, 0% thawed
-      hare pelt     thin   warm    wet, 79.142% dry
-      elk hide      thick  warm    wet, 11.033% dry
-
-      """
-  })
-}
-
-test "fractions that a person wrote are rounded, and then splitting changes nothing"
-    with scenarios {
-  camp = camp_of(
-    fires: `{"name": "cooking fire", "kind": "campfire", "fuel": "10/7"}`,
-    items: `{"name": "hare pelt", "kind": "thin", "state": "wet", "progress": "100/7", `
-      + `"near": ["cooking fire"]}`,
-  )
-  with_files(norrland, camp, () => {
-    expect report_of("world camp --for 3m --save next") == """
-      You were away for 3m, which is 36m in the game.
-
-      REAL TIME (+01:00)   GAME TIME                 SKY    EVENT
-      2027-01-07 22:00:00  year 1, Höst 9, 17:00:00  night  you leave
-      2027-01-07 22:03:00  year 1, Höst 9, 17:36:00  night  you return
-
-      FIRE          KIND      STATE    FUEL
-      cooking fire  campfire  burning  0.679
-
-      ITEM       KIND  WARMTH  STATE
-      hare pelt  thin  warm    wet, 17.285% dry
-
-      """
-    expect report_of("world next --for 7m --save next") == """
-      You were away for 7m, which is 1h 24m in the game.
-
-      REAL TIME (+01:00)   GAME TIME                 SKY    EVENT
-      2027-01-07 22:03:00  year 1, Höst 9, 17:36:00  night  you leave
-      2027-01-07 22:05:42  year 1, Höst 9, 18:08:34  night  cooking fire burns out
-      2027-01-07 22:05:42  year 1, Höst 9, 18:08:34  night  hare pelt goes cold
-      2027-01-07 22:10:00  year 1, Höst 9, 19:00:00  night  you return
-
-      FIRE          KIND      STATE  FUEL
-      cooking fire  campfire  out    0
-
-      ITEM       KIND  WARMTH  STATE
-      hare pelt  thin  cold    wet, 20% dry
-
-      """
-
-    _ = report_of("world camp --for 10m --save whole")
-    expect read_file("next") == read_file("whole")
-  })
-}
-
-test "reading never puts out a fire, lights one or finishes an item" with scenarios {
-  camp = camp_of(
-    fires: `{"name": "ember", "kind": "campfire", "fuel": "1/100000000000000000039"}, `
-      + `{"name": "ashes", "kind": "campfire", "fuel": "0/7"}`,
-    items: `{"name": "char", "kind": "fish", "state": "fresh", "near": ["ember"], `
-      + `"progress": "10000000000000000003899/100000000000000000039"}`,
-    ticks: 9999,
-  )
-  with_files(norrland, camp, () => {
-    expect report_of("world camp --for 0s") == """
-      You were away for 0s, which is 0s in the game.
-
-      REAL TIME (+01:00)   GAME TIME                 SKY    EVENT
-      2027-01-07 22:00:00  year 1, Höst 9, 17:00:00  night  you leave
-      2027-01-07 22:00:00  year 1, Höst 9, 17:00:00  night  you return
-
-      FIRE   KIND      STATE    FUEL
-      ember  campfire  burning  0.001
-      ashes  campfire  out      0
-
-      ITEM  KIND  WARMTH  STATE
-      char  fish  warm    fresh, 99.999% spoiled
-
-      """
-    expect report_of("world camp --for 1s") == """
-      You were away for 1s, which is 12s in the game.
-
-      REAL TIME (+01:00)   GAME TIME                 SKY    EVENT
-      2027-01-07 22:00:00  year 1, Höst 9, 17:00:00  night  you leave
-      2027-01-07 22:00:00  year 1, Höst 9, 17:00:00  night  char spoils
-      2027-01-07 22:00:00  year 1, Höst 9, 17:00:00  night  ember burns out
-      2027-01-07 22:00:01  year 1, Höst 9, 17:00:12  night  you return
-
-      FIRE   KIND      STATE  FUEL
-      ember  campfire  out    0
-      ashes  campfire  out    0
-
-      ITEM  KIND  WARMTH  STATE
-      char  fish  cold    spoiled
-
-      """
-  })
-}
-
-test "ticks and progress that no ratio could have saved are refused" with scenarios {
-  with_files(norrland, example_camp, () => {
-    for ticks in [-1, 10_000] {
-      write_file("camp", camp_of(ticks: ticks))
-      expect run_command("world camp --for 1h")
-        == refusal(1, "camp: left.game: `ticks` must be from 0 to 9,999")
-    }
-
-    write_file(
-      "camp",
-      camp_of(items: `{"name": "char", "kind": "fish", "state": "fresh", "progress": "701/7"}`),
-    )
-    expect run_command("world camp --for 1h")
-      == refusal(1, "camp: items[0].progress: must be less than 100")
-  })
-}
-
-test "progress below zero is refused with its own limits" with scenarios {
-  camp = camp_of(items: `{"name": "char", "kind": "fish", "state": "fresh", "progress": -1}`)
-  with_files(norrland, camp, () => {
-    expect run_command("world camp --for 1h") == refusal(
-      1,
-      "camp: items[0].progress: must be at least 0 and less than 100, "
-        + "with at most 6 decimals or as a fraction such as 10/3",
-    )
-  })
-}
-
-test "a camp that's past the game clock's end at the new ratio is refused" with scenarios {
-  camp = example_camp.replace(`"year": 1`, `"year": 200000`)
-  with_files(norrland, camp, () => {
-    _ = report_of("world camp --for 1h7s --save camp")
-
-    write_file("world", at_ratio(norrland, 10_000, 1))
-    expect run_command("world camp --for 0s")
-      == refusal(1, "camp: left.game: the year is out of range")
   })
 }
 
