@@ -25,6 +25,10 @@ test "a real time needs an offset, and nothing finer than a millisecond" {
   expect RealTime.read(each("2027-01-07T22:00:00", "2027-01-07T22:00:00.000000001Z")) is none
 }
 
+test "a real time's decimals after the ninth are dropped" {
+  expect RealTime.read("2027-01-07T22:00:00.0000000001Z")?.text() == "2027-01-07T22:00:00Z"
+}
+
 test "an absence that the clocks can't count is refused" {
   clocks = leaving("2027-01-07T22:00:00Z")
   expect clocks.return_after(-1ms) fails :negative

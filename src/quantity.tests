@@ -36,6 +36,11 @@ test "what's negative, too large or has too many decimals is refused, and not ro
   expect Quantity.read("3000000001/3") is none
 }
 
+test "a denominator may be 38 nines, but not 39" {
+  nines = "9".repeat(38)
+  expect Quantity.read("1/{nines}") is not none and Quantity.read("1/{nines}9") is none
+}
+
 test "a fraction that falls between two grains is rounded to one of them" {
   most = i128.max_value()
   (given, below): (Text, i128) = each(

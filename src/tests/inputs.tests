@@ -2,6 +2,7 @@
 import json
 import ../world { Mistake }
 
+pub const small_world: Str = embed "../../examples/small-world.json"
 pub const norrland: Str = embed "../../examples/norrland.json"
 pub const seasonal: Str = embed "../../examples/seasons.json"
 
@@ -35,9 +36,10 @@ fn merged(take base: json.Tree, changes: json.Tree) -> json.Tree {
   base
 }
 
+pub const small_camp: Str = embed "../../examples/small-camp.json"
 pub const example_camp: Str = embed "../../examples/camp.json"
 
-// The report on that camp in norrland, whose times and amounts were checked by hand.
+// The report on `example_camp` in `norrland`, whose times and amounts were checked by hand.
 pub const nine_hours: Str = embed "../../examples/nine-hours.txt"
 
 // Returns a camp that's left when the example is, unless it has another `date` in year 1. `fires`

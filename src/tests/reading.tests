@@ -1,7 +1,7 @@
 // Reading a camp that a person wrote, or that was saved at another ratio.
 import server/scenarios { read_file, run_command, write_file }
 import ../main { refusal, report_of, with_files }
-import ./inputs { at_ratio, camp_of, example_camp, norrland }
+import ./inputs { at_ratio, camp_of, example_camp, norrland, small_world }
 
 test "fractions that a person wrote are rounded, and then splitting changes nothing"
     with scenarios {
@@ -198,5 +198,16 @@ test "a camp is refused if the world no longer has its day, or even a dead fire'
   camp = camp_of(fires: `{"name": "ashes", "kind": "campfire", "fuel": 0}`)
   with_files(world, camp, () => {
     expect run_command("world camp --for 1h") == refusal(1, "camp: {message}")
+  })
+}
+
+test "a dead fire of a kind that the world never had is refused" with scenarios {
+  camp = camp_of(
+    fires: `{"name": "ashes", "kind": "stove", "fuel": 0}`,
+    date: `"season": "Vår", "day": 1, "time": "18:00"`,
+  )
+  with_files(small_world, camp, () => {
+    expect run_command("world camp --for 1h")
+      == refusal(1, `camp: fires[0].kind: the world has no kind of fire called "stove"`)
   })
 }

@@ -5,7 +5,7 @@ import server/scenarios {
   write_file,
 }
 import ../main { refusal, report_of, with_files }
-import ./inputs { example_camp, nine_hours, norrland, seasonal }
+import ./inputs { example_camp, nine_hours, norrland, seasonal, small_camp, small_world }
 
 // The first version of the program saved this, and players may still have files like it.
 const first_save: Str = embed "../../examples/after-17-minutes.json"
@@ -37,6 +37,16 @@ test "saving doesn't replace a world that isn't in use" with scenarios {
     expect run_command("world camp --for 1h --save other")
       == refusal(2, "--save would overwrite a world")
     expect read_file("other") == seasonal
+  })
+}
+
+test "saving spares a draft of a world that has a last comma and a comment" with scenarios {
+  draft = `{"seasons": [], /* to do */}`
+  with_files(small_world, small_camp, () => {
+    write_file("draft", draft)
+    expect run_command("world camp --for 1h --save draft")
+      == refusal(2, "--save would overwrite a world")
+    expect read_file("draft") == draft
   })
 }
 
@@ -84,6 +94,17 @@ test "an object is replaced just if it has no `seasons`, whatever else is right 
 
 test "a file that's no JSON object is replaced" with scenarios {
   file = each("", "seasons", `"seasons"`, `["seasons"]`, `[{"seasons": []}]`, `{"seasons": [`)
+  with_files(norrland, example_camp, () => {
+    write_file("target", file)
+    _ = report_of("world camp --for 17m1ms --save target")
+    expect read_file("target") == first_save
+  })
+}
+
+test "a world that's missing a comma, or is in UTF-16, is replaced" with scenarios {
+  var utf16: List<u8> = [0xff, 0xfe]
+  for letter in norrland.chars { utf16.put_le16(u16(Int(letter))) }
+  file = each(norrland.replace("},", "}").into_bytes(), utf16)
   with_files(norrland, example_camp, () => {
     write_file("target", file)
     _ = report_of("world camp --for 17m1ms --save target")

@@ -48,6 +48,48 @@ test "less than a ten-millionth is used up as its rate stops, and any more waits
   })
 }
 
+test "thawing and freezing finish as they stop, unless a whole ten-millionth is left"
+    with scenarios {
+  world = `
+    {
+      "ratio": {"real": 1, "game": 12},
+      "seasons": [{"name": "Vår", "days": 10, "sunrise": "06:00", "sunset": "18:00"}],
+      "food": {"fish": {
+        "thaws": {"warm": "0", "cold": "1% per game hour by day"},
+        "spoils": {"warm": "0", "cold": "1% per game hour"},
+        "freezes": "1% per game hour by night"
+      }}
+    }
+    `
+  camp = camp_of(
+    items: `
+      {"name": "char", "kind": "fish", "state": "frozen", "progress": "8799999991/100000000"},
+      {"name": "pike", "kind": "fish", "state": "frozen", "progress": "879999999/10000000"},
+      {"name": "perch", "kind": "fish", "state": "fresh", "freezing": "8799999991/100000000"},
+      {"name": "trout", "kind": "fish", "state": "fresh", "freezing": "879999999/10000000"}
+      `,
+    date: `"season": "Vår", "day": 1, "time": "06:00"`,
+  )
+  with_files(world, camp, () => {
+    expect report_of("world camp --for 2h") == """
+      You were away for 2h, which is 1d in the game.
+
+      REAL TIME (+01:00)   GAME TIME                SKY    EVENT
+      2027-01-07 22:00:00  year 1, Vår 1, 06:00:00  day    you leave
+      2027-01-07 23:00:00  year 1, Vår 1, 18:00:00  night  char thaws
+      2027-01-08 00:00:00  year 1, Vår 2, 06:00:00  day    perch freezes
+      2027-01-08 00:00:00  year 1, Vår 2, 06:00:00  day    you return
+
+      ITEM   KIND  WARMTH  STATE
+      char   fish  cold    fresh, 12% spoiled, 12% frozen
+      pike   fish  cold    frozen, 99.999% thawed
+      perch  fish  cold    frozen, 0% thawed, 24% spoiled
+      trout  fish  cold    fresh, 24% spoiled, 99.999% frozen
+
+      """
+  })
+}
+
 test "while even the least rate runs on, nothing happens early" with scenarios {
   world = changed(endless_spring, `
     {"ratio": {"real": 1, "game": 1}, "fires": {"log": {"burns": "0.000001 per night"}}}

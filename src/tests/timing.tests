@@ -1,7 +1,7 @@
 // The two clocks, and what the report shows just before and at an event.
 import server/scenarios { run_command, write_file }
-import ../main { refusal, with_files }
-import ./inputs { at_ratio, changed, endless_spring, example_camp, norrland }
+import ../main { refusal, report_of, with_files }
+import ./inputs { at_ratio, camp_of, changed, endless_spring, example_camp, norrland, small_world }
 
 test "an empty camp, and no time away" with scenarios {
   game = `{"year": 2, "season": "Vår", "day": 1, "time": "06:00"}`
@@ -53,6 +53,42 @@ test "both clocks and the sky turn over in the very tick of sunset" with scenari
   camp = example_camp.replace(`"day": 9`, `"day": 1`)
   with_files(at_ratio(norrland, 1, 1), camp, () => {
     expect run_command("world camp --for {absence}").stdout.contains(line)
+  })
+}
+
+test "a rate per night gives nothing under the midnight sun, and runs all through the polar night"
+    with scenarios {
+  world = changed(small_world, `
+    {
+      "ratio": {"real": 1, "game": 24},
+      "seasons": [
+        {"name": "Sol", "days": 2, "sunrise": "00:00", "sunset": "24:00", "steady": true},
+        {"name": "Mörker", "days": 3, "sunrise": "12:00", "sunset": "12:00", "steady": true}
+      ],
+      "fires": {"log": {"burns": "4 per night"}}
+    }
+    `)
+  camp = camp_of(
+    fires: `{"name": "nying", "kind": "log", "fuel": 10}`,
+    items: `{"name": "hare pelt", "kind": "thin", "state": "wet"}`,
+    date: `"season": "Sol", "day": 1, "time": "00:00"`,
+  )
+  with_files(world, camp, () => {
+    expect report_of("world camp --for 5h") == """
+      You were away for 5h, which is 5d in the game.
+
+      REAL TIME (+01:00)   GAME TIME                   SKY    EVENT
+      2027-01-07 22:00:00  year 1, Sol 1, 00:00:00     day    you leave
+      2027-01-08 02:00:00  year 1, Mörker 3, 00:00:00  night  nying burns out
+      2027-01-08 03:00:00  year 2, Sol 1, 00:00:00     day    you return
+
+      FIRE   KIND  STATE  FUEL
+      nying  log   out    0
+
+      ITEM       KIND  WARMTH  STATE
+      hare pelt  thin  cold    wet, 48% dry
+
+      """
   })
 }
 
