@@ -65,23 +65,28 @@ pub spec fn Quantity.denominator(self) -> Int {
 
 pub spec fn Quantity.is_zero(self) -> Bool { @numerator() == 0 }
 
+pub spec fn Quantity.is_at_most(self, units: Int) -> Bool { @numerator() <= units * @denominator() }
+
 pub spec fn Quantity.is_below(self, units: Int) -> Bool { @numerator() < units * @denominator() }
 
-pub spec fn Quantity.is_exactly(self, grains: Int, ratio: Ratio) -> Bool {
+// A camp counts fuel and percentages in grains, and game minutes in ticks. Both are parts of a
+// unit.
+pub spec fn Quantity.is_exactly(self, parts: Int, parts_per_unit: Int) -> Bool {
   opaque
-  grains * @denominator() == @numerator() * grains_per_unit(ratio)
+  parts * @denominator() == @numerator() * parts_per_unit
 }
 
-pub spec fn Quantity.rounds_to(self, grains: Int, ratio: Ratio, rounding: Rounding) -> Bool {
+pub spec fn Quantity.rounds_to(self, parts: Int, parts_per_unit: Int, rounding: Rounding) -> Bool {
   opaque
-  is_rounded(grains, @numerator() * grains_per_unit(ratio), @denominator(), rounding)
+  is_rounded(parts, @numerator() * parts_per_unit, @denominator(), rounding)
 }
 
 pub fn Quantity.of_grains(grains: Grains, ratio: Ratio) -> Quantity {
   require grains <= max_units * grains_per_unit(ratio)
 
-  claim result.is_exactly(grains, ratio)
-  claim result.rounds_to(grains, ratio, :up) and result.rounds_to(grains, ratio, :down)
+  spec unit = grains_per_unit(ratio)
+  claim result.is_exactly(grains, unit)
+  claim result.rounds_to(grains, unit, :up) and result.rounds_to(grains, unit, :down)
 
   Quantity.of_parts(grains, grains_per_unit(ratio))
 }
@@ -89,7 +94,7 @@ pub fn Quantity.of_grains(grains: Grains, ratio: Ratio) -> Quantity {
 pub fn Quantity.of_parts(parts: i128, parts_per_unit: i128) -> Quantity {
   require parts_per_unit > 0, 0 <= parts <= max_units * parts_per_unit
 
-  claim parts * result.denominator() == result.numerator() * parts_per_unit
+  claim result.is_exactly(parts, parts_per_unit)
 
   common = gcd(parts, parts_per_unit)
   fraction = Fraction { numerator: parts / common, denominator: parts_per_unit / common }
@@ -101,11 +106,12 @@ pub fn Quantity.of_parts(parts: i128, parts_per_unit: i128) -> Quantity {
 
 // Only a fraction that falls between two grains is rounded.
 pub fn Quantity.grains(self, ratio: Ratio, rounding: Rounding) -> Grains {
-  claim @rounds_to(result, ratio, rounding) and result <= max_units * grains_per_unit(ratio)
+  spec unit = grains_per_unit(ratio)
+  claim @rounds_to(result, unit, rounding) and result <= max_units * unit
   claim if rounding == :up { (result == 0) == @is_zero() }
-  claim if rounding == :down { (result < 100 * grains_per_unit(ratio)) == @is_below(100) }
+  claim if rounding == :down { (result < 100 * unit) == @is_below(100) }
   claim every grains: Grains {
-    if @is_exactly(grains, ratio) { result == grains }
+    if @is_exactly(grains, unit) { result == grains }
   }
 
   @in_parts(grains_per_unit(ratio), rounding)
@@ -114,7 +120,7 @@ pub fn Quantity.grains(self, ratio: Ratio, rounding: Rounding) -> Grains {
 pub fn Quantity.in_parts(self, parts_per_unit: i128, rounding: Rounding) -> i128 {
   require parts_per_unit > 0
 
-  claim is_rounded(result, @numerator() * parts_per_unit, @denominator(), rounding)
+  claim @rounds_to(result, parts_per_unit, rounding)
   claim 0 <= result <= max_units * parts_per_unit
 
   fraction = match self {
@@ -195,32 +201,34 @@ pub proof fn grains_read_back(grains: Grains, ratio: Ratio, rounding: Rounding) 
   text_reads_back(quantity)
 }
 
-pub proof fn limits_hold_at_any_ratio(quantity: Quantity, grains: Grains, ratio: Ratio) {
-  require quantity.is_exactly(grains, ratio)
+// What's within a limit in one ratio's parts is within it as it's written, and so at any ratio.
+pub proof fn keeps_its_limits(quantity: Quantity, parts: Int, parts_per_unit: Int, limit: Int) {
+  require parts_per_unit > 0, quantity.is_exactly(parts, parts_per_unit)
 
-  claim quantity.is_zero() == (grains == 0)
-  claim quantity.is_below(100) == (grains < 100 * grains_per_unit(ratio))
+  claim quantity.is_zero() == (parts == 0)
+  claim quantity.is_below(limit) == (parts < limit * parts_per_unit)
+  claim quantity.is_at_most(limit) == (parts <= limit * parts_per_unit)
 }
 
-// Reading what was saved at one ratio only rounds it to the other's grains.
-pub proof fn changes_grains(
+// What was saved from one number of parts per unit is only rounded as it's read into another.
+pub proof fn changes_parts(
   quantity: Quantity,
-  saved: Grains,
-  from: Ratio,
-  opened: Grains,
-  to: Ratio,
+  saved: Int,
+  from: Int,
+  opened: Int,
+  to: Int,
   rounding: Rounding,
 ) {
-  require quantity.is_exactly(saved, from), quantity.rounds_to(opened, to, rounding)
+  require from > 0, quantity.is_exactly(saved, from), quantity.rounds_to(opened, to, rounding)
 
-  claim is_rounded(opened, saved * grains_per_unit(to), grains_per_unit(from), rounding)
+  claim is_rounded(opened, saved * to, from, rounding)
 
   same_quotient(
     opened,
-    quantity.numerator() * grains_per_unit(to),
+    quantity.numerator() * to,
     quantity.denominator(),
-    saved * grains_per_unit(to),
-    grains_per_unit(from),
+    saved * to,
+    from,
     rounding,
   )
 }

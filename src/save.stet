@@ -8,7 +8,7 @@ import ./camp {
 }
 import ./clocks { RealTime }
 import ./quantity {
-  MinutesLeft, Percent, Quantity, changes_grains, is_rounded, limits_hold_at_any_ratio, max_units,
+  MinutesLeft, Percent, Quantity, changes_parts, is_rounded, keeps_its_limits, max_units,
 }
 import ./rates { Grains, grains_per_unit }
 import ./schedule { Sliver }
@@ -155,13 +155,13 @@ fn SavedFire.load(self, world: World, place: Str) -> Fire {
 
 // The time is rounded up to a tick, so that reading never puts out embers.
 fn load_embers(minutes: Quantity, ratio: Ratio, place: Str) -> Ticks {
-  claim succeeds == embers_can_last(minutes)
+  claim succeeds == minutes.is_at_most(10_000)
   claim if succeeds {
-    rounds_up_to_ticks(minutes, result, ratio) and result <= 10_000 * 60_000 * ratio.real
+    minutes.rounds_to(result, 60_000 * ratio.real, :up) and result <= 10_000 * 60_000 * ratio.real
   }
 
   claim every exact: Ticks {
-    if is_exactly_ticks(minutes, exact, ratio) and exact <= 10_000 * 60_000 * ratio.real {
+    if minutes.is_exactly(exact, 60_000 * ratio.real) and exact <= 10_000 * 60_000 * ratio.real {
       succeeds and result == exact
     }
   }
@@ -177,8 +177,8 @@ fn load_embers(minutes: Quantity, ratio: Ratio, place: Str) -> Ticks {
 fn saved_embers(fire: Fire, ratio: Ratio) -> Quantity? {
   claim (result is not none) == fire.is_embers()
   claim if fire.fuel == 0 {
-    is_exactly_ticks(or_zero(result), fire.embers_left, ratio)
-      and rounds_up_to_ticks(or_zero(result), fire.embers_left, ratio)
+    or_zero(result).is_exactly(fire.embers_left, 60_000 * ratio.real)
+      and or_zero(result).rounds_to(fire.embers_left, 60_000 * ratio.real, :up)
   }
 
   if not fire.is_embers() { return none }
@@ -228,12 +228,12 @@ fn SavedItem.load(self, fires: [SavedFire], world: World, place: Str) -> Item {
 fn load_percent(percent: Quantity, world: World, place: Str) -> Grains {
   claim succeeds == percent.is_below(100)
   claim if succeeds {
-    percent.rounds_to(result, world.ratio, :down) and result < full_progress(world)
+    percent.rounds_to(result, unit_in(world), :down) and result < full_progress(world)
   }
 
   claim if succeeds and percent.is_zero() { result == 0 }
   claim every exact: Grains {
-    if succeeds and percent.is_exactly(exact, world.ratio) { result == exact }
+    if succeeds and percent.is_exactly(exact, unit_in(world)) { result == exact }
   }
 
   grains = percent.grains(world.ratio, :down)
@@ -245,8 +245,8 @@ fn or_zero(quantity: Quantity?) -> Quantity { quantity else :decimal(0) }
 
 fn unless_zero(grains: Grains, ratio: Ratio) -> Quantity? {
   claim (result is none) == (grains == 0)
-  claim or_zero(result).is_exactly(grains, ratio)
-    and or_zero(result).rounds_to(grains, ratio, :down)
+  claim or_zero(result).is_exactly(grains, grains_per_unit(ratio))
+    and or_zero(result).rounds_to(grains, grains_per_unit(ratio), :down)
 
   if grains == 0 { none } else { Quantity.of_grains(grains, ratio) }
 }

@@ -75,23 +75,25 @@ proof fn stays_valid(file: CampFile, saved: Save, world: World, tuned: World) {
 
   keeps_its_millisecond(world.calendar, file.left.game, saved.camp.now, world.ratio, tuned.ratio)
   prove every i, fire in file.fires { fire.is_valid(tuned) } by {
-    limits_hold_at_any_ratio(fire.fuel, saved.camp.fires[i].fuel, world.ratio)
+    keeps_its_limits(fire.fuel, saved.camp.fires[i].fuel, unit_in(world), max_units)
     if fire.embers_left is some(minutes) {
-      saved_embers_can_last(minutes.value, saved.camp.fires[i].embers_left, world.ratio)
+      keeps_its_limits(minutes.value, saved.camp.fires[i].embers_left, minute_in(world), 10_000)
     }
   }
 
   prove every i, item in file.items { item.is_valid(file.fires, tuned) } by {
-    limits_hold_at_any_ratio(item.progress.value, saved.camp.items[i].progress, world.ratio)
-    limits_hold_at_any_ratio(
+    keeps_its_limits(item.progress.value, saved.camp.items[i].progress, unit_in(world), 100)
+    keeps_its_limits(
       or_zero(item.freezing?.value),
       saved.camp.items[i].freezing,
-      world.ratio,
+      unit_in(world),
+      100,
     )
-    limits_hold_at_any_ratio(
+    keeps_its_limits(
       or_zero(item.spoilage?.value),
       saved.camp.items[i].spoilage,
-      world.ratio,
+      unit_in(world),
+      100,
     )
   }
 }
@@ -102,30 +104,31 @@ proof fn is_read_alike(file: CampFile, saved: Save, world: World, opened: Save, 
 
   claim is_same_camp(saved.camp, world.ratio, opened.camp, tuned.ratio)
 
-  spec from = world.ratio
-  spec to = tuned.ratio
+  spec from = unit_in(world)
+  spec to = unit_in(tuned)
   prove every i, fire in saved.camp.fires {
-    is_same_fire(fire, from, opened.camp.fires[i], to)
+    is_same_fire(fire, world.ratio, opened.camp.fires[i], tuned.ratio)
   } by {
     spec loaded = opened.camp.fires[i]
-    changes_grains(file.fires[i].fuel, fire.fuel, from, loaded.fuel, to, :up)
+    changes_parts(file.fires[i].fuel, fire.fuel, from, loaded.fuel, to, :up)
     if fire.fuel == 0 {
-      changes_ticks(
+      changes_parts(
         or_zero(file.fires[i].embers_left?.value),
         fire.embers_left,
-        from,
+        minute_in(world),
         loaded.embers_left,
-        to,
+        minute_in(tuned),
+        :up,
       )
     }
   }
 
   prove every i, item in saved.camp.items {
-    is_same_item(item, from, opened.camp.items[i], to)
+    is_same_item(item, world.ratio, opened.camp.items[i], tuned.ratio)
   } by {
     spec loaded = opened.camp.items[i]
-    changes_grains(file.items[i].progress.value, item.progress, from, loaded.progress, to, :down)
-    changes_grains(
+    changes_parts(file.items[i].progress.value, item.progress, from, loaded.progress, to, :down)
+    changes_parts(
       or_zero(file.items[i].freezing?.value),
       item.freezing,
       from,
@@ -133,7 +136,7 @@ proof fn is_read_alike(file: CampFile, saved: Save, world: World, opened: Save, 
       to,
       :down,
     )
-    changes_grains(
+    changes_parts(
       or_zero(file.items[i].spoilage?.value),
       item.spoilage,
       from,
@@ -143,19 +146,6 @@ proof fn is_read_alike(file: CampFile, saved: Save, world: World, opened: Save, 
     )
     names_tell_fires_apart(file.fires, file.items[i].near, item.near, loaded.near)
   }
-}
-
-proof fn saved_embers_can_last(minutes: Quantity, saved: Ticks, ratio: Ratio) {
-  require is_exactly_ticks(minutes, saved, ratio), saved <= 10_000 * 60_000 * ratio.real
-
-  claim embers_can_last(minutes)
-}
-
-// Reading game minutes that were saved at one ratio only rounds them up to the other's ticks.
-proof fn changes_ticks(minutes: Quantity, saved: Ticks, from: Ratio, opened: Ticks, to: Ratio) {
-  require is_exactly_ticks(minutes, saved, from), rounds_up_to_ticks(minutes, opened, to)
-
-  claim is_rounded(opened, saved * to.real, from.real, :up) and (opened == 0) == (saved == 0)
 }
 
 proof fn names_tell_fires_apart(fires: [SavedFire], names: [Text], a: [Size], b: [Size]) {

@@ -11,10 +11,15 @@ spec fn CampFile.names(self) -> [Text] {
   @fires.map(fire => fire.name) + @items.map(item => item.name)
 }
 
+// The grains in a unit, and the ticks in a game minute.
+spec fn unit_in(world: World) -> Int { grains_per_unit(world.ratio) }
+
+spec fn minute_in(world: World) -> Int { 60_000 * world.ratio.real }
+
 // A file has kinds in place of rates, so a camp's rates have to be the world's.
 pub spec fn can_be_saved(camp: Camp, world: World) -> Bool {
-  camp.full_progress == 100 * grains_per_unit(world.ratio)
-    and camp.sliver * 10_000_000 == grains_per_unit(world.ratio)
+  camp.full_progress == 100 * unit_in(world)
+    and camp.sliver * 10_000_000 == unit_in(world)
     and are_distinct(camp.fires.map(fire => fire.name) + camp.items.map(item => item.name))
     and (every fire in camp.fires { fire_fits(fire, world) })
     and every item in camp.items { item_fits(item, camp.fires.size, world) }
@@ -24,9 +29,9 @@ spec fn fire_fits(fire: Fire, world: World) -> Bool {
   not fire.name.is_blank()
     and world.fires.get(fire.kind) is some(kind)
     and kind.burns == fire.burns
-    and fire.fuel <= max_units * grains_per_unit(world.ratio)
-    and fire.embers_left <= 10_000 * 60_000 * world.ratio.real
-    and (fire.fuel == 0 or fire.embers_left == kind.embers * 60_000 * world.ratio.real)
+    and fire.fuel <= max_units * unit_in(world)
+    and fire.embers_left <= 10_000 * minute_in(world)
+    and (fire.fuel == 0 or fire.embers_left == kind.embers * minute_in(world))
 }
 
 spec fn item_fits(item: Item, fire_count: Int, world: World) -> Bool {
@@ -40,9 +45,9 @@ spec fn item_fits(item: Item, fire_count: Int, world: World) -> Bool {
 
   has_its_kinds_rates
     and not item.name.is_blank()
-    and item.progress < 100 * grains_per_unit(world.ratio)
-    and item.freezing < 100 * grains_per_unit(world.ratio)
-    and item.spoilage < 100 * grains_per_unit(world.ratio)
+    and item.progress < 100 * unit_in(world)
+    and item.freezing < 100 * unit_in(world)
+    and item.spoilage < 100 * unit_in(world)
     and (item.freezing == 0 or item.state is :fresh(_))
     and (item.spoilage == 0 or item.state is :frozen(_))
     and every index in item.near { index < fire_count }
@@ -60,11 +65,7 @@ spec fn CampFile.is_valid(self, world: World) -> Bool {
 spec fn SavedFire.is_valid(self, world: World) -> Bool {
   world.fires.has(@kind)
     and (@embers_left is none or @fuel.is_zero())
-    and embers_can_last(or_zero(@embers_left?.value))
-}
-
-spec fn embers_can_last(minutes: Quantity) -> Bool {
-  minutes.numerator() <= 10_000 * minutes.denominator()
+    and or_zero(@embers_left?.value).is_at_most(10_000)
 }
 
 spec fn SavedItem.is_valid(self, fires: [SavedFire], world: World) -> Bool {
@@ -82,22 +83,12 @@ spec fn SavedFire.is_read_as(self, fire: Fire, world: World) -> Bool {
   fire_fits(fire, world)
     and @name == fire.name
     and @kind == fire.kind
-    and @fuel.rounds_to(fire.fuel, world.ratio, :up)
+    and @fuel.rounds_to(fire.fuel, unit_in(world), :up)
     and if fire.fuel > 0 {
       @embers_left is none
     } else {
-      rounds_up_to_ticks(or_zero(@embers_left?.value), fire.embers_left, world.ratio)
+      or_zero(@embers_left?.value).rounds_to(fire.embers_left, minute_in(world), :up)
     }
-}
-
-spec fn rounds_up_to_ticks(minutes: Quantity, count: Int, ratio: Ratio) -> Bool {
-  opaque
-  is_rounded(count, minutes.numerator() * 60_000 * ratio.real, minutes.denominator(), :up)
-}
-
-spec fn is_exactly_ticks(minutes: Quantity, count: Int, ratio: Ratio) -> Bool {
-  opaque
-  count * minutes.denominator() == minutes.numerator() * 60_000 * ratio.real
 }
 
 spec fn SavedItem.is_read_as(self, item: Item, fires: [SavedFire], world: World) -> Bool {
@@ -105,9 +96,9 @@ spec fn SavedItem.is_read_as(self, item: Item, fires: [SavedFire], world: World)
     and @name == item.name
     and @kind == item.kind
     and @state == state_name(item.state)
-    and @progress.value.rounds_to(item.progress, world.ratio, :down)
-    and or_zero(@freezing?.value).rounds_to(item.freezing, world.ratio, :down)
-    and or_zero(@spoilage?.value).rounds_to(item.spoilage, world.ratio, :down)
+    and @progress.value.rounds_to(item.progress, unit_in(world), :down)
+    and or_zero(@freezing?.value).rounds_to(item.freezing, unit_in(world), :down)
+    and or_zero(@spoilage?.value).rounds_to(item.spoilage, unit_in(world), :down)
     and @near.size == item.near.size
     and every i, index in item.near { @near[i] == fires[index].name }
 }
@@ -117,8 +108,8 @@ spec fn CampFile.is_read_as(self, save: Save, world: World) -> Bool {
   are_distinct(@names())
     and @left.real == save.real_time
     and world.calendar.reading(@left.game, world.ratio) == camp.now
-    and camp.full_progress == 100 * grains_per_unit(world.ratio)
-    and camp.sliver * 10_000_000 == grains_per_unit(world.ratio)
+    and camp.full_progress == 100 * unit_in(world)
+    and camp.sliver * 10_000_000 == unit_in(world)
     and @fires.size == camp.fires.size
     and @items.size == camp.items.size
     and (every i, fire in @fires { fire.is_read_as(camp.fires[i], world) })
@@ -128,17 +119,17 @@ spec fn CampFile.is_read_as(self, save: Save, world: World) -> Bool {
 // A file describes what it's read as, if reading rounds nothing.
 spec fn SavedFire.describes(self, fire: Fire, world: World) -> Bool {
   @is_read_as(fire, world)
-    and @fuel.is_exactly(fire.fuel, world.ratio)
+    and @fuel.is_exactly(fire.fuel, unit_in(world))
     and (@embers_left is not none) == fire.is_embers()
     and (fire.fuel > 0
-      or is_exactly_ticks(or_zero(@embers_left?.value), fire.embers_left, world.ratio))
+      or or_zero(@embers_left?.value).is_exactly(fire.embers_left, minute_in(world)))
 }
 
 spec fn SavedItem.describes(self, item: Item, fires: [SavedFire], world: World) -> Bool {
   @is_read_as(item, fires, world)
-    and @progress.value.is_exactly(item.progress, world.ratio)
-    and or_zero(@freezing?.value).is_exactly(item.freezing, world.ratio)
-    and or_zero(@spoilage?.value).is_exactly(item.spoilage, world.ratio)
+    and @progress.value.is_exactly(item.progress, unit_in(world))
+    and or_zero(@freezing?.value).is_exactly(item.freezing, unit_in(world))
+    and or_zero(@spoilage?.value).is_exactly(item.spoilage, unit_in(world))
     and (@freezing is none) == (item.freezing == 0)
     and (@spoilage is none) == (item.spoilage == 0)
 }
@@ -183,7 +174,7 @@ pub proof fn embers_last_as_written(
 
   spec is_warm = gives_warmth(left_running(camp, world.sky, at).fires[index])
   claim world.fires.get(camp.fires[index].kind) is some(kind)
-    and is_warm == (at - spent < kind.embers * 60_000 * world.ratio.real)
+    and is_warm == (at - spent < kind.embers * minute_in(world))
 
   fuel_only_burns_down(camp, world.sky, index, spent - 1)
   embers_last_their_time(camp, world.sky, index, spent, at)
