@@ -165,27 +165,20 @@ pub Quantity is Shown, FromText {
   }
 }
 
-// These two are written as any quantity is, but text that isn't one is refused with their own
-// limits. They're held to those limits as the camp is loaded.
-pub type Percent = distinct Quantity
-pub type MinutesLeft = distinct Quantity
+// How a message words a field's range, such as "from 0 to 10,000".
+pub trait Wording { const range: Str }
 
-pub Percent is Shown, FromText {
+// Any quantity at all, which hasn't been held to its field's range yet. `W` only chooses the
+// message for text that isn't a quantity.
+pub type Unchecked<W: Wording> = distinct Quantity
+
+pub Unchecked<W> is Shown, FromText {
   is_number = true
-  misfit = "must be at least 0 and less than 100, {forms}"
+  misfit = "must be {W.range}, {forms}"
 
   fn text(self) -> Text { @value.text() }
 
-  fn read(text: Str) -> Percent? { Percent(try Quantity.read(text)) }
-}
-
-pub MinutesLeft is Shown, FromText {
-  is_number = true
-  misfit = "must be from 0 to 10,000, {forms}"
-
-  fn text(self) -> Text { @value.text() }
-
-  fn read(text: Str) -> MinutesLeft? { MinutesLeft(try Quantity.read(text)) }
+  fn read(text: Str) -> Unchecked<W>? { Unchecked(try Quantity.read(text)) }
 }
 
 pub proof fn text_reads_back(quantity: Quantity) {

@@ -8,7 +8,7 @@ import ./camp {
 }
 import ./clocks { RealTime }
 import ./quantity {
-  MinutesLeft, Percent, Quantity, changes_parts, is_rounded, keeps_its_limits, max_units,
+  Quantity, Unchecked, Wording, changes_parts, is_rounded, keeps_its_limits, max_units,
 }
 import ./rates { Grains, grains_per_unit }
 import ./schedule { Sliver }
@@ -28,7 +28,7 @@ CampFile is Json { is_saved = true }
 data BothClocks { real: RealTime, game: GameDate }
 
 // `embers_left` is in game minutes. Only a fire that has burned down to embers has it.
-data SavedFire { name: Name, kind: Text, fuel: Quantity, embers_left: MinutesLeft? = none }
+data SavedFire { name: Name, kind: Text, fuel: Quantity, embers_left: Unchecked<InMinutes>? = none }
 
 SavedFire is Json { null_is_none = false }
 
@@ -36,9 +36,9 @@ data SavedItem {
   name: Name,
   kind: Text,
   state: StateName,
-  progress: Percent = Percent(:decimal(0)),
-  freezing: Percent? = none,
-  spoilage: Percent? = none,
+  progress: Unchecked<InPercent> = Unchecked(:decimal(0)),
+  freezing: Unchecked<InPercent>? = none,
+  spoilage: Unchecked<InPercent>? = none,
   near: List<Text> = [],
 }
 
@@ -153,6 +153,10 @@ fn SavedFire.load(self, world: World, place: Str) -> Fire {
   Fire { name: @name, kind: @kind, burns: kind.burns, fuel, embers_left }
 }
 
+data InMinutes {}
+
+InMinutes is Wording { range = "from 0 to {max_ember_minutes.with_commas()}" }
+
 // The time is rounded up to a tick, so that reading never puts out embers.
 fn load_embers(minutes: Quantity, ratio: Ratio, place: Str) -> Ticks {
   claim succeeds == minutes.is_at_most(10_000)
@@ -224,6 +228,10 @@ fn SavedItem.load(self, fires: [SavedFire], world: World, place: Str) -> Item {
   Item { name: @name, kind: @kind, near, state, progress, freezing, spoilage }
 }
 
+data InPercent {}
+
+InPercent is Wording { range = "at least 0 and less than 100" }
+
 // A percentage is rounded down, so that reading never finishes an item.
 fn load_percent(percent: Quantity, world: World, place: Str) -> Grains {
   claim succeeds == percent.is_below(100)
@@ -282,7 +290,7 @@ fn Save.to_file(self, world: World) -> CampFile {
     }
 
     fuel = Quantity.of_grains(fire.fuel, world.ratio)
-    embers_left = saved_embers(fire, world.ratio).map(minutes => MinutesLeft(minutes))
+    embers_left = saved_embers(fire, world.ratio).map(minutes => Unchecked<InMinutes>(minutes))
     fires.push(SavedFire { name: fire.name, kind: fire.kind, fuel, embers_left })
   }
 
@@ -296,9 +304,9 @@ fn Save.to_file(self, world: World) -> CampFile {
       name: item.name,
       kind: item.kind,
       state: state_name(item.state),
-      progress: Percent(Quantity.of_grains(item.progress, world.ratio)),
-      freezing: unless_zero(item.freezing, world.ratio).map(amount => Percent(amount)),
-      spoilage: unless_zero(item.spoilage, world.ratio).map(amount => Percent(amount)),
+      progress: Unchecked(Quantity.of_grains(item.progress, world.ratio)),
+      freezing: unless_zero(item.freezing, world.ratio).map(amount => Unchecked<InPercent>(amount)),
+      spoilage: unless_zero(item.spoilage, world.ratio).map(amount => Unchecked<InPercent>(amount)),
       near: item.near.map(position => @camp.fires[position].name),
     })
   }
