@@ -46,6 +46,21 @@ SavedItem is Json { null_is_none = false }
 
 type StateName = frozen | fresh | spoiled | wet | dry
 
+// An item's three percentages, which are all read and saved alike.
+type Percentage = progress | freezing | spoilage
+
+fn SavedItem.percent(self, field: Percentage) -> Quantity {
+  match field {
+    :progress => @progress.value
+    :freezing => or_zero(@freezing)
+    :spoilage => or_zero(@spoilage)
+  }
+}
+
+fn SavedFire.minutes_left(self) -> Quantity { or_zero(@embers_left) }
+
+fn or_zero<W: Wording>(field: Unchecked<W>?) -> Quantity { field?.value else :decimal(0) }
+
 pub fn Save.parse(source: [u8], world: World) -> Save {
   claim if succeeds {
     can_be_saved(result.camp, world) and result.camp.fits(world.sky)
@@ -147,7 +162,7 @@ fn SavedFire.load(self, world: World, place: Str) -> Fire {
   embers_left: Ticks = if fuel > 0 {
     kind.embers * world.ratio.ticks_per_game_minute()
   } else {
-    load_embers(or_zero(@embers_left?.value), world.ratio, "{place}.embers_left")
+    load_embers(@minutes_left(), world.ratio, "{place}.embers_left")
   }
 
   Fire { name: @name, kind: @kind, burns: kind.burns, fuel, embers_left }
@@ -178,7 +193,7 @@ fn load_embers(minutes: Quantity, ratio: Ratio, place: Str) -> Ticks {
   Ticks(left)
 }
 
-fn saved_embers(fire: Fire, ratio: Ratio) -> Quantity? {
+fn saved_embers(fire: Fire, ratio: Ratio) -> Unchecked<InMinutes>? {
   claim (result is not none) == fire.is_embers()
   claim if fire.fuel == 0 {
     or_zero(result).is_exactly(fire.embers_left, 60_000 * ratio.real)
@@ -186,7 +201,7 @@ fn saved_embers(fire: Fire, ratio: Ratio) -> Quantity? {
   }
 
   if not fire.is_embers() { return none }
-  Quantity.of_parts(fire.embers_left, ratio.ticks_per_game_minute())
+  Unchecked(Quantity.of_parts(fire.embers_left, ratio.ticks_per_game_minute()))
 }
 
 fn SavedItem.load(self, fires: [SavedFire], world: World, place: Str) -> Item {
@@ -203,10 +218,10 @@ fn SavedItem.load(self, fires: [SavedFire], world: World, place: Str) -> Item {
     reason: "the world has no kind called \"{@kind}\" that can be {@state.name}",
   }
 
-  progress = load_percent(@progress.value, world, "{place}.progress")
+  progress = @load_percent(:progress, world, place)
 
   // Even what would be rounded away is a mistake, or the ratio would decide which files are valid.
-  if @state is :spoiled | :dry and @progress.value.grains(world.ratio, :up) > 0 {
+  if @state is :spoiled | :dry and @percent(:progress).grains(world.ratio, :up) > 0 {
     fail Mistake { place: "{place}.progress", reason: "must be 0 for what's already {@state.name}" }
   }
 
@@ -218,8 +233,8 @@ fn SavedItem.load(self, fires: [SavedFire], world: World, place: Str) -> Item {
     fail Mistake { place: "{place}.spoilage", reason: "is only for frozen food" }
   }
 
-  freezing = load_percent(or_zero(@freezing?.value), world, "{place}.freezing")
-  spoilage = load_percent(or_zero(@spoilage?.value), world, "{place}.spoilage")
+  freezing = @load_percent(:freezing, world, place)
+  spoilage = @load_percent(:spoilage, world, place)
   near: List<Size> = @near.map(
     name => fires.find_where(fire => fire.name == name)
       else fail Mistake { place: "{place}.near", reason: "the camp has no fire called \"{name}\"" }
@@ -233,7 +248,8 @@ data InPercent {}
 InPercent is Wording { range = "at least 0 and less than 100" }
 
 // A percentage is rounded down, so that reading never finishes an item.
-fn load_percent(percent: Quantity, world: World, place: Str) -> Grains {
+fn SavedItem.load_percent(self, field: Percentage, world: World, place: Str) -> Grains {
+  spec percent = @percent(field)
   claim succeeds == percent.is_below(100)
   claim if succeeds {
     percent.rounds_to(result, unit_in(world), :down) and result < full_progress(world)
@@ -244,19 +260,20 @@ fn load_percent(percent: Quantity, world: World, place: Str) -> Grains {
     if succeeds and percent.is_exactly(exact, unit_in(world)) { result == exact }
   }
 
-  grains = percent.grains(world.ratio, :down)
-  if grains >= full_progress(world) { fail Mistake { place, reason: "must be less than 100" } }
+  grains = @percent(field).grains(world.ratio, :down)
+  if grains >= full_progress(world) {
+    fail Mistake { place: "{place}.{field.name}", reason: "must be less than 100" }
+  }
+
   grains
 }
 
-fn or_zero(quantity: Quantity?) -> Quantity { quantity else :decimal(0) }
-
-fn unless_zero(grains: Grains, ratio: Ratio) -> Quantity? {
+fn unless_zero(grains: Grains, ratio: Ratio) -> Unchecked<InPercent>? {
   claim (result is none) == (grains == 0)
   claim or_zero(result).is_exactly(grains, grains_per_unit(ratio))
     and or_zero(result).rounds_to(grains, grains_per_unit(ratio), :down)
 
-  if grains == 0 { none } else { Quantity.of_grains(grains, ratio) }
+  if grains == 0 { none } else { Unchecked(Quantity.of_grains(grains, ratio)) }
 }
 
 fn load_state(name: StateName, kind_name: Str, world: World) -> State? {
@@ -290,7 +307,7 @@ fn Save.to_file(self, world: World) -> CampFile {
     }
 
     fuel = Quantity.of_grains(fire.fuel, world.ratio)
-    embers_left = saved_embers(fire, world.ratio).map(minutes => Unchecked<InMinutes>(minutes))
+    embers_left = saved_embers(fire, world.ratio)
     fires.push(SavedFire { name: fire.name, kind: fire.kind, fuel, embers_left })
   }
 
@@ -305,8 +322,8 @@ fn Save.to_file(self, world: World) -> CampFile {
       kind: item.kind,
       state: state_name(item.state),
       progress: Unchecked(Quantity.of_grains(item.progress, world.ratio)),
-      freezing: unless_zero(item.freezing, world.ratio).map(amount => Unchecked<InPercent>(amount)),
-      spoilage: unless_zero(item.spoilage, world.ratio).map(amount => Unchecked<InPercent>(amount)),
+      freezing: unless_zero(item.freezing, world.ratio),
+      spoilage: unless_zero(item.spoilage, world.ratio),
       near: item.near.map(position => @camp.fires[position].name),
     })
   }

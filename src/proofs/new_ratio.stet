@@ -56,9 +56,9 @@ spec fn is_same_item(saved: Item, from: Ratio, opened: Item, to: Ratio) -> Bool 
     and opened.kind == saved.kind
     and opened.near == saved.near
     and state_name(opened.state) == state_name(saved.state)
-    and is_within_a_trillionth(opened.progress, to, saved.progress, from)
-    and is_within_a_trillionth(opened.freezing, to, saved.freezing, from)
-    and is_within_a_trillionth(opened.spoilage, to, saved.spoilage, from)
+    and every field: Percentage {
+      is_within_a_trillionth(grains_of(opened, field), to, grains_of(saved, field), from)
+    }
 }
 
 // The second amount is no less than the first, and less than a trillionth of a unit more.
@@ -82,16 +82,18 @@ proof fn stays_valid(file: CampFile, saved: Save, world: World, tuned: World) {
   }
 
   prove every i, item in file.items { item.is_valid(file.fires, tuned) } by {
-    keeps_its_limits(item.progress.value, saved.camp.items[i].progress, unit_in(world), 100)
+    prove every field: Percentage { item.percent(field).is_below(100) } by {
+      keeps_its_limits(
+        item.percent(field),
+        grains_of(saved.camp.items[i], field),
+        unit_in(world),
+        100,
+      )
+    }
+
     keeps_its_limits(
-      or_zero(item.freezing?.value),
-      saved.camp.items[i].freezing,
-      unit_in(world),
-      100,
-    )
-    keeps_its_limits(
-      or_zero(item.spoilage?.value),
-      saved.camp.items[i].spoilage,
+      item.percent(:progress),
+      grains_of(saved.camp.items[i], :progress),
       unit_in(world),
       100,
     )
@@ -113,7 +115,7 @@ proof fn is_read_alike(file: CampFile, saved: Save, world: World, opened: Save, 
     changes_parts(file.fires[i].fuel, fire.fuel, from, loaded.fuel, to, :up)
     if fire.fuel == 0 {
       changes_parts(
-        or_zero(file.fires[i].embers_left?.value),
+        file.fires[i].minutes_left(),
         fire.embers_left,
         minute_in(world),
         loaded.embers_left,
@@ -127,23 +129,19 @@ proof fn is_read_alike(file: CampFile, saved: Save, world: World, opened: Save, 
     is_same_item(item, world.ratio, opened.camp.items[i], tuned.ratio)
   } by {
     spec loaded = opened.camp.items[i]
-    changes_parts(file.items[i].progress.value, item.progress, from, loaded.progress, to, :down)
-    changes_parts(
-      or_zero(file.items[i].freezing?.value),
-      item.freezing,
-      from,
-      loaded.freezing,
-      to,
-      :down,
-    )
-    changes_parts(
-      or_zero(file.items[i].spoilage?.value),
-      item.spoilage,
-      from,
-      loaded.spoilage,
-      to,
-      :down,
-    )
+    prove every field: Percentage {
+      is_rounded(grains_of(loaded, field), grains_of(item, field) * to, from, :down)
+    } by {
+      changes_parts(
+        file.items[i].percent(field),
+        grains_of(item, field),
+        from,
+        grains_of(loaded, field),
+        to,
+        :down,
+      )
+    }
+
     names_tell_fires_apart(file.fires, file.items[i].near, item.near, loaded.near)
   }
 }

@@ -16,6 +16,14 @@ spec fn unit_in(world: World) -> Int { grains_per_unit(world.ratio) }
 
 spec fn minute_in(world: World) -> Int { 60_000 * world.ratio.real }
 
+spec fn grains_of(item: Item, field: Percentage) -> Grains {
+  match field {
+    :progress => item.progress
+    :freezing => item.freezing
+    :spoilage => item.spoilage
+  }
+}
+
 // A file has kinds in place of rates, so a camp's rates have to be the world's.
 pub spec fn can_be_saved(camp: Camp, world: World) -> Bool {
   camp.full_progress == 100 * unit_in(world)
@@ -65,17 +73,15 @@ spec fn CampFile.is_valid(self, world: World) -> Bool {
 spec fn SavedFire.is_valid(self, world: World) -> Bool {
   world.fires.has(@kind)
     and (@embers_left is none or @fuel.is_zero())
-    and or_zero(@embers_left?.value).is_at_most(10_000)
+    and @minutes_left().is_at_most(10_000)
 }
 
 spec fn SavedItem.is_valid(self, fires: [SavedFire], world: World) -> Bool {
   (if @state is :wet | :dry { world.hides.has(@kind) } else { world.food.has(@kind) })
-    and @progress.value.is_below(100)
-    and (@state is not :spoiled | :dry or @progress.value.is_zero())
+    and (every field: Percentage { @percent(field).is_below(100) })
+    and (@state is not :spoiled | :dry or @percent(:progress).is_zero())
     and (@freezing is none or @state == :fresh)
     and (@spoilage is none or @state == :frozen)
-    and or_zero(@freezing?.value).is_below(100)
-    and or_zero(@spoilage?.value).is_below(100)
     and every name in @near { fires.any(fire => fire.name == name) }
 }
 
@@ -87,7 +93,7 @@ spec fn SavedFire.is_read_as(self, fire: Fire, world: World) -> Bool {
     and if fire.fuel > 0 {
       @embers_left is none
     } else {
-      or_zero(@embers_left?.value).rounds_to(fire.embers_left, minute_in(world), :up)
+      @minutes_left().rounds_to(fire.embers_left, minute_in(world), :up)
     }
 }
 
@@ -96,9 +102,9 @@ spec fn SavedItem.is_read_as(self, item: Item, fires: [SavedFire], world: World)
     and @name == item.name
     and @kind == item.kind
     and @state == state_name(item.state)
-    and @progress.value.rounds_to(item.progress, unit_in(world), :down)
-    and or_zero(@freezing?.value).rounds_to(item.freezing, unit_in(world), :down)
-    and or_zero(@spoilage?.value).rounds_to(item.spoilage, unit_in(world), :down)
+    and (every field: Percentage {
+      @percent(field).rounds_to(grains_of(item, field), unit_in(world), :down)
+    })
     and @near.size == item.near.size
     and every i, index in item.near { @near[i] == fires[index].name }
 }
@@ -121,15 +127,14 @@ spec fn SavedFire.describes(self, fire: Fire, world: World) -> Bool {
   @is_read_as(fire, world)
     and @fuel.is_exactly(fire.fuel, unit_in(world))
     and (@embers_left is not none) == fire.is_embers()
-    and (fire.fuel > 0
-      or or_zero(@embers_left?.value).is_exactly(fire.embers_left, minute_in(world)))
+    and (fire.fuel > 0 or @minutes_left().is_exactly(fire.embers_left, minute_in(world)))
 }
 
 spec fn SavedItem.describes(self, item: Item, fires: [SavedFire], world: World) -> Bool {
   @is_read_as(item, fires, world)
-    and @progress.value.is_exactly(item.progress, unit_in(world))
-    and or_zero(@freezing?.value).is_exactly(item.freezing, unit_in(world))
-    and or_zero(@spoilage?.value).is_exactly(item.spoilage, unit_in(world))
+    and (every field: Percentage {
+      @percent(field).is_exactly(grains_of(item, field), unit_in(world))
+    })
     and (@freezing is none) == (item.freezing == 0)
     and (@spoilage is none) == (item.spoilage == 0)
 }
