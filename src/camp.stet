@@ -13,9 +13,10 @@ pub data Fire {
   name: Text,
   kind: Text,
   burns: Schedule,
+  ember_time: Ticks,  // This is how long its kind's embers last.
   fuel: Grains,
-  embers_left: Ticks = 0,  // This only counts down once the fuel is gone.
-}
+  embers_left: Ticks,
+} where fuel == 0 or embers_left == 0
 
 // How fast something happens beside flames or embers, and without them.
 pub data Pace { warm: Schedule, cold: Schedule }
@@ -95,7 +96,7 @@ fn Item.finish(edit self) {
 
 pub fn Fire.is_burning(self) -> Bool { @fuel > 0 }
 
-pub fn Fire.is_embers(self) -> Bool { @fuel == 0 and @embers_left > 0 }
+pub fn Fire.is_embers(self) -> Bool { @embers_left > 0 }
 
 fn Fire.is_warm(self) -> Bool { @is_burning() or @is_embers() }
 
@@ -173,6 +174,12 @@ fn stops(rate: Schedule?, next: Schedule?, sky: Sky, at: Ticks) -> Bool {
   rate?.runs(sky, at - 1) == true and next?.runs(sky, at) != true
 }
 
+// An amount is used up once none is left, or if less than a sliver is left as its rate stops. Few
+// amounts are that close, so only for those is `rate_stops` worked out.
+fn is_used_up(left: i128, sliver: Sliver, rate_stops: fn() -> Bool) -> Bool {
+  left <= 0 or (left < sliver and rate_stops())
+}
+
 // Moves an item of `camp` on to `to`, and changes its state if that's due.
 fn Item.jump(edit self, camp: Camp, fires_then: [Fire], sky: Sky, to: Ticks) {
   require camp.now < to
@@ -200,7 +207,7 @@ fn Item.jump(edit self, camp: Camp, fires_then: [Fire], sky: Sky, to: Ticks) {
   }
 }
 
-// Burns fuel or else fades embers, from one moment to another. Either uses only what's left.
+// Burns fuel or else fades embers, from one moment to another.
 fn Fire.jump(edit self, sliver: Sliver, sky: Sky, from: Ticks, to: Ticks) {
   require from < to
   proved require @burns.fits(sky)
@@ -208,8 +215,13 @@ fn Fire.jump(edit self, sliver: Sliver, sky: Sky, from: Ticks, to: Ticks) {
   claim self == burned(old self, sliver, sky, from, to)
 
   if @is_burning() {
-    @fuel -= min(@burns.gain(sky, from, to), @fuel)
-    if @fuel < sliver and stops(@burns, @burns, sky, to) { @fuel = 0 }
+    left = @fuel - @burns.gain(sky, from, to)
+    if is_used_up(left, sliver, () => stops(@burns, @burns, sky, to)) {
+      @fuel = 0
+      @embers_left = @ember_time
+    } else {
+      @fuel = left
+    }
   } else {
     @embers_left -= min(to - from, @embers_left)
   }

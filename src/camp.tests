@@ -13,8 +13,10 @@ fn food(thaws: Pace, spoils: Pace, freezes: Grains? = none) -> Frozen<FoodKind> 
   Frozen.of(FoodKind { thaws, spoils, freezes: freezes.map(grains => per_tick(grains)) })
 }
 
+// With no fuel, it has only just burned down.
 fn fire(fuel: Grains, burns: Grains = 1, embers: Ticks = 0) -> Fire {
-  Fire { name: "fire", kind: "fire", burns: per_tick(burns), fuel, embers_left: embers }
+  embers_left: Ticks = if fuel == 0 { embers } else { 0 }
+  Fire { name: "fire", kind: "fire", burns: per_tick(burns), ember_time: embers, fuel, embers_left }
 }
 
 // A camp with one item, which is near all of the fires.
@@ -189,6 +191,7 @@ data SmallWorld {
   sliver: Sliver,
   now: Size,
   fires: List<SmallFire>,
+  ember_times: List<Int>,  // Each fire's `embers` started from this.
   items: List<SmallItem>,
 }
 
@@ -205,8 +208,9 @@ fn SmallWorld.real(self) -> Camp {
       name: "f{index}",
       kind: "",
       burns: small.burns.real(),
+      ember_time: @ember_times[index],
       fuel: small.fuel,
-      embers_left: small.embers,
+      embers_left: if small.fuel == 0 { small.embers } else { 0 },
     })
   }
 
@@ -345,7 +349,8 @@ test "long and split absences both match a model that goes tick by tick" (
   absences: List<Many>,
 ) {
   sky = Sky.of_days(suns.map(((a, b)) => Day { sunrise: min(a, b), sunset: max(a, b) }), 24)
-  var model = SmallWorld { suns, sliver: leeway + 1, now: start, fires, items }
+  ember_times = fires.map(small => Int(small.embers))
+  var model = SmallWorld { suns, sliver: leeway + 1, now: start, fires, ember_times, items }
   var model_diary = List<Entry>()
   var whole = model.real(), split = model.real(), split_diary = List<Entry>()
   for absence in absences {

@@ -50,7 +50,7 @@ fn Fire.warm_until(self, sliver: Sliver, sky: Sky, now: Ticks, limit: Ticks) -> 
 
   if not @is_burning() { return min(now + @embers_left, limit) }
   out_of_fuel = @burns.finishes(@fuel, sliver, sky, now, limit)
-  min(out_of_fuel + @embers_left, limit)
+  min(out_of_fuel + @ember_time, limit)
 }
 
 // Returns a camp of just this item and the last of its fires to die, which keeps it as warm as they

@@ -64,7 +64,7 @@ pub proof fn embers_last_their_time(camp: Camp, sky: Sky, index: Size, spent: Ti
   require left_running(camp, sky, spent).fires[index].fuel == 0
 
   spec fire = left_running(camp, sky, at).fires[index]
-  claim fire.is_embers() == (at - spent < camp.fires[index].embers_left)
+  claim fire.is_embers() == (at - spent < camp.fires[index].ember_time)
   claim gives_warmth(fire) == fire.is_embers()
 
   fire_burns_alone(camp, sky, index, spent - 1)

@@ -159,13 +159,9 @@ fn SavedFire.load(self, world: World, place: Str) -> Fire {
     fail Mistake { place: "{place}.embers_left", reason: "is only for a fire with no fuel" }
   }
 
-  embers_left: Ticks = if fuel > 0 {
-    kind.embers * world.ratio.ticks_per_game_minute()
-  } else {
-    load_embers(@minutes_left(), world.ratio, "{place}.embers_left")
-  }
-
-  Fire { name: @name, kind: @kind, burns: kind.burns, fuel, embers_left }
+  embers_left = load_embers(@minutes_left(), world.ratio, place)
+  ember_time = kind.embers * world.ratio.ticks_per_game_minute()
+  Fire { name: @name, kind: @kind, burns: kind.burns, ember_time, fuel, embers_left }
 }
 
 data InMinutes {}
@@ -187,7 +183,10 @@ fn load_embers(minutes: Quantity, ratio: Ratio, place: Str) -> Ticks {
 
   left = minutes.in_parts(ratio.ticks_per_game_minute(), :up)
   if left > max_ember_minutes * ratio.ticks_per_game_minute() {
-    fail Mistake { place, reason: "must be at most {max_ember_minutes.with_commas()}" }
+    fail Mistake {
+      place: "{place}.embers_left",
+      reason: "must be at most {max_ember_minutes.with_commas()}",
+    }
   }
 
   Ticks(left)
@@ -195,10 +194,8 @@ fn load_embers(minutes: Quantity, ratio: Ratio, place: Str) -> Ticks {
 
 fn saved_embers(fire: Fire, ratio: Ratio) -> Unchecked<InMinutes>? {
   claim (result is not none) == fire.is_embers()
-  claim if fire.fuel == 0 {
-    or_zero(result).is_exactly(fire.embers_left, 60_000 * ratio.real)
-      and or_zero(result).rounds_to(fire.embers_left, 60_000 * ratio.real, :up)
-  }
+  claim or_zero(result).is_exactly(fire.embers_left, 60_000 * ratio.real)
+    and or_zero(result).rounds_to(fire.embers_left, 60_000 * ratio.real, :up)
 
   if not fire.is_embers() { return none }
   Unchecked(Quantity.of_parts(fire.embers_left, ratio.ticks_per_game_minute()))

@@ -36,7 +36,11 @@ spec fn burned(fire: Fire, sliver: Sliver, sky: Sky, from: Ticks, to: Ticks) -> 
 
   left = fire.fuel - gained(fire.burns, sky, from, to)
   is_spent = is_due(left, sliver, drops_to_zero(fire.burns, fire.burns, sky, to))
-  Fire { ..fire, fuel: if is_spent { 0 } else { left } }
+  if is_spent {
+    Fire { ..fire, fuel: 0, embers_left: fire.ember_time }
+  } else {
+    Fire { ..fire, fuel: left }
+  }
 }
 
 // `fires_then` are the camp's fires as they are at `to`.

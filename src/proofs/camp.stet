@@ -134,10 +134,9 @@ proof fn fire_burns_alone(camp: Camp, sky: Sky, index: Size, until: Ticks) {
   spec later = left_running(camp, sky, until).fires[index]
   claim later == Fire { ..fire, fuel: later.fuel, embers_left: later.embers_left }
   claim (later.fuel > 0) == has_fuel(fire, camp.sliver, sky, camp.now, until)
-  claim later.embers_left <= fire.embers_left
+  claim if fire.fuel > 0 { later.embers_left <= fire.ember_time }
   claim if later.fuel > 0 {
     later.fuel == fire.fuel - gained(fire.burns, sky, camp.now, until)
-      and later.embers_left == fire.embers_left
   }
 
   claim if fire.fuel == 0 { later == burned(fire, camp.sliver, sky, camp.now, until) }
@@ -151,11 +150,12 @@ proof fn fire_burns_alone(camp: Camp, sky: Sky, index: Size, until: Ticks) {
 // A fire's embers have faded by less than `age` just if it still had fuel that long ago.
 proof fn embers_tell_the_time(camp: Camp, sky: Sky, index: Size, age: Ticks, at: Ticks) {
   require index < camp.fires.size, camp.now <= at
-  require camp.fires[index].fuel > 0, 0 < age <= camp.fires[index].embers_left
+  require camp.fires[index].fuel > 0, 0 < age <= camp.fires[index].ember_time
   decreases at
 
   spec fire = camp.fires[index]
-  spec faded = fire.embers_left - left_running(camp, sky, at).fires[index].embers_left
+  spec later = left_running(camp, sky, at).fires[index]
+  spec faded = if later.fuel > 0 { 0 } else { fire.ember_time - later.embers_left }
   claim (faded < age) == has_fuel(fire, camp.sliver, sky, camp.now, at - age)
 
   if camp.now < at {
@@ -166,7 +166,7 @@ proof fn embers_tell_the_time(camp: Camp, sky: Sky, index: Size, age: Ticks, at:
 
 spec fn is_still_warm(fire: Fire, sliver: Sliver, sky: Sky, from: Ticks, at: Int) -> Bool {
   if fire.fuel == 0 { return at - from < fire.embers_left }
-  has_fuel(fire, sliver, sky, from, at - fire.embers_left)
+  has_fuel(fire, sliver, sky, from, at - fire.ember_time)
 }
 
 proof fn fire_cools_alone(camp: Camp, sky: Sky, index: Size, at: Ticks) {
@@ -177,8 +177,8 @@ proof fn fire_cools_alone(camp: Camp, sky: Sky, index: Size, at: Ticks) {
     == is_still_warm(fire, camp.sliver, sky, camp.now, at)
 
   fire_burns_alone(camp, sky, index, at)
-  if fire.fuel > 0 and fire.embers_left > 0 {
-    embers_tell_the_time(camp, sky, index, fire.embers_left, at)
+  if fire.fuel > 0 and fire.ember_time > 0 {
+    embers_tell_the_time(camp, sky, index, fire.ember_time, at)
   }
 }
 

@@ -39,7 +39,7 @@ spec fn fire_fits(fire: Fire, world: World) -> Bool {
     and kind.burns == fire.burns
     and fire.fuel <= max_units * unit_in(world)
     and fire.embers_left <= 10_000 * minute_in(world)
-    and (fire.fuel == 0 or fire.embers_left == kind.embers * minute_in(world))
+    and fire.ember_time == kind.embers * minute_in(world)
 }
 
 spec fn item_fits(item: Item, fire_count: Int, world: World) -> Bool {
@@ -90,11 +90,8 @@ spec fn SavedFire.is_read_as(self, fire: Fire, world: World) -> Bool {
     and @name == fire.name
     and @kind == fire.kind
     and @fuel.rounds_to(fire.fuel, unit_in(world), :up)
-    and if fire.fuel > 0 {
-      @embers_left is none
-    } else {
-      @minutes_left().rounds_to(fire.embers_left, minute_in(world), :up)
-    }
+    and (fire.fuel == 0 or @embers_left is none)
+    and @minutes_left().rounds_to(fire.embers_left, minute_in(world), :up)
 }
 
 spec fn SavedItem.is_read_as(self, item: Item, fires: [SavedFire], world: World) -> Bool {
@@ -127,7 +124,7 @@ spec fn SavedFire.describes(self, fire: Fire, world: World) -> Bool {
   @is_read_as(fire, world)
     and @fuel.is_exactly(fire.fuel, unit_in(world))
     and (@embers_left is not none) == fire.is_embers()
-    and (fire.fuel > 0 or @minutes_left().is_exactly(fire.embers_left, minute_in(world)))
+    and @minutes_left().is_exactly(fire.embers_left, minute_in(world))
 }
 
 spec fn SavedItem.describes(self, item: Item, fires: [SavedFire], world: World) -> Bool {
