@@ -24,13 +24,12 @@ pub data Pace { warm: Schedule, cold: Schedule }
 // A kind without `freezes` never does.
 pub data FoodKind { thaws: Pace, spoils: Pace, freezes: Schedule? = none }
 
-// Each state holds the rates of the changes that may still be ahead.
-pub type State =
-  | frozen(Frozen<FoodKind>)
-  | fresh(Frozen<FoodKind>)
-  | spoiled
-  | wet(dries: Pace)
-  | dry
+// Each state holds how far its changes have come, and the rates of those that may still be ahead.
+pub type State = frozen(FrozenFood) | fresh(FreshFood) | spoiled | wet(WetHide) | dry
+
+pub data FrozenFood { kind: Frozen<FoodKind>, spoilage: Grains = 0, thawing: Grains = 0 }
+pub data FreshFood { kind: Frozen<FoodKind>, spoilage: Grains = 0, freezing: Grains = 0 }
+pub data WetHide { dries: Pace, drying: Grains = 0 }
 
 // A piece of food or a hide.
 pub data Item {
@@ -38,9 +37,6 @@ pub data Item {
   kind: Text,
   near: List<Size>,  // These are positions in the camp's fires.
   state: State,
-  progress: Grains = 0,  // This is how far it has come toward its next state.
-  freezing: Grains = 0,  // Only fresh food has any.
-  spoilage: Grains = 0,  // This is what frozen food had when it froze.
 }
 
 pub data Camp {
@@ -49,12 +45,16 @@ pub data Camp {
   items: List<Item>,
   full_progress: Grains,  // This is 100%, at which an item changes state.
   sliver: Sliver,         // Less than this is used up at once when its rate stops.
-}
-  where every item in items {
-    item.progress < full_progress
-      and item.freezing < full_progress
-      and item.spoilage < full_progress
+} where every item in items { item.state.is_below(full_progress) }
+
+fn State.is_below(self, full: Grains) -> Bool {
+  match self {
+    :frozen(food) => food.spoilage < full and food.thawing < full
+    :fresh(food) => food.spoilage < full and food.freezing < full
+    :wet(hide) => hide.drying < full
+    :spoiled | :dry => true
   }
+}
 
 // All of the camp's schedules were made for this sky.
 pub spec fn Camp.fits(self, sky: Sky) -> Bool {
@@ -63,8 +63,9 @@ pub spec fn Camp.fits(self, sky: Sky) -> Bool {
 
 spec fn State.fits(self, sky: Sky) -> Bool {
   match self {
-    :frozen(food) | :fresh(food) => food.fits(sky)
-    :wet(dries) => dries.fits(sky)
+    :frozen(food) => food.kind.fits(sky)
+    :fresh(food) => food.kind.fits(sky)
+    :wet(hide) => hide.dries.fits(sky)
     :spoiled | :dry => true
   }
 }
@@ -77,20 +78,38 @@ pub spec fn Pace.fits(self, sky: Sky) -> Bool { @warm.fits(sky) and @cold.fits(s
 
 fn State.pace(self) -> Pace? {
   match self {
-    :frozen(food) => food.thaws
-    :fresh(food) => food.spoils
-    :wet(dries) => dries
+    :frozen(food) => food.kind.thaws
+    :fresh(food) => food.kind.spoils
+    :wet(hide) => hide.dries
     :spoiled | :dry => none
   }
 }
 
-// Moves on to the next state, once progress has reached 100%.
-fn Item.finish(edit self) {
-  match @state {
-    :frozen(food) => (@state, @progress, @freezing, @spoilage) = (:fresh(food), @spoilage, 0, 0)
-    :fresh(_) => (@state, @progress, @freezing) = (:spoiled, 0, 0)
-    :wet(_) => (@state, @progress) = (:dry, 0)
+// Returns how far an item has come at its pace. A camp's file calls this `progress` too.
+pub fn State.progress(self) -> Grains {
+  match self {
+    :frozen(food) => food.thawing
+    :fresh(food) => food.spoilage
+    :wet(hide) => hide.drying
+    :spoiled | :dry => 0
+  }
+}
+
+pub fn State.add_progress(edit self, gain: Grains) {
+  match edit self {
+    :frozen(food) => food.thawing += gain
+    :fresh(food) => food.spoilage += gain
+    :wet(hide) => hide.drying += gain
     :spoiled | :dry => {}
+  }
+}
+
+// Returns the state that follows once progress has reached 100%.
+fn State.finished(self) -> State {
+  match self {
+    :frozen(food) => :fresh(FreshFood { kind: food.kind, spoilage: food.spoilage })
+    :fresh(_) | :spoiled => :spoiled
+    :wet(_) | :dry => :dry
   }
 }
 
@@ -119,7 +138,7 @@ fn Item.freezing_rate(self, fires: [Fire]) -> Schedule? {
   claim result == freezing_rate_of(self, fires)
 
   :fresh(food) = @state else return none
-  freezes = try food.freezes
+  freezes = try food.kind.freezes
   if @is_warm(fires) { none } else { freezes }
 }
 
@@ -154,11 +173,11 @@ fn Camp.next_event(self, sky: Sky, limit: Ticks) -> Ticks {
     }
 
     if item.rate(@fires) is some(rate) {
-      next = rate.finishes(@full_progress - item.progress, @sliver, sky, @now, next)
+      next = rate.finishes(@full_progress - item.state.progress(), @sliver, sky, @now, next)
     }
 
-    if item.freezing_rate(@fires) is some(rate) {
-      next = rate.finishes(@full_progress - item.freezing, @sliver, sky, @now, next)
+    if item.state is :fresh(food) and item.freezing_rate(@fires) is some(rate) {
+      next = rate.finishes(@full_progress - food.freezing, @sliver, sky, @now, next)
     }
   }
 
@@ -183,28 +202,35 @@ fn is_used_up(left: i128, sliver: Sliver, rate_stops: fn() -> Bool) -> Bool {
 // Moves an item of `camp` on to `to`, and changes its state if that's due.
 fn Item.jump(edit self, camp: Camp, fires_then: [Fire], sky: Sky, to: Ticks) {
   require camp.now < to
-  proved require @state.fits(sky), @freezing < camp.full_progress
+  proved require @state.fits(sky)
 
   claim self == progressed(old self, camp, fires_then, sky, to)
 
   rate = @rate(camp.fires) else return
-  freezing_rate = @freezing_rate(camp.fires)
-  progress = @progress + rate.gain(sky, camp.now, to)
-  freezing = @freezing + (freezing_rate?.gain(sky, camp.now, to) else 0)
-
-  (full, nearly) = (camp.full_progress, camp.full_progress - camp.sliver)
-  freezes = freezing >= full or (freezing > nearly and stops(freezing_rate, freezing_rate, sky, to))
-  finishes = progress >= full
-    or (progress > nearly and stops(rate, if freezes { none } else { @rate(fires_then) }, sky, to))
+  freezes = @chill(camp, sky, to)
+  @state.add_progress(rate.gain(sky, camp.now, to))
+  finishes = is_used_up(camp.full_progress - @state.progress(), camp.sliver, () => {
+    // Spoiling stops if the food freezes.
+    stops(rate, if freezes { none } else { @rate(fires_then) }, sky, to)
+  })
 
   // Food that would spoil and freeze in the same tick spoils.
   if finishes {
-    @finish()
+    @state = @state.finished()
   } else if freezes and @state is :fresh(food) {
-    (@state, @progress, @freezing, @spoilage) = (:frozen(food), 0, 0, progress)
-  } else {
-    (@progress, @freezing) = (progress, freezing)
+    @state = :frozen(FrozenFood { kind: food.kind, spoilage: food.spoilage })
   }
+}
+
+// Adds any freezing that an item of `camp` gains by `to`, and says whether it's due to freeze then.
+fn Item.chill(edit self, camp: Camp, sky: Sky, to: Ticks) -> Bool {
+  require camp.now < to
+  proved require @state.fits(sky)
+
+  rate = @freezing_rate(camp.fires) else return false
+  :fresh(food) = edit @state else never
+  food.freezing += rate.gain(sky, camp.now, to)
+  is_used_up(camp.full_progress - food.freezing, camp.sliver, () => stops(rate, rate, sky, to))
 }
 
 // Burns fuel or else fades embers, from one moment to another.

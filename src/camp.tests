@@ -13,6 +13,16 @@ fn food(thaws: Pace, spoils: Pace, freezes: Grains? = none) -> Frozen<FoodKind> 
   Frozen.of(FoodKind { thaws, spoils, freezes: freezes.map(grains => per_tick(grains)) })
 }
 
+fn frozen(kind: Frozen<FoodKind>, spoilage: Grains = 0) -> State {
+  :frozen(FrozenFood { kind, spoilage })
+}
+
+fn fresh(kind: Frozen<FoodKind>, spoilage: Grains = 0) -> State {
+  :fresh(FreshFood { kind, spoilage })
+}
+
+fn wet(dries: Pace, drying: Grains = 0) -> State { :wet(WetHide { dries, drying }) }
+
 // With no fuel, it has only just burned down.
 fn fire(fuel: Grains, burns: Grains = 1, embers: Ticks = 0) -> Fire {
   embers_left: Ticks = if fuel == 0 { embers } else { 0 }
@@ -20,13 +30,12 @@ fn fire(fuel: Grains, burns: Grains = 1, embers: Ticks = 0) -> Fire {
 }
 
 // A camp with one item, which is near all of the fires.
-fn camp_of(fires: [Fire], state: State, progress: Grains = 0, sliver: Sliver = 1) -> Camp {
+fn camp_of(fires: [Fire], state: State, sliver: Sliver = 1) -> Camp {
   item = Item {
     name: "item",
     kind: "item",
     near: List.filled_by(fires.size, index => index),
     state,
-    progress,
   }
 
   Camp { now: 0, fires, items: [item], full_progress: 100, sliver }
@@ -39,28 +48,28 @@ fn after(take camp: Camp, until: Ticks) -> Camp {
 
 test "a hide dries at the cold rate from the moment that its fire dies" {
   (until, progress) = each((4, 40), (5, 50), (6, 51), (20, 65))
-  expect after(camp_of([fire(5)], :wet(pace(10, 1))), until).items[0].progress == progress
+  expect after(camp_of([fire(5)], wet(pace(10, 1))), until).items[0].state.progress() == progress
 }
 
 test "a fire that runs out within a tick lasts that tick, and ends with no fuel" {
-  camp = after(camp_of([fire(7, burns: 3)], :wet(pace(10, 0))), 1000)
-  expect camp.fires[0].fuel == 0 and camp.items[0].progress == 30
+  camp = after(camp_of([fire(7, burns: 3)], wet(pace(10, 0))), 1000)
+  expect camp.fires[0].fuel == 0 and camp.items[0].state.progress() == 30
 }
 
 test "an item stays warm until its last fire dies, and two fires are no warmer than one" {
-  expect after(camp_of([fire(8), fire(3)], :wet(pace(10, 0))), 50).items[0].progress == 80
+  expect after(camp_of([fire(8), fire(3)], wet(pace(10, 0))), 50).items[0].state.progress() == 80
 }
 
 test "food starts to spoil when it has thawed" {
-  camp = camp_of([fire(10)], :frozen(food(pace(25, 0), pace(5, 1))))
+  camp = camp_of([fire(10)], frozen(food(pace(25, 0), pace(5, 1))))
   expect after(camp, 3).items[0].state is :frozen(_)
-  expect after(camp, 4).items[0] is Item { state: :fresh(_), progress: 0, .. }
-  expect after(camp, 79).items[0] is Item { state: :fresh(_), progress: 99, .. }
+  expect after(camp, 4).items[0].state is :fresh(FreshFood { spoilage: 0, .. })
+  expect after(camp, 79).items[0].state is :fresh(FreshFood { spoilage: 99, .. })
   expect after(camp, 80).items[0].state is :spoiled
 }
 
 test "a fire that burns nothing outlasts the longest absence" {
-  camp = after(camp_of([fire(1, burns: 0)], :wet(pace(1, 0))), 4_000_000_000_000_000_000)
+  camp = after(camp_of([fire(1, burns: 0)], wet(pace(1, 0))), 4_000_000_000_000_000_000)
   expect camp.fires[0].fuel == 1 and camp.items[0].state is :dry
 }
 
@@ -69,13 +78,13 @@ fn diary(take camp: Camp, until: Ticks) -> Text {
 }
 
 test "the diary has each event at its own moment" {
-  camp = camp_of([fire(10), fire(2)], :frozen(food(pace(25, 0), pace(5, 1))))
+  camp = camp_of([fire(10), fire(2)], frozen(food(pace(25, 0), pace(5, 1))))
   expect diary(camp, 1000) == "2 died, 4 thawed, 10 died, 10 went_cold, 80 spoiled"
 }
 
 test "what finishes just as its fire dies is written first" {
-  expect diary(camp_of([fire(10)], :wet(pace(10, 0))), 50) == "10 dried, 10 died"
-  expect diary(camp_of([fire(10)], :frozen(food(pace(10, 0), pace(0, 0)))), 50)
+  expect diary(camp_of([fire(10)], wet(pace(10, 0))), 50) == "10 dried, 10 died"
+  expect diary(camp_of([fire(10)], frozen(food(pace(10, 0), pace(0, 0)))), 50)
     == "10 thawed, 10 died, 10 went_cold"
 }
 
@@ -86,43 +95,43 @@ test "a fire that dies as the player returns is in that absence's diary, and not
 }
 
 test "cold food freezes, and keeps the spoilage that it had by then" {
-  camp = camp_of([fire(10)], :fresh(food(pace(50, 0), pace(2, 1), freezes: 25)))
-  expect after(camp, 10).items[0] is Item { progress: 20, freezing: 0, .. }
-  expect after(camp, 13).items[0] is Item { progress: 23, freezing: 75, spoilage: 0, .. }
-  expect after(camp, each(14, 1000)).items[0]
-    is Item { state: :frozen(_), progress: 0, freezing: 0, spoilage: 24, .. }
+  camp = camp_of([fire(10)], fresh(food(pace(50, 0), pace(2, 1), freezes: 25)))
+  expect after(camp, 10).items[0].state is :fresh(FreshFood { spoilage: 20, freezing: 0, .. })
+  expect after(camp, 13).items[0].state is :fresh(FreshFood { spoilage: 23, freezing: 75, .. })
+  expect after(camp, each(14, 1000)).items[0].state
+    is :frozen(FrozenFood { spoilage: 24, thawing: 0, .. })
   expect diary(camp, 1000) == "10 died, 10 went_cold, 14 froze"
 }
 
 test "food that would spoil and freeze in the same tick spoils" {
-  expect diary(camp_of([], :fresh(food(pace(0, 0), pace(0, 10), freezes: 11))), 50) == "10 spoiled"
-  expect diary(camp_of([], :fresh(food(pace(0, 0), pace(0, 10), freezes: 12))), 50) == "9 froze"
+  expect diary(camp_of([], fresh(food(pace(0, 0), pace(0, 10), freezes: 11))), 50) == "10 spoiled"
+  expect diary(camp_of([], fresh(food(pace(0, 0), pace(0, 10), freezes: 12))), 50) == "9 froze"
 }
 
 test "food that thaws by day and freezes by night spoils a little each time" {
   thaws = Pace { warm: per_tick(0), cold: :all_year(Rate { per_light_tick: 10 }) }
   kind = FoodKind { thaws, spoils: pace(0, 5), freezes: :all_year(Rate { per_night: 200 }) }
-  expect diary(camp_of([], :frozen(Frozen.of(kind))), 1000)
+  expect diary(camp_of([], frozen(Frozen.of(kind))), 1000)
     == "16 thawed, 24 froze, 40 thawed, 48 froze, 64 thawed, 68 spoiled"
 }
 
 test "freezes are counted from when an item's last fire dies" {
   fires: List<Fire> = [fire(0), fire(3), fire(each(8, 7)), fire(8), fire(1)]
-  camp = camp_of(fires, :fresh(food(pace(0, 0), pace(0, 0), freezes: 50)))
+  camp = camp_of(fires, fresh(food(pace(0, 0), pace(0, 0), freezes: 50)))
   expect not camp.freezes_more_than(0, even_days(), 9)
     and camp.freezes_more_than(0, even_days(), 10)
 }
 
 test "embers are as warm as flames, from the end of the tick in which the fuel runs out" {
-  camp = camp_of([fire(7, burns: 3, embers: 4)], :wet(pace(10, 1)))
+  camp = camp_of([fire(7, burns: 3, embers: 4)], wet(pace(10, 1)))
   expect diary(camp, 20) == "3 burned_down, 7 died, 7 went_cold"
   expect after(camp, 5).fires[0] is Fire { fuel: 0, embers_left: 2, .. }
-  expect after(camp, 8).items[0].progress == 71
+  expect after(camp, 8).items[0].state.progress() == 71
 }
 
 test "the last fire to die needn't be the last to have fuel" {
   fires: List<Fire> = [fire(8), each(fire(2, embers: 10), fire(0, embers: 12))]
-  camp = camp_of(fires, :fresh(food(pace(0, 0), pace(0, 0), freezes: 50)))
+  camp = camp_of(fires, fresh(food(pace(0, 0), pace(0, 0), freezes: 50)))
   expect diary(camp, 20).ends_with("8 died, 12 died, 12 went_cold, 14 froze")
   expect not camp.freezes_more_than(0, even_days(), 13)
     and camp.freezes_more_than(0, even_days(), 14)
@@ -141,26 +150,24 @@ test "going cold finishes what's all but done, unless the cold rate carries on" 
     (47, 0, "5 died, 5 went_cold"),
     (48, 1, "5 died, 5 went_cold, 7 dried"),
   )
-  expect diary(camp_of([fire(5)], :wet(pace(10, cold)), progress, sliver: 3), 50) == events
+  expect diary(camp_of([fire(5)], wet(pace(10, cold), progress), sliver: 3), 50) == events
 }
 
 test "a rate doesn't stop at sunrise if the item goes cold just then, and dries on by day" {
   dries = Pace { warm: :all_year(Rate { per_dark_tick: 10 }), cold: per_tick(1) }
-  expect diary(camp_of([fire(6)], :wet(dries), progress: 38, sliver: 3), 50)
-    == "6 died, 6 went_cold, 8 dried"
-  expect diary(camp_of([fire(7)], :wet(dries), progress: 38, sliver: 3), 50) == "6 dried, 7 died"
+  expect diary(camp_of([fire(6)], wet(dries, 38), sliver: 3), 50) == "6 died, 6 went_cold, 8 dried"
+  expect diary(camp_of([fire(7)], wet(dries, 38), sliver: 3), 50) == "6 dried, 7 died"
 }
 
 test "food that's all but spoiled spoils as it freezes, but only if it was spoiling" {
   (spoils, progress, events) = each((1, 92, "6 spoiled"), (1, 89, "6 froze"), (0, 98, "6 froze"))
   freezes = Schedule.all_year(Rate { per_dark_tick: each(16, 17) })
   kind = Frozen.of(FoodKind { thaws: pace(0, 0), spoils: pace(0, spoils), freezes })
-  expect diary(camp_of([], :fresh(kind), progress, sliver: 5), 50) == events
+  expect diary(camp_of([], fresh(kind, progress), sliver: 5), 50) == events
 }
 
 test "food that thaws as it goes cold hasn't begun to spoil, so that doesn't stop" {
-  var camp = camp_of([fire(4)], :frozen(food(pace(24, 0), pace(5, 0))), sliver: 5)
-  camp.items[0].spoilage = 99
+  camp = camp_of([fire(4)], frozen(food(pace(24, 0), pace(5, 0)), spoilage: 99), sliver: 5)
   expect diary(camp, 4_000_000_000_000_000_000) == "4 thawed, 4 died, 4 went_cold"
 }
 
@@ -222,23 +229,15 @@ fn SmallWorld.real(self) -> Camp {
     })
 
     state: State = match item.stage {
-      :frozen => :frozen(kind)
-      :fresh => :fresh(kind)
+      :frozen => :frozen(FrozenFood { kind, spoilage: item.spoilage, thawing: item.progress })
+      :fresh => :fresh(FreshFood { kind, spoilage: item.progress, freezing: item.freezing })
       :spoiled => :spoiled
-      :wet => :wet(item.thaws_or_dries.real())
+      :wet => :wet(WetHide { dries: item.thaws_or_dries.real(), drying: item.progress })
       :dry => :dry
     }
 
     near = item.near.filter(at => at < @fires.size).map(at => Size(at))
-    camp.items.push(Item {
-      name: "i{index}",
-      kind: "",
-      near,
-      state,
-      progress: item.progress,
-      freezing: if item.stage == :fresh { item.freezing } else { 0 },
-      spoilage: if item.stage == :frozen { item.spoilage } else { 0 },
-    })
+    camp.items.push(Item { name: "i{index}", kind: "", near, state })
   }
 
   camp

@@ -93,13 +93,15 @@ pub proof fn rate_changes_as_the_fire_dies(
   decreases until
 
   spec item = camp.items[index]
-  spec progress =
-    item.progress + gained(pace.warm, sky, camp.now, death) + gained(pace.cold, sky, death, until)
+  spec progress = progress_of(item)
+    + gained(pace.warm, sky, camp.now, death)
+    + gained(pace.cold, sky, death, until)
   spec freezes = freezing_rate_of(item, [])
-  spec freezing = item.freezing
+  spec freezing = freezing_of(item)
     + if freezes is some(rate) { gained(rate, sky, death, until) } else { 0 }
   claim if max(progress, freezing) + camp.sliver <= camp.full_progress {
-    left_running(camp, sky, until).items[index] == Item { ..item, progress, freezing }
+    left_running(camp, sky, until).items[index]
+      == with_freezing(with_progress(item, progress), freezing)
   }
 
   if until == death {
@@ -115,8 +117,8 @@ pub proof fn rate_changes_as_the_fire_dies(
 // How spoiled an item is. A hide never is.
 pub spec fn spoilage_of(item: Item, full: Grains) -> Int {
   match item.state {
-    :frozen(_) => item.spoilage
-    :fresh(_) => item.progress
+    :frozen(food) => food.spoilage
+    :fresh(food) => food.spoilage
     :spoiled => full
     :wet(_) | :dry => 0
   }
@@ -152,9 +154,9 @@ pub proof fn only_cold_fresh_food_freezes(camp: Camp, sky: Sky, index: Size, at:
   spec before = left_running(camp, sky, at - 1)
   spec was = before.items[index]
   spec item = left_running(camp, sky, at).items[index]
-  claim if item.freezing > was.freezing
+  claim if freezing_of(item) > freezing_of(was)
       or (item.state is :frozen(_) and was.state is not :frozen(_)) {
-    was.state is :fresh(food) and food.freezes is not none and not is_warmed(was, before.fires)
+    was.state is :fresh(food) and food.kind.freezes is not none and not is_warmed(was, before.fires)
   }
 }
 
@@ -168,6 +170,14 @@ pub proof fn no_fire_waits_on_a_sliver(camp: Camp, sky: Sky, index: Size, at: Ti
   fire_burns_alone(camp, sky, index, at)
 }
 
+spec fn is_in_same_state(a: Item, b: Item) -> Bool {
+  (a.state, b.state) is (:frozen(_), :frozen(_))
+    | (:fresh(_), :fresh(_))
+    | (:spoiled, :spoiled)
+    | (:wet(_), :wet(_))
+    | (:dry, :dry)
+}
+
 // Nor is an item left less than a sliver from thawing, spoiling, drying or freezing when that
 // stops.
 pub proof fn no_item_waits_on_a_sliver(camp: Camp, sky: Sky, index: Size, at: Ticks) {
@@ -179,18 +189,19 @@ pub proof fn no_item_waits_on_a_sliver(camp: Camp, sky: Sky, index: Size, at: Ti
   spec item = after.items[index]
   spec most = camp.full_progress - camp.sliver
   spec rate = rate_of(was, before.fires)
-  claim if item.state == was.state and drops_to_zero(rate, rate_of(item, after.fires), sky, at) {
-    item.progress <= most
+  claim if is_in_same_state(item, was)
+      and drops_to_zero(rate, rate_of(item, after.fires), sky, at) {
+    progress_of(item) <= most
   }
 
   claim if was.state is :fresh(_)
       and item.state is :frozen(_)
       and drops_to_zero(rate, none, sky, at) {
-    item.spoilage <= most
+    spoilage_of(item, camp.full_progress) <= most
   }
 
-  claim if item.state == was.state
+  claim if is_in_same_state(item, was)
       and freezing_rate_of(was, before.fires)?.stops_at(sky, at) == true {
-    item.freezing <= most
+    freezing_of(item) <= most
   }
 }

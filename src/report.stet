@@ -131,17 +131,24 @@ fn item_table(camp: Camp, ratio: Ratio) -> Text {
 }
 
 fn state_text(item: Item, ratio: Ratio) -> Text {
-  // Progress is rounded down, so that what's unfinished never shows 100%.
-  percent = amount_text(item.progress, ratio, :floor)
   match item.state {
-    :frozen(_) => "frozen, {percent}% thawed" + extra_text(item.spoilage, "spoiled", ratio)
-    :fresh(_) => "fresh, {percent}% spoiled" + extra_text(item.freezing, "frozen", ratio)
+    :frozen(food) => "frozen"
+      + percent_text(food.thawing, "thawed", ratio)
+      + extra_text(food.spoilage, "spoiled", ratio)
+    :fresh(food) => "fresh"
+      + percent_text(food.spoilage, "spoiled", ratio)
+      + extra_text(food.freezing, "frozen", ratio)
     :spoiled => "spoiled"
-    :wet(_) => "wet, {percent}% dry"
+    :wet(hide) => "wet" + percent_text(hide.drying, "dry", ratio)
     :dry => "dry"
   }
 }
 
+// It's rounded down, so that what's unfinished never shows 100%.
+fn percent_text(grains: Grains, word: Str, ratio: Ratio) -> Text {
+  ", {amount_text(grains, ratio, :floor)}% {word}"
+}
+
 fn extra_text(grains: Grains, word: Str, ratio: Ratio) -> Text {
-  if grains == 0 { "" } else { ", {amount_text(grains, ratio, :floor)}% {word}" }
+  if grains == 0 { "" } else { percent_text(grains, word, ratio) }
 }

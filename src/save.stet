@@ -3,8 +3,8 @@
 import json { Json }
 import ./calendar { GameDate, keeps_its_millisecond }
 import ./camp {
-  Camp, Fire, Item, State, embers_last_their_time, fuel_only_burns_down, gives_warmth, left_running,
-  max_ember_minutes,
+  Camp, Fire, FreshFood, FrozenFood, Item, State, WetHide, embers_last_their_time, freezing_of,
+  fuel_only_burns_down, gives_warmth, left_running, max_ember_minutes, progress_of,
 }
 import ./clocks { RealTime }
 import ./quantity {
@@ -210,12 +210,12 @@ fn SavedItem.load(self, fires: [SavedFire], world: World, place: Str) -> Item {
     if @describes(item, fires, world) { succeeds and result == item }
   }
 
-  state = load_state(@state, @kind, world) else fail Mistake {
+  var state = load_state(@state, @kind, world) else fail Mistake {
     place: "{place}.kind",
     reason: "the world has no kind called \"{@kind}\" that can be {@state.name}",
   }
 
-  progress = @load_percent(:progress, world, place)
+  state.add_progress(@load_percent(:progress, world, place))
 
   // Even what would be rounded away is a mistake, or the ratio would decide which files are valid.
   if @state is :spoiled | :dry and @percent(:progress).grains(world.ratio, :up) > 0 {
@@ -230,14 +230,14 @@ fn SavedItem.load(self, fires: [SavedFire], world: World, place: Str) -> Item {
     fail Mistake { place: "{place}.spoilage", reason: "is only for frozen food" }
   }
 
-  freezing = @load_percent(:freezing, world, place)
-  spoilage = @load_percent(:spoilage, world, place)
+  if edit state is :fresh(food) { food.freezing = @load_percent(:freezing, world, place) }
+  if edit state is :frozen(food) { food.spoilage = @load_percent(:spoilage, world, place) }
   near: List<Size> = @near.map(
     name => fires.find_where(fire => fire.name == name)
       else fail Mistake { place: "{place}.near", reason: "the camp has no fire called \"{name}\"" }
   )
 
-  Item { name: @name, kind: @kind, near, state, progress, freezing, spoilage }
+  Item { name: @name, kind: @kind, near, state }
 }
 
 data InPercent {}
@@ -273,13 +273,14 @@ fn unless_zero(grains: Grains, ratio: Ratio) -> Unchecked<InPercent>? {
   if grains == 0 { none } else { Unchecked(Quantity.of_grains(grains, ratio)) }
 }
 
+// Returns the state with all of its percentages at 0.
 fn load_state(name: StateName, kind_name: Str, world: World) -> State? {
   (food, hide) = (world.food.get(kind_name), world.hides.get(kind_name))
   match name {
-    :frozen => food.map(kind => State.frozen(kind))
-    :fresh => food.map(kind => State.fresh(kind))
+    :frozen => food.map(kind => State.frozen(FrozenFood { kind }))
+    :fresh => food.map(kind => State.fresh(FreshFood { kind }))
     :spoiled => food.map(_ => State.spoiled)
-    :wet => hide.map(dries => State.wet(dries))
+    :wet => hide.map(dries => State.wet(WetHide { dries }))
     :dry => hide.map(_ => State.dry)
   }
 }
@@ -318,9 +319,17 @@ fn Save.to_file(self, world: World) -> CampFile {
       name: item.name,
       kind: item.kind,
       state: state_name(item.state),
-      progress: Unchecked(Quantity.of_grains(item.progress, world.ratio)),
-      freezing: unless_zero(item.freezing, world.ratio),
-      spoilage: unless_zero(item.spoilage, world.ratio),
+      progress: Unchecked(Quantity.of_grains(item.state.progress(), world.ratio)),
+      freezing: if item.state is :fresh(food) {
+        unless_zero(food.freezing, world.ratio)
+      } else {
+        none
+      },
+      spoilage: if item.state is :frozen(food) {
+        unless_zero(food.spoilage, world.ratio)
+      } else {
+        none
+      },
       near: item.near.map(position => @camp.fires[position].name),
     })
   }

@@ -13,7 +13,7 @@ test "the example's moment, fuel and items are read" {
   expect camp.now == (28 * 24 + 17) * 3_600_000
   expect camp.fires[1].fuel == 40 * grains_per_unit(world.ratio)
   expect camp.items[1].near == [0, 1] and camp.items[2].near == [] and camp.items[4].near == [1]
-  expect camp.items[3].progress * 10 == camp.full_progress
+  expect camp.items[3].state.progress() * 10 == camp.full_progress
 }
 
 test "a game time is cut to the millisecond" {
@@ -63,6 +63,15 @@ test "a camp at the game clock's last tick reads back" (game: drawn.Game) {
   expect Save.parse(saved.to_json(world), world) == saved
 }
 
+fn amounts_in(state: State) -> List<Grains> {
+  match state {
+    :frozen(food) => [food.thawing, food.spoilage]
+    :fresh(food) => [food.spoilage, food.freezing]
+    :wet(hide) => [hide.drying]
+    :spoiled | :dry => []
+  }
+}
+
 test "any saved camp opens at any other ratio, with each amount within a trillionth" (
   game: drawn.Game,
   ratio: Ratio,
@@ -92,13 +101,9 @@ test "any saved camp opens at any other ratio, with each amount within a trillio
   }
 
   for i, item in saved.camp.items {
-    loaded = opened.camp.items[i]
-    for (before, after) in [
-      (item.progress, loaded.progress),
-      (item.freezing, loaded.freezing),
-      (item.spoilage, loaded.spoilage),
-    ] {
-      lost = before * now - after * was
+    after = amounts_in(opened.camp.items[i].state)
+    for position, before in amounts_in(item.state) {
+      lost = before * now - after[position] * was
       expect 0 <= lost * 1_000_000_000_000 < unit
     }
   }

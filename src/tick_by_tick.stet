@@ -43,54 +43,91 @@ spec fn burned(fire: Fire, sliver: Sliver, sky: Sky, from: Ticks, to: Ticks) -> 
   }
 }
 
+// How far an item has come toward being thawed, spoiled or dry.
+pub spec fn progress_of(item: Item) -> Grains {
+  match item.state {
+    :frozen(food) => food.thawing
+    :fresh(food) => food.spoilage
+    :wet(hide) => hide.drying
+    :spoiled | :dry => 0
+  }
+}
+
+spec fn with_progress(item: Item, progress: Grains) -> Item {
+  state: State = match item.state {
+    :frozen(food) => :frozen(FrozenFood { ..food, thawing: progress })
+    :fresh(food) => :fresh(FreshFood { ..food, spoilage: progress })
+    :wet(hide) => :wet(WetHide { ..hide, drying: progress })
+    :spoiled | :dry => item.state
+  }
+
+  Item { ..item, state }
+}
+
+pub spec fn freezing_of(item: Item) -> Grains {
+  if item.state is :fresh(food) { food.freezing } else { 0 }
+}
+
+spec fn with_freezing(item: Item, freezing: Grains) -> Item {
+  :fresh(food) = item.state else return item
+  Item { ..item, state: :fresh(FreshFood { ..food, freezing }) }
+}
+
 // `fires_then` are the camp's fires as they are at `to`.
 spec fn progressed(item: Item, camp: Camp, fires_then: [Fire], sky: Sky, to: Ticks) -> Item {
   rate = rate_of(item, camp.fires) else return item
   next = if is_due_to_freeze(item, camp, sky, to) { none } else { rate_of(item, fires_then) }
-  progress = item.progress + gained(rate, sky, camp.now, to)
+  progress = progress_of(item) + gained(rate, sky, camp.now, to)
   if not is_due(camp.full_progress - progress, camp.sliver, drops_to_zero(rate, next, sky, to)) {
-    return chilled(Item { ..item, progress }, camp, sky, to)
+    return chilled(with_progress(item, progress), camp, sky, to)
   }
 
-  match item.state {
-    :frozen(food) => Item {
-      ..item,
-      state: :fresh(food),
-      progress: item.spoilage,
-      freezing: 0,
-      spoilage: 0,
-    }
-    :fresh(_) => Item { ..item, state: :spoiled, progress: 0, freezing: 0 }
-    :wet(_) => Item { ..item, state: :dry, progress: 0 }
-    :spoiled | :dry => item
+  state: State = match item.state {
+    :frozen(food) => :fresh(FreshFood { kind: food.kind, spoilage: food.spoilage, freezing: 0 })
+    :fresh(_) => :spoiled
+    :wet(_) => :dry
+    :spoiled | :dry => item.state
   }
+
+  Item { ..item, state }
 }
 
 // Only food that hasn't spoiled by `to` can freeze then.
 spec fn chilled(item: Item, camp: Camp, sky: Sky, to: Ticks) -> Item {
   (:fresh(food), some(rate)) = (item.state, freezing_rate_of(item, camp.fires)) else return item
   if is_due_to_freeze(item, camp, sky, to) {
-    Item { ..item, state: :frozen(food), progress: 0, freezing: 0, spoilage: item.progress }
+    Item {
+      ..item,
+      state: :frozen(FrozenFood { kind: food.kind, spoilage: food.spoilage, thawing: 0 }),
+    }
   } else {
-    Item { ..item, freezing: item.freezing + gained(rate, sky, camp.now, to) }
+    with_freezing(item, food.freezing + gained(rate, sky, camp.now, to))
   }
 }
 
 spec fn is_due_to_freeze(item: Item, camp: Camp, sky: Sky, to: Ticks) -> Bool {
   rate = freezing_rate_of(item, camp.fires) else return false
-  left = camp.full_progress - item.freezing - gained(rate, sky, camp.now, to)
+  left = camp.full_progress - freezing_of(item) - gained(rate, sky, camp.now, to)
   is_due(left, camp.sliver, drops_to_zero(rate, rate, sky, to))
 }
 
 spec fn freezing_rate_of(item: Item, fires: [Fire]) -> Schedule? {
-  if item.state is :fresh(food) and not is_warmed(item, fires) { food.freezes } else { none }
+  if item.state is :fresh(food) and not is_warmed(item, fires) { food.kind.freezes } else { none }
 }
 
 spec fn rate_of(item: Item, fires: [Fire]) -> Schedule? {
   match item.state {
-    :frozen(food) => if is_warmed(item, fires) { food.thaws.warm } else { food.thaws.cold }
-    :fresh(food) => if is_warmed(item, fires) { food.spoils.warm } else { food.spoils.cold }
-    :wet(dries) => if is_warmed(item, fires) { dries.warm } else { dries.cold }
+    :frozen(food) => if is_warmed(item, fires) {
+      food.kind.thaws.warm
+    } else {
+      food.kind.thaws.cold
+    }
+    :fresh(food) => if is_warmed(item, fires) {
+      food.kind.spoils.warm
+    } else {
+      food.kind.spoils.cold
+    }
+    :wet(hide) => if is_warmed(item, fires) { hide.dries.warm } else { hide.dries.cold }
     :spoiled | :dry => none
   }
 }

@@ -11,8 +11,8 @@ spec fn fire_keeps_state(fire: Fire, camp: Camp, sky: Sky, to: Int) -> Bool {
 }
 
 spec fn keeps_state(item: Item, camp: Camp, sky: Sky, to: Int) -> Bool {
-  is_unfinished(item.progress, rate_of(item, camp.fires), camp, sky, to)
-    and is_unfinished(item.freezing, freezing_rate_of(item, camp.fires), camp, sky, to)
+  is_unfinished(progress_of(item), rate_of(item, camp.fires), camp, sky, to)
+    and is_unfinished(freezing_of(item), freezing_rate_of(item, camp.fires), camp, sky, to)
 }
 
 spec fn is_unfinished(done: Grains, rate: Schedule?, camp: Camp, sky: Sky, to: Int) -> Bool {
@@ -87,7 +87,7 @@ spec fn look_alike(a: Camp, b: Camp) -> Bool {
         and gives_warmth(fire) == gives_warmth(b.fires[i])
     })
     and every i, item in a.items {
-      item.name == b.items[i].name and item.state == b.items[i].state
+      item.name == b.items[i].name and is_in_same_state(item, b.items[i])
     }
 }
 
@@ -200,9 +200,9 @@ proof fn progress_while_warm(camp: Camp, sky: Sky, index: Size, pace: Pace, unti
   decreases until
 
   spec item = camp.items[index]
-  spec progress = item.progress + gained(pace.warm, sky, camp.now, until)
+  spec progress = progress_of(item) + gained(pace.warm, sky, camp.now, until)
   claim if progress + camp.sliver <= camp.full_progress {
-    left_running(camp, sky, until).items[index] == Item { ..item, progress }
+    left_running(camp, sky, until).items[index] == with_progress(item, progress)
   }
 
   if camp.now < until {

@@ -16,11 +16,12 @@ spec fn unit_in(world: World) -> Int { grains_per_unit(world.ratio) }
 
 spec fn minute_in(world: World) -> Int { 60_000 * world.ratio.real }
 
+// What a field of the file stands for. Fresh food's spoilage is written there as its `progress`.
 spec fn grains_of(item: Item, field: Percentage) -> Grains {
   match field {
-    :progress => item.progress
-    :freezing => item.freezing
-    :spoilage => item.spoilage
+    :progress => progress_of(item)
+    :freezing => freezing_of(item)
+    :spoilage => if item.state is :frozen(food) { food.spoilage } else { 0 }
   }
 }
 
@@ -45,19 +46,16 @@ spec fn fire_fits(fire: Fire, world: World) -> Bool {
 spec fn item_fits(item: Item, fire_count: Int, world: World) -> Bool {
   (food, hide) = (world.food.get(item.kind), world.hides.get(item.kind))
   has_its_kinds_rates = match item.state {
-    :frozen(kind) | :fresh(kind) => food == kind
-    :spoiled => food is not none and item.progress == 0
-    :wet(dries) => hide == dries
-    :dry => hide is not none and item.progress == 0
+    :frozen(piece) => food == piece.kind
+    :fresh(piece) => food == piece.kind
+    :spoiled => food is not none
+    :wet(piece) => hide == piece.dries
+    :dry => hide is not none
   }
 
   has_its_kinds_rates
     and not item.name.is_blank()
-    and item.progress < 100 * unit_in(world)
-    and item.freezing < 100 * unit_in(world)
-    and item.spoilage < 100 * unit_in(world)
-    and (item.freezing == 0 or item.state is :fresh(_))
-    and (item.spoilage == 0 or item.state is :frozen(_))
+    and (every field: Percentage { grains_of(item, field) < 100 * unit_in(world) })
     and every index in item.near { index < fire_count }
 }
 
@@ -132,8 +130,8 @@ spec fn SavedItem.describes(self, item: Item, fires: [SavedFire], world: World) 
     and (every field: Percentage {
       @percent(field).is_exactly(grains_of(item, field), unit_in(world))
     })
-    and (@freezing is none) == (item.freezing == 0)
-    and (@spoilage is none) == (item.spoilage == 0)
+    and (@freezing is none) == (grains_of(item, :freezing) == 0)
+    and (@spoilage is none) == (grains_of(item, :spoilage) == 0)
 }
 
 spec fn CampFile.describes(self, save: Save, world: World) -> Bool {
