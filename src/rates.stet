@@ -78,12 +78,14 @@ pub fn Rate.runs(self, is_light: Bool) -> Bool {
   if is_light { @per_light_tick > 0 } else { @runs_by_night() }
 }
 
-// Returns a rate that gives 1 in each tick in which this one runs.
-pub fn Rate.stopwatch(self) -> Rate {
-  Rate {
-    per_light_tick: if @runs(is_light: true) { 1 } else { 0 },
-    per_dark_tick: if @runs(is_light: false) { 1 } else { 0 },
-  }
+// Returns the number of ticks since the start of year 1 in which the rate has run.
+pub fn Rate.time_run(self, sky: Sky, at: Ticks) -> Ticks {
+  claim result == @time_run_at(sky, at)
+
+  elapsed = sky.elapsed(at)
+  by_day = if @runs(is_light: true) { elapsed.daylight } else { 0 }
+  by_night = if @runs(is_light: false) { elapsed.darkness } else { 0 }
+  by_day + by_night
 }
 
 // Returns all that the rate has given since the start of year 1. Only the share of an unfinished

@@ -2,7 +2,7 @@
 // it keeps a year's running totals, so it never walks through the seasons.
 import ./calendar { Calendar, GameDate }
 import ./rates {
-  Amount, Grains, Rate, Term, given_in_one_tick, grains_per_unit, night_is_spread_evenly,
+  Amount, Grains, Rate, Term, grains_per_unit, night_is_spread_evenly, run_in_one_tick,
   same_every_year,
 }
 import ./sky { Sky }
@@ -10,10 +10,7 @@ import ./ticks { Ratio, Ticks }
 
 part search, proofs/schedule, proofs/search
 
-// `stopwatches` count the ticks in which the rates are above zero, to find where they stop.
-pub type Schedule =
-  | all_year(Rate)
-  | seasonal(rates: Frozen<SeasonRates>, stopwatches: Frozen<SeasonRates>)
+pub type Schedule = all_year(Rate) | seasonal(Frozen<SeasonRates>)
 
 pub type SeasonRates {
   rates: List<Rate>,  // These are in the calendar's order.
@@ -21,10 +18,12 @@ pub type SeasonRates {
   // These count from New Year to the start of each season, and last to the end of the year.
   ticks_before: List<Ticks>,
   given_before: List<Grains>,
+  run_before: List<Ticks>,  // These count only the ticks in which the rate is above zero.
 }
   claim @rates.size > 0
   claim @ticks_before.size == @rates.size + 1 and @ticks_before[0] == 0
   claim @given_before.size == @rates.size + 1 and @given_before[0] == 0
+  claim @run_before.size == @rates.size + 1 and @run_before[0] == 0
   claim every i, start in @ticks_before {
     every earlier in 0..i { @ticks_before[earlier] < start }
   }
@@ -32,17 +31,16 @@ pub type SeasonRates {
 // The running totals were worked out under this sky.
 pub spec fn Schedule.fits(self, sky: Sky) -> Bool {
   opaque
-  :seasonal(seasons, stopwatches) = self else return true
+  :seasonal(seasons) = self else return true
   seasons.fits(sky)
-    and stopwatches.fits(sky)
-    and stopwatches.ticks_before == seasons.ticks_before
-    and stopwatches.rates == seasons.rates.map(rate => rate.stopwatch())
 }
 
 spec fn SeasonRates.fits(self, sky: Sky) -> Bool {
   @ticks_before[@rates.size] == sky.year_length() and every i, rate in @rates {
-    @given_before[i + 1]
-      == @given_before[i] + rate.given(sky, @ticks_before[i], @ticks_before[i + 1])
+    (start, end) = (@ticks_before[i], @ticks_before[i + 1])
+    @given_before[i + 1] == @given_before[i] + rate.given(sky, start, end)
+      and @run_before[i + 1]
+        == @run_before[i] + rate.time_run_at(sky, end) - rate.time_run_at(sky, start)
   }
 }
 
@@ -51,7 +49,7 @@ pub spec fn Schedule.rate_at(self, at: Int) -> Rate {
   opaque
   match self {
     :all_year(rate) => rate
-    :seasonal(seasons, _) => seasons.rate_at(at)
+    :seasonal(seasons) => seasons.rate_at(at)
   }
 }
 
@@ -79,6 +77,11 @@ pub spec fn Schedule.is_above_zero(self, sky: Sky, at: Int) -> Bool {
   if sky.is_light(at) { rate.per_light_tick > 0 } else { rate.per_dark_tick + rate.per_night > 0 }
 }
 
+spec fn Schedule.time_run_at(self, sky: Sky, at: Int) -> Int {
+  if at <= 0 { return 0 }
+  @time_run_at(sky, at - 1) + if @is_above_zero(sky, at - 1) { 1 } else { 0 }
+}
+
 // In each season of the calendar, it has the rate that's named for it, or else the usual one.
 pub spec fn Schedule.follows(
   self,
@@ -87,7 +90,7 @@ pub spec fn Schedule.follows(
   calendar: Calendar,
   sky: Sky,
 ) -> Bool {
-  :seasonal(seasons, _) = self else return false
+  :seasonal(seasons) = self else return false
   seasons.rates == calendar.seasons.map(season => exceptions.get(season.name) else usually)
     and every i, start in seasons.ticks_before { start == calendar.days_before(i) * sky.day_length }
 }
@@ -104,10 +107,7 @@ pub fn Schedule.by_season(
   claim result.fits(sky) and result.follows(usually, exceptions, calendar, sky)
 
   rates = calendar.seasons.map(season => exceptions.get(season.name) else usually)
-  :seasonal(
-    Frozen.of(SeasonRates(rates, calendar, sky)),
-    Frozen.of(SeasonRates(rates.map(rate => rate.stopwatch()), calendar, sky)),
-  )
+  :seasonal(Frozen.of(SeasonRates(rates, calendar, sky)))
 }
 
 fn SeasonRates.new(rates: [Rate], calendar: Calendar, sky: Sky) -> SeasonRates {
@@ -118,10 +118,12 @@ fn SeasonRates.new(rates: [Rate], calendar: Calendar, sky: Sky) -> SeasonRates {
   claim every i, start in result.ticks_before { start == calendar.days_before(i) * sky.day_length }
 
   var ticks_before: List<Ticks> = [0], given_before: List<Grains> = [0]
+  var run_before: List<Ticks> = [0]
   for index, season in calendar.seasons {
     invariant ticks_before.size == index + 1
       and given_before.size == index + 1
       and given_before[0] == 0
+    invariant run_before.size == index + 1 and run_before[0] == 0
     invariant every i, at in ticks_before { at == calendar.days_before(i) * sky.day_length }
 
     // Each season so far adds what its own rate gives.
@@ -130,20 +132,28 @@ fn SeasonRates.new(rates: [Rate], calendar: Calendar, sky: Sky) -> SeasonRates {
         == given_before[i] + rates[i].given(sky, ticks_before[i], ticks_before[i + 1])
     }
 
+    invariant every i in 0..index {
+      run_before[i + 1] - run_before[i]
+        == rates[i].time_run_at(sky, ticks_before[i + 1])
+          - rates[i].time_run_at(sky, ticks_before[i])
+    }
+
     start = ticks_before[index]
     end = start + season.days * sky.day_length
     ticks_before.push(end)
     given_before.push(given_before[index] + rates[index].gain(sky, start, end))
+    run = rates[index].time_run(sky, end) - rates[index].time_run(sky, start)
+    run_before.push(run_before[index] + run)
   }
 
-  SeasonRates { rates, ticks_before, given_before }
+  SeasonRates { rates, ticks_before, given_before, run_before }
 }
 
 // `index` is the season's position in the calendar.
 pub fn Schedule.in_season(self, index: Size) -> Rate {
   match self {
     :all_year(rate) => rate
-    :seasonal(seasons, _) => seasons.rates[index]
+    :seasonal(seasons) => seasons.rates[index]
   }
 }
 
@@ -158,7 +168,7 @@ pub fn Schedule.runs(self, sky: Sky, at: Ticks) -> Bool {
 
   rate = match self {
     :all_year(only) => only
-    :seasonal(seasons, _) =>
+    :seasonal(seasons) =>
       seasons.rates[seasons.season_at(at % seasons.ticks_before[seasons.rates.size])]
   }
 
@@ -178,7 +188,7 @@ fn Schedule.total(self, sky: Sky, at: Ticks) -> Grains {
       proof gives_what_its_rate_does(self, rate, sky, 0, at)
       rate.total(sky, at)
     }
-    :seasonal(seasons, _) => {
+    :seasonal(seasons) => {
       year_length = seasons.ticks_before[seasons.rates.size]
       (years, time) = (at / year_length, at % year_length)
       season = seasons.season_at(time)
@@ -198,4 +208,27 @@ pub fn Schedule.gain(self, sky: Sky, from: Ticks, to: Ticks) -> Grains {
   claim result == @given(sky, from, to)
 
   @total(sky, to) - @total(sky, from)
+}
+
+// Returns a running total of the ticks in which the rate has been above zero.
+fn Schedule.time_run(self, sky: Sky, at: Ticks) -> Ticks {
+  proved require @fits(sky)
+
+  claim result == @time_run_at(sky, at)
+
+  match self {
+    :all_year(rate) => {
+      proof runs_when_its_rate_does(self, rate, sky, at)
+      rate.time_run(sky, at)
+    }
+    :seasonal(seasons) => {
+      year_length = seasons.ticks_before[seasons.rates.size]
+      (years, time) = (at / year_length, at % year_length)
+      season = seasons.season_at(time)
+      proof totals_count_every_tick(self, seasons, sky, years, season, time)
+      rate = seasons.rates[season]
+      this_season = rate.time_run(sky, time) - rate.time_run(sky, seasons.ticks_before[season])
+      seasons.run_before[seasons.rates.size] * years + seasons.run_before[season] + this_season
+    }
+  }
 }

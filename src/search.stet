@@ -98,38 +98,32 @@ fn Schedule.next_stop(self, sky: Sky, from: Ticks, limit: Ticks) -> Ticks {
   claim every at in from + 1..result { not @stops_at(sky, at) }
   claim result == limit or @stops_at(sky, result)
 
-  stopwatch = @stopwatch()
+  if not @stops_between(sky, from, limit) { return limit }
 
-  // There's no stop to search for if the rate runs in just the last ticks, or in all or none.
-  proof stopwatch_counts(self, sky, from, limit)
-  running = Ticks(stopwatch.gain(sky, from, limit))
-  proof stopwatch_counts(self, sky, from, limit - running)
-  proof stopwatch_counts(self, sky, limit - running, limit)
-  if stopwatch.gain(sky, limit - running, limit) == running { return limit }
+  // This looks for the last moment that has no stop before it, which is the first stop.
+  var in_time: Ticks = from + 1, too_late = limit
+  while too_late - in_time > 1 {
+    invariant from < in_time < too_late <= limit
+    invariant every at in from + 1..in_time { not @stops_at(sky, at) }
+    invariant any at in from + 1..too_late { @stops_at(sky, at) }
 
-  started = stopwatch.reaches(1, sky, from, limit)
-  var unbroken = started, latest = limit
-  while unbroken < latest {
-    invariant started <= unbroken <= latest <= limit
-    invariant stopwatch.given(sky, started, unbroken) == unbroken - started
-    invariant latest == limit or stopwatch.given(sky, started, latest + 1) != latest + 1 - started
-
-    middle = latest - (latest - unbroken) / 2
-    if stopwatch.gain(sky, started, middle) == middle - started {
-      unbroken = middle
-    } else {
-      latest = middle - 1
-    }
+    middle = in_time + (too_late - in_time) / 2
+    if @stops_between(sky, from, middle) { too_late = middle } else { in_time = middle }
   }
 
-  proof idle_and_then_running(self, sky, from, started, unbroken)
-  unbroken
+  in_time
 }
 
-// Returns a schedule that gives 1 in each tick in which this one runs.
-fn Schedule.stopwatch(self) -> Schedule {
-  match self {
-    :all_year(rate) => :all_year(rate.stopwatch())
-    :seasonal(_, stopwatches) => :seasonal(stopwatches, stopwatches)
-  }
+// Says whether the rate stops after `from` and before `to`. If it doesn't, it runs on to the end
+// once it has started, so the ticks in which it runs are just the last ones.
+fn Schedule.stops_between(self, sky: Sky, from: Ticks, to: Ticks) -> Bool {
+  require from < to
+  proved require @fits(sky)
+
+  claim result == any at in from + 1..to { @stops_at(sky, at) }
+
+  proof runs_last_unless_it_stops(self, sky, from, to)
+  run_by_the_end = @time_run(sky, to)
+  run = run_by_the_end - @time_run(sky, from)
+  run_by_the_end - @time_run(sky, to - run) < run
 }

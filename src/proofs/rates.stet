@@ -19,6 +19,13 @@ pub spec fn Rate.given(self, sky: Sky, from: Int, to: Int) -> Int {
   @total_at(sky, to) - @total_at(sky, from)
 }
 
+pub spec fn Rate.time_run_at(self, sky: Sky, at: Int) -> Int {
+  opaque
+  by_day = if @per_light_tick > 0 { sky.daylight_until(at) } else { 0 }
+  by_night = if @per_dark_tick + @per_night > 0 { at - sky.daylight_until(at) } else { 0 }
+  by_day + by_night
+}
+
 // Nothing that's meant for the night is given by day, nor the other way around.
 pub proof fn given_in_one_tick(rate: Rate, sky: Sky, at: Int) {
   require at >= 0
@@ -242,4 +249,16 @@ pub proof fn same_every_year(rate: Rate, sky: Sky, years: Int, at: Int) {
     share_of_one_tick(rate, sky, at)
     share_of_one_tick(rate, sky, later)
   }
+}
+
+// A tick counts toward the time run just if the rate runs in it, and in that tick of any later
+// year.
+pub proof fn run_in_one_tick(rate: Rate, sky: Sky, years: Int, at: Int) {
+  require years >= 0, at >= 0
+
+  spec runs = rate.runs(sky.is_light(years * sky.year_length() + at))
+  claim rate.time_run_at(sky, at + 1) - rate.time_run_at(sky, at) == if runs { 1 } else { 0 }
+
+  years_are_alike(sky, years, at)
+  one_tick(sky, at)
 }

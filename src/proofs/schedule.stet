@@ -29,6 +29,18 @@ pub proof fn gives_what_its_rate_does(
   if from < to { gives_what_its_rate_does(schedule, rate, sky, from, to - 1) }
 }
 
+proof fn runs_when_its_rate_does(schedule: Schedule, rate: Rate, sky: Sky, at: Ticks) {
+  require schedule == :all_year(rate)
+  decreases at
+
+  claim schedule.time_run_at(sky, at) == rate.time_run_at(sky, at)
+
+  if at > 0 {
+    runs_when_its_rate_does(schedule, rate, sky, at - 1)
+    run_in_one_tick(rate, sky, 0, at - 1)
+  }
+}
+
 proof fn during_the_season(seasons: SeasonRates, years: Int, index: Size, time: Int) {
   require years >= 0, index < seasons.rates.size
   require seasons.ticks_before[index] <= time < seasons.ticks_before[index + 1]
@@ -45,7 +57,7 @@ proof fn totals_count_every_tick(
   index: Size,
   time: Int,
 ) {
-  require schedule is :seasonal(own, _) and own == Frozen.of(seasons)
+  require schedule is :seasonal(own) and own == Frozen.of(seasons)
   require seasons.fits(sky), years >= 0, index < seasons.rates.size
   require seasons.ticks_before[index] <= time <= seasons.ticks_before[index + 1]
   decreases (years, index, time)
@@ -56,11 +68,17 @@ proof fn totals_count_every_tick(
     == years * seasons.given_before[count]
       + seasons.given_before[index]
       + seasons.rates[index].given(sky, start, time)
+  claim schedule.time_run_at(sky, years * sky.year_length() + time)
+    == years * seasons.run_before[count]
+      + seasons.run_before[index]
+      + seasons.rates[index].time_run_at(sky, time)
+      - seasons.rates[index].time_run_at(sky, start)
 
   if time > start {
     totals_count_every_tick(schedule, seasons, sky, years, index, time - 1)
     during_the_season(seasons, years, index, time - 1)
     same_every_year(seasons.rates[index], sky, years, time - 1)
+    run_in_one_tick(seasons.rates[index], sky, years, time - 1)
   } else if index > 0 {
     totals_count_every_tick(schedule, seasons, sky, years, index - 1, time)
   } else if years > 0 {
@@ -89,7 +107,7 @@ pub proof fn rate_keeps_to_the_seasons(
   spec index = calendar.seasons.find_where(season => season.name == date.season) else 0
   spec days = calendar.days_before(index) + date.day - 1
   spec time = days * sky.day_length + date.time.ms_since_midnight() * ratio.real + date.ticks
-  if schedule is :seasonal(seasons, _) {
+  if schedule is :seasonal(seasons) {
     prove calendar.days_before(index + 1)
       == calendar.days_before(index) + calendar.seasons[index].days
     prove at == (date.year - 1) * seasons.ticks_before[seasons.rates.size] + time

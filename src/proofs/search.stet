@@ -1,56 +1,37 @@
-// Why counting the ticks in which a rate runs tells where it stops.
+// Why counting the ticks in which a rate runs tells whether it stops.
 part of schedule
 
-proof fn stopwatch_in_one_tick(schedule: Schedule, sky: Sky, at: Int) {
-  require schedule.fits(sky), at >= 0
-
-  claim schedule.stopwatch().given(sky, at, at + 1)
-    == if schedule.is_above_zero(sky, at) { 1 } else { 0 }
-
-  given_in_one_tick(schedule.rate_at(at).stopwatch(), sky, at)
+spec fn Schedule.run_between(self, sky: Sky, from: Int, to: Int) -> Int {
+  @time_run_at(sky, to) - @time_run_at(sky, from)
 }
 
-proof fn stopwatch_counts(schedule: Schedule, sky: Sky, from: Int, to: Int) {
-  require schedule.fits(sky), 0 <= from <= to
+proof fn run_is_bounded(schedule: Schedule, sky: Sky, from: Int, to: Int) {
+  require 0 <= from <= to
   decreases to - from
 
-  spec count = schedule.stopwatch().given(sky, from, to)
-  claim 0 <= count <= to - from
-  claim if count == 0 {
-    every at in from..to { not schedule.is_above_zero(sky, at) }
-  }
+  claim 0 <= schedule.run_between(sky, from, to) <= to - from
 
-  claim if count == to - from {
-    every at in from..to { schedule.is_above_zero(sky, at) }
-  }
-
-  if from < to {
-    stopwatch_counts(schedule, sky, from, to - 1)
-    stopwatch_in_one_tick(schedule, sky, to - 1)
-  }
+  if from < to { run_is_bounded(schedule, sky, from, to - 1) }
 }
 
-// A rate that's idle before the tick that ends at `started`, and runs from then to `to`, doesn't
-// stop on the way.
-proof fn idle_and_then_running(
-  schedule: Schedule,
-  sky: Sky,
-  from: Ticks,
-  started: Ticks,
-  to: Ticks,
-) {
-  spec stopwatch = schedule.stopwatch()
+proof fn runs_last_unless_it_stops(schedule: Schedule, sky: Sky, from: Int, to: Int) {
+  require 0 <= from < to
+  decreases to - from
 
-  require schedule.fits(sky), from < started <= to
-  require stopwatch.given(sky, from, started - 1) < 1,
-    stopwatch.given(sky, started, to) == to - started
+  spec run = schedule.run_between(sky, from, to)
+  claim 0 <= run <= to - from
+  claim (schedule.run_between(sky, to - run, to) < run)
+    == any at in from + 1..to { schedule.stops_at(sky, at) }
 
-  claim every at in from + 1..to { not schedule.stops_at(sky, at) }
-  claim if stopwatch.given(sky, from, started) >= 1 and stopwatch.given(sky, to, to + 1) != 1 {
-    schedule.stops_at(sky, to)
+  if from < to - 1 {
+    runs_last_unless_it_stops(schedule, sky, from, to - 1)
+
+    // If it has run and not stopped by the last tick, it ran in the tick before that one.
+    spec earlier = schedule.run_between(sky, from, to - 1)
+    run_is_bounded(schedule, sky, from, to - 2)
+    if earlier > 0 {
+      run_is_bounded(schedule, sky, to - 1 - earlier, to - 2)
+      run_is_bounded(schedule, sky, to - earlier, to - 1)
+    }
   }
-
-  stopwatch_counts(schedule, sky, from, started - 1)
-  stopwatch_in_one_tick(schedule, sky, started - 1)
-  stopwatch_counts(schedule, sky, started, to)
 }
