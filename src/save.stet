@@ -46,21 +46,6 @@ SavedItem is Json { null_is_none = false }
 
 type StateName = frozen | fresh | spoiled | wet | dry
 
-// An item's three percentages, which are all read and saved alike.
-type Percentage = progress | freezing | spoilage
-
-fn SavedItem.percent(self, field: Percentage) -> Quantity {
-  match field {
-    :progress => @progress.value
-    :freezing => or_zero(@freezing)
-    :spoilage => or_zero(@spoilage)
-  }
-}
-
-fn SavedFire.minutes_left(self) -> Quantity { or_zero(@embers_left) }
-
-fn or_zero<W: Wording>(field: Unchecked<W>?) -> Quantity { field?.value else :decimal(0) }
-
 pub fn Save.parse(source: [u8], world: World) -> Save {
   claim if succeeds {
     can_be_saved(result.camp, world) and result.camp.fits(world.sky)
@@ -159,7 +144,7 @@ fn SavedFire.load(self, world: World, place: Str) -> Fire {
     fail Mistake { place: "{place}.embers_left", reason: "is only for a fire with no fuel" }
   }
 
-  embers_left = load_embers(@minutes_left(), world.ratio, place)
+  embers_left = load_embers(or_zero(@embers_left), world.ratio, "{place}.embers_left")
   ember_time = kind.embers * world.ratio.ticks_per_game_minute()
   Fire { name: @name, kind: @kind, burns: kind.burns, ember_time, fuel, embers_left }
 }
@@ -183,22 +168,10 @@ fn load_embers(minutes: Quantity, ratio: Ratio, place: Str) -> Ticks {
 
   left = minutes.in_parts(ratio.ticks_per_game_minute(), :up)
   if left > max_ember_minutes * ratio.ticks_per_game_minute() {
-    fail Mistake {
-      place: "{place}.embers_left",
-      reason: "must be at most {max_ember_minutes.with_commas()}",
-    }
+    fail Mistake { place, reason: "must be at most {max_ember_minutes.with_commas()}" }
   }
 
   Ticks(left)
-}
-
-fn saved_embers(fire: Fire, ratio: Ratio) -> Unchecked<InMinutes>? {
-  claim (result is not none) == fire.is_embers()
-  claim or_zero(result).is_exactly(fire.embers_left, 60_000 * ratio.real)
-    and or_zero(result).rounds_to(fire.embers_left, 60_000 * ratio.real, :up)
-
-  if not fire.is_embers() { return none }
-  Unchecked(Quantity.of_parts(fire.embers_left, ratio.ticks_per_game_minute()))
 }
 
 fn SavedItem.load(self, fires: [SavedFire], world: World, place: Str) -> Item {
@@ -215,10 +188,10 @@ fn SavedItem.load(self, fires: [SavedFire], world: World, place: Str) -> Item {
     reason: "the world has no kind called \"{@kind}\" that can be {@state.name}",
   }
 
-  state.add_progress(@load_percent(:progress, world, place))
+  state.add_progress(load_percent(@progress.value, world, "{place}.progress"))
 
   // Even what would be rounded away is a mistake, or the ratio would decide which files are valid.
-  if @state is :spoiled | :dry and @percent(:progress).grains(world.ratio, :up) > 0 {
+  if @state is :spoiled | :dry and @progress.value.grains(world.ratio, :up) > 0 {
     fail Mistake { place: "{place}.progress", reason: "must be 0 for what's already {@state.name}" }
   }
 
@@ -230,8 +203,14 @@ fn SavedItem.load(self, fires: [SavedFire], world: World, place: Str) -> Item {
     fail Mistake { place: "{place}.spoilage", reason: "is only for frozen food" }
   }
 
-  if edit state is :fresh(food) { food.freezing = @load_percent(:freezing, world, place) }
-  if edit state is :frozen(food) { food.spoilage = @load_percent(:spoilage, world, place) }
+  if edit state is :fresh(food) {
+    food.freezing = load_percent(or_zero(@freezing), world, "{place}.freezing")
+  }
+
+  if edit state is :frozen(food) {
+    food.spoilage = load_percent(or_zero(@spoilage), world, "{place}.spoilage")
+  }
+
   near: List<Size> = @near.map(
     name => fires.find_where(fire => fire.name == name)
       else fail Mistake { place: "{place}.near", reason: "the camp has no fire called \"{name}\"" }
@@ -245,8 +224,7 @@ data InPercent {}
 InPercent is Wording { range = "at least 0 and less than 100" }
 
 // A percentage is rounded down, so that reading never finishes an item.
-fn SavedItem.load_percent(self, field: Percentage, world: World, place: Str) -> Grains {
-  spec percent = @percent(field)
+fn load_percent(percent: Quantity, world: World, place: Str) -> Grains {
   claim succeeds == percent.is_below(100)
   claim if succeeds {
     percent.rounds_to(result, unit_in(world), :down) and result < full_progress(world)
@@ -257,20 +235,21 @@ fn SavedItem.load_percent(self, field: Percentage, world: World, place: Str) -> 
     if succeeds and percent.is_exactly(exact, unit_in(world)) { result == exact }
   }
 
-  grains = @percent(field).grains(world.ratio, :down)
-  if grains >= full_progress(world) {
-    fail Mistake { place: "{place}.{field.name}", reason: "must be less than 100" }
-  }
+  grains = percent.grains(world.ratio, :down)
+  if grains >= full_progress(world) { fail Mistake { place, reason: "must be less than 100" } }
 
   grains
 }
 
-fn unless_zero(grains: Grains, ratio: Ratio) -> Unchecked<InPercent>? {
-  claim (result is none) == (grains == 0)
-  claim or_zero(result).is_exactly(grains, grains_per_unit(ratio))
-    and or_zero(result).rounds_to(grains, grains_per_unit(ratio), :down)
+// An optional amount is left out of a file when it's 0, and is read as 0 when it's left out.
+fn or_zero<W: Wording>(field: Unchecked<W>?) -> Quantity { field?.value else :decimal(0) }
 
-  if grains == 0 { none } else { Unchecked(Quantity.of_grains(grains, ratio)) }
+fn unless_zero<W: Wording>(parts: i128, parts_per_unit: i128) -> Unchecked<W>? {
+  require parts_per_unit > 0
+
+  claim (result is none) == (parts == 0) and or_zero(result).is_exactly(parts, parts_per_unit)
+
+  if parts == 0 { none } else { Unchecked(Quantity.of_parts(parts, parts_per_unit)) }
 }
 
 // Returns the state with all of its percentages at 0.
@@ -305,10 +284,11 @@ fn Save.to_file(self, world: World) -> CampFile {
     }
 
     fuel = Quantity.of_grains(fire.fuel, world.ratio)
-    embers_left = saved_embers(fire, world.ratio)
+    embers_left = unless_zero<InMinutes>(fire.embers_left, world.ratio.ticks_per_game_minute())
     fires.push(SavedFire { name: fire.name, kind: fire.kind, fuel, embers_left })
   }
 
+  unit = grains_per_unit(world.ratio)
   for index, item in @camp.items {
     invariant items.size == index
     invariant if can_be_saved(@camp, world) {
@@ -320,16 +300,8 @@ fn Save.to_file(self, world: World) -> CampFile {
       kind: item.kind,
       state: state_name(item.state),
       progress: Unchecked(Quantity.of_grains(item.state.progress(), world.ratio)),
-      freezing: if item.state is :fresh(food) {
-        unless_zero(food.freezing, world.ratio)
-      } else {
-        none
-      },
-      spoilage: if item.state is :frozen(food) {
-        unless_zero(food.spoilage, world.ratio)
-      } else {
-        none
-      },
+      freezing: if item.state is :fresh(food) { unless_zero(food.freezing, unit) } else { none },
+      spoilage: if item.state is :frozen(food) { unless_zero(food.spoilage, unit) } else { none },
       near: item.near.map(position => @camp.fires[position].name),
     })
   }

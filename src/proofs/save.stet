@@ -16,6 +16,19 @@ spec fn unit_in(world: World) -> Int { grains_per_unit(world.ratio) }
 
 spec fn minute_in(world: World) -> Int { 60_000 * world.ratio.real }
 
+// An item's three percentages, which are all read and saved alike.
+type Percentage = progress | freezing | spoilage
+
+spec fn SavedItem.percent(self, field: Percentage) -> Quantity {
+  match field {
+    :progress => @progress.value
+    :freezing => or_zero(@freezing)
+    :spoilage => or_zero(@spoilage)
+  }
+}
+
+spec fn SavedFire.minutes_left(self) -> Quantity { or_zero(@embers_left) }
+
 // What a field of the file stands for. Fresh food's spoilage is written there as its `progress`.
 spec fn grains_of(item: Item, field: Percentage) -> Grains {
   match field {
