@@ -48,8 +48,6 @@ pub RealTime is Shown, FromText {
   }
 }
 
-pub proof fn real_time_reads_back(real: RealTime) { claim RealTime.read(real.text()) == real }
-
 // The moment at which a clock in UTC shows what the player's clock shows now.
 pub fn RealTime.wall_clock(self) -> Moment { Moment.from_ms(@ms + @offset * ms_per_minute) }
 

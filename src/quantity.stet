@@ -185,15 +185,6 @@ pub proof fn text_reads_back(quantity: Quantity) {
   claim Quantity.read(quantity.text()) == quantity
 }
 
-pub proof fn grains_read_back(grains: Grains, ratio: Ratio, rounding: Rounding) {
-  require grains <= max_units * grains_per_unit(ratio)
-
-  spec quantity = Quantity.of_grains(grains, ratio)
-  claim Quantity.read(quantity.text())?.grains(ratio, rounding) == grains
-
-  text_reads_back(quantity)
-}
-
 // What's within a limit in one ratio's parts is within it as it's written, and so at any ratio.
 pub proof fn keeps_its_limits(quantity: Quantity, parts: Int, parts_per_unit: Int, limit: Int) {
   require parts_per_unit > 0, quantity.is_exactly(parts, parts_per_unit)

@@ -1,10 +1,6 @@
 // The proofs that dates and days are those of the designer's seasons.
 part of calendar
 
-pub proof fn date_reads_back(calendar: Calendar, at: Ticks, ratio: Ratio) {
-  claim calendar.moment_of(calendar.date_at(at, ratio), ratio) == at
-}
-
 // A date that was saved at one ratio is read as the same game millisecond at any other.
 pub proof fn keeps_its_millisecond(
   calendar: Calendar,

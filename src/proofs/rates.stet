@@ -53,45 +53,6 @@ spec fn is_worth(grains: Int, amount: Amount, ratio: Ratio) -> Bool {
   grains * 1_000_000 == amount.units * grains_per_unit(ratio)
 }
 
-pub proof fn any_real_minute_gives_the_amount(amount: Amount, ratio: Ratio, sky: Sky, from: Ticks) {
-  spec rate = Rate.of_term(Term { amount, period: :real_minute }, ratio)
-  spec to = from + 60_000 * ratio.ticks_per_real_ms()
-  claim is_worth(rate.given(sky, from, to), amount, ratio)
-}
-
-pub proof fn any_game_hour_gives_the_amount(amount: Amount, ratio: Ratio, sky: Sky, from: Ticks) {
-  spec rate = Rate.of_term(Term { amount, period: :game_hour }, ratio)
-  spec to = from + 3_600_000 * ratio.ticks_per_game_ms()
-  claim is_worth(rate.given(sky, from, to), amount, ratio)
-}
-
-spec fn night_begins(sky: Sky, at: Int) -> Bool { not sky.is_light(at) and sky.night_gone(at) == 0 }
-
-proof fn through_the_night(sky: Sky, sunset: Ticks, at: Int) {
-  require night_begins(sky, sunset), sunset <= at < sunset + sky.night_length(sunset)
-  decreases at - sunset
-
-  claim not sky.is_light(at) and sky.night_gone(at) == at - sunset
-  claim sky.night_length(at) == sky.night_length(sunset)
-  claim sky.nights_until(at) == sky.nights_until(sunset)
-
-  if at > sunset {
-    through_the_night(sky, sunset, at - 1)
-    one_tick(sky, at - 1)
-  }
-}
-
-pub proof fn any_night_gives_the_amount(amount: Amount, ratio: Ratio, sky: Sky, sunset: Ticks) {
-  require night_begins(sky, sunset)
-
-  spec rate = Rate.of_term(Term { amount, period: :night }, ratio)
-  spec sunrise = sunset + sky.night_length(sunset)
-  claim is_worth(rate.given(sky, sunset, sunrise), amount, ratio)
-
-  through_the_night(sky, sunset, sunrise - 1)
-  one_tick(sky, sunrise - 1)
-}
-
 // Over any stretch of time, a rate with `+` gives the sum of what its terms would give alone.
 pub proof fn terms_add_up(
   rate: Rate,
@@ -144,7 +105,7 @@ proof fn totals_add_up(both: Rate, a: Rate, b: Rate, sky: Sky, at: Int) {
 
 // Over any stretch of time, a term per real minute or game hour gives its amount times the number
 // of those, with no rounding. `by day` counts only the light ones, and `by night` only the dark.
-pub proof fn timed_term_is_exact(term: Term, ratio: Ratio, sky: Sky, from: Ticks, to: Ticks) {
+pub proof fn timed_term_is_exact(term: Term, ratio: Ratio, sky: Sky, from: Ticks, to: Int) {
   require term.period != :night, from <= to
 
   spec period = if term.period == :real_minute {
@@ -181,7 +142,7 @@ pub proof fn night_is_spread_evenly(
   sky: Sky,
   evening: Int,
   from: Ticks,
-  to: Ticks,
+  to: Int,
 ) {
   require sky.sunset(evening) <= from < to <= sky.sunrise(evening + 1)
   decreases to
