@@ -9,7 +9,7 @@ import ./sky { Sky }
 import ./ticks { Ratio, Ticks }
 import ./world { World }
 
-part proofs/absence
+part promises/absence, proofs/absence
 
 pub const max_freezes = 10_000
 

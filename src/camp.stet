@@ -4,7 +4,7 @@ import ./schedule { Schedule, Sliver, never_negative }
 import ./sky { Sky }
 import ./ticks { Ticks }
 
-part diary, freeze_count, tick_by_tick, promises, proofs/camp, proofs/freeze_count
+part diary, freeze_count, tick_by_tick, promises/camp, proofs/camp, proofs/freeze_count
 
 pub const max_ember_minutes = 10_000
 

@@ -4,7 +4,7 @@ import ./sky {
 }
 import ./ticks { Ratio, Ticks, ms_per_hour, ms_per_minute }
 
-part proofs/rates
+part promises/rates, proofs/rates
 
 // Fuel and progress are counted in grains. A grain is so small that any rate per real minute or
 // game hour gives a whole number of them in each tick.

@@ -16,7 +16,7 @@ import ./sky { Sky }
 import ./ticks { Ratio, Ticks }
 import ./world { Mistake, Name, World }
 
-part proofs/save, proofs/new_ratio
+part promises/save, proofs/save, proofs/new_ratio
 
 // `real_time` is the same moment as the camp's `now`.
 pub data Save { real_time: RealTime, camp: Camp }

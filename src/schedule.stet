@@ -8,7 +8,7 @@ import ./rates {
 import ./sky { Sky }
 import ./ticks { Ratio, Ticks }
 
-part search, proofs/schedule, proofs/search
+part search, promises/schedule, proofs/schedule, proofs/search
 
 pub type Schedule = all_year(Rate) | seasonal(Frozen<SeasonRates>)
 

@@ -5,7 +5,7 @@ must only panic explicitly
 import ./calendar { Calendar, GameDate, max_year_days, minutes_per_day }
 import ./ticks { Ratio, Ticks, ms_per_minute }
 
-part proofs/sky
+part promises/sky, proofs/sky
 
 // A time of day, or a day's length, in ticks.
 pub type DayTicks = Int where 0 <= it <= minutes_per_day * ms_per_minute * ticks.max_ratio_term

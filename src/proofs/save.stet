@@ -172,23 +172,3 @@ pub proof fn can_still_be_saved(camp: Camp, world: World, sky: Sky, until: Ticks
     prove every item in after.items { item_fits(item, after.fires.size, world) }
   }
 }
-
-// In any camp that's read, a fire that runs out of fuel stays warm for its kind's game minutes.
-pub proof fn embers_last_as_written(
-  camp: Camp,
-  world: World,
-  index: Size,
-  spent: Ticks,
-  at: Ticks,
-) {
-  require can_be_saved(camp, world), index < camp.fires.size, camp.now < spent <= at
-  require left_running(camp, world.sky, spent - 1).fires[index].fuel > 0
-  require left_running(camp, world.sky, spent).fires[index].fuel == 0
-
-  spec is_warm = gives_warmth(left_running(camp, world.sky, at).fires[index])
-  claim world.fires.get(camp.fires[index].kind) is some(kind)
-    and is_warm == (at - spent < kind.embers * minute_in(world))
-
-  fuel_only_burns_down(camp, world.sky, index, spent - 1)
-  embers_last_their_time(camp, world.sky, index, spent, at)
-}

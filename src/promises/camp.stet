@@ -1,5 +1,6 @@
 // The promises of SPEC.md, and those about embers, freezing and slivers. `Camp.advance` equals
-// `left_running`, so they hold of both.
+// `left_running`, so they hold of both. The other files in this folder have the rest of what's
+// promised to users, and proofs/ has the lemmas that they rely on.
 part of camp
 
 // One long absence gives exactly the same camp and diary as any number of short ones.
