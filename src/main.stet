@@ -73,40 +73,56 @@ fn play_absence(options: Options, world: World) -> Report {
 // The camp is read during the update, so two runs that advance one file take turns, and neither
 // absence is lost.
 fn play_and_save(options: Options, world: World, target: Path) -> Report {
-  if io.is_same_file(target, options.world.path()) {
-    fail Failure { exit_code: bad_request, message: "--save would overwrite the world" }
-  }
+  spare_the_world_in_use(options.world, target)
 
   var played: Report? = none
   io.update(target, had => {
-    if had is some(contents) and is_a_world(contents) {
-      fail Failure { exit_code: bad_request, message: "--save would overwrite a world" }
-    }
-
+    spare_any_world(had)
     report = play_absence(options, world)
     saved = saved_after(report, world)
     played = report
     saved.into_bytes()
   }) catch io.Error(e) {
-    // Once there's a camp to save, an update can fail after it has replaced the file.
-    report = played else fail e
-    back = report.clocks.real_time_at(report.camp.now)
-    fail Failure {
-      exit_code: lost_output,
-      message: "the camp may or may not have been saved: {e}. "
-        + "To try again without advancing it twice, give --until {back}",
-    }
+    fail failed_save(e, played)
   }
 
   played else panic("an update that succeeds has called its closure")
 }
 
+// This goes by which file it is, so it also works where an update couldn't begin, as on a pipe. And
+// it tells the user that they've named the same file twice.
+fn spare_the_world_in_use(in_use: cli.File, target: Path) {
+  is_in_use = io.is_same_file(target, in_use.path()) catch e { fail failed_save(e, none) }
+  if is_in_use {
+    fail Failure { exit_code: bad_request, message: "--save would overwrite the world" }
+  }
+}
+
+// Any other world can only be known by its contents. They're looked at during the update, so that
+// they're the very bytes that would be replaced.
+fn spare_any_world(had: [u8]?) {
+  if had is some(contents) and is_a_world(contents) {
+    fail Failure { exit_code: bad_request, message: "--save would overwrite a world" }
+  }
+}
+
+// Once the absence has been played, an update can fail after it has replaced the file.
+fn failed_save(e: io.Error, played: Report?) -> Failure {
+  message: Text = if played is some(report) {
+    back = report.clocks.real_time_at(report.camp.now)
+    "the camp may or may not have been saved: {e}. "
+      + "To try again without advancing it twice, give --until {back}"
+  } else {
+    "couldn't save the camp: {e}"
+  }
+
+  Failure { exit_code: lost_output, message }
+}
+
 fn run(options: Options) {
   world = load(options.world, source => World.parse(source))
   report = if options.save is some(target) {
-    play_and_save(options, world, target.path()) catch io.Error(e) {
-      fail Failure { exit_code: lost_output, message: "couldn't save the camp: {e}" }
-    }
+    play_and_save(options, world, target.path())
   } else {
     play_absence(options, world)
   }
