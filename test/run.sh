@@ -3,6 +3,8 @@
 set -eu
 examples=$(dirname "$0")/../examples
 
+"$PROGRAM" "$examples/small-world.json" "$examples/small-camp.json" --for 2h > out
+diff "$examples/two-hours.txt" out
 "$PROGRAM" "$examples/norrland.json" "$examples/camp.json" --for 9h > out
 diff "$examples/nine-hours.txt" out
 "$PROGRAM" "$examples/seasons.json" "$examples/camp.json" --for 30h > out

@@ -1,6 +1,6 @@
-// The promise about splitting an absence as a user does, through the camp's file. Which absences
-// are accepted is claimed by `play`, and that a diary's two dates agree by `Stamp.new`, in
-// report.stet.
+// The promise about splitting an absence as a user does, through the camp's file. The others about
+// an absence are claims of the code. `play` says which are accepted, `Clocks.return_after` and
+// `Ratio.reduced` that no time is rounded, and `Stamp.new` that a diary's two dates agree.
 part of absence
 
 // If a long absence is accepted, so are any short ones that add up to it, each of which starts from

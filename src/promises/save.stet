@@ -1,5 +1,6 @@
 // The promises about a camp that's read from a file. That a save reads back exactly in the same
-// world is claimed by `Save.to_json`.
+// world is claimed by `Save.to_json`, and that a fire with no fuel or embers is out by
+// `SavedFire.load`.
 part of save
 
 // In any camp that's read, a fire that runs out of fuel stays warm for its kind's game minutes.
