@@ -4,7 +4,7 @@ import json { Json }
 import ./calendar { GameDate, keeps_its_millisecond }
 import ./camp {
   Camp, Fire, FreshFood, FrozenFood, Item, State, WetHide, embers_last_their_time, freezing_of,
-  fuel_only_burns_down, gives_warmth, left_running, max_ember_minutes, progress_of,
+  gives_warmth, left_running, max_ember_minutes, progress_of,
 }
 import ./clocks { RealTime }
 import ./quantity {

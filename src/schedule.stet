@@ -132,12 +132,6 @@ fn SeasonRates.new(rates: [Rate], calendar: Calendar, sky: Sky) -> SeasonRates {
         == given_before[i] + rates[i].given(sky, ticks_before[i], ticks_before[i + 1])
     }
 
-    invariant every i in 0..index {
-      run_before[i + 1] - run_before[i]
-        == rates[i].time_run_at(sky, ticks_before[i + 1])
-          - rates[i].time_run_at(sky, ticks_before[i])
-    }
-
     start = ticks_before[index]
     end = start + season.days * sky.day_length
     ticks_before.push(end)

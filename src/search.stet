@@ -103,7 +103,7 @@ fn Schedule.next_stop(self, sky: Sky, from: Ticks, limit: Ticks) -> Ticks {
   // This looks for the last moment that has no stop before it, which is the first stop.
   var in_time: Ticks = from + 1, too_late = limit
   while too_late - in_time > 1 {
-    invariant from < in_time < too_late <= limit
+    // There's no stop before `in_time`, and there is one before `too_late`.
     invariant every at in from + 1..in_time { not @stops_at(sky, at) }
     invariant any at in from + 1..too_late { @stops_at(sky, at) }
 

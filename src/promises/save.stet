@@ -19,7 +19,6 @@ pub proof fn embers_last_as_written(
   claim world.fires.get(camp.fires[index].kind) is some(kind)
     and is_warm == (at - spent < kind.embers * minute_in(world))
 
-  fuel_only_burns_down(camp, world.sky, index, spent - 1)
   embers_last_their_time(camp, world.sky, index, spent, at)
 }
 

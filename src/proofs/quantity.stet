@@ -26,19 +26,4 @@ pub proof fn changes_parts(
   require from > 0, quantity.is_exactly(saved, from), quantity.rounds_to(opened, to, rounding)
 
   claim is_rounded(opened, saved * to, from, rounding)
-
-  same_quotient(
-    opened,
-    quantity.numerator() * to,
-    quantity.denominator(),
-    saved * to,
-    from,
-    rounding,
-  )
-}
-
-proof fn same_quotient(whole: Int, a: Int, b: Int, c: Int, d: Int, rounding: Rounding) {
-  require b > 0, d > 0, a * d == c * b, is_rounded(whole, a, b, rounding)
-
-  claim is_rounded(whole, c, d, rounding)
 }

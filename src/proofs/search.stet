@@ -28,7 +28,6 @@ proof fn runs_last_unless_it_stops(schedule: Schedule, sky: Sky, from: Int, to: 
 
     // If it has run and not stopped by the last tick, it ran in the tick before that one.
     spec earlier = schedule.run_between(sky, from, to - 1)
-    run_is_bounded(schedule, sky, from, to - 2)
     if earlier > 0 {
       run_is_bounded(schedule, sky, to - 1 - earlier, to - 2)
       run_is_bounded(schedule, sky, to - earlier, to - 1)
